@@ -1,6 +1,8 @@
-// What coordinators enter about helpers.
+// What coordinators enter about helpers, and about the people whom they help.
 import json { Json }
-import ./calendar { ClockTime, Weekday }
+import time
+import ./calendar { ClockTime, Weekday, minutes_per_day, weekday_of }
+import ./spacing { Link, Pause, Window }
 
 pub type Name = Text where 1 <= it.size <= 200
 
@@ -18,3 +20,111 @@ pub type Skills = List<Care> where it.size <= 3
 pub type Shifts = List<Shift> where it.size <= 28
 
 pub data Helper is Json { name: Name, skills: Skills, shifts: Shifts }
+
+const name_letters = ascii_set_where(c => c is 'a'..='z' | '0'..='9' | '-' | '_')
+
+// Gaps and paths refer to a visit by this name, such as "lunch".
+pub type VisitName = Text
+  where 1 <= it.size <= 40 and it.skip(0, name_letters) == it.size,
+    "must be 1 to 40 lower-case letters, digits, hyphens or underscores"
+
+pub type VisitLength = Int where 1 <= it <= minutes_per_day
+pub type TeamSize = Int where 1 <= it <= 2
+
+// A visit that a person needs on each of `days`, starting between `earliest` and `latest`.
+pub data Need is Json {
+  name: VisitName,
+  care: Care,
+  minutes: VisitLength,
+  earliest: ClockTime,
+  latest: ClockTime,
+  helpers: TeamSize = 1,
+  days: Weekdays = copy Weekday.all,
+}
+  where earliest.minutes <= latest.minutes, "its latest start can't be before its earliest",
+    latest.minutes + minutes <= minutes_per_day, "must end by midnight"
+
+pub fn Need.is_due(self, date: time.Date) -> Bool { @days.has(weekday_of(date)) }
+
+pub type GapLength = Int where 0 <= it <= 2 * minutes_per_day
+
+// The time that has to pass from the end of one visit to the start of another. That's on the same
+// day, or on the next if the gap is `overnight`.
+pub data Gap is Json {
+  from: VisitName,
+  to: VisitName,
+  min_minutes: GapLength = 0,
+  max_minutes: GapLength? = none,
+  overnight: Bool = false,
+} where min_minutes <= (max_minutes else min_minutes), "its maximum can't be less than its minimum"
+
+pub fn Gap.pause(self) -> Pause { Pause { min: @min_minutes, max: @max_minutes } }
+
+pub const max_daily_visits = 12
+
+pub type Address = Text where it.size <= 500
+pub type TravelTime = Int where 0 <= it <= 240
+pub type HelperLimit = Int where 1 <= it <= 100
+pub type HelperIds = List<Text> where it.size <= 100
+pub type Needs = List<Need> where it.size <= max_daily_visits
+pub type Gaps = List<Gap> where it.size <= 3 * max_daily_visits
+
+pub data Person is Json {
+  name: Name,
+  address: Address = "",
+  travel_minutes: TravelTime = 15,  // how long a helper needs to get here from another home
+  max_helpers: HelperLimit,  // how many different helpers they may meet from Monday to Sunday
+  familiar: HelperIds = [],  // helpers whom they knew before any visit was booked here
+  visits: Needs,
+  gaps: Gaps = [],
+}
+
+// Why a person's visits couldn't be booked, however many helpers there were.
+pub type Flaw = repeated_visit_name | gap_names_unknown_visit | gaps_cannot_be_kept
+
+pub fn Person.flaw(self) -> Flaw? {
+  names = Set.of(@visits.map(need => copy need.name))
+  if names.size < @visits.size { return :repeated_visit_name }
+  if @gaps.any(gap => not names.has(gap.from) or not names.has(gap.to)) {
+    return :gap_names_unknown_visit
+  }
+
+  for day in Weekday.all {
+    if @room_on(day) is none { return :gaps_cannot_be_kept }
+  }
+
+  none
+}
+
+// Returns, for each of `visits`, the starts that leave room for all the others on this day and on
+// the next, in minutes after midnight. Returns none if the gaps can't be kept.
+pub fn Person.room_on(self, day: Weekday) -> List<Window>? {
+  days = [day, Weekday.all[(Int(day) + 1) % 7]]
+  var windows = List<Window>(), links = List<Link>()
+  for offset in 0..2 {
+    midnight = offset * minutes_per_day
+    for need in @visits {
+      windows.push(Window {
+        earliest: midnight + need.earliest.minutes,
+        latest: midnight + need.latest.minutes,
+      })
+    }
+
+    for gap in @gaps {
+      next_offset = if gap.overnight { offset + 1 } else { offset }
+      next_day = days.get(next_offset) else continue
+      from =
+        @visits.find_where(it => it.name == gap.from and it.days.has(days[offset])) else continue
+      to = @visits.find_where(it => it.name == gap.to and it.days.has(next_day)) else continue
+      links.push(Link {
+        from: offset * @visits.size + from,
+        to: next_offset * @visits.size + to,
+        length: @visits[from].minutes,
+        pause: gap.pause(),
+      })
+    }
+  }
+
+  room = try spacing.narrowed(windows, links)
+  copy room[..@visits.size]
+}

@@ -1,5 +1,6 @@
 // These tests run the real server on a simulated network, disk and clock. Each begins on Monday
 // 2027-03-01, just after 09:00 UTC.
+import json
 import server/scenarios { TestClient, anonymous, as_user, kill, start }
 
 with scenarios
@@ -40,5 +41,61 @@ test "a coordinator enters and edits a helper, who outlasts a crash" {
     listed = admin.get("/helpers")
     expect listed.int_at("helpers.size") == 1 and listed.text_at("helpers.0.name") == "Ann Lee"
     expect sign_up("eve").get("/helpers").status() == 403
+  })
+}
+
+// Lunch starts between 12:00 and 13:00, three to four hours after breakfast has ended.
+const two_meals = """
+  "visits": [
+    \{"name": "breakfast", "care": "meal", "minutes": 30, "earliest": "07:00", "latest": "09:00"},
+    \{"name": "lunch", "care": "meal", "minutes": 30, "earliest": "12:00", "latest": "13:00"}
+  ],
+  "gaps": [\{"from": "breakfast", "to": "lunch", "min_minutes": 180, "max_minutes": 240}]
+  """
+
+fn person_json(name: Str, plan: Str, familiar: [Text] = [], max_helpers: Int = 4) -> Text {
+  "\{\"name\":\"{name}\",\"max_helpers\":{max_helpers},\"familiar\":{json.encode(familiar)},{plan}}"
+}
+
+fn add_person(
+  admin: TestClient,
+  name: Str,
+  plan: Str,
+  familiar: [Text] = [],
+  max_helpers: Int = 4,
+) -> Text {
+  admin.post("/people", person_json(name, plan, familiar, max_helpers)).text_at("id")
+}
+
+test "a coordinator enters, edits and removes a person" {
+  with_server(() => {
+    admin = log_in("admin")
+    edith = add_person(admin, "Edith", two_meals)
+    expect admin.put("/people/{edith}", person_json("Edith Ray", two_meals)).status() == 200
+    expect admin.get("/people").text_at("people.0.name") == "Edith Ray"
+    expect admin.get("/people/{edith}").int_at("gaps.0.max_minutes") == 240
+    expect admin.delete("/people/{edith}").status() == 204
+    expect admin.get("/people/{edith}").status() == 404
+  })
+}
+
+test "a plan that could never be booked is refused" {
+  with_server(() => {
+    admin = log_in("admin")
+    for (was, now, code) in [
+      (`"name": "lunch"`, `"name": "breakfast"`, "repeated_visit_name"),
+      (`"to": "lunch"`, `"to": "tea"`, "gap_names_unknown_visit"),
+      (`"latest": "09:00"`, `"latest": "07:29"`, "gaps_cannot_be_kept"),
+      (`"to": "lunch"`, `"to": "lunch", "overnight": true`, "gaps_cannot_be_kept"),
+      (`"latest": "13:00"`, `"latest": "23:31"`, "must end by midnight"),
+      (`"max_minutes": 240`, `"max_minutes": 179`, "less than its minimum"),
+    ] {
+      reply = admin.post("/people", person_json("Edith", two_meals.replace(was, now)))
+      expect reply.status() == 400 and reply.contains(code)
+    }
+
+    expect admin.post("/people", person_json("Edith", two_meals, ["nobody"]))
+      .contains("unknown_helper")
+    expect admin.get("/people").int_at("people.size") == 0
   })
 }

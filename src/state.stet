@@ -1,7 +1,7 @@
 // The stored data, and the rules that every change to it has to pass.
 import server/saved_state { Tx }
 import server/store
-import ./care { Helper }
+import ./care { Helper, Person }
 
 // An account with a lower role sees only what a coordinator has linked it to.
 pub const coordinator_role = 1
@@ -10,8 +10,13 @@ pub const coordinator_role = 1
 pub const admin_role = 2
 
 pub const max_helpers = 1_000
+pub const max_people = 1_000
 
-pub type State { pub helpers: store.Table<Text, Helper> = store.Table() }
+pub type State {
+  pub helpers: store.Table<Text, Helper> = store.Table(),
+  pub people: store.Table<Text, Person> = store.Table(),
+}
+
 pub State is store.Tables
 
 pub const database = saved_state.Database<State>.new()
@@ -21,9 +26,10 @@ pub State is saved_state.Stored {
 
   fn rules(before: State, after: State, edit tx: Tx) {
     // A new table won't compile until it's listed here.
-    State { helpers } = after
+    State { helpers, people } = after
 
     is_unchanged = helpers.all_changes(before.helpers, (_, _, _) => false)
+      and people.all_changes(before.people, (_, _, _) => false)
     tx.guard_rule(
       "only coordinators change the records",
       tx.role >= coordinator_role or is_unchanged,
@@ -33,6 +39,12 @@ pub State is saved_state.Stored {
       "the number of helpers is limited",
       helpers.size() <= max_helpers,
       message: "There are too many helpers.",
+    )
+
+    tx.guard_rule(
+      "the number of people is limited",
+      people.size() <= max_people,
+      message: "There are too many people.",
     )
   }
 }

@@ -7,6 +7,8 @@ pub type Minutes = Int
 // The times at which a visit may start, including both ends. It's empty if `latest` is the earlier.
 pub data Window { earliest: Minutes, latest: Minutes }
 
+pub fn Window.at(start: Minutes) -> Window { Window { earliest: start, latest: start } }
+
 pub fn Window.has(self, start: Minutes) -> Bool { @earliest <= start <= @latest }
 
 pub fn Window.is_empty(self) -> Bool { @latest < @earliest }

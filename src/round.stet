@@ -1,0 +1,94 @@
+// One helper's day: when they are away, and the stops that they make.
+import ./care { Care }
+import ./spacing { Minutes }
+
+// The time from `start` up to `end`, which isn't part of it.
+pub data Span { start: Minutes, end: Minutes }
+
+// `visit` is none for a stop that was made before planning began. `travel` is how long it takes to
+// get there from another home.
+pub data Stop { home: Size, visit: Size?, length: Minutes, travel: Minutes }
+  where length > 0, travel >= 0
+
+pub data TimedStop { stop: Stop, start: Minutes }
+
+pub fn Stop.is_for(self, home: Size, visit: Size?) -> Bool { @home == home and @visit == visit }
+
+// Whether one helper can make both stops, with time to get from one to the other.
+pub spec fn can_make_both(a: Stop, a_start: Minutes, b: Stop, b_start: Minutes) -> Bool {
+  if a.home == b.home {
+    a_start + a.length <= b_start or b_start + b.length <= a_start
+  } else {
+    a_start + a.length + b.travel <= b_start or b_start + b.length + a.travel <= a_start
+  }
+}
+
+pub spec fn is_at_work(away: [Span], stop: Stop, start: Minutes) -> Bool {
+  every span in away { span.end <= start or start + stop.length <= span.start }
+}
+
+pub type Round {
+  pub readonly skills: List<Care>,
+  pub readonly away: List<Span>,  // off shift or absent
+  pub readonly stops: List<TimedStop>,
+}
+  // A helper is never in two places at once.
+  claim every a in @stops {
+    every b in @stops {
+      a.stop.is_for(b.stop.home, b.stop.visit) or can_make_both(a.stop, a.start, b.stop, b.start)
+    }
+  }
+
+// `last_stop` is where the helper already is, or last was.
+pub fn Round.new(
+  take skills: List<Care>,
+  take away: List<Span>,
+  last_stop: TimedStop? = none,
+) -> Round {
+  away.sort_by(span => span.start)
+  Round { skills, away, stops: if last_stop is some(it) { [it] } else { [] } }
+}
+
+// Whether the stop could start then. If it's already in the round, it would move.
+pub spec fn Round.has_room(self, stop: Stop, start: Minutes) -> Bool {
+  is_at_work(@away, stop, start) and every other in @stops {
+    other.stop.is_for(stop.home, stop.visit) or can_make_both(other.stop, other.start, stop, start)
+  }
+}
+
+// Returns `from` if there's room for the stop then, and otherwise a later start that's worth
+// trying. The lists are kept in order of time only so that one call gets past several obstacles.
+pub fn Round.skip_obstacles(self, stop: Stop, from: Minutes) -> Minutes {
+  claim result >= from and (result == from) == @has_room(stop, from)
+  claim every start in from..result { not @has_room(stop, start) }
+
+  var start = from
+  for span in @away {
+    if span.start < start + stop.length and start < span.end { start = span.end }
+  }
+
+  for other in @stops {
+    if other.stop.is_for(stop.home, stop.visit) { continue }
+    (there, back) = if other.stop.home == stop.home {
+      (0, 0)
+    } else {
+      (other.stop.travel, stop.travel)
+    }
+
+    free_again = other.start + other.stop.length + back
+    if other.start < start + stop.length + there and start < free_again { start = free_again }
+  }
+
+  start
+}
+
+pub fn Round.add(edit self, stop: Stop, start: Minutes) {
+  proved require @has_room(stop, start)
+
+  at = @stops.find_where(other => other.start > start) else @stops.size
+  @stops.insert(at, TimedStop { stop, start })
+}
+
+pub fn Round.remove(edit self, home: Size, visit: Size) {
+  @stops.retain(it => not it.stop.is_for(home, visit))
+}

@@ -84,11 +84,20 @@ pub fn Round.skip_obstacles(self, stop: Stop, from: Minutes) -> Minutes {
 
 pub fn Round.add(edit self, stop: Stop, start: Minutes) {
   proved require @has_room(stop, start)
+  claim @skills == old @skills and @away == old @away
+  claim every timed: TimedStop {
+    @stops.has(timed) == ((old @stops).has(timed) or timed == TimedStop { stop, start })
+  }
 
   at = @stops.find_where(other => other.start > start) else @stops.size
   @stops.insert(at, TimedStop { stop, start })
 }
 
 pub fn Round.remove(edit self, home: Size, visit: Size) {
+  claim @skills == old @skills and @away == old @away
+  claim every timed: TimedStop {
+    @stops.has(timed) == ((old @stops).has(timed) and not timed.stop.is_for(home, visit))
+  }
+
   @stops.retain(it => not it.stop.is_for(home, visit))
 }

@@ -1,0 +1,154 @@
+// Everyone's day. Each booking is held both by its home and by the round of each of its helpers,
+// and only this module changes them together.
+import ./home { Booking, Home, Visit, new_faces }
+import ./round { Round, Stop, TimedStop, can_make_both, is_at_work }
+import ./spacing { Minutes }
+
+pub data VisitId { home: Size, visit: Size }
+
+// A helper's number is the position of their round.
+pub type Rota { pub readonly homes: List<Home>, pub readonly rounds: List<Round> }
+  // Each helper of a booked visit is qualified for it, and has the whole of it in their round.
+  claim every at, home in @homes {
+    every visit in 0..home.visits.size {
+      if home.bookings[visit] is some(booking) {
+        is_in_round(@rounds, booking.team.lead, home, at, visit, booking.start)
+          and (booking.team.partner is not some(partner)
+            or is_in_round(@rounds, partner, home, at, visit, booking.start))
+      }
+    }
+  }
+
+  // A round has no stop that isn't booked, which would hide an opening.
+  claim every helper, round in @rounds {
+    every timed in round.stops {
+      if timed.stop.visit is some(visit) {
+        timed.stop.home < @homes.size
+          and visit < @homes[timed.stop.home].visits.size
+          and timed.stop == stop_for(@homes[timed.stop.home], timed.stop.home, visit)
+          and @homes[timed.stop.home].bookings[visit] is some(booking)
+          and booking.start == timed.start
+          and booking.team.has(helper)
+      }
+    }
+  }
+
+fn stop_for(home: Home, at: Size, visit: Size) -> Stop {
+  Stop { home: at, visit, length: home.visits[visit].length, travel: home.travel }
+}
+
+spec fn is_in_round(
+  rounds: [Round],
+  helper: Size,
+  home: Home,
+  at: Size,
+  visit: Size,
+  start: Minutes,
+) -> Bool {
+  helper < rounds.size
+    and visit < home.visits.size
+    and rounds[helper].skills.has(home.visits[visit].care)
+    and is_at_work(rounds[helper].away, stop_for(home, at, visit), start)
+    and rounds[helper].stops.has(TimedStop { stop: stop_for(home, at, visit), start })
+}
+
+pub fn Rota.new(take homes: List<Home>, take rounds: List<Round>) -> Rota {
+  require homes.all(home => home.bookings.all(booking => booking is none))
+  require rounds.all(round => round.stops.all(timed => timed.stop.visit is none))
+
+  Rota { homes, rounds }
+}
+
+pub fn Rota.has(self, id: VisitId) -> Bool {
+  id.home < @homes.size and id.visit < @homes[id.home].visits.size
+}
+
+pub fn Rota.visit(self, id: VisitId) -> Visit { @homes[id.home].visits[id.visit] }
+
+pub fn Rota.booking(self, id: VisitId) -> Booking? { @homes[id.home].bookings[id.visit] }
+
+pub fn Rota.stop(self, id: VisitId) -> Stop { stop_for(@homes[id.home], id.home, id.visit) }
+
+// Whether the helper is qualified for the visit, and free to make it from `start`.
+pub spec fn Rota.can_come(self, id: VisitId, helper: Size, start: Minutes) -> Bool {
+  @has(id)
+    and helper < @rounds.size
+    and @rounds[helper].skills.has(@visit(id).care)
+    and @rounds[helper].has_room(@stop(id), start)
+}
+
+// Whether this is a fitting opening: the visit could have this booking, in place of any that it
+// has, with every other visit staying as it is.
+pub spec fn Rota.is_opening(self, id: VisitId, booking: Booking) -> Bool {
+  @can_come(id, booking.team.lead, booking.start)
+    and (booking.team.partner is not some(partner) or @can_come(id, partner, booking.start))
+    and @homes[id.home].accepts(id.visit, booking)
+}
+
+fn Rota.is_free(self, id: VisitId, helper: Size, start: Minutes) -> Bool {
+  require @has(id)
+  claim result == @can_come(id, helper, start)
+
+  helper < @rounds.size
+    and @rounds[helper].skills.has(@visit(id).care)
+    and @rounds[helper].skip_obstacles(@stop(id), start) == start
+}
+
+pub fn Rota.fits(self, id: VisitId, booking: Booking) -> Bool {
+  require @has(id)
+  claim result == @is_opening(id, booking)
+
+  Booking { start, team } = booking
+  home = @homes[id.home]
+  faces = home.faces_without(id.visit)
+  window = home.window_for(id.visit)
+  prove window.has(start) == (@visit(id).window.has(start) and home.keeps_gaps(id.visit, start))
+  team.size() == @visit(id).team_size
+    and team.partner != team.lead
+    and faces.size + new_faces(faces, team) <= home.max_faces
+    and window.has(start)
+    and home.skip_obstacles(id.visit, start) == start
+    and @is_free(id, team.lead, start)
+    and (team.partner is not some(partner) or @is_free(id, partner, start))
+}
+
+pub fn Rota.book(edit self, id: VisitId, booking: Booking) {
+  proved require @is_opening(id, booking)
+  claim @has(id) and @booking(id) == booking
+
+  stop = @stop(id)
+  if @booking(id) is some(was) { leave_rounds(edit @rounds, id, was) }
+  @rounds[booking.team.lead].add(stop, booking.start)
+  if booking.team.partner is some(partner) { @rounds[partner].add(stop, booking.start) }
+  @homes[id.home].book(id.visit, booking)
+}
+
+// Returns false, and changes nothing, if the booking doesn't fit.
+pub fn Rota.try_book(edit self, id: VisitId, booking: Booking) -> Bool {
+  if not @fits(id, booking) { return false }
+  @book(id, booking)
+  true
+}
+
+pub fn Rota.unbook(edit self, id: VisitId) {
+  require @has(id)
+
+  if @booking(id) is some(was) { leave_rounds(edit @rounds, id, was) }
+  @homes[id.home].unbook(id.visit)
+}
+
+fn leave_rounds(edit rounds: List<Round>, id: VisitId, was: Booking) {
+  rounds[was.team.lead].remove(id.home, id.visit)
+  if was.team.partner is some(partner) { rounds[partner].remove(id.home, id.visit) }
+}
+
+// Two visits that share a helper leave them time for both, and to get from one to the other.
+pub proof fn nobody_is_double_booked(rota: Rota, a: VisitId, b: VisitId, helper: Size) {
+  require rota.has(a), rota.has(b), a != b
+  claim if rota.booking(a) is some(first)
+      and rota.booking(b) is some(second)
+      and first.team.has(helper)
+      and second.team.has(helper) {
+    can_make_both(rota.stop(a), first.start, rota.stop(b), second.start)
+  }
+}

@@ -146,7 +146,8 @@ pub spec fn Home.keeps_gaps(self, visit: Size, start: Minutes) -> Bool {
 pub fn Home.window_for(self, visit: Size) -> Window {
   require visit < @visits.size
   claim every start: Minutes {
-    result.has(start) == (@visits[visit].window.has(start) and @keeps_gaps(visit, start))
+    (result.earliest <= start <= result.latest)
+      == (@visits[visit].window.has(start) and @keeps_gaps(visit, start))
   }
 
   var window = @visits[visit].window

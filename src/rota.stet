@@ -69,6 +69,10 @@ pub fn Rota.booking(self, id: VisitId) -> Booking? { @homes[id.home].bookings[id
 
 pub fn Rota.stop(self, id: VisitId) -> Stop { stop_for(@homes[id.home], id.home, id.visit) }
 
+pub fn Rota.is_qualified(self, id: VisitId, helper: Size) -> Bool {
+  helper < @rounds.size and @rounds[helper].skills.has(@visit(id).care)
+}
+
 // Whether the helper is qualified for the visit, and free to make it from `start`.
 pub spec fn Rota.can_come(self, id: VisitId, helper: Size, start: Minutes) -> Bool {
   @has(id)
@@ -89,9 +93,7 @@ fn Rota.is_free(self, id: VisitId, helper: Size, start: Minutes) -> Bool {
   require @has(id)
   claim result == @can_come(id, helper, start)
 
-  helper < @rounds.size
-    and @rounds[helper].skills.has(@visit(id).care)
-    and @rounds[helper].skip_obstacles(@stop(id), start) == start
+  @is_qualified(id, helper) and @rounds[helper].skip_obstacles(@stop(id), start) == start
 }
 
 pub fn Rota.fits(self, id: VisitId, booking: Booking) -> Bool {

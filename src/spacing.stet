@@ -13,6 +13,10 @@ pub fn Window.has(self, start: Minutes) -> Bool { @earliest <= start <= @latest 
 
 pub fn Window.is_empty(self) -> Bool { @latest < @earliest }
 
+pub fn Window.overlap(self, other: Window) -> Window {
+  Window { earliest: max(@earliest, other.earliest), latest: min(@latest, other.latest) }
+}
+
 // How long it may be from the end of one visit to the start of another.
 pub data Pause { min: Minutes, max: Minutes? }
 

@@ -1,4 +1,5 @@
 // Small days for the planner's tests. Times are minutes after midnight.
+import ./hints { Hints, HomeHints, VisitHint }
 import ./home { Booking, Home, Team, Visit }
 import ./round { Round, Span }
 import ./spacing { Link, Minutes, Pause, Window }
@@ -38,4 +39,16 @@ pub fn by(lead: Size, start: Minutes) -> Booking { Booking { start, team: Team {
 
 pub fn by_pair(lead: Size, partner: Size, start: Minutes) -> Booking {
   Booking { start, team: Team { lead, partner } }
+}
+
+// Hints for a day whose bookings were these, home by home.
+pub fn hints_for(homes: [Home], was: [List<Booking?>] = []) -> Hints {
+  Hints {
+    homes: List.filled_by(homes.size, at => HomeHints {
+      visits: List.filled_by(homes[at].visits.size, visit => VisitHint {
+        room: homes[at].visits[visit].window,
+        was: if was.is_empty() { none } else { was[at][visit] },
+      }),
+    }),
+  }
 }

@@ -1,0 +1,80 @@
+// The planner's preferences: which visit goes first, and which time and helpers it would like. A
+// mistake here makes a worse plan, but can't break a rule.
+import ./home { Booking }
+import ./openings { Wish }
+import ./rota { Rota, VisitId }
+import ./spacing { Window }
+
+// `room` has the starts that leave room for tomorrow's visits, and `was` is the last booking.
+pub data VisitHint { room: Window, was: Booking? = none }
+
+// `regulars` are the helpers who are booked for this person later in the week.
+pub data HomeHints { visits: List<VisitHint>, regulars: List<Size> = [] }
+
+pub data Hints { homes: List<HomeHints> }
+
+pub fn Hints.of(self, id: VisitId) -> VisitHint { @homes[id.home].visits[id.visit] }
+
+// Returns every visit. Those that were promised come first, then those that need two helpers, and
+// then those that can wait the least.
+pub fn Hints.in_order(self, rota: Rota) -> List<VisitId> {
+  claim every id: VisitId {
+    if rota.has(id) { result.has(id) }
+  }
+
+  var ids = List<VisitId>()
+  for home in 0..rota.homes.size {
+    invariant every id: VisitId {
+      if rota.has(id) and id.home < home { ids.has(id) }
+    }
+
+    for visit in 0..rota.homes[home].visits.size {
+      invariant every id: VisitId {
+        if rota.has(id) and (id.home < home or (id.home == home and id.visit < visit)) {
+          ids.has(id)
+        }
+      }
+
+      ids.push(VisitId { home, visit })
+    }
+  }
+
+  ids.sort_by(id => (@of(id).was is none, -rota.visit(id).team_size, rota.visit(id).window.latest))
+  ids
+}
+
+// A visit would like to stay as it was, or else to be as early as leaves room for the others.
+pub fn Hints.wish(self, rota: Rota, id: VisitId) -> Wish {
+  room = @room(rota, id)
+  was = rota.booking(id) else @of(id).was
+  Wish {
+    start: was?.start else room.earliest,
+    room,
+    team: was?.team,
+    regulars: @homes[id.home].regulars,
+  }
+}
+
+// Returns the starts that leave room for the person's visits that are still to be booked.
+fn Hints.room(self, rota: Rota, id: VisitId) -> Window {
+  home = rota.homes[id.home]
+  windows = List.filled_by(home.visits.size, visit => {
+    if visit != id.visit and home.bookings[visit] is some(booking) {
+      return Window.at(booking.start)
+    }
+
+    window = home.visits[visit].window
+    preferred = window.overlap(@homes[id.home].visits[visit].room)
+    if preferred.is_empty() { window } else { preferred }
+  })
+
+  // A visit that can't be booked at all needs no room.
+  links =
+    home.links.filter(link => not windows[link.from].is_empty() and not windows[link.to].is_empty())
+  possible = windows.map(window => if window.is_empty() { Window.at(0) } else { window })
+  if spacing.narrowed(possible, links) is some(narrow) {
+    narrow[id.visit]
+  } else {
+    windows[id.visit]
+  }
+}

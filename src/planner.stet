@@ -1,0 +1,95 @@
+// Plans a day. Booking it for the first time and repairing it are the same job: keep each booking
+// that still fits, and find the other visits the best openings that are left.
+import ./home { Booking }
+import ./openings { best_opening, has_opening_beyond_limit }
+import ./rota { Rota, VisitId }
+import ./hints { Hints }
+
+// Books the visits of a rota that has none booked yet.
+pub fn plan(edit rota: Rota, hints: Hints) {
+  claim every id: VisitId {
+    if rota.has(id) { is_settled(rota, id) }
+  }
+
+  order = hints.in_order(rota)
+  for id in order {
+    if hints.of(id).was is some(booking) { _ = rota.try_book(id, booking) }
+  }
+
+  // Helpers go to the people who know them before they're offered to anyone as strangers.
+  for id in order {
+    if rota.booking(id) is not none { continue }
+    if best_opening(rota, id, hints.wish(rota, id), max_strangers: 0) is some(found) {
+      rota.book(id, found)
+    }
+  }
+
+  settle(edit rota, hints)
+}
+
+// Whether the visit has no fitting opening that's better than what it has. So if it's uncovered it
+// has no opening at all, and if it has a stranger, no opening has a familiar helper in their place.
+pub spec fn is_settled(rota: Rota, id: VisitId) -> Bool {
+  rota.has(id) and every opening: Booking {
+    if rota.is_opening(id, opening) {
+      rota.booking(id) is some(booked)
+        and rota.homes[id.home].strangers_in(booked.team)
+          <= rota.homes[id.home].strangers_in(opening.team)
+    }
+  }
+}
+
+// One change can make an opening for a visit that was looked at earlier, so this goes round until
+// there's none. That ends, since each change covers a visit or takes a stranger off one.
+fn settle(edit rota: Rota, hints: Hints) {
+  claim every id: VisitId {
+    if rota.has(id) { is_settled(rota, id) }
+  }
+
+  loop {
+    spec unchanged = rota
+    order = hints.in_order(rota)
+    var has_changed = false
+    for done, id in order {
+      invariant has_changed or identical(rota, unchanged)
+      invariant has_changed or every i in 0..done { is_settled(unchanged, order[i]) }
+
+      if improvement(rota, id, hints) is some(better) {
+        rota.book(id, better)
+        has_changed = true
+      }
+    }
+
+    if not has_changed { return }
+  }
+}
+
+fn improvement(rota: Rota, id: VisitId, hints: Hints) -> Booking? {
+  require rota.has(id)
+  claim if result is some(better) { rota.is_opening(id, better) } else { is_settled(rota, id) }
+
+  booked = rota.booking(id) else return best_opening(rota, id, hints.wish(rota, id))
+  strangers = rota.homes[id.home].strangers_in(booked.team)
+  if strangers == 0 { return none }
+  best_opening(rota, id, hints.wish(rota, id), max_strangers: strangers - 1)
+}
+
+// Why a visit is uncovered.
+pub type Reason =
+  | too_late  // nobody could get there before its window closes
+  | no_time_between_visits  // the person's other visits and their gaps leave no time for it
+  | helper_limit  // it could be covered if the person's limit on different helpers were higher
+  | no_helper_free
+
+pub fn why_uncovered(rota: Rota, id: VisitId) -> Reason {
+  home = rota.homes[id.home]
+  window = home.window_for(id.visit)
+  if not (any start in window.earliest..=window.latest {
+    home.skip_obstacles(id.visit, start) == start
+  }) {
+    return :no_time_between_visits
+  }
+
+  is_near_limit = home.faces.size + rota.visit(id).team_size > home.max_faces
+  if is_near_limit and has_opening_beyond_limit(rota, id) { :helper_limit } else { :no_helper_free }
+}

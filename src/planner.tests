@@ -1,0 +1,49 @@
+import ./home { Home }
+import ./round { Round }
+import ./samples { by, by_pair, gap, hints_for, home_with, meal, working }
+
+fn planned(homes: [Home], rounds: [Round], was: [List<Booking?>] = []) -> Rota {
+  var rota = Rota(copy homes, copy rounds)
+  plan(edit rota, hints_for(homes, was))
+  rota
+}
+
+fn bookings(rota: Rota) -> List<Booking?> { rota.homes.flat_map(home => copy home.bookings) }
+
+test "an early visit leaves room for a later one" {
+  home = home_with([meal(0, 200), meal(0, 300), meal(400, 400)], links: [
+    gap(0, 1, 60, 90),
+    gap(1, 2, 60, 90),
+  ])
+  expect bookings(planned([home], [working(0, 600)])) == [by(0, 160), by(0, 280), by(0, 400)]
+}
+
+test "a helper goes to the person who knows them, though a stranger's visit comes first" {
+  homes = [home_with([meal(0, 0)]), home_with([meal(10, 10)], familiar: [0])]
+  expect bookings(planned(homes, [working(0, 99), working(0, 99)])) == [by(1, 0), by(0, 10)]
+}
+
+test "a repair keeps what still fits, and the time and the partner of what doesn't" {
+  homes = [home_with([meal(0, 100, team_size: 2)]), home_with([meal(200, 300)])]
+  rounds = [working(0, 400), working(200, 400), working(0, 400), working(0, 400)]
+  repaired = planned(homes, rounds, was: [[by_pair(1, 3, 70)], [by(1, 250)]])
+  expect bookings(repaired) == [by_pair(3, 0, 70), by(1, 250)]
+}
+
+test "a stranger gives way to a familiar helper whom another change has freed" {
+  homes = [home_with([meal(0, 0)], familiar: [1]), home_with([meal(5, 5)], familiar: [2])]
+  repaired = planned(homes, List.filled(3, working(0, 99)), was: [[by(0, 0)], [by(1, 5)]])
+  expect bookings(repaired) == [by(1, 0), by(2, 5)]
+}
+
+test "an uncovered visit has a reason" {
+  second = VisitId { home: 0, visit: 1 }
+  visits = [meal(0, 0), meal(100, 100)]
+  expect why_uncovered(planned([home_with(visits)], [working(0, 50)]), second) == :no_helper_free
+
+  limited = planned([home_with(visits, max_helpers: 1)], [working(0, 50), working(50, 200)])
+  expect why_uncovered(limited, second) == :helper_limit
+
+  overlapping = planned([home_with([meal(0, 0), meal(10, 29)])], [working(0, 99), working(0, 99)])
+  expect why_uncovered(overlapping, second) == :no_time_between_visits
+}

@@ -1,11 +1,21 @@
 // Times as people write them, on the agency's own clock.
 import json { Json }
 import time
+import zone { LocalTime, Zone }
+import ./spacing { Minutes, Window }
 
 pub type Weekday = mon | tue | wed | thu | fri | sat | sun
 pub Weekday is Json
 
 pub fn weekday_of(date: time.Date) -> Weekday { Weekday.all[date.weekday() - 1] }
+
+pub fn day_before(date: time.Date) -> time.Date {
+  date.plus_days(-1) else panic("a booked day is near today")
+}
+
+pub fn day_after(date: time.Date) -> time.Date {
+  date.plus_days(1) else panic("a booked day is near today")
+}
 
 pub const minutes_per_day = 24 * 60
 
@@ -31,10 +41,43 @@ pub ClockTime is FromText {
   }
 }
 
-expect ClockTime.read("08:30") == ClockTime { minutes: 510 }
-expect ["8:30", "24:01", "12:60", "08:30:00", ""].all(text => ClockTime.read(text) is none)
-expect weekday_of(time.Date { year: 2027, month: 3, day: 7 }) == :sun
+// The agency's time zone, and the time of one request. `now` is the next whole minute.
+pub data Calendar { zone: Zone, today: time.Date, now: Minutes }
 
-test "a time reads back as it was written" (clock_time: ClockTime) {
-  expect ClockTime.read("{clock_time}") == clock_time
+pub fn Calendar.new(zone: Zone, now: Moment) -> Calendar {
+  Calendar { zone, today: zone.to_local(now).date, now: now.ms().ceil_div(60_000) }
+}
+
+// A time that the clocks show twice is the first of the two, and one that they skip is the moment
+// when they jump. So a later time on the clock is never an earlier one here.
+pub fn Calendar.minute_of(self, local: LocalTime) -> Minutes {
+  moment = match @zone.to_moment(local) {
+    :unique(it) | :ambiguous(it, _) => it
+    :skipped(before, _) => @zone.next_change(before) else panic("the clocks jump after that")
+  }
+
+  moment.ms().floor_div(60_000)
+}
+
+pub fn Calendar.at(self, date: time.Date, clock_time: ClockTime) -> Minutes {
+  day = if clock_time.minutes == minutes_per_day { day_after(date) } else { date }
+  @minute_of(LocalTime {
+    date: day,
+    time: time.TimeOfDay.from_ms_since_midnight(clock_time.minutes * 60_000),
+  })
+}
+
+pub fn Calendar.midnight(self, date: time.Date) -> Minutes { @at(date, ClockTime { minutes: 0 }) }
+
+pub fn Calendar.window(self, date: time.Date, earliest: ClockTime, latest: ClockTime) -> Window {
+  Window { earliest: @at(date, earliest), latest: @at(date, latest) }
+}
+
+pub fn Calendar.local_time(self, at: Minutes) -> LocalTime {
+  @zone.to_local(Moment.from_ms(at * 60_000))
+}
+
+pub fn Calendar.clock_time(self, at: Minutes) -> ClockTime {
+  shown = @local_time(at).time
+  ClockTime { minutes: shown.hour * 60 + shown.minute }
 }

@@ -61,7 +61,7 @@ fn update(caller: Staff<Text>, request: Request, id: Str, person: Person) -> Res
 fn remove(caller: Staff<Text>, request: Request, id: Str) -> Response {
   database.write(request, caller, (state, _) => {
     if not state.people.has(id) { fail error.not_found() }
-    state.people.remove(id)
+    state.remove_person(id)
     http.empty(204)
   })
 }

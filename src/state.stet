@@ -1,7 +1,9 @@
 // The stored data, and the rules that every change to it has to pass.
+import time { Date }
 import server/saved_state { Tx }
 import server/store
 import ./care { Helper, Person }
+import ./schedule { PersonDay }
 
 // An account with a lower role sees only what a coordinator has linked it to.
 pub const coordinator_role = 1
@@ -15,21 +17,68 @@ pub const max_people = 1_000
 pub type State {
   pub helpers: store.Table<Text, Helper> = store.Table(),
   pub people: store.Table<Text, Person> = store.Table(),
+  pub booked_days: store.Table<Date, Moment> = store.Table(),  // and when each was first booked
+  pub visits: store.Table<(Text, Date), PersonDay> = store.Table(),  // by person
+
+  // By person and helper. It's worked out from `visits`, so that planning needn't read them all.
+  pub first_visits: store.Table<(Text, Text), Date> = store.Table(),
 }
 
 pub State is store.Tables
 
 pub const database = saved_state.Database<State>.new()
 
+pub fn State.day_of(self, person_id: Str, date: Date) -> PersonDay {
+  @visits.get((person_id, date)) else PersonDay {}
+}
+
+// The helpers who are booked for this person from `first` through `last`, with repeats.
+pub fn State.helpers_between(self, person_id: Str, first: Date, last: Date) -> List<Text> {
+  @visits.all()
+    .from((person_id, first))
+    .through((person_id, last))
+    .values()
+    .flat_map(day => day.helpers())
+}
+
+// The helpers who are booked for this person on any earlier day.
+pub fn State.helpers_before(self, person_id: Str, date: Date) -> List<Text> {
+  @first_visits.all()
+    .under(person_id)
+    .to_list()
+    .filter_map((((_, helper), first)) => if first < date { helper } else { none })
+}
+
+// Call this once a day is planned, and then for each later day in order.
+pub fn State.note_first_visits(edit self, person_id: Str, date: Date) {
+  helpers = @day_of(person_id, date).helpers()
+  for (key, first) in @first_visits.all().under(person_id).to_list() {
+    if first == date and not helpers.has(key.1) { @first_visits.remove(key) }
+  }
+
+  for helper in helpers {
+    if @first_visits.get((person_id, helper)) is some(first) and first <= date { continue }
+    @first_visits.put((person_id, helper), date)
+  }
+}
+
+pub fn State.remove_person(edit self, id: Str) {
+  @people.remove(id)
+  _ = @visits.remove_range(:under(id))
+  _ = @first_visits.remove_range(:under(id))
+}
+
 pub State is saved_state.Stored {
   keeps_members = true
 
   fn rules(before: State, after: State, edit tx: Tx) {
     // A new table won't compile until it's listed here.
-    State { helpers, people } = after
+    State { helpers, people, booked_days, visits, first_visits: _ } = after
 
     is_unchanged = helpers.all_changes(before.helpers, (_, _, _) => false)
       and people.all_changes(before.people, (_, _, _) => false)
+      and booked_days.all_changes(before.booked_days, (_, _, _) => false)
+      and visits.all_changes(before.visits, (_, _, _) => false)
     tx.guard_rule(
       "only coordinators change the records",
       tx.role >= coordinator_role or is_unchanged,

@@ -1,0 +1,197 @@
+// Turns the stored records into the planner's picture of one date.
+//
+// A day depends only on the days before it. Those, and today's visits that are under way, can't
+// change, so they reach the planner as narrower windows, as faces met, and as helpers' last stops.
+import time { Date }
+import ./calendar { Calendar, ClockTime, day_after, day_before, weekday_of }
+import ./care { Helper, Need, Person }
+import ./hints { Hints, HomeHints, VisitHint }
+import ./home { Booking, Home, Team, Visit }
+import ./rota { Rota }
+import ./round { Round, Span, Stop, TimedStop }
+import ./schedule { DayVisit, PersonDay, Staffing }
+import ./spacing { Link, Minutes, Window }
+import ./state { State }
+
+// `needs` are the visits that the planner decides, in the order of their home's.
+pub data PersonInput {
+  id: Text,
+  needs: List<Need>,
+  under_way: List<DayVisit>,
+  earliest_arrival: Minutes,
+}
+
+// `people` are in the order of the rota's homes, and `helper_ids` in that of its rounds.
+pub data DayInput { rota: Rota, hints: Hints, people: List<PersonInput>, helper_ids: List<Text> }
+
+pub fn read_day(state: State, calendar: Calendar, date: Date) -> DayInput {
+  helper_ids = state.helpers.all().keys()
+  var numbers = Map<Text, Size>()
+  for number, id in helper_ids { numbers[id] = number }
+  day = Day { calendar, date, numbers }
+
+  var people = List<PersonInput>(), homes = List<Home>(), hints = List<HomeHints>()
+  var last_stops: List<TimedStop?> = List.filled(helper_ids.size, none)
+  for row in state.people.all() {
+    (id, person) = (row.key(), row.value())
+    (yesterday, stored) = (state.day_of(id, day_before(date)), state.day_of(id, date))
+    input = day.person_input(id, person, stored)
+    day.note_last_stops(edit last_stops, homes.size, person, yesterday.visits + input.under_way)
+    homes.push(day.home(state, person, input, yesterday))
+    hints.push(day.hints(state, person, input, stored))
+    people.push(input)
+  }
+
+  rounds = state.helpers.all().map(row => {
+    helper = row.value()
+    Round(helper.skills, day.off_shift(helper), last_stops[day.number(row.key())])
+  })
+
+  DayInput { rota: Rota(homes, rounds), hints: Hints { homes: hints }, people, helper_ids }
+}
+
+data Day { calendar: Calendar, date: Date, numbers: Map<Text, Size> }
+
+fn Day.number(self, helper_id: Str) -> Size {
+  @numbers.get(helper_id) else panic("helpers are never removed")
+}
+
+fn Day.numbers_of(self, helper_ids: [Text]) -> List<Size> {
+  Set.of(helper_ids.map(id => @number(id))).keys()
+}
+
+// A visit is under way from when its helpers have to set out.
+fn Day.person_input(self, id: Str, person: Person, stored: PersonDay) -> PersonInput {
+  earliest_arrival = @calendar.now
+    + if @date == @calendar.today { person.travel_minutes } else { 0 }
+  under_way =
+    stored.visits.filter(visit => visit.staffing() is some(it) and it.start < earliest_arrival)
+  needs = person.visits.filter(
+    need => need.is_due(@date) and not under_way.any(it => it.name == need.name)
+  )
+  PersonInput { id, needs, under_way, earliest_arrival }
+}
+
+fn Day.note_last_stops(
+  self,
+  edit last_stops: List<TimedStop?>,
+  home: Size,
+  person: Person,
+  visits: [DayVisit],
+) {
+  for visit in visits {
+    staffing = visit.staffing() else continue
+    stop = Stop { home, visit: none, length: visit.minutes, travel: person.travel_minutes }
+    for helper in @numbers_of(staffing.helpers) {
+      if last_stops[helper] is some(last) and last.start > staffing.start { continue }
+      last_stops[helper] = TimedStop { stop, start: staffing.start }
+    }
+  }
+}
+
+fn Day.home(self, state: State, person: Person, input: PersonInput, yesterday: PersonDay) -> Home {
+  visits = input.needs.map(need => Visit {
+    care: need.care,
+    length: need.minutes,
+    window: @window(person, need, input, yesterday),
+    team_size: need.helpers,
+  })
+
+  links = person.gaps.filter_map(gap => {
+    if gap.overnight { return none }
+    from = try input.needs.find_where(need => need.name == gap.from)
+    to = try input.needs.find_where(need => need.name == gap.to)
+    Link { from, to, length: input.needs[from].minutes, pause: gap.pause() }
+  })
+
+  came_today = PersonDay { visits: input.under_way }.helpers()
+  familiar = person.familiar + state.helpers_before(input.id, @date) + came_today
+  met = state.helpers_between(input.id, @date.monday(), day_before(@date)) + came_today
+  Home(
+    visits,
+    links,
+    person.travel_minutes,
+    @numbers_of(familiar),
+    @numbers_of(met),
+    person.max_helpers,
+  )
+}
+
+// Returns the starts that are still ahead, and that keep the gaps to the visits that can't change.
+fn Day.window(
+  self,
+  person: Person,
+  need: Need,
+  input: PersonInput,
+  yesterday: PersonDay,
+) -> Window {
+  var window = @calendar.window(@date, need.earliest, need.latest)
+  window.earliest = max(window.earliest, input.earliest_arrival)
+  for other in input.under_way {
+    start = other.staffing()?.start else panic("a visit that's under way is booked")
+    window.earliest = max(window.earliest, start + other.minutes)
+    for gap in person.gaps {
+      if gap.overnight { continue }
+      if gap.from == other.name and gap.to == need.name {
+        window = window.following(Window.at(start), other.minutes, gap.pause())
+      } else if gap.from == need.name and gap.to == other.name {
+        window = window.preceding(Window.at(start), need.minutes, gap.pause())
+      }
+    }
+  }
+
+  for gap in person.gaps {
+    if gap.overnight
+        and gap.to == need.name
+        and yesterday.visit(gap.from) is some(last)
+        and last.staffing() is some(it) {
+      window = window.following(Window.at(it.start), last.minutes, gap.pause())
+    }
+  }
+
+  window
+}
+
+fn Day.hints(
+  self,
+  state: State,
+  person: Person,
+  input: PersonInput,
+  stored: PersonDay,
+) -> HomeHints {
+  rooms = person.room_on(weekday_of(@date)) else panic("a plan with a flaw is never saved")
+  visits = input.needs.map(need => {
+    at = person.visits.find_where(it => it.name == need.name) else panic("a need is in its plan")
+    (earliest, latest) =
+      (ClockTime { minutes: rooms[at].earliest }, ClockTime { minutes: rooms[at].latest })
+    VisitHint {
+      room: @calendar.window(@date, earliest, latest),
+      was: stored.visit(need.name)?.staffing().map(staffing => @booking(staffing)),
+    }
+  })
+
+  sunday = @date.monday().plus_days(6) else panic("a booked day is near today")
+  HomeHints {
+    visits,
+    regulars: @numbers_of(state.helpers_between(input.id, day_after(@date), sunday)),
+  }
+}
+
+fn Day.booking(self, staffing: Staffing) -> Booking {
+  helpers = @numbers_of(staffing.helpers)
+  Booking { start: staffing.start, team: Team { lead: helpers[0], partner: helpers.get(1) } }
+}
+
+// Returns the time around the helper's shifts, which reaches well into the days on either side.
+fn Day.off_shift(self, helper: Helper) -> List<Span> {
+  shifts = helper.shifts.filter(shift => shift.days.has(weekday_of(@date)))
+  var spans = List<Span>(), off_since = @calendar.midnight(day_before(@date))
+  for shift in shifts.sorted_by(it => it.from.minutes) {
+    from = @calendar.at(@date, shift.from)
+    if off_since < from { spans.push(Span { start: off_since, end: from }) }
+    off_since = max(off_since, @calendar.at(@date, shift.until))
+  }
+
+  spans.push(Span { start: off_since, end: @calendar.midnight(day_after(day_after(@date))) })
+  spans
+}

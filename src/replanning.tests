@@ -1,0 +1,101 @@
+import json
+import tzdata
+import zone { Zone }
+import ./care { Helper, Person }
+
+fn march(day: Int) -> Date { Date.of(2027, 3, day) else panic("that's a date") }
+
+// 1 March 2027 is a Monday.
+fn on(day: Int, clock: Str, zone: Zone = Zone.new_utc()) -> Calendar {
+  Calendar(zone, time.parse("{march(day)}T{clock}:00Z") else panic("that's a time"))
+}
+
+fn State.hire(edit self, id: Str, shifts: Str = `{"from":"00:00","until":"24:00"}`) {
+  @helpers.put(
+    id,
+    json.decode<Helper>("\{\"name\":\"{id}\",\"skills\":[\"meal\"],\"shifts\":[{shifts}]}"),
+  )
+}
+
+// Edith's two visits are "am", which starts from 07:00 to 09:00, and "pm", from 19:00 to 21:00.
+fn State.enter_edith(edit self, fields: Str) {
+  am = `{"name":"am","care":"meal","minutes":30,"earliest":"07:00","latest":"09:00"}`
+  pm = `{"name":"pm","care":"meal","minutes":30,"earliest":"19:00","latest":"21:00"}`
+  @people.put("edith", json.decode<Person>("\{\"name\":\"Edith\",\"visits\":[{am},{pm}],{fields}}"))
+}
+
+fn State.book(edit self, calendar: Calendar, days: [Int] = []) {
+  for day in days { @booked_days.put(march(day), Moment.epoch()) }
+  _ = replan(edit self, calendar, calendar.today)
+}
+
+fn State.edith_on(self, day: Int, calendar: Calendar = on(1, "00:00")) -> Text {
+  @day_of("edith", march(day)).visits
+    .map(visit => match visit.cover {
+      :booked(it) => "{calendar.clock_time(it.start)} {it.helpers.join("+")}"
+      :uncovered(reason) => "{reason}"
+    })
+    .join(", ")
+}
+
+test "a helper who came once is familiar from then on, even in another week" {
+  var state = State {}
+  state.hire("bo")
+  state.enter_edith(`"max_helpers":2`)
+  state.book(on(1, "00:00"), [1])
+  state.hire("ann")
+  state.book(on(8, "00:00"), [8])
+  expect state.edith_on(8) == "07:00 bo, 19:00 bo"
+}
+
+test "the limit on different helpers starts again on Monday" {
+  var state = State {}
+  state.hire("ann", `{"days":["sat"],"from":"06:00","until":"22:00"}`)
+  state.hire("bo", `{"days":["sun","mon"],"from":"06:00","until":"22:00"}`)
+  state.enter_edith(`"max_helpers":1`)
+  state.book(on(1, "00:00"), [6, 7, 8])
+  expect [6, 7, 8].map(day => state.edith_on(day))
+    == ["07:00 ann, 19:00 ann", "helper_limit, helper_limit", "07:00 bo, 19:00 bo"]
+}
+
+test "an overnight gap is kept in real time when the clocks go forward" {
+  calendar = on(27, "00:00", tzdata.load("Europe/Berlin") else panic("that's a zone"))
+  var state = State {}
+  state.hire("ann")
+  state.enter_edith(
+    `"max_helpers":1,"gaps":[{"from":"pm","to":"am","overnight":true,"min_minutes":630,"max_minutes":660}]`
+  )
+  state.book(calendar, [27, 28])
+  expect state.edith_on(27, calendar) == "07:00 ann, 19:30 ann"
+  expect state.edith_on(28, calendar) == "07:30 ann, 19:30 ann"
+}
+
+test "a visit that's under way stays, and still sets the gap to the next" {
+  var state = State {}
+  state.hire("ann")
+  state.enter_edith(`"max_helpers":2`)
+  state.book(on(1, "00:00"), [1])
+  state.hire("ann", "")
+  state.hire("bo")
+  state.enter_edith(`"max_helpers":2,"gaps":[{"from":"am","to":"pm","min_minutes":750}]`)
+  state.book(on(1, "06:46"))
+  expect state.edith_on(1) == "07:00 ann, 20:00 bo"
+}
+
+test "nothing is booked sooner than a helper could get there" {
+  for (now, expected) in [("08:45", "09:00 ann, 19:00 ann"), ("08:46", "too_late, 19:00 ann")] {
+    var state = State {}
+    state.hire("ann")
+    state.enter_edith(`"max_helpers":1`)
+    state.book(on(1, now), [1])
+    expect state.edith_on(1) == expected
+  }
+}
+
+test "shifts that touch count as one" {
+  var state = State {}
+  state.hire("ann", `{"from":"07:10","until":"07:30"},{"from":"07:00","until":"07:10"}`)
+  state.enter_edith(`"max_helpers":1`)
+  state.book(on(1, "00:00"), [1])
+  expect state.edith_on(1) == "07:00 ann, no_helper_free"
+}

@@ -1,5 +1,6 @@
 // Times as people write them, on the agency's own clock.
 import json { Json }
+import settings
 import time
 import zone { LocalTime, Zone }
 import ./spacing { Minutes, Window }
@@ -47,6 +48,8 @@ pub data Calendar { zone: Zone, today: time.Date, now: Minutes }
 pub fn Calendar.new(zone: Zone, now: Moment) -> Calendar {
   Calendar { zone, today: zone.to_local(now).date, now: now.ms().ceil_div(60_000) }
 }
+
+pub fn agency_calendar(now: Moment) -> Calendar { Calendar(settings.Given<Zone>.get(), now) }
 
 // A time that the clocks show twice is the first of the two, and one that they skip is the moment
 // when they jump. So a later time on the clock is never an earlier one here.

@@ -4,7 +4,9 @@ import format
 import json { Json }
 import server/http { Created, Reply, Request, Response, Staff }
 import server/verbs { Verbs }
+import ./calendar { agency_calendar }
 import ./care { Helper }
+import ./reports { replan_and_report }
 import ./state { database }
 
 pub fn add_routes(edit router: http.Router<Text>) {
@@ -32,14 +34,14 @@ fn create(caller: Staff<Text>, request: Request, helper: Helper) -> Response {
   database.write(request, caller, (state, tx) => {
     id = tx.new_id()
     state.helpers.insert(id, helper)
-    Created(view(id, helper)).respond()
+    Created(replan_and_report(edit state, agency_calendar(tx.now), id)).respond()
   })
 }
 
 fn update(caller: Staff<Text>, request: Request, id: Str, helper: Helper) -> Response {
-  database.write(request, caller, (state, _) => {
+  database.write(request, caller, (state, tx) => {
     if not state.helpers.has(id) { fail error.not_found() }
     state.helpers.put(id, helper)
-    http.json_of(200, view(id, helper))
+    http.json_of(200, replan_and_report(edit state, agency_calendar(tx.now), id))
   })
 }

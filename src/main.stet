@@ -4,20 +4,29 @@
 import cores
 import settings
 import system
+import tzdata
+import zone { Zone }
 import server/auth
 import server/config
 import server/http
 import server/members
 import server/saved_state
 import ./accounts
+import ./days
 import ./helpers
 import ./people
 import ./state { admin_role, coordinator_role, database }
 
 fn add_routes(edit router: http.Router<Text>) {
   accounts.add_routes(edit router)
-  helpers.add_routes(edit router)
-  people.add_routes(edit router)
+
+  // One change may plan every booked day again, which takes a while in a large agency.
+  router.with(http.Options { cpu: 20s }, group => {
+    helpers.add_routes(edit group)
+    people.add_routes(edit group)
+    days.add_routes(edit group)
+  })
+
   router.health("/healthz", () => true)
 }
 
@@ -29,6 +38,11 @@ fn main() {
   system.private_file_modes()  // so that this machine's other users can't read what it saves
   host = settings.host("HOST") else "127.0.0.1"
   port = settings.port("PORT") else 8080
+  agency_zone = settings.parsed(
+    "TIME_ZONE",
+    name => tzdata.load(name),
+    "a zone such as Europe/Berlin",
+  ) else Zone.new_utc()
   http_config = http.Config {
     max_body: 65_536,
     staff_role: coordinator_role,
@@ -37,7 +51,7 @@ fn main() {
 
   // Check the settings first, since opening the data may upgrade it, and that can't be undone.
   http_config.validate(host)
-  with saved_state.Store = database.open() {
+  with saved_state.Store = database.open(), settings.Given = settings.give(agency_zone) {
     members.add_admin_from_env("ADMIN_NAME", "ADMIN_PASSWORD", database, role: admin_role)
     cores.each(config.core_count(port), _ => {
       http.serve(

@@ -1,7 +1,7 @@
 // These tests run the real server on a simulated network, disk and clock. Each begins on Monday
 // 2027-03-01, just after 09:00 UTC.
 import json
-import server/scenarios { TestClient, anonymous, as_user, kill, start }
+import server/scenarios { Reply, TestClient, anonymous, as_user, kill, start }
 
 with scenarios
 
@@ -74,7 +74,7 @@ test "a coordinator enters, edits and removes a person" {
     expect admin.put("/people/{edith}", person_json("Edith Ray", two_meals)).status() == 200
     expect admin.get("/people").text_at("people.0.name") == "Edith Ray"
     expect admin.get("/people/{edith}").int_at("gaps.0.max_minutes") == 240
-    expect admin.delete("/people/{edith}").status() == 204
+    expect admin.delete("/people/{edith}").status() == 200
     expect admin.get("/people/{edith}").status() == 404
   })
 }
@@ -97,5 +97,74 @@ test "a plan that could never be booked is refused" {
     expect admin.post("/people", person_json("Edith", two_meals, ["nobody"]))
       .contains("unknown_helper")
     expect admin.get("/people").int_at("people.size") == 0
+  })
+}
+
+const tuesday = "2027-03-02"
+
+// The booked visits of a report in a line, such as "lunch 12:00 Ann+Bo".
+fn booked(reply: Reply) -> Text {
+  List
+    .filled_by(reply.int_at("booked.size"), i => {
+      helpers = List.filled_by(
+        reply.int_at("booked.{i}.helpers.size"),
+        j => reply.text_at("booked.{i}.helpers.{j}.name"),
+      )
+      "{reply.text_at("booked.{i}.visit")} {reply.text_at("booked.{i}.start")} {helpers.sorted().join("+")}"
+    })
+    .join(", ")
+}
+
+fn uncovered(reply: Reply) -> Text {
+  List
+    .filled_by(reply.int_at("uncovered.size"), i => {
+      "{reply.text_at("uncovered.{i}.visit")} {reply.text_at("uncovered.{i}.reason")}"
+    })
+    .join(", ")
+}
+
+test "a day is booked with the familiar helper, and booking it again changes nothing" {
+  with_server(() => {
+    admin = log_in("admin")
+    _ = add_helper(admin, "Ann")
+    bo = add_helper(admin, "Bo")
+    _ = add_person(admin, "Edith", two_meals, [bo])
+    expect admin.get("/days/{tuesday}").status() == 404
+
+    day = admin.put("/days/{tuesday}", "")
+    expect booked(day) == "breakfast 07:30 Bo, lunch 12:00 Bo" and uncovered(day) == ""
+    expect day.text_at("booked.0.end") == "08:00"
+      and day.json_at("booked.0.helpers.0.is_familiar") == "true"
+    expect admin.put("/days/{tuesday}", "").body == day.body
+    expect admin.get("/days/{tuesday}").body == day.body
+  })
+}
+
+test "only the next two weeks can be booked, by the agency's own clock" {
+  scenarios.run(main, settings: admin_settings + ["TIME_ZONE=Pacific/Honolulu"], () => {
+    admin = log_in("admin")
+    dates = ["2027-02-27", "2027-02-28", "2027-03-13", "2027-03-14", "9999-12-31"]
+    expect dates.map(date => admin.put("/days/{date}", "").status()) == [400, 200, 200, 400, 400]
+  })
+}
+
+test "booked days follow each change to a helper or a person, and the reply says how" {
+  with_server(() => {
+    admin = log_in("admin")
+    _ = admin.put("/days/{tuesday}", "")
+    added = admin.post("/people", person_json("Edith", two_meals))
+    expect uncovered(added) == "breakfast no_helper_free, lunch no_helper_free"
+
+    hired = admin.post("/helpers", helper_json("Ann", until: "10:00"))
+    expect booked(hired) == "breakfast 07:30 Ann" and uncovered(hired) == ""
+    expect hired.json_at("booked.0.helpers.0.is_familiar") == "false"
+    expect uncovered(admin.get("/uncovered")) == "lunch no_helper_free"
+    expect booked(admin.put("/helpers/{hired.text_at("id")}", helper_json("Ann")))
+      == "lunch 12:00 Ann"
+
+    later = person_json("Edith", two_meals.replace("07:00", "08:00"))
+    expect booked(admin.put("/people/{added.text_at("id")}", later)) == "breakfast 08:00 Ann"
+    _ = admin.delete("/people/{added.text_at("id")}")
+    expect booked(admin.get("/days/{tuesday}")) == ""
   })
 }

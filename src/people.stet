@@ -4,7 +4,9 @@ import format
 import json { Json }
 import server/http { Created, Reply, Request, Response, Staff }
 import server/verbs { Verbs }
+import ./calendar { agency_calendar }
 import ./care { Person }
+import ./reports { replan_and_report }
 import ./state { State, database }
 
 pub fn add_routes(edit router: http.Router<Text>) {
@@ -45,23 +47,23 @@ fn create(caller: Staff<Text>, request: Request, person: Person) -> Response {
     check_person(state, person)
     id = tx.new_id()
     state.people.insert(id, person)
-    Created(view(id, person)).respond()
+    Created(replan_and_report(edit state, agency_calendar(tx.now), id)).respond()
   })
 }
 
 fn update(caller: Staff<Text>, request: Request, id: Str, person: Person) -> Response {
-  database.write(request, caller, (state, _) => {
+  database.write(request, caller, (state, tx) => {
     if not state.people.has(id) { fail error.not_found() }
     check_person(state, person)
     state.people.put(id, person)
-    http.json_of(200, view(id, person))
+    http.json_of(200, replan_and_report(edit state, agency_calendar(tx.now), id))
   })
 }
 
 fn remove(caller: Staff<Text>, request: Request, id: Str) -> Response {
-  database.write(request, caller, (state, _) => {
+  database.write(request, caller, (state, tx) => {
     if not state.people.has(id) { fail error.not_found() }
     state.remove_person(id)
-    http.empty(204)
+    http.json_of(200, replan_and_report(edit state, agency_calendar(tx.now), id))
   })
 }

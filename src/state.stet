@@ -1,4 +1,5 @@
 // The stored data, and the rules that every change to it has to pass.
+import error
 import time { Date }
 import server/saved_state { Tx }
 import server/store
@@ -47,6 +48,17 @@ pub fn State.helpers_before(self, person_id: Str, date: Date) -> List<Text> {
     .under(person_id)
     .to_list()
     .filter_map((((_, helper), first)) => if first < date { helper } else { none })
+}
+
+pub fn State.has_come_before(self, person_id: Str, helper_id: Str, date: Date) -> Bool {
+  @first_visits.get((person_id, helper_id)) is some(first) and first < date
+}
+
+// An empty list would look like a day on which nobody needs a visit.
+pub fn State.check_booked(self, date: Date) {
+  if not @booked_days.has(date) {
+    fail error.new(404, "that day hasn't been booked", code: "not_booked")
+  }
 }
 
 // Call this once a day is planned, and then for each later day in order.

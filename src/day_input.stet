@@ -9,7 +9,7 @@ import ./hints { Hints, HomeHints, VisitHint }
 import ./home { Booking, Home, Team, Visit }
 import ./rota { Rota }
 import ./round { Round, Span, Stop, TimedStop }
-import ./schedule { DayVisit, PersonDay, Staffing }
+import ./schedule { Absence, DayVisit, PersonDay, Staffing }
 import ./spacing { Link, Minutes, Window }
 import ./state { State }
 
@@ -28,7 +28,8 @@ pub fn read_day(state: State, calendar: Calendar, date: Date) -> DayInput {
   helper_ids = state.helpers.all().keys()
   var numbers = Map<Text, Size>()
   for number, id in helper_ids { numbers[id] = number }
-  day = Day { calendar, date, numbers }
+  absences = state.absences_after(calendar.midnight(date)).map(((_, absence)) => absence)
+  day = Day { calendar, date, numbers, absences: absences.group_by(it => copy it.helper) }
 
   var people = List<PersonInput>(), homes = List<Home>(), hints = List<HomeHints>()
   var last_stops: List<TimedStop?> = List.filled(helper_ids.size, none)
@@ -44,13 +45,19 @@ pub fn read_day(state: State, calendar: Calendar, date: Date) -> DayInput {
 
   rounds = state.helpers.all().map(row => {
     helper = row.value()
-    Round(helper.skills, day.off_shift(helper), last_stops[day.number(row.key())])
+    absent = day.absences_of(row.key()).map(it => Span { start: it.from, end: it.until })
+    Round(helper.skills, day.off_shift(helper) + absent, last_stops[day.number(row.key())])
   })
 
   DayInput { rota: Rota(homes, rounds), hints: Hints { homes: hints }, people, helper_ids }
 }
 
-data Day { calendar: Calendar, date: Date, numbers: Map<Text, Size> }
+data Day {
+  calendar: Calendar,
+  date: Date,
+  numbers: Map<Text, Size>,
+  absences: Map<Text, List<Absence>>,
+}
 
 fn Day.number(self, helper_id: Str) -> Size {
   @numbers.get(helper_id) else panic("helpers are never removed")
@@ -60,12 +67,19 @@ fn Day.numbers_of(self, helper_ids: [Text]) -> List<Size> {
   Set.of(helper_ids.map(id => @number(id))).keys()
 }
 
-// A visit is under way from when its helpers have to set out.
+fn Day.absences_of(self, helper_id: Str) -> List<Absence> { @absences.get(helper_id) else [] }
+
+// A visit is under way from when its helpers have to set out. But if one of them turns out to have
+// been absent for any of it, it wasn't made, and is planned again.
 fn Day.person_input(self, id: Str, person: Person, stored: PersonDay) -> PersonInput {
   earliest_arrival = @calendar.now
     + if @date == @calendar.today { person.travel_minutes } else { 0 }
-  under_way =
-    stored.visits.filter(visit => visit.staffing() is some(it) and it.start < earliest_arrival)
+  under_way = stored.visits.filter(visit => {
+    visit.staffing() is some(it)
+      and it.start < earliest_arrival
+      and not it.helpers.any(helper => @absences_of(helper).any(absence => absence.prevents(visit)))
+  })
+
   needs = person.visits.filter(
     need => need.is_due(@date) and not under_way.any(it => it.name == need.name)
   )

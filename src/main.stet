@@ -11,6 +11,7 @@ import server/config
 import server/http
 import server/members
 import server/saved_state
+import ./absences
 import ./accounts
 import ./days
 import ./helpers
@@ -24,6 +25,7 @@ fn add_routes(edit router: http.Router<Text>) {
   router.with(http.Options { cpu: 20s }, group => {
     helpers.add_routes(edit group)
     people.add_routes(edit group)
+    absences.add_routes(edit group)
     days.add_routes(edit group)
   })
 

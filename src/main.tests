@@ -1,7 +1,7 @@
 // These tests run the real server on a simulated network, disk and clock. Each begins on Monday
 // 2027-03-01, just after 09:00 UTC.
 import json
-import server/scenarios { Reply, TestClient, anonymous, as_user, kill, start }
+import server/scenarios { Reply, TestClient, anonymous, as_user, kill, start, wait }
 
 with scenarios
 
@@ -166,5 +166,101 @@ test "booked days follow each change to a helper or a person, and the reply says
     expect booked(admin.put("/people/{added.text_at("id")}", later)) == "breakfast 08:00 Ann"
     _ = admin.delete("/people/{added.text_at("id")}")
     expect booked(admin.get("/days/{tuesday}")) == ""
+  })
+}
+
+fn absence_json(helper: Str, from: Str, until: Str) -> Text {
+  json.object().put("helper", helper).put("from", from).put("until", until).finish()
+}
+
+fn absent_on_tuesday(
+  admin: TestClient,
+  helper: Str,
+  from: Str = "00:00",
+  until: Str = "23:59",
+) -> Reply {
+  admin.post("/absences", absence_json(helper, "{tuesday}T{from}", "{tuesday}T{until}"))
+}
+
+test "an absence is covered by a familiar helper, then by a stranger, and then not at all" {
+  with_server(() => {
+    admin = log_in("admin")
+    (cy, ann) = (add_helper(admin, "Cy"), add_helper(admin, "Ann"))
+    bo = add_helper(admin, "Bo", from: "08:15")
+    _ = add_person(admin, "Edith", two_meals, [ann, bo])
+    expect booked(admin.put("/days/{tuesday}", "")) == "breakfast 07:30 Ann, lunch 12:00 Ann"
+
+    first = absent_on_tuesday(admin, ann)
+    expect booked(first) == "breakfast 08:15 Bo, lunch 12:00 Bo"
+    expect booked(absent_on_tuesday(admin, bo, from: "12:29")) == "lunch 12:00 Cy"
+    expect uncovered(absent_on_tuesday(admin, cy)) == "lunch no_helper_free"
+    expect admin.get("/absences").int_at("absences.size") == 3
+
+    expect booked(admin.delete("/absences/{first.text_at("id")}")) == "lunch 12:00 Ann"
+    expect uncovered(admin.get("/uncovered")) == ""
+  })
+}
+
+const hoisted_bath = """
+  "visits": [
+    \{"name": "bath", "care": "bathing", "minutes": 60, "earliest": "10:00", "latest": "11:00", "helpers": 2}
+  ]
+  """
+
+test "a two-person visit is never left with one helper" {
+  with_server(() => {
+    admin = log_in("admin")
+    (ann, _) = (add_helper(admin, "Ann"), add_helper(admin, "Bo"))
+    cy = add_helper(admin, "Cy", from: "10:40")
+    _ = add_person(admin, "Edith", hoisted_bath)
+    expect booked(admin.put("/days/{tuesday}", "")) == "bath 10:00 Ann+Bo"
+    expect booked(absent_on_tuesday(admin, ann, from: "10:59")) == "bath 10:40 Bo+Cy"
+    expect uncovered(absent_on_tuesday(admin, cy, from: "11:39")) == "bath no_helper_free"
+    expect booked(admin.get("/days/{tuesday}")) == ""
+  })
+}
+
+test "a visit that an absent helper never made is made later, or listed as missed" {
+  with_server(() => {
+    admin = log_in("admin")
+    ann = add_helper(admin, "Ann")
+    _ = add_person(admin, "Edith", two_meals, [ann])
+    bo = add_helper(admin, "Bo")
+    _ = admin.put("/days/{tuesday}", "")
+
+    wait(22h + 44m)  // It's just after 07:44, and Ann hasn't come.
+    expect booked(absent_on_tuesday(admin, ann)) == "breakfast 08:00 Bo, lunch 12:00 Bo"
+    wait(2h)
+    expect uncovered(absent_on_tuesday(admin, bo, from: "10:00")) == "lunch no_helper_free"
+    expect uncovered(absent_on_tuesday(admin, bo, until: "10:00")) == "breakfast too_late"
+  })
+}
+
+test "a helper who never came on the first day is a stranger on the second" {
+  with_server(() => {
+    admin = log_in("admin")
+    ann = add_helper(admin, "Ann")
+    _ = add_person(admin, "Edith", two_meals)
+    _ = admin.put("/days/{tuesday}", "")
+    _ = admin.put("/days/2027-03-03", "")
+    _ = add_helper(admin, "Bo")
+    _ = absent_on_tuesday(admin, ann)
+    expect booked(admin.get("/days/2027-03-03")) == "breakfast 07:30 Bo, lunch 12:00 Bo"
+  })
+}
+
+test "an absence has to be a known helper's, from today on" {
+  with_server(() => {
+    admin = log_in("admin")
+    ann = add_helper(admin, "Ann")
+    expect absent_on_tuesday(admin, "nobody").status() == 400
+    expect absent_on_tuesday(admin, ann, "10:00", "10:00").status() == 400
+    expect admin.post("/absences", absence_json(ann, "2027-02-28T23:59", "2027-03-02T00:00"))
+        .status()
+      == 400
+    expect admin.post("/absences", absence_json(ann, "2027-03-01T00:00", "9999-12-31T23:59"))
+        .status()
+      == 201
+    expect admin.get("/absences").text_at("absences.0.until") == "9999-12-31T23:59:00"
   })
 }

@@ -1,4 +1,4 @@
-// What is stored about a day once it has been booked.
+// What is stored about particular dates: the visits of a booked day, and helpers' absences.
 import ./care { Care, TeamSize, VisitLength, VisitName }
 import ./planner { Reason }
 import ./spacing { Minutes, Window }
@@ -32,4 +32,14 @@ pub fn PersonDay.visit(self, name: Str) -> read DayVisit? {
 // The ids of the helpers who are booked. One may come more than once.
 pub fn PersonDay.helpers(self) -> List<Text> {
   @visits.flat_map(visit => visit.staffing()?.helpers else [])
+}
+
+pub data Absence { helper: Text, from: Minutes, until: Minutes } where from < until
+
+// Whether this keeps one of the visit's helpers from any part of it.
+pub fn Absence.prevents(self, visit: DayVisit) -> Bool {
+  visit.staffing() is some(it)
+    and it.helpers.has(@helper)
+    and @from < it.start + visit.minutes
+    and it.start < @until
 }

@@ -4,7 +4,8 @@ import time { Date }
 import server/saved_state { Tx }
 import server/store
 import ./care { Helper, Person }
-import ./schedule { PersonDay }
+import ./schedule { Absence, PersonDay }
+import ./spacing { Minutes }
 
 // An account with a lower role sees only what a coordinator has linked it to.
 pub const coordinator_role = 1
@@ -15,9 +16,16 @@ pub const admin_role = 2
 pub const max_helpers = 1_000
 pub const max_people = 1_000
 
+pub data AbsenceIndexes { until: store.Index<Minutes> }
+
+pub AbsenceIndexes is store.Indexes<Text, Absence> {
+  fn add_keys(edit self, _id: Text, absence: Absence) { @until.add(absence.until) }
+}
+
 pub type State {
   pub helpers: store.Table<Text, Helper> = store.Table(),
   pub people: store.Table<Text, Person> = store.Table(),
+  pub absences: store.Table<Text, Absence, store.InMemory, AbsenceIndexes> = store.Table(),
   pub booked_days: store.Table<Date, Moment> = store.Table(),  // and when each was first booked
   pub visits: store.Table<(Text, Date), PersonDay> = store.Table(),  // by person
 
@@ -28,6 +36,11 @@ pub type State {
 pub State is store.Tables
 
 pub const database = saved_state.Database<State>.new()
+
+// The absences that aren't over by then, with their ids.
+pub fn State.absences_after(self, at: Minutes) -> List<(Text, Absence)> {
+  @absences.all_by(it => it.until).after(at).to_list()
+}
 
 pub fn State.day_of(self, person_id: Str, date: Date) -> PersonDay {
   @visits.get((person_id, date)) else PersonDay {}
@@ -85,10 +98,11 @@ pub State is saved_state.Stored {
 
   fn rules(before: State, after: State, edit tx: Tx) {
     // A new table won't compile until it's listed here.
-    State { helpers, people, booked_days, visits, first_visits: _ } = after
+    State { helpers, people, absences, booked_days, visits, first_visits: _ } = after
 
     is_unchanged = helpers.all_changes(before.helpers, (_, _, _) => false)
       and people.all_changes(before.people, (_, _, _) => false)
+      and absences.all_changes(before.absences, (_, _, _) => false)
       and booked_days.all_changes(before.booked_days, (_, _, _) => false)
       and visits.all_changes(before.visits, (_, _, _) => false)
     tx.guard_rule(

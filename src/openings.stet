@@ -27,17 +27,54 @@ pub fn best_opening(rota: Rota, id: VisitId, wish: Wish, max_strangers: Int = 2)
     }
   }
 
-  home = rota.homes[id.home]
+  fewest_strangers(rota, scope_for(rota, id), wish, max_strangers)
+}
+
+// The same, but only of the openings that leave room for the person's other visits.
+pub fn best_opening_in_room(
+  rota: Rota,
+  id: VisitId,
+  wish: Wish,
+  max_strangers: Int = 2,
+) -> Booking? {
+  require rota.has(id), max_strangers >= 0
+  claim if result is some(best) { rota.is_opening(id, best) }
+
   scope = scope_for(rota, id)
+  fewest_strangers(
+    rota,
+    Scope { ..scope, window: scope.window.overlap(wish.room) },
+    wish,
+    max_strangers,
+  )
+}
+
+fn fewest_strangers(rota: Rota, scope: Scope, wish: Wish, max_strangers: Int) -> Booking? {
+  require rota.has(scope.id), max_strangers >= 0
+  claim if result is some(best) {
+    is_in_scope(rota, scope, best.team, best.start)
+      and rota.homes[scope.id.home].strangers_in(best.team) <= max_strangers
+  }
+
+  claim every team: Team, start: Minutes {
+    if is_in_scope(rota, scope, team, start)
+        and rota.homes[scope.id.home].strangers_in(team) <= max_strangers {
+      result is some(best)
+        and rota.homes[scope.id.home].strangers_in(best.team)
+          <= rota.homes[scope.id.home].strangers_in(team)
+    }
+  }
+
+  home = rota.homes[scope.id.home]
   if scope.window.is_empty() { return none }
 
   familiar = candidates(rota, scope, home.familiar, wish)
   if first_opening(rota, scope, familiar, familiar, wish) is some(found) { return found }
   if max_strangers == 0 { return none }
 
-  is_pair = rota.visit(id).team_size == 2
+  is_pair = rota.visit(scope.id).team_size == 2
   if is_pair and max_strangers == 1 and familiar.is_empty() { return none }
-  everyone = candidates(rota, scope, all_helpers(rota), wish)
+  everyone = candidates(rota, scope, rota.helpers(), wish)
   if is_pair {
     if first_opening(rota, scope, familiar, everyone, wish) is some(found) { return found }
 
@@ -60,19 +97,13 @@ pub fn has_opening_beyond_limit(rota: Rota, id: VisitId) -> Bool {
   window = rota.homes[id.home].window_for(id.visit)
   scope = Scope { id, window, faces: [], spare_places: 2 }
   wish = Wish { start: window.earliest, room: window }
-  everyone = candidates(rota, scope, all_helpers(rota), wish)
+  everyone = candidates(rota, scope, rota.helpers(), wish)
   first_opening(rota, scope, everyone, everyone, wish) is not none
 }
 
 // What one search may choose from: a start in `window`, and up to `spare_places` helpers who aren't
 // among `faces`.
 data Scope { id: VisitId, window: Window, faces: List<Size>, spare_places: Int }
-
-fn all_helpers(rota: Rota) -> List<Size> {
-  claim every helper in 0..rota.rounds.size { result.has(helper) }
-
-  List.filled_by(rota.rounds.size, helper => helper)
-}
 
 // Whether the person and the whole team could all be there from `start`.
 spec fn can_meet(rota: Rota, id: VisitId, team: Team, start: Minutes) -> Bool {
@@ -187,7 +218,6 @@ fn drawbacks(rota: Rota, scope: Scope, helper: Size, wish: Wish) -> Int {
     not comes_today and not home.familiar.has(helper),
     is_new_this_week and not wish.regulars.has(helper),
     is_new_this_week,
-    first_start(rota, scope.id, alone, wish.room) is none,
     first_start(rota, scope.id, alone, Window.at(wish.start)) is none,
   ] {
     rank = rank * 2 + if is_so { 1 } else { 0 }

@@ -1,9 +1,10 @@
 // Plans a day. Booking it for the first time and repairing it are the same job: keep each booking
 // that still fits, and find the other visits the best openings that are left.
+import ./hints { Hints }
 import ./home { Booking }
+import ./making_room { book_in_room, make_room }
 import ./openings { best_opening, has_opening_beyond_limit }
 import ./rota { Rota, VisitId }
-import ./hints { Hints }
 
 // Books the visits of a rota that has none booked yet.
 pub fn plan(edit rota: Rota, hints: Hints) {
@@ -17,13 +18,15 @@ pub fn plan(edit rota: Rota, hints: Hints) {
   }
 
   // Helpers go to the people who know them before they're offered to anyone as strangers.
-  for id in order {
-    if rota.booking(id) is not none { continue }
-    if best_opening(rota, id, hints.wish(rota, id), max_strangers: 0) is some(found) {
-      rota.book(id, found)
+  for max_strangers in [0, 2] {
+    for id in order {
+      if rota.booking(id) is none {
+        _ = book_in_room(edit rota, id, hints.wish(rota, id), max_strangers)
+      }
     }
   }
 
+  make_room(edit rota, hints)
   settle(edit rota, hints)
 }
 

@@ -47,3 +47,28 @@ test "an uncovered visit has a reason" {
   overlapping = planned([home_with([meal(0, 0), meal(10, 29)])], [working(0, 99), working(0, 99)])
   expect why_uncovered(overlapping, second) == :no_time_between_visits
 }
+
+test "a person's visits all move, so that the one that lost its helper keeps its gaps" {
+  home = home_with([meal(0, 200), meal(0, 300), meal(0, 400)], links: [
+    gap(0, 1, 70, 70),
+    gap(1, 2, 70, 70),
+  ])
+  repaired =
+    planned([home], [working(0, 200), working(230, 400)], was: [[by(0, 0), by(0, 100), by(0, 200)]])
+  expect bookings(repaired) == [by(0, 30), by(0, 130), by(1, 230)]
+}
+
+test "someone else's visit moves to make room, but never loses its helper" {
+  was: List<List<Booking?>> = [[by(0, 0)], [none]]
+  flexible = planned([home_with([meal(0, 100)]), home_with([meal(0, 0)])], [working(0, 200)], was)
+  expect bookings(flexible) == [by(0, 40), by(0, 0)]
+
+  fixed = planned([home_with([meal(0, 39)]), home_with([meal(0, 0)])], [working(0, 200)], was)
+  expect bookings(fixed) == [by(0, 0), none]
+}
+
+test "a familiar helper's opening isn't taken if it would cost the next visit its cover" {
+  home = home_with([meal(0, 150), meal(150, 300)], familiar: [0], links: [gap(0, 1, 60, 70)])
+  rota = planned([home], [working(0, 30), working(110, 140), working(200, 230)])
+  expect bookings(rota) == [by(1, 110), by(2, 200)]
+}

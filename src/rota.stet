@@ -63,6 +63,12 @@ pub fn Rota.has(self, id: VisitId) -> Bool {
   id.home < @homes.size and id.visit < @homes[id.home].visits.size
 }
 
+pub fn Rota.helpers(self) -> List<Size> {
+  claim every helper in 0..@rounds.size { result.has(helper) }
+
+  List.filled_by(@rounds.size, helper => helper)
+}
+
 pub fn Rota.visit(self, id: VisitId) -> Visit { @homes[id.home].visits[id.visit] }
 
 pub fn Rota.booking(self, id: VisitId) -> Booking? { @homes[id.home].bookings[id.visit] }

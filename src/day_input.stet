@@ -5,7 +5,7 @@
 import time { Date }
 import ./calendar { Calendar, ClockTime, day_after, day_before, weekday_of }
 import ./care { Helper, Need, Person }
-import ./hints { Hints, HomeHints, VisitHint }
+import ./hints { Hints, HomeHints }
 import ./home { Booking, Home, Team, Visit }
 import ./rota { Rota }
 import ./round { Round, Span, Stop, TimedStop }
@@ -39,7 +39,7 @@ pub fn read_day(state: State, calendar: Calendar, date: Date) -> DayInput {
     input = day.person_input(id, person, stored)
     day.note_last_stops(edit last_stops, homes.size, person, yesterday.visits + input.under_way)
     homes.push(day.home(state, person, input, yesterday))
-    hints.push(day.hints(state, person, input, stored))
+    hints.push(day.hints(state, input, stored))
     people.push(input)
   }
 
@@ -107,7 +107,7 @@ fn Day.home(self, state: State, person: Person, input: PersonInput, yesterday: P
   visits = input.needs.map(need => Visit {
     care: need.care,
     length: need.minutes,
-    window: @window(person, need, input, yesterday),
+    window: @before_tomorrow(person, need, @window(person, need, input, yesterday)),
     team_size: need.helpers,
   })
 
@@ -166,27 +166,31 @@ fn Day.window(
   window
 }
 
-fn Day.hints(
-  self,
-  state: State,
-  person: Person,
-  input: PersonInput,
-  stored: PersonDay,
-) -> HomeHints {
-  rooms = person.room_on(weekday_of(@date)) else panic("a plan with a flaw is never saved")
-  visits = input.needs.map(need => {
-    at = person.visits.find_where(it => it.name == need.name) else panic("a need is in its plan")
+// Returns the part of `window` that lets tomorrow's visits keep their overnight gaps. If no part
+// does, today's visit goes ahead, and there's a night in which to help with tomorrow's.
+fn Day.before_tomorrow(self, person: Person, need: Need, window: Window) -> Window {
+  tomorrow = day_after(@date)
+  var narrow = window
+  for gap in person.gaps {
+    if not gap.overnight or gap.from != need.name { continue }
+    next = person.visits.find_where(it => it.name == gap.to and it.is_due(tomorrow)) else continue
+    rooms = person.room_on(weekday_of(tomorrow)) else panic("a plan with a flaw is never saved")
     (earliest, latest) =
-      (ClockTime { minutes: rooms[at].earliest }, ClockTime { minutes: rooms[at].latest })
-    VisitHint {
-      room: @calendar.window(@date, earliest, latest),
-      was: stored.visit(need.name)?.staffing().map(staffing => @booking(staffing)),
-    }
-  })
+      (ClockTime { minutes: rooms[next].earliest }, ClockTime { minutes: rooms[next].latest })
+    narrow =
+      narrow.preceding(@calendar.window(tomorrow, earliest, latest), need.minutes, gap.pause())
+  }
 
+  if narrow.is_empty() { window } else { narrow }
+}
+
+fn Day.hints(self, state: State, input: PersonInput, stored: PersonDay) -> HomeHints {
+  was = input.needs.map(
+    need => stored.visit(need.name)?.staffing().map(staffing => @booking(staffing))
+  )
   sunday = @date.monday().plus_days(6) else panic("a booked day is near today")
   HomeHints {
-    visits,
+    was,
     regulars: @numbers_of(state.helpers_between(input.id, day_after(@date), sunday)),
   }
 }

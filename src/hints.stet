@@ -5,15 +5,13 @@ import ./openings { Wish }
 import ./rota { Rota, VisitId }
 import ./spacing { Window }
 
-// `room` has the starts that leave room for tomorrow's visits, and `was` is the last booking.
-pub data VisitHint { room: Window, was: Booking? = none }
-
-// `regulars` are the helpers who are booked for this person later in the week.
-pub data HomeHints { visits: List<VisitHint>, regulars: List<Size> = [] }
+// `was` has each visit's last booking, and `regulars` are the helpers who are booked for this
+// person later in the week.
+pub data HomeHints { was: List<Booking?>, regulars: List<Size> = [] }
 
 pub data Hints { homes: List<HomeHints> }
 
-pub fn Hints.of(self, id: VisitId) -> VisitHint { @homes[id.home].visits[id.visit] }
+pub fn Hints.was(self, id: VisitId) -> Booking? { @homes[id.home].was[id.visit] }
 
 // Returns every visit. Those that were promised come first, then those that need two helpers, and
 // then those that can wait the least.
@@ -39,14 +37,14 @@ pub fn Hints.in_order(self, rota: Rota) -> List<VisitId> {
     }
   }
 
-  ids.sort_by(id => (@of(id).was is none, -rota.visit(id).team_size, rota.visit(id).window.latest))
+  ids.sort_by(id => (@was(id) is none, -rota.visit(id).team_size, rota.visit(id).window.latest))
   ids
 }
 
 // A visit would like to stay as it was, or else to be as early as leaves room for the others.
 pub fn Hints.wish(self, rota: Rota, id: VisitId) -> Wish {
-  room = @room(rota, id)
-  was = rota.booking(id) else @of(id).was
+  room = room_for(rota, id)
+  was = rota.booking(id) else @was(id)
   Wish {
     start: was?.start else room.earliest,
     room,
@@ -56,16 +54,14 @@ pub fn Hints.wish(self, rota: Rota, id: VisitId) -> Wish {
 }
 
 // Returns the starts that leave room for the person's visits that are still to be booked.
-fn Hints.room(self, rota: Rota, id: VisitId) -> Window {
+fn room_for(rota: Rota, id: VisitId) -> Window {
   home = rota.homes[id.home]
   windows = List.filled_by(home.visits.size, visit => {
     if visit != id.visit and home.bookings[visit] is some(booking) {
-      return Window.at(booking.start)
+      Window.at(booking.start)
+    } else {
+      home.visits[visit].window
     }
-
-    window = home.visits[visit].window
-    preferred = window.overlap(@homes[id.home].visits[visit].room)
-    if preferred.is_empty() { window } else { preferred }
   })
 
   // A visit that can't be booked at all needs no room.

@@ -14,7 +14,7 @@ pub fn plan(edit rota: Rota, hints: Hints) {
 
   order = hints.in_order(rota)
   for id in order {
-    if hints.of(id).was is some(booking) { _ = rota.try_book(id, booking) }
+    if hints.was(id) is some(booking) { _ = rota.try_book(id, booking) }
   }
 
   // Helpers go to the people who know them before they're offered to anyone as strangers.

@@ -66,8 +66,8 @@ test "an overnight gap is kept in real time when the clocks go forward" {
     `"max_helpers":1,"gaps":[{"from":"pm","to":"am","overnight":true,"min_minutes":630,"max_minutes":660}]`
   )
   state.book(calendar, [27, 28])
-  expect state.edith_on(27, calendar) == "07:00 ann, 19:30 ann"
-  expect state.edith_on(28, calendar) == "07:30 ann, 19:30 ann"
+  expect state.edith_on(27, calendar) == "07:00 ann, 19:00 ann"
+  expect state.edith_on(28, calendar) == "07:00 ann, 19:30 ann"
 }
 
 test "a visit that's under way stays, and still sets the gap to the next" {
@@ -98,4 +98,16 @@ test "shifts that touch count as one" {
   state.enter_edith(`"max_helpers":1`)
   state.book(on(1, "00:00"), [1])
   expect state.edith_on(1) == "07:00 ann, no_helper_free"
+}
+
+test "a familiar helper's evening isn't an opening if no morning visit could then keep the gap" {
+  var state = State {}
+  state.hire("ann", `{"from":"06:00","until":"19:30"}`)
+  state.hire("bo")
+  state.enter_edith(
+    `"max_helpers":2,"familiar":["ann"],"gaps":[{"from":"pm","to":"am","overnight":true,"max_minutes":660}]`
+  )
+  state.book(on(1, "00:00"), [1, 2])
+  expect state.edith_on(1) == "07:00 ann, 19:30 bo"
+  expect state.edith_on(2).starts_with("07:00 ann")
 }

@@ -1,5 +1,5 @@
 // Small days for the planner's tests. Times are minutes after midnight.
-import ./hints { Hints, HomeHints, VisitHint }
+import ./hints { Hints, HomeHints }
 import ./home { Booking, Home, Team, Visit }
 import ./round { Round, Span }
 import ./spacing { Link, Minutes, Pause, Window }
@@ -45,10 +45,7 @@ pub fn by_pair(lead: Size, partner: Size, start: Minutes) -> Booking {
 pub fn hints_for(homes: [Home], was: [List<Booking?>] = []) -> Hints {
   Hints {
     homes: List.filled_by(homes.size, at => HomeHints {
-      visits: List.filled_by(homes[at].visits.size, visit => VisitHint {
-        room: homes[at].visits[visit].window,
-        was: if was.is_empty() { none } else { was[at][visit] },
-      }),
+      was: if was.is_empty() { homes[at].bookings } else { was[at] },
     }),
   }
 }

@@ -104,11 +104,15 @@ fn Day.note_last_stops(
 }
 
 fn Day.home(self, state: State, person: Person, input: PersonInput, yesterday: PersonDay) -> Home {
-  visits = input.needs.map(need => Visit {
-    care: need.care,
-    length: need.minutes,
-    window: @before_tomorrow(person, need, @window(person, need, input, yesterday)),
-    team_size: need.helpers,
+  (stored, next_day) = (state.day_of(input.id, @date), state.day_of(input.id, day_after(@date)))
+  visits = input.needs.map(need => {
+    var window = @before_tomorrow(person, need, @window(person, need, input, yesterday), next_day)
+    if stored.pinned_start(need.name, @calendar.window(@date, need.earliest, need.latest))
+        is some(start) {
+      window = window.overlap(Window.at(start))
+    }
+
+    Visit { care: need.care, length: need.minutes, window, team_size: need.helpers }
   })
 
   links = person.gaps.filter_map(gap => {
@@ -168,7 +172,13 @@ fn Day.window(
 
 // Returns the part of `window` that lets tomorrow's visits keep their overnight gaps. If no part
 // does, today's visit goes ahead, and there's a night in which to help with tomorrow's.
-fn Day.before_tomorrow(self, person: Person, need: Need, window: Window) -> Window {
+fn Day.before_tomorrow(
+  self,
+  person: Person,
+  need: Need,
+  window: Window,
+  next_day: PersonDay,
+) -> Window {
   tomorrow = day_after(@date)
   var narrow = window
   for gap in person.gaps {
@@ -177,8 +187,9 @@ fn Day.before_tomorrow(self, person: Person, need: Need, window: Window) -> Wind
     rooms = person.room_on(weekday_of(tomorrow)) else panic("a plan with a flaw is never saved")
     (earliest, latest) =
       (ClockTime { minutes: rooms[next].earliest }, ClockTime { minutes: rooms[next].latest })
-    narrow =
-      narrow.preceding(@calendar.window(tomorrow, earliest, latest), need.minutes, gap.pause())
+    var room = @calendar.window(tomorrow, earliest, latest)
+    if next_day.pinned_start(gap.to, room) is some(start) { room = Window.at(start) }
+    narrow = narrow.preceding(room, need.minutes, gap.pause())
   }
 
   if narrow.is_empty() { window } else { narrow }

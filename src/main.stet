@@ -15,6 +15,7 @@ import ./absences
 import ./accounts
 import ./days
 import ./helpers
+import ./moves
 import ./people
 import ./state { admin_role, coordinator_role, database }
 
@@ -27,6 +28,7 @@ fn add_routes(edit router: http.Router<Text>) {
     people.add_routes(edit group)
     absences.add_routes(edit group)
     days.add_routes(edit group)
+    moves.add_routes(edit group)
   })
 
   router.health("/healthz", () => true)

@@ -264,3 +264,74 @@ test "an absence has to be a known helper's, from today on" {
     expect admin.get("/absences").text_at("absences.0.until") == "9999-12-31T23:59:00"
   })
 }
+
+fn move(admin: TestClient, person: Str, visit: Str, to: Str, date: Str = tuesday) -> Reply {
+  admin.put(
+    "/people/{person}/days/{date}/visits/{visit}/start",
+    json.object().put("start", to).finish(),
+  )
+}
+
+fn is_refused(reply: Reply, code: Str) -> Bool { reply.status() == 409 and reply.contains(code) }
+
+test "moving a visit takes the next one along, as far as its gap needs" {
+  with_server(() => {
+    admin = log_in("admin")
+    _ = add_helper(admin, "Ann")
+    edith = add_person(admin, "Edith", two_meals)
+    _ = admin.put("/days/{tuesday}", "")
+    expect booked(move(admin, edith, "breakfast", "08:30")) == "breakfast 08:30 Ann"
+    expect booked(move(admin, edith, "breakfast", "09:00"))
+      == "breakfast 09:00 Ann, lunch 12:30 Ann"
+
+    // Breakfast is pinned, so lunch can't pull it back until it's released.
+    expect is_refused(move(admin, edith, "lunch", "12:00"), "no_time_between_visits")
+    expect booked(admin.delete("/people/{edith}/days/{tuesday}/visits/breakfast/start")) == ""
+    expect booked(move(admin, edith, "lunch", "12:00")) == "breakfast 08:30 Ann, lunch 12:00 Ann"
+  })
+}
+
+test "a move that would break a gap or uncover a visit is refused, and changes nothing" {
+  with_server(() => {
+    admin = log_in("admin")
+    _ = add_helper(admin, "Ann", until: "12:45")
+    edith = add_person(admin, "Edith", two_meals)
+    day = admin.put("/days/{tuesday}", "")
+    expect is_refused(move(admin, edith, "breakfast", "07:29"), "no_time_between_visits")
+    expect is_refused(move(admin, edith, "breakfast", "08:46"), "no_time_between_visits")
+    expect is_refused(move(admin, edith, "breakfast", "09:01"), "outside_window")
+    expect is_refused(move(admin, edith, "lunch", "12:16"), "no_helper_free")
+    expect move(admin, edith, "tea", "12:00").status() == 404
+    expect move(admin, edith, "lunch", "12:00", "9999-12-31").status() == 404
+    expect admin.get("/days/{tuesday}").body == day.body
+
+    wait(22h + 16m)
+    expect is_refused(move(admin, edith, "breakfast", "08:00"), "under_way")
+    wait(24h)
+    expect is_refused(move(admin, edith, "lunch", "12:10"), "too_late")
+  })
+}
+
+const night_and_morning = """
+  "visits": [
+    \{"name": "breakfast", "care": "meal", "minutes": 30, "earliest": "07:00", "latest": "09:00"},
+    \{"name": "bed", "care": "bedtime", "minutes": 30, "earliest": "19:00", "latest": "22:00"}
+  ],
+  "gaps": [\{"from": "bed", "to": "breakfast", "overnight": true, "min_minutes": 600, "max_minutes": 720}]
+  """
+
+test "a move keeps the overnight gap, from either side" {
+  with_server(() => {
+    admin = log_in("admin")
+    ann = add_helper(admin, "Ann")
+    edith = add_person(admin, "Edith", night_and_morning)
+    for date in [tuesday, "2027-03-03", "2027-03-04"] { _ = admin.put("/days/{date}", "") }
+    expect booked(move(admin, edith, "bed", "22:00")) == "bed 22:00 Ann, breakfast 08:30 Ann"
+    expect booked(move(admin, edith, "breakfast", "09:00", "2027-03-04"))
+      == "bed 20:30 Ann, breakfast 09:00 Ann"
+
+    _ = move(admin, edith, "bed", "20:00")
+    _ = admin.post("/absences", absence_json(ann, "2027-03-03T08:30", "2027-03-03T10:00"))
+    expect is_refused(move(admin, edith, "bed", "22:00"), "would_uncover_another")
+  })
+}

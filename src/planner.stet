@@ -1,10 +1,11 @@
 // Plans a day. Booking it for the first time and repairing it are the same job: keep each booking
 // that still fits, and find the other visits the best openings that are left.
 import ./hints { Hints }
-import ./home { Booking }
+import ./home { Booking, Home, Team }
 import ./making_room { book_in_room, make_room }
-import ./openings { best_opening, has_opening_beyond_limit }
+import ./openings { best_opening, first_start, has_opening_beyond_limit }
 import ./rota { Rota, VisitId }
+import ./spacing { Window }
 
 // Books the visits of a rota that has none booked yet.
 pub fn plan(edit rota: Rota, hints: Hints) {
@@ -85,14 +86,20 @@ pub type Reason =
   | no_helper_free
 
 pub fn why_uncovered(rota: Rota, id: VisitId) -> Reason {
-  home = rota.homes[id.home]
-  window = home.window_for(id.visit)
-  if not (any start in window.earliest..=window.latest {
-    home.skip_obstacles(id.visit, start) == start
-  }) {
-    return :no_time_between_visits
+  (home, visit) = (rota.homes[id.home], rota.visit(id))
+  if not has_time(home, id.visit, visit.window) { return :no_time_between_visits }
+
+  // The gaps aren't to blame if nobody could come at any other time either.
+  if not has_time(home, id.visit, home.window_for(id.visit)) {
+    free =
+      rota.helpers().count(lead => first_start(rota, id, Team { lead }, visit.window) is not none)
+    return if free >= visit.team_size { :no_time_between_visits } else { :no_helper_free }
   }
 
-  is_near_limit = home.faces.size + rota.visit(id).team_size > home.max_faces
+  is_near_limit = home.faces.size + visit.team_size > home.max_faces
   if is_near_limit and has_opening_beyond_limit(rota, id) { :helper_limit } else { :no_helper_free }
+}
+
+fn has_time(home: Home, visit: Size, window: Window) -> Bool {
+  any start in window.earliest..=window.latest { home.skip_obstacles(visit, start) == start }
 }

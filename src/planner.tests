@@ -1,4 +1,3 @@
-import ./home { Home }
 import ./round { Round }
 import ./samples { by, by_pair, gap, hints_for, home_with, meal, working }
 

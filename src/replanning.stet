@@ -19,8 +19,8 @@ pub fn replan(edit state: State, calendar: Calendar, first: Date) -> List<Change
     var day = read_day(state, calendar, date)
     plan(edit day.rota, day.hints)
     for home, person in day.people {
-      planned = planned_day(day, calendar, date, home)
       stored = state.day_of(person.id, date)
+      planned = planned_day(day, calendar, date, home, stored)
       if planned == stored { continue }
 
       for visit in planned.visits {
@@ -44,19 +44,26 @@ pub fn replan(edit state: State, calendar: Calendar, first: Date) -> List<Change
 }
 
 // Returns all of one person's visits, whether they're under way, booked or uncovered.
-fn planned_day(day: DayInput, calendar: Calendar, date: Date, home: Size) -> PersonDay {
+fn planned_day(
+  day: DayInput,
+  calendar: Calendar,
+  date: Date,
+  home: Size,
+  stored: PersonDay,
+) -> PersonDay {
   person = day.people[home]
   var visits = copy person.under_way
   for visit, need in person.needs {
     id = VisitId { home, visit }
     window = calendar.window(date, need.earliest, need.latest)
+    pinned_start = stored.pinned_start(need.name, window)
     cover: Cover = match day.rota.booking(id) {
       some(booking) => {
         var helpers: List<Text> = [day.helper_ids[booking.team.lead]]
         if booking.team.partner is some(partner) { helpers.push(day.helper_ids[partner]) }
         :booked(Staffing { start: booking.start, helpers: helpers.sorted() })
       }
-      none if window.latest < person.earliest_arrival => :uncovered(:too_late)
+      none if (pinned_start else window.latest) < person.earliest_arrival => :uncovered(:too_late)
       none => :uncovered(why_uncovered(day.rota, id))
     }
 
@@ -66,6 +73,7 @@ fn planned_day(day: DayInput, calendar: Calendar, date: Date, home: Size) -> Per
       minutes: need.minutes,
       team_size: need.helpers,
       window,
+      pinned_start,
       cover,
     })
   }

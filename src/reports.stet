@@ -18,6 +18,7 @@ pub data BookedView {
   care: Care,
   start: ClockTime,
   end: ClockTime,
+  is_pinned: Bool,
   helpers: List<HelperView>,
 }
 
@@ -28,6 +29,7 @@ pub data UncoveredView {
   care: Care,
   earliest: ClockTime,
   latest: ClockTime,
+  pinned_start: ClockTime?,
   minutes: Int,
   helpers_needed: Int,
   reason: Reason,
@@ -58,6 +60,7 @@ pub fn report(state: State, calendar: Calendar, take entries: List<Entry>) -> Re
         care: visit.care,
         start: calendar.clock_time(staffing.start),
         end: calendar.clock_time(staffing.start + visit.minutes),
+        is_pinned: visit.pinned_start is not none,
         helpers: staffing.helpers.map(id => HelperView {
           id,
           name: state.helpers.get(id)?.name else panic("helpers are never removed"),
@@ -71,6 +74,7 @@ pub fn report(state: State, calendar: Calendar, take entries: List<Entry>) -> Re
         care: visit.care,
         earliest: calendar.clock_time(visit.window.earliest),
         latest: calendar.clock_time(visit.window.latest),
+        pinned_start: visit.pinned_start.map(start => calendar.clock_time(start)),
         minutes: visit.minutes,
         helpers_needed: visit.team_size,
         reason,

@@ -15,6 +15,7 @@ pub data DayVisit {
   minutes: VisitLength,
   team_size: TeamSize,
   window: Window,
+  pinned_start: Minutes? = none,  // where a coordinator has moved it to
   cover: Cover,
 }
 
@@ -27,6 +28,12 @@ pub data PersonDay { visits: List<DayVisit> = [] }
 
 pub fn PersonDay.visit(self, name: Str) -> read DayVisit? {
   @visits.first_where(it => it.name == name)
+}
+
+// A pin lapses if the visit's window has since changed, and no longer has that start.
+pub fn PersonDay.pinned_start(self, name: Str, window: Window) -> Minutes? {
+  start = try @visit(name)?.pinned_start
+  if window.has(start) { start } else { none }
 }
 
 // The ids of the helpers who are booked. One may come more than once.

@@ -1,0 +1,84 @@
+// The routes by which a coordinator moves one visit to a time of their choosing.
+import error
+import json { Json }
+import time { Date }
+import server/http { Request, Response, Staff }
+import server/verbs { Verbs }
+import ./calendar { Calendar, ClockTime, agency_calendar }
+import ./replanning { Change, replan }
+import ./reports { report_changes }
+import ./spacing { Minutes }
+import ./state { State, database }
+
+pub fn add_routes(edit router: http.Router<Text>) {
+  router.write("PUT /people/:id/days/:date/visits/:visit/start", move)
+  router.write("DELETE /people/:id/days/:date/visits/:visit/start", release)
+}
+
+data Move is Json { start: ClockTime }
+
+fn move(
+  caller: Staff<Text>,
+  request: Request,
+  id: Str,
+  date: Date,
+  visit: Str,
+  wanted: Move,
+) -> Response {
+  database.write(request, caller, (state, tx) => {
+    calendar = agency_calendar(tx.now)
+    changes = move_visit(edit state, calendar, id, date, visit, wanted.start)
+    http.json_of(200, report_changes(state, calendar, changes))
+  })
+}
+
+// The visit stays where it is, but a repair may move it again.
+fn release(caller: Staff<Text>, request: Request, id: Str, date: Date, visit: Str) -> Response {
+  database.write(request, caller, (state, tx) => {
+    calendar = agency_calendar(tx.now)
+    pin(edit state, calendar, id, date, visit, none)
+    changes = replan(edit state, calendar, calendar.today)
+    http.json_of(200, report_changes(state, calendar, changes))
+  })
+}
+
+// Moves the visit, along with any others that have to follow it to keep their gaps. If this fails,
+// the caller has to discard its edits, as a transaction does.
+pub fn move_visit(
+  edit state: State,
+  calendar: Calendar,
+  id: Str,
+  date: Date,
+  name: Str,
+  to: ClockTime,
+) -> List<Change> {
+  visit = error.found(state.day_of(id, date).visit(name))
+  start = calendar.at(date, to)
+  if not visit.window.has(start) {
+    fail error.conflict("that time is outside the visit's window", code: "outside_window")
+  }
+
+  pin(edit state, calendar, id, date, name, start)
+  changes = replan(edit state, calendar, calendar.today)
+  moved = error.found(state.day_of(id, date).visit(name))
+  match moved.cover {
+    :uncovered(reason) => fail error.conflict("the visit can't be covered then", code: "{reason}")
+    :booked(staffing) => if staffing.start != start {
+      fail error.conflict("the visit is under way, or over", code: "under_way")
+    }
+  }
+
+  if changes.any(change => change.was_covered and change.visit.staffing() is none) {
+    fail error.conflict("another visit would lose its helpers", code: "would_uncover_another")
+  }
+
+  changes
+}
+
+fn pin(edit state: State, calendar: Calendar, id: Str, date: Date, name: Str, start: Minutes?) {
+  var day = state.day_of(id, date)
+  at = error.found(day.visits.find_where(visit => visit.name == name))
+  if date < calendar.today { fail error.conflict("that day is over", code: "too_late") }
+  day.visits[at].pinned_start = start
+  state.visits.put((id, date), day)
+}

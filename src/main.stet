@@ -17,10 +17,12 @@ import ./days
 import ./helpers
 import ./moves
 import ./people
+import ./sharing
 import ./state { admin_role, coordinator_role, database }
 
 fn add_routes(edit router: http.Router<Text>) {
   accounts.add_routes(edit router)
+  sharing.add_routes(edit router)
 
   // One change may plan every booked day again, which takes a while in a large agency.
   router.with(http.Options { cpu: 20s }, group => {

@@ -335,3 +335,60 @@ test "a move keeps the overnight gap, from either side" {
     expect is_refused(move(admin, edith, "bed", "22:00"), "would_uncover_another")
   })
 }
+
+fn account_of(client: TestClient) -> Text { client.get("/me").text_at("id") }
+
+test "a relative sees who is coming to their own person, for as long as they're linked" {
+  with_server(() => {
+    (admin, sam) = (log_in("admin"), sign_up("sam"))
+    ann = add_helper(admin, "Ann")
+    (edith, frank) = (add_person(admin, "Edith", two_meals), add_person(admin, "Frank", two_meals))
+    _ = admin.put("/days/{tuesday}", "")
+    (day, link) = ("/people/{edith}/days/{tuesday}", "/people/{edith}/relatives/{account_of(sam)}")
+    expect sam.get(day).status() == 404 and sam.put(link, "").status() == 403
+
+    expect admin.put(link, "").status() == 204
+    expect admin.get("/people/{edith}/relatives").text_at("accounts.0.name") == "sam"
+    expect sam.get("/me").text_at("people.0.id") == edith
+    _ = absent_on_tuesday(admin, ann, from: "11:00")
+    expect booked(sam.get(day)) == "breakfast 07:30 Ann"
+      and uncovered(sam.get(day)) == "lunch no_helper_free"
+    expect sam.get("/people/{frank}/days/{tuesday}").status() == 404
+    expect sam.get("/helpers/{ann}/days/{tuesday}").status() == 404
+
+    expect admin.delete(link).status() == 204 and sam.get(day).status() == 404
+    _ = admin.put(link, "")
+    _ = admin.delete("/people/{edith}")
+    expect sam.get("/me").int_at("people.size") == 0
+  })
+}
+
+test "a helper sees their own round, and no more" {
+  with_server(() => {
+    (admin, phone) = (log_in("admin"), sign_up("ann"))
+    (ann, bo) = (add_helper(admin, "Ann", until: "11:00"), add_helper(admin, "Bo", from: "10:00"))
+    edith = add_person(admin, "Edith", two_meals)
+    _ = add_person(admin, "Frank", hoisted_bath)
+    _ = admin.put("/days/{tuesday}", "")
+    link = "/helpers/{ann}/accounts/{account_of(phone)}"
+    expect admin.put(link, "").status() == 204
+    expect booked(phone.get("/helpers/{ann}/days/{tuesday}"))
+      == "breakfast 07:30 Ann, bath 10:00 Ann+Bo"
+    expect phone.get("/helpers/{bo}/days/{tuesday}").status() == 404
+    expect phone.get("/people/{edith}/days/{tuesday}").status() == 404
+    expect admin.delete(link).status() == 204
+    expect phone.get("/helpers/{ann}/days/{tuesday}").status() == 404
+  })
+}
+
+test "only the admin appoints and dismisses coordinators" {
+  with_server(() => {
+    (admin, kim, eve) = (log_in("admin"), sign_up("kim"), sign_up("eve"))
+    expect admin.put("/coordinators/{account_of(kim)}", "").status() == 204
+    expect kim.get("/people").status() == 200
+    expect kim.put("/coordinators/{account_of(eve)}", "").status() == 403
+    expect admin.delete("/coordinators/{account_of(admin)}").status() == 403
+    expect admin.delete("/coordinators/{account_of(kim)}").status() == 204
+    expect kim.get("/people").status() == 403
+  })
+}

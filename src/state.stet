@@ -22,9 +22,20 @@ pub AbsenceIndexes is store.Indexes<Text, Absence> {
   fn add_keys(edit self, _id: Text, absence: Absence) { @until.add(absence.until) }
 }
 
+pub data LinkIndexes { account: store.Index<Text> }
+
+pub LinkIndexes is store.Indexes<(Text, Text), Moment> {
+  fn add_keys(edit self, key: (Text, Text), _since: Moment) { @account.add(key.1) }
+}
+
+// The accounts that may see a record's visits, by record and account, and since when.
+pub type Links = store.Table<(Text, Text), Moment, store.InMemory, LinkIndexes>
+
 pub type State {
   pub helpers: store.Table<Text, Helper> = store.Table(),
   pub people: store.Table<Text, Person> = store.Table(),
+  pub relatives: Links = store.Table(),
+  pub helper_accounts: Links = store.Table(),
   pub absences: store.Table<Text, Absence, store.InMemory, AbsenceIndexes> = store.Table(),
   pub booked_days: store.Table<Date, Moment> = store.Table(),  // and when each was first booked
   pub visits: store.Table<(Text, Date), PersonDay> = store.Table(),  // by person
@@ -89,6 +100,7 @@ pub fn State.note_first_visits(edit self, person_id: Str, date: Date) {
 
 pub fn State.remove_person(edit self, id: Str) {
   @people.remove(id)
+  _ = @relatives.remove_range(:under(id))
   _ = @visits.remove_range(:under(id))
   _ = @first_visits.remove_range(:under(id))
 }
@@ -98,10 +110,21 @@ pub State is saved_state.Stored {
 
   fn rules(before: State, after: State, edit tx: Tx) {
     // A new table won't compile until it's listed here.
-    State { helpers, people, absences, booked_days, visits, first_visits: _ } = after
+    State {
+      helpers,
+      people,
+      relatives,
+      helper_accounts,
+      absences,
+      booked_days,
+      visits,
+      first_visits: _,
+    } = after
 
     is_unchanged = helpers.all_changes(before.helpers, (_, _, _) => false)
       and people.all_changes(before.people, (_, _, _) => false)
+      and relatives.all_changes(before.relatives, (_, _, _) => false)
+      and helper_accounts.all_changes(before.helper_accounts, (_, _, _) => false)
       and absences.all_changes(before.absences, (_, _, _) => false)
       and booked_days.all_changes(before.booked_days, (_, _, _) => false)
       and visits.all_changes(before.visits, (_, _, _) => false)

@@ -1,0 +1,24 @@
+// Who may see what. Only coordinators can change anything, and their routes take a `Staff` caller.
+// The routes that others can reach ask here first. Whatever they may not see gets 404, as if it
+// didn't exist.
+import error
+import server/http { SignedIn }
+import ./state { State, coordinator_role }
+
+pub fn check_may_see_person(state: State, caller: SignedIn<Text>, person_id: Str) {
+  claim succeeds
+    == (state.people.has(person_id)
+      and (caller.role >= coordinator_role or state.relatives.has((person_id, caller.id))))
+
+  is_allowed = caller.role >= coordinator_role or state.relatives.has((person_id, caller.id))
+  if not is_allowed or not state.people.has(person_id) { fail error.not_found() }
+}
+
+pub fn check_may_see_round(state: State, caller: SignedIn<Text>, helper_id: Str) {
+  claim succeeds
+    == (state.helpers.has(helper_id)
+      and (caller.role >= coordinator_role or state.helper_accounts.has((helper_id, caller.id))))
+
+  is_allowed = caller.role >= coordinator_role or state.helper_accounts.has((helper_id, caller.id))
+  if not is_allowed or not state.helpers.has(helper_id) { fail error.not_found() }
+}

@@ -18,6 +18,8 @@ pub data DayVisit {
   pinned_start: Minutes? = none,  // where a coordinator has moved it to
   cover: Cover,
 }
+  where cover is not :booked(it)
+    or (it.helpers.size == team_size and Set.of(it.helpers).size == team_size)
 
 pub fn DayVisit.staffing(self) -> Staffing? {
   if @cover is :booked(it) { it } else { none }

@@ -3,6 +3,7 @@ import error
 import time { Date }
 import server/saved_state { Tx }
 import server/store
+import ./calendar { day_after, day_before }
 import ./care { Helper, Person }
 import ./schedule { Absence, PersonDay }
 import ./spacing { Minutes }
@@ -133,6 +134,11 @@ pub State is saved_state.Stored {
       tx.role >= coordinator_role or is_unchanged,
     )
 
+    // The planner is proved to keep the gaps that it's given. This also covers what feeds it.
+    gaps_are_kept =
+      visits.all_changes(before.visits, ((id, date), _, _) => keeps_gaps(before, after, id, date))
+    tx.guard_rule("no change to a booking breaks a gap", gaps_are_kept)
+
     tx.guard_rule(
       "the number of helpers is limited",
       helpers.size() <= max_helpers,
@@ -145,4 +151,27 @@ pub State is saved_state.Stored {
       message: "There are too many people.",
     )
   }
+}
+
+// Checks each gap that has an end on this date. Two visits that haven't changed may have been made
+// before their gap was entered.
+fn keeps_gaps(before: State, after: State, id: Str, date: Date) -> Bool {
+  person = after.people.get(id) else return true
+  dates = [day_before(date), date, day_after(date)]
+  (were, are) = (dates.map(it => before.day_of(id, it)), dates.map(it => after.day_of(id, it)))
+  for gap in person.gaps {
+    day_pairs: List<(Size, Size)> = if gap.overnight { [(0, 1), (1, 2)] } else { [(1, 1)] }
+    for (from_day, to_day) in day_pairs {
+      visit = are[from_day].visit(gap.from) else continue
+      from = visit.staffing() else continue
+      to = are[to_day].visit(gap.to)?.staffing() else continue
+      is_unchanged = were[from_day].visit(gap.from)?.staffing() == from
+        and were[to_day].visit(gap.to)?.staffing() == to
+      if not is_unchanged and not gap.pause().allows(from.start + visit.minutes, to.start) {
+        return false
+      }
+    }
+  }
+
+  true
 }

@@ -72,8 +72,7 @@ fn Day.absences_of(self, helper_id: Str) -> List<Absence> { @absences.get(helper
 // A visit is under way from when its helpers have to set out. But if one of them turns out to have
 // been absent for any of it, it wasn't made, and is planned again.
 fn Day.person_input(self, id: Str, person: Person, stored: PersonDay) -> PersonInput {
-  earliest_arrival = @calendar.now
-    + if @date == @calendar.today { person.travel_minutes } else { 0 }
+  earliest_arrival = @calendar.earliest_arrival(@date, person.travel_minutes)
   under_way = stored.visits.filter(visit => {
     visit.staffing() is some(it)
       and it.start < earliest_arrival

@@ -307,6 +307,7 @@ test "a move that would break a gap or uncover a visit is refused, and changes n
 
     wait(22h + 16m)
     expect is_refused(move(admin, edith, "breakfast", "08:00"), "under_way")
+    expect is_refused(move(admin, edith, "breakfast", "07:30"), "under_way")
     wait(24h)
     expect is_refused(move(admin, edith, "lunch", "12:10"), "too_late")
   })

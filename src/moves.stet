@@ -61,11 +61,8 @@ pub fn move_visit(
   pin(edit state, calendar, id, date, name, start)
   changes = replan(edit state, calendar, calendar.today)
   moved = error.found(state.day_of(id, date).visit(name))
-  match moved.cover {
-    :uncovered(reason) => fail error.conflict("the visit can't be covered then", code: "{reason}")
-    :booked(staffing) => if staffing.start != start {
-      fail error.conflict("the visit is under way, or over", code: "under_way")
-    }
+  if moved.cover is :uncovered(reason) {
+    fail error.conflict("the visit can't be covered then", code: "{reason}")
   }
 
   if changes.any(change => change.was_covered and change.visit.staffing() is none) {
@@ -79,6 +76,11 @@ fn pin(edit state: State, calendar: Calendar, id: Str, date: Date, name: Str, st
   var day = state.day_of(id, date)
   at = error.found(day.visits.find_where(visit => visit.name == name))
   if date < calendar.today { fail error.conflict("that day is over", code: "too_late") }
+  arrival = calendar.earliest_arrival(date, error.found(state.people.get(id)).travel_minutes)
+  if day.visits[at].staffing() is some(it) and it.start < arrival {
+    fail error.conflict("the visit is under way, or over", code: "under_way")
+  }
+
   day.visits[at].pinned_start = start
   state.visits.put((id, date), day)
 }

@@ -1,0 +1,296 @@
+// Makes random changes to a small agency over a weekend and the days after it, and after each one
+// checks the stored visits against the rules in NOTES.md, by trying every team at every time. The
+// checks call none of the planner's code. All times are whole quarters of an hour, in UTC.
+import random { Rng }
+import time { Date }
+import zone { Zone }
+import ./calendar { Calendar, ClockTime, Weekday }
+import ./care { Care, Gap, Helper, Need, Person, Shift }
+import ./moves { move_visit }
+import ./replanning { replan }
+import ./schedule { Absence, DayVisit }
+import ./state { State }
+
+const saturday = Date { year: 2027, month: 3, day: 6 }
+const helper_ids: List<Text> = ["ann", "bo", "cy", "di"]
+const person_ids: List<Text> = ["edith", "frank", "gus"]
+const visit_names: List<Text> = ["a", "b", "c"]
+
+fn quarters(edit rng: Rng, low: Int, high: Int) -> Int { 15 * rng.between(low, high) }
+
+fn one_of<T: Copy>(edit rng: Rng, items: [T]) -> T {
+  rng.choice(items) else panic("there are some")
+}
+
+fn any_helper(edit rng: Rng) -> Helper {
+  from = quarters(edit rng, 0, 12)
+  until = if rng.chance(0.5) { 1440 } else { from + quarters(edit rng, 4, 20) }
+  shift = Shift {
+    days: rng.sample(Weekday.all, 6),
+    from: ClockTime { minutes: from },
+    until: ClockTime { minutes: until },
+  }
+
+  Helper { name: "helper", skills: rng.sample(Care.all, rng.between(2, 3)), shifts: [shift] }
+}
+
+// Visits crowd into the first hours of the day, apart from some that end at midnight.
+fn any_plan(edit rng: Rng, person: Person) -> Person {
+  loop {
+    var planned = Person { ..person, visits: [], gaps: [] }
+    for i, name in visit_names {
+      earliest = if i == 2 and rng.chance(0.3) { 1305 } else { 90 * i + quarters(edit rng, 0, 6) }
+      planned.visits.push(Need {
+        name,
+        care: one_of(edit rng, Care.all),
+        minutes: quarters(edit rng, 1, 3),
+        earliest: ClockTime { minutes: earliest },
+        latest: ClockTime { minutes: earliest + quarters(edit rng, 0, 6) },
+        helpers: if rng.chance(0.3) { 2 } else { 1 },
+        days: rng.sample(Weekday.all, rng.between(6, 7)),
+      })
+    }
+
+    for _ in 0..rng.below(4) {
+      (from, to) = (one_of(edit rng, planned.visits), one_of(edit rng, planned.visits))
+      overnight = to.name <= from.name
+      usual = to.earliest.minutes - from.earliest.minutes + if overnight { 1440 } else { 0 }
+      min_minutes = max(0, usual + quarters(edit rng, -4, 1))
+      max_minutes: Int? = if rng.chance(0.8) {
+        min_minutes + quarters(edit rng, 0, 3)
+      } else {
+        none
+      }
+
+      planned.gaps.push(Gap { from: from.name, to: to.name, min_minutes, max_minutes, overnight })
+    }
+
+    if planned.flaw() is none { return planned }
+  }
+}
+
+fn midnight(date: Date) -> Int { date.day_number() * 1440 }
+
+// One visit with the time and the helpers that it has, or might have.
+data Slot { person: Text, date: Date, visit: DayVisit, start: Int, helpers: List<Text> }
+
+fn Slot.end(self) -> Int { @start + @visit.minutes }
+
+fn Slot.is_same_visit(self, other: Slot) -> Bool {
+  @person == other.person and @date == other.date and @visit.name == other.visit.name
+}
+
+data Model { state: State, now: Int, slots: List<Slot> }
+
+fn Model.new(state: State, now: Int) -> Model {
+  var slots = List<Slot>()
+  for ((person, date), day) in state.visits.all().to_list() {
+    for visit in day.visits {
+      if visit.cover is :booked(it) {
+        slots.push(Slot { person, date, visit, start: it.start, helpers: it.helpers })
+      }
+    }
+  }
+
+  Model { state: copy state, now, slots }
+}
+
+fn Model.person(self, id: Str) -> Person { @state.people.get(id) else panic("they're all entered") }
+
+fn Model.is_under_way(self, slot: Slot) -> Bool {
+  slot.start
+    < @now + if midnight(slot.date) <= @now { @person(slot.person).travel_minutes } else { 0 }
+}
+
+fn Model.has_absentee(self, slot: Slot) -> Bool {
+  @state.absences.all()
+    .values()
+    .any(it => slot.helpers.has(it.helper) and it.from < slot.end() and slot.start < it.until)
+}
+
+fn Model.can_work(self, id: Str, slot: Slot) -> Bool {
+  helper = @state.helpers.get(id) else panic("they're all entered")
+  helper.skills.has(slot.visit.care) and helper.shifts.any(shift => {
+    shift.days.has(Weekday.all[slot.date.weekday() - 1])
+      and midnight(slot.date) + shift.from.minutes <= slot.start
+      and slot.end() <= midnight(slot.date) + shift.until.minutes
+  })
+}
+
+fn Model.may_follow(self, first: Slot, next: Slot) -> Bool {
+  between = next.start - first.end()
+  if first.person != next.person {
+    shares_helper = first.helpers.any(id => next.helpers.has(id))
+    return not shares_helper
+      or first.start > next.start
+      or between >= @person(next.person).travel_minutes
+  }
+
+  (first.start > next.start or between >= 0) and @person(first.person).gaps.all(gap => {
+    applies = gap.from == first.visit.name
+      and gap.to == next.visit.name
+      and time.days_between(first.date, next.date) == if gap.overnight { 1 } else { 0 }
+    not applies or gap.min_minutes <= between <= (gap.max_minutes else between)
+  })
+}
+
+// Whether the slot keeps rules 1, 2, 4 and 5, given the other visits up to the end of its day.
+fn Model.fits(self, slot: Slot, need: Need) -> Bool {
+  if not (need.earliest.minutes <= slot.start - midnight(slot.date) <= need.latest.minutes
+      and Set.of(slot.helpers).size == need.helpers
+      and slot.helpers.all(id => @can_work(id, slot))
+      and not @has_absentee(slot)) {
+    return false
+  }
+
+  var faces = Set.of(slot.helpers)
+  for other in @slots {
+    if other.date > slot.date or other.is_same_visit(slot) { continue }
+    if not @may_follow(other, slot) or not @may_follow(slot, other) { return false }
+    if other.person == slot.person and other.date.monday() == slot.date.monday() {
+      faces.extend(other.helpers)
+    }
+  }
+
+  faces.size <= @person(slot.person).max_helpers
+}
+
+fn Model.strangers(self, slot: Slot) -> Int {
+  slot.helpers.count(
+    id => not @person(slot.person).familiar.has(id) and not @slots.any(other => {
+      other.person == slot.person
+        and other.helpers.has(id)
+        and (other.date < slot.date or @is_under_way(other))
+    })
+  )
+}
+
+fn teams(size: Int) -> List<List<Text>> {
+  var found = List<List<Text>>()
+  for i, lead in helper_ids {
+    if size == 1 {
+      found.push([lead])
+    } else {
+      for partner in helper_ids[i + 1..] { found.push([lead, partner]) }
+    }
+  }
+
+  found
+}
+
+fn Model.check_visit(self, person: Str, date: Date, need: Need) {
+  visits = @state.day_of(person, date).visits.filter(visit => visit.name == need.name)
+  expect visits.size == 1  // rule 6
+
+  wanted = Slot { person, date, visit: visits[0], start: 0, helpers: [] }
+  booked = @slots.first_where(slot => slot.is_same_visit(wanted))
+  if booked is some(slot) {
+    if @is_under_way(slot) { return }
+    expect slot.visit.minutes == need.minutes and slot.visit.care == need.care
+    expect @fits(slot, need)
+  }
+
+  // Rule 3. Which other starts would leave room for tomorrow isn't modeled.
+  leads_into_night = @person(person).gaps.any(gap => gap.overnight and gap.from == need.name)
+  for start in midnight(date) + need.earliest.minutes..=midnight(date) + need.latest.minutes by 15 {
+    if start != (wanted.visit.pinned_start else start) { continue }
+    if leads_into_night and start != booked?.start { continue }
+    for helpers in teams(need.helpers) {
+      opening = Slot { ..wanted, start, helpers }
+      if @is_under_way(opening) or not @fits(opening, need) { continue }
+      expect booked is some(slot) and @strangers(slot) <= @strangers(opening)
+    }
+  }
+}
+
+fn Model.check(self, before: Model) {
+  // The past is neither rewritten nor invented.
+  for slot in before.slots {
+    if @is_under_way(slot) {
+      is_missed = @has_absentee(slot) and @now < midnight(slot.date) + 1440
+      expect @slots.has(slot) != is_missed
+    }
+  }
+
+  for slot in @slots { expect not @is_under_way(slot) or before.slots.has(slot) }
+
+  for date in @state.booked_days.all().keys() {
+    if midnight(date) + 1440 <= @now { continue }
+    for person in person_ids {
+      for need in @person(person).visits {
+        if need.days.has(Weekday.all[date.weekday() - 1]) { @check_visit(person, date, need) }
+      }
+    }
+  }
+}
+
+// Makes one change as its route would. Returns false if it's refused.
+fn change(edit rng: Rng, edit state: State, calendar: Calendar) -> Bool {
+  date = calendar.today.plus_days(rng.below(3)) else panic("that's a date")
+  (helper, person) = (one_of(edit rng, helper_ids), one_of(edit rng, person_ids))
+  match rng.below(8) {
+    0 | 1 => state.booked_days.put(date, Moment.epoch())
+    2 | 3 => {
+      from = midnight(date) + quarters(edit rng, 0, 16)
+      state.absences.put("{rng.below(3)}", Absence {
+        helper,
+        from,
+        until: from + quarters(edit rng, 1, 30),
+      })
+    }
+    4 => state.helpers.put(helper, any_helper(edit rng))
+    5 => _ = state.people.update(person, it => it = any_plan(edit rng, it))
+    else => {
+      visit = rng.choice(state.day_of(person, date).visits) else return false
+      start = visit.window.earliest + quarters(edit rng, 0, 4)
+      var draft = copy state
+      _ = move_visit(
+        edit draft,
+        calendar,
+        person,
+        date,
+        visit.name,
+        calendar.clock_time(start),
+      ) catch _ {
+        return false
+      }
+
+      expect draft.day_of(person, date).visit(visit.name)?.staffing()?.start == start
+      state = draft
+      return true
+    }
+  }
+
+  _ = replan(edit state, calendar, calendar.today)
+  true
+}
+
+fn run_agency(seed: u64) {
+  var rng = random.new(seed), state = State {}, now = midnight(saturday) - 60
+  for id in helper_ids { state.helpers.put(id, any_helper(edit rng)) }
+  for id in person_ids {
+    person = Person {
+      name: id,
+      travel_minutes: quarters(edit rng, 0, 2),
+      max_helpers: rng.between(1, 4),
+      familiar: rng.sample(helper_ids, rng.below(3)),
+      visits: [],
+    }
+
+    state.people.put(id, any_plan(edit rng, person))
+  }
+
+  for _ in 0..20 {
+    now = if rng.chance(0.15) { now.round_up(1440) } else { now + quarters(edit rng, 0, 4) }
+    before = Model(state, now)
+    calendar = Calendar(Zone.new_utc(), Moment.from_ms(now * 60_000))
+    if change(edit rng, edit state, calendar) { Model(state, now).check(before) }
+  }
+}
+
+test "every rule holds after every change" (seed: u64) { run_agency(seed) }
+
+test "and in the same 300 agencies on every run" {
+  set_time_limit(120s)
+  for seed in 1..=300 { run_agency(u64(seed)) }
+}

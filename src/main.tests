@@ -1,6 +1,9 @@
 // These tests run the real server on a simulated network, disk and clock. Each begins on Monday
 // 2027-03-01, just after 09:00 UTC.
 import json
+import tasks
+import server/access_test { Customer }
+import server/request_search
 import server/scenarios { Reply, TestClient, anonymous, as_user, kill, start, wait }
 
 with scenarios
@@ -386,10 +389,89 @@ test "only the admin appoints and dismisses coordinators" {
   with_server(() => {
     (admin, kim, eve) = (log_in("admin"), sign_up("kim"), sign_up("eve"))
     expect admin.put("/coordinators/{account_of(kim)}", "").status() == 204
+    expect eve.put("/coordinators/{account_of(eve)}", "").status() == 403
     expect kim.get("/people").status() == 200
     expect kim.put("/coordinators/{account_of(eve)}", "").status() == 403
     expect admin.delete("/coordinators/{account_of(admin)}").status() == 403
     expect admin.delete("/coordinators/{account_of(kim)}").status() == 204
     expect kim.get("/people").status() == 403
   })
+}
+
+// With `only: []` there are no faults, and just the order of the server's tasks changes.
+test "two absences and a move at the same time leave one sound day" {
+  with_server(() => {
+    admin = log_in("admin")
+    (ann, bo, _) = (add_helper(admin, "Ann"), add_helper(admin, "Bo"), add_helper(admin, "Cy"))
+    edith = add_person(admin, "Edith", two_meals, [ann, bo])
+    _ = admin.put("/days/{tuesday}", "")
+    statuses = simulate(only: [], () => tasks.map_index(3, i => match i {
+      0 => absent_on_tuesday(admin, ann).status()
+      1 => absent_on_tuesday(admin, bo).status()
+      else => move(admin, edith, "breakfast", "09:00").status()
+    }))
+
+    expect statuses == [201, 201, 200]
+    expect booked(admin.get("/days/{tuesday}")) == "breakfast 09:00 Cy, lunch 12:30 Cy"
+  })
+}
+
+test "whatever fails, an absence is saved along with its repair, and only once" {
+  with_server(() => {
+    admin = log_in("admin")
+    (ann, _) = (add_helper(admin, "Ann"), add_helper(admin, "Bo"))
+    _ = add_person(admin, "Edith", two_meals, [ann])
+    _ = admin.put("/days/{tuesday}", "")
+    keyed = admin.with_header("idempotency-key", "flu")
+    reply = simulate(() => absent_on_tuesday(keyed, ann))
+
+    is_saved = admin.get("/absences").int_at("absences.size") == 1
+    helper = if is_saved { "Bo" } else { "Ann" }
+    expect booked(admin.get("/days/{tuesday}")) == "breakfast 07:30 {helper}, lunch 12:00 {helper}"
+    if reply.end is :status(201) { expect is_saved }
+
+    expect booked(absent_on_tuesday(keyed, ann)) == "breakfast 07:30 Bo, lunch 12:00 Bo"
+    expect admin.get("/absences").int_at("absences.size") == 1
+  })
+}
+
+// A customer here is one person, with a relative and a helper of their own.
+fn set_up_household(name: Str) -> Customer {
+  admin = log_in("admin")
+  (relative, former, phone) = (sign_up(name), sign_up("{name}-former"), sign_up("{name}-helper"))
+  helper = add_helper(admin, "{name}'s helper")
+  person = add_person(admin, "{name}'s mother", two_meals, [helper])
+  _ = admin.put("/days/{tuesday}", "")
+  _ = absent_on_tuesday(admin, helper, from: "20:00")
+  _ = move(admin, person, "lunch", "12:15")
+  _ = admin.put("/helpers/{helper}/accounts/{account_of(phone)}", "")
+  for client in [relative, former] {
+    _ = admin.put("/people/{person}/relatives/{account_of(client)}", "")
+  }
+
+  _ = relative.get("/people/{person}/days/{tuesday}")
+  _ = phone.get("/helpers/{helper}/days/{tuesday}")
+
+  Customer {
+    people: [relative, phone],
+    staff: [admin],
+    staff_only: [
+      "/* except /join /login /logout /me /healthz /people/:id/days/:date /helpers/:id/days/:date",
+    ],
+    leavers: [
+      (former, admin.new_request("DELETE", "/people/{person}/relatives/{account_of(former)}", "")),
+    ],
+  }
+}
+
+test "each route keeps households apart" {
+  set_time_limit(5m)
+
+  // Left to itself, the test has the admin appoint the former relative, who then rightly sees all.
+  // So that route has a scene of its own, above.
+  access_test.run(with_server, set_up_household, [:untested("PUT /coordinators/:account")])
+}
+
+test "no sequence of requests breaks a rule or gets a 500" (seed: request_search.Seed) {
+  request_search.run(with_server, seed, set_up_household)
 }

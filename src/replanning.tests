@@ -111,3 +111,62 @@ test "a familiar helper's evening isn't an opening if no morning visit could the
   expect state.edith_on(1) == "07:00 ann, 19:30 bo"
   expect state.edith_on(2).starts_with("07:00 ann")
 }
+
+// Gives someone a single visit of 30 minutes, in place of any that they had.
+fn State.enter_one_visit(edit self, id: Str, name: Str, earliest: Str, latest: Str) {
+  visit = json.object()
+    .put("name", name)
+    .put("care", "meal")
+    .put("minutes", 30)
+    .put("earliest", earliest)
+    .put("latest", latest)
+    .finish()
+  @people.put(
+    id,
+    json.decode<Person>("\{\"name\":\"{id}\",\"max_helpers\":2,\"visits\":[{visit}]}"),
+  )
+}
+
+test "a helper has time to travel across midnight" {
+  var state = State {}
+  state.hire("ann")
+  state.enter_one_visit("edith", "early", "00:00", "01:00")
+  state.enter_one_visit("frank", "late", "23:30", "23:30")
+  state.book(on(1, "12:00"), [1, 2])
+  expect state.edith_on(2) == "00:15 ann"
+}
+
+test "a new visit waits for the one that's under way" {
+  var state = State {}
+  state.hire("ann")
+  state.hire("bo")
+  state.enter_one_visit("edith", "first", "07:00", "07:00")
+  state.book(on(1, "00:00"), [1])
+  state.hire("ann", "")
+  state.enter_one_visit("edith", "second", "07:01", "09:00")
+  state.book(on(1, "07:00"))
+  expect state.edith_on(1) == "07:00 ann, 07:30 bo"
+}
+
+test "a visit isn't booked after one that it has to come before" {
+  var state = State {}
+  state.hire("ann")
+  state.enter_one_visit("edith", "pm", "06:00", "06:00")
+  state.book(on(1, "00:00"), [1])
+  state.enter_edith(`"max_helpers":2,"gaps":[{"from":"am","to":"pm"}]`)
+  state.book(on(1, "06:00"))
+  expect state.edith_on(1) == "06:00 ann, no_time_between_visits"
+}
+
+test "a limit that's lowered in midweek lets in nobody new" {
+  var state = State {}
+  state.hire("ann", `{"from":"06:00","until":"12:00"}`)
+  state.hire("bo", `{"from":"12:00","until":"22:00"}`)
+  state.enter_edith(`"max_helpers":3`)
+  state.book(on(1, "00:00"), [1, 2])
+  state.enter_edith(`"max_helpers":1`)
+  state.hire("bo", "")
+  state.hire("cy")
+  state.book(on(2, "00:00"))
+  expect state.edith_on(2) == "07:00 ann, helper_limit"
+}

@@ -25,7 +25,7 @@ fn add_routes(edit router: http.Router<Text>) {
   sharing.add_routes(edit router)
 
   // One change may plan every booked day again, which takes a while in a large agency.
-  router.with(http.Options { cpu: 20s }, group => {
+  router.with(http.Options { cpu: 60s, time_limit: 120s }, group => {
     helpers.add_routes(edit group)
     people.add_routes(edit group)
     absences.add_routes(edit group)

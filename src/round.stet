@@ -67,6 +67,9 @@ pub fn Round.skip_obstacles(self, stop: Stop, from: Minutes) -> Minutes {
     if span.start < start + stop.length and start < span.end { start = span.end }
   }
 
+  // This is often past the visit's window already, and then the stops needn't be looked at.
+  if start > from { return start }
+
   for other in @stops {
     if other.stop.is_for(stop.home, stop.visit) { continue }
     (there, back) = if other.stop.home == stop.home {

@@ -103,3 +103,13 @@ pub fn why_uncovered(rota: Rota, id: VisitId) -> Reason {
 fn has_time(home: Home, visit: Size, window: Window) -> Bool {
   any start in window.earliest..=window.latest { home.skip_obstacles(visit, start) == start }
 }
+
+// Whoever is settled with a stranger couldn't have had only familiar helpers, at any time.
+pub proof fn no_needless_stranger(rota: Rota, id: VisitId, stranger: Size, opening: Booking) {
+  require is_settled(rota, id), not rota.homes[id.home].familiar.has(stranger)
+  require rota.booking(id) is some(booked) and booked.team.has(stranger)
+  claim if rota.is_opening(id, opening) {
+    not rota.homes[id.home].familiar.has(opening.team.lead)
+      or (opening.team.partner is some(partner) and not rota.homes[id.home].familiar.has(partner))
+  }
+}

@@ -160,3 +160,24 @@ pub proof fn nobody_is_double_booked(rota: Rota, a: VisitId, b: VisitId, helper:
     can_make_both(rota.stop(a), first.start, rota.stop(b), second.start)
   }
 }
+
+// Nobody who needs two helpers is alone with one, in any minute of the visit.
+pub proof fn both_helpers_stay(rota: Rota, id: VisitId, minute: Minutes) {
+  require rota.has(id), rota.visit(id).team_size == 2
+  claim if rota.booking(id) is some(booking)
+      and booking.start <= minute < booking.start + rota.visit(id).length {
+    booking.team.partner is some(partner)
+      and partner != booking.team.lead
+      and is_present(rota, booking.team.lead, id, minute)
+      and is_present(rota, partner, id, minute)
+  }
+}
+
+spec fn is_present(rota: Rota, helper: Size, id: VisitId, minute: Minutes) -> Bool {
+  helper < rota.rounds.size
+    and (every span in rota.rounds[helper].away { not (span.start <= minute < span.end) })
+    and any timed in rota.rounds[helper].stops {
+      timed.stop.is_for(id.home, id.visit)
+        and timed.start <= minute < timed.start + timed.stop.length
+    }
+}

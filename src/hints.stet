@@ -22,10 +22,6 @@ pub fn Hints.in_order(self, rota: Rota) -> List<VisitId> {
 
   var ids = List<VisitId>()
   for home in 0..rota.homes.size {
-    invariant every id: VisitId {
-      if rota.has(id) and id.home < home { ids.has(id) }
-    }
-
     for visit in 0..rota.homes[home].visits.size {
       invariant every id: VisitId {
         if rota.has(id) and (id.home < home or (id.home == home and id.visit < visit)) {

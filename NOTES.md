@@ -4,13 +4,17 @@
 1. **Is the limit on different helpers strict, and over what time?** Here each person has a
    `max_helpers` for a week, Monday to Sunday, and it is strict. A visit that only one helper too
    many could make is listed as uncovered, with that reason, so a coordinator can raise the limit.
+   Earlier days go first: if Monday's stand-in takes the last place, a helper who was booked only for
+   later in the week is taken off, and the reply lists any visit that this uncovers.
 2. **Who is familiar?** Here: a helper whom the coordinator lists for the person, or who has been
    to them, or who is booked for them on an earlier day. Nobody is ever forgotten.
 3. **What is a fitting opening?** Here: any start in the visit's window that keeps every other rule,
    while the day's other visits and the earlier days stay as they are. So a visit changes its time
-   to get a familiar helper, but nobody else's visit is moved to get one.
+   to get a familiar helper, but nobody else's visit is moved to get one. A start doesn't fit if it
+   would leave tomorrow's visit no time within an overnight gap, unless every start would.
 4. **What becomes of a gap when one of its two visits is uncovered?** Here it lapses. If breakfast
    and supper have to stay apart even without lunch, give them a gap of their own.
+5. **How long are past days kept?** Here for as long as the person is, and in memory.
 
 ## Rules that must always hold
 1. My visits are never closer together or further apart than my gaps allow, whatever is moved.
@@ -20,3 +24,27 @@
 5. Whoever is booked can come: they are qualified, on shift, not absent and not somewhere else.
 6. No visit vanishes. On a booked day, each of my visits has its helpers or is listed as uncovered.
 7. Only coordinators, my own relatives and the helpers who come to me can see my visits.
+
+## Other rules
+- A day is booked only when a coordinator asks, from today to 13 days ahead. Until then it gets 404.
+- Days that are over never change, and an absence can't begin before today.
+- A visit is under way once its helpers have to set out. It then stays as it is, whatever is edited.
+- But if an absence covers any part of a visit today, even a finished one, that visit counts as not
+  made. It's booked again if its window allows, and is otherwise listed as `too_late`.
+- A repair keeps each booking that still fits. It moves one only to cover another visit, or to put a
+  familiar helper in a stranger's place. It tries a limited number of such moves to cover a visit.
+- Covering a visit may cost another on that day its familiar helper, but never its cover.
+- Among equally familiar helpers, the order is: who was to come, who is coming that day or that
+  week anyway, and who can keep the time. A new visit is as early as the person's others allow.
+- A moved visit is pinned. Repairs may change its helpers but not its time, even if that leaves it
+  uncovered, until it's released or its window no longer has that time.
+- A move may shift the person's other visits, and other people's. It's refused if any would lose
+  its helpers.
+- A visit ends by midnight. Travel is needed only between two homes, and may fall outside a shift.
+- Gaps are in real minutes when the clocks change. A skipped time is read as the moment of the jump,
+  and a repeated one as its first occurrence.
+- A plan is refused if no timetable could keep its gaps.
+- If a limit is lowered below the number of helpers who have come that week, they may come again.
+- A helper who leaves is given no shifts, and isn't removed. Removing a person removes all their
+  visits and their relatives' links.
+- A reply's `is_familiar` says whether the person knew the helper before that day.

@@ -340,6 +340,139 @@ test "a move keeps the overnight gap, from either side" {
   })
 }
 
+// Edith's week begins on Monday 2027-03-08, and she knows each of her helpers.
+fn next_week(day: Int) -> Text { "2027-03-{(8 + day).zero_pad(2)}" }
+
+const bed_and_breakfast = """
+  "visits": [
+    \{"name": "breakfast", "care": "meal", "minutes": 30, "earliest": "07:00", "latest": "09:30"},
+    \{"name": "bed", "care": "bedtime", "minutes": 30, "earliest": "19:00", "latest": "21:30"}
+  ],
+  "gaps": [\{"from": "bed", "to": "breakfast", "overnight": true, "min_minutes": 480, "max_minutes": 660}]
+  """
+
+fn book_days(admin: TestClient, days: [Int]) -> List<Text> {
+  days.map(day => booked(admin.put("/days/{next_week(day)}", "")))
+}
+
+fn show_days(admin: TestClient, days: [Int]) -> List<Text> {
+  days.map(day => booked(admin.get("/days/{next_week(day)}")))
+}
+
+// Books Monday and Tuesday with Ann, who works from 07:00. Returns her id and Edith's.
+fn book_one_night(admin: TestClient) -> (Text, Text) {
+  ann = add_helper(admin, "Ann", "07:00", "22:00")
+  edith = add_person(admin, "Edith", bed_and_breakfast, [ann], 3)
+  expect book_days(admin, [0, 1]).all(day => day == "breakfast 07:00 Ann, bed 19:30 Ann")
+  (ann, edith)
+}
+
+fn late_on_tuesday(admin: TestClient, helper: Str, until: Str) -> Reply {
+  admin.post("/absences", absence_json(helper, "{next_week(1)}T07:00", "{next_week(1)}T{until}"))
+}
+
+fn release_bed(admin: TestClient, person: Str) -> Reply {
+  admin.delete("/people/{person}/days/{next_week(0)}/visits/bed/start")
+}
+
+test "bedtime is late enough for breakfast's helper, in whatever order the days are booked" {
+  order = each([0, 1, 2, 3], [3, 2, 1, 0], [2, 0, 3, 1])
+  with_server(() => {
+    admin = log_in("admin")
+    ann = add_helper(admin, "Ann", "08:00", "22:00")
+    _ = add_person(admin, "Edith", bed_and_breakfast, [ann], 3)
+    for day in order {
+      expect admin.put("/days/{next_week(day)}", "").body
+        == admin.get("/days/{next_week(day)}").body
+    }
+
+    week = show_days(admin, [0, 1, 2, 3])
+    expect uncovered(admin.get("/uncovered")) == ""
+    expect week[..3].all(day => day == "breakfast 08:00 Ann, bed 20:30 Ann")
+    for day in order {
+      _ = book_days(admin, [day])
+      expect show_days(admin, [0, 1, 2, 3]) == week
+    }
+  })
+}
+
+test "a morning's absence moves the bedtime before it, as far as the gap needs and its window lets" {
+  (until, changed, left) = each(
+    ("08:30", "bed 21:00 Ann, breakfast 08:30 Ann", ""),
+    ("09:00", "bed 21:30 Ann, breakfast 09:00 Ann", ""),
+    ("09:01", "", "breakfast no_helper_free"),
+  )
+  with_server(() => {
+    admin = log_in("admin")
+    (ann, _) = book_one_night(admin)
+    reply = late_on_tuesday(admin, ann, until)
+    expect booked(reply) == changed and uncovered(reply) == left
+    expect not reply.contains(`"is_pinned":true`)
+    expect show_days(admin, [0])[0].ends_with("bed 19:30 Ann") == changed.is_empty()
+  })
+}
+
+test "a pinned bedtime stays, and moves for breakfast once it's released" {
+  with_server(() => {
+    admin = log_in("admin")
+    (ann, edith) = book_one_night(admin)
+    _ = move(admin, edith, "bed", "19:30", next_week(0))
+    reply = late_on_tuesday(admin, ann, "08:30")
+    expect booked(reply) == "" and uncovered(reply) == "breakfast no_helper_free"
+    expect booked(release_bed(admin, edith)) == "bed 21:00 Ann, breakfast 08:30 Ann"
+  })
+}
+
+test "bedtime moves earlier for a minimum gap" {
+  with_server(() => {
+    admin = log_in("admin")
+    two_shifts =
+      helper_json("Ann", "07:00", "08:00").replace("}]", `},{"from":"19:00","until":"22:00"}]`)
+    ann = admin.post("/helpers", two_shifts).text_at("id")
+    plan = bed_and_breakfast.replace(`480, "max_minutes": 660`, "660")
+    edith = add_person(admin, "Edith", plan, [ann], 3)
+    _ = book_days(admin, [0])
+    expect booked(move(admin, edith, "bed", "20:30", next_week(0))) == "bed 20:30 Ann"
+    _ = release_bed(admin, edith)
+    _ = book_days(admin, [1])
+    expect show_days(admin, [0, 1])
+      == ["breakfast 07:00 Ann, bed 20:00 Ann", "breakfast 07:30 Ann, bed 19:00 Ann"]
+  })
+}
+
+test "a bedtime for two moves only as far as both can stay" {
+  (until, changed, left, bed) = each(
+    ("08:00", "bed 20:30 Ann+Bo, breakfast 08:00 Ann", "", "20:30"),
+    ("08:15", "", "breakfast no_helper_free", "19:30"),
+  )
+  with_server(() => {
+    admin = log_in("admin")
+    (ann, bo) =
+      (add_helper(admin, "Ann", "07:00", "22:00"), add_helper(admin, "Bo", "19:00", "21:00"))
+    plan = bed_and_breakfast.replace(`"21:30"`, `"21:30", "helpers": 2`)
+    _ = add_person(admin, "Edith", plan, [ann, bo], 3)
+    _ = book_days(admin, [0, 1])
+    reply = late_on_tuesday(admin, ann, until)
+    expect booked(reply) == changed and uncovered(reply) == left
+    expect show_days(admin, [0]) == ["breakfast 07:00 Ann, bed {bed} Ann+Bo"]
+  })
+}
+
+test "a bedtime that's under way or over isn't moved for breakfast" {
+  // It's then just after 19:14 or 19:20 on Monday, or 05:00 on Tuesday.
+  (delay, changed, left) = each(
+    (10h + 14m, "bed 21:00 Ann, breakfast 08:30 Ann", ""),
+    (10h + 20m, "", "breakfast no_helper_free"),
+    (20h, "", "breakfast no_helper_free"),
+  )
+  with_server(() => {
+    (ann, _) = book_one_night(log_in("admin"))
+    wait(7 * 24h + delay)
+    reply = late_on_tuesday(log_in("admin"), ann, "08:30")
+    expect booked(reply) == changed and uncovered(reply) == left
+  })
+}
+
 fn account_of(client: TestClient) -> Text { client.get("/me").text_at("id") }
 
 test "a relative sees who is coming to their own person, for as long as they're linked" {

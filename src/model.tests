@@ -34,8 +34,12 @@ fn any_helper(edit rng: Rng) -> Helper {
   Helper { name: "helper", skills: rng.sample(Care.all, rng.between(2, 3)), shifts: [shift] }
 }
 
+// With `nights`, visits have wider windows, and each person has an overnight gap.
+type Mix = usual | nights
+
 // Visits crowd into the first hours of the day, apart from some that end at midnight.
-fn any_plan(edit rng: Rng, person: Person) -> Person {
+fn any_plan(edit rng: Rng, person: Person, mix: Mix) -> Person {
+  (least_slack, fewest_gaps) = if mix is :nights { (3, 1) } else { (0, 0) }
   loop {
     var planned = Person { ..person, visits: [], gaps: [] }
     for i, name in visit_names {
@@ -45,13 +49,13 @@ fn any_plan(edit rng: Rng, person: Person) -> Person {
         care: one_of(edit rng, Care.all),
         minutes: quarters(edit rng, 1, 3),
         earliest: ClockTime { minutes: earliest },
-        latest: ClockTime { minutes: earliest + quarters(edit rng, 0, 6) },
+        latest: ClockTime { minutes: earliest + quarters(edit rng, least_slack, 6) },
         helpers: if rng.chance(0.3) { 2 } else { 1 },
         days: rng.sample(Weekday.all, rng.between(6, 7)),
       })
     }
 
-    for _ in 0..rng.below(4) {
+    for _ in 0..fewest_gaps + rng.below(4) {
       (from, to) = (one_of(edit rng, planned.visits), one_of(edit rng, planned.visits))
       overnight = to.name <= from.name
       usual = to.earliest.minutes - from.earliest.minutes + if overnight { 1440 } else { 0 }
@@ -65,6 +69,7 @@ fn any_plan(edit rng: Rng, person: Person) -> Person {
       planned.gaps.push(Gap { from: from.name, to: to.name, min_minutes, max_minutes, overnight })
     }
 
+    if mix is :nights and not planned.gaps.any(gap => gap.overnight) { continue }
     if planned.flaw() is none { return planned }
   }
 }
@@ -203,6 +208,105 @@ fn Model.check_visit(self, person: Str, date: Date, need: Need) {
   }
 }
 
+// Every start and team that the visit could be given, whether or not they fit.
+fn choices(wanted: Slot) -> List<Slot> {
+  var found = List<Slot>()
+  for start in wanted.visit.window.earliest..=wanted.visit.window.latest by 15 {
+    if start != (wanted.visit.pinned_start else start) { continue }
+    for helpers in teams(wanted.visit.team_size) { found.push(Slot { ..wanted, start, helpers }) }
+  }
+
+  found
+}
+
+// Every visit of the days that aren't over. One that's uncovered has no helpers.
+fn Model.visits(self) -> List<Slot> {
+  var found = @slots.filter(slot => not @is_under_way(slot))
+  for ((person, date), day) in @state.visits.all().to_list() {
+    for visit in day.visits {
+      if visit.cover is :uncovered(_) and @now < midnight(date) + 1440 {
+        found.push(Slot { person, date, visit, start: 0, helpers: [] })
+      }
+    }
+  }
+
+  found
+}
+
+fn Model.need(self, person: Str, name: Str) -> Need {
+  @person(person).visits.first_where(it => it.name == name) else panic("every plan has them all")
+}
+
+fn Model.is_opening(self, slot: Slot) -> Bool {
+  not @is_under_way(slot) and @fits(slot, @need(slot.person, slot.visit.name))
+}
+
+fn Model.with_slot(self, slot: Slot) -> Model {
+  Model {
+    state: copy @state,
+    now: @now,
+    slots: @slots.filter(it => not it.is_same_visit(slot)) + [slot],
+  }
+}
+
+// Whether `opening` would cover the visit, or take a stranger off it.
+fn Model.would_improve(self, opening: Slot) -> Bool {
+  booked = @slots.first_where(slot => slot.is_same_visit(opening))
+  (booked is not some(slot) or @strangers(opening) < @strangers(slot)) and @is_opening(opening)
+}
+
+// Whether every visit that has to follow this one overnight is booked, and so is known to have
+// time.
+fn Model.has_morning_after(self, slot: Slot) -> Bool {
+  tomorrow = slot.date.plus_days(1) else panic("that's a date")
+  @person(slot.person).gaps.all(gap => {
+    not gap.overnight
+      or gap.from != slot.visit.name
+      or not @need(slot.person, gap.to).days.has(Weekday.all[tomorrow.weekday() - 1])
+      or @slots.any(
+        it => it.person == slot.person and it.date == tomorrow and it.visit.name == gap.to
+      )
+  })
+}
+
+// Whether every booking of this model fits, and none would have to change because of how it
+// differs from `before`.
+fn Model.disturbs_nothing(self, before: Model) -> Bool {
+  visits = @visits()
+  visits.all(slot => slot.helpers.is_empty() or @is_opening(slot)) and visits.all(slot => {
+    is_new = not before.slots.any(it => it.is_same_visit(slot))
+      and @slots.any(it => it.is_same_visit(slot))
+    choices(slot).all(it => not @would_improve(it) or (not is_new and before.would_improve(it)))
+  })
+}
+
+// Rule 8: tries every other start for each visit that an uncovered one has to follow overnight.
+fn Model.check_night(self, missed: Slot) {
+  for gap in @person(missed.person).gaps {
+    if not gap.overnight or gap.to != missed.visit.name { continue }
+    evening = @slots.first_where(it => {
+      it.person == missed.person
+        and it.visit.name == gap.from
+        and time.days_between(it.date, missed.date) == 1
+    }) else continue
+
+    if @is_under_way(evening) { continue }
+
+    for moved in choices(evening) {
+      if moved.helpers != evening.helpers or not @is_opening(moved) { continue }
+      after_move = @with_slot(moved)
+      for morning in choices(missed) {
+        if moved == evening or not after_move.is_opening(morning) { continue }
+        covered = after_move.with_slot(morning)
+        is_needlessly_missed = covered.has_morning_after(moved)
+          and covered.has_morning_after(morning)
+          and covered.disturbs_nothing(self)
+        expect not is_needlessly_missed
+      }
+    }
+  }
+}
+
 fn Model.check(self, before: Model) {
   // The past is neither rewritten nor invented.
   for slot in before.slots {
@@ -222,14 +326,24 @@ fn Model.check(self, before: Model) {
       }
     }
   }
+
+  for slot in @visits() {
+    if slot.helpers.is_empty() { @check_night(slot) }
+  }
 }
 
 // Makes one change as its route would. Returns false if it's refused.
-fn change(edit rng: Rng, edit state: State, calendar: Calendar) -> Bool {
+fn change(edit rng: Rng, edit state: State, calendar: Calendar, mix: Mix) -> Bool {
   date = calendar.today.plus_days(rng.below(3)) else panic("that's a date")
   (helper, person) = (one_of(edit rng, helper_ids), one_of(edit rng, person_ids))
   match rng.below(8) {
-    0 | 1 => state.booked_days.put(date, Moment.epoch())
+    0 | 1 => {
+      // Booking leaves the earlier days alone, so first bring those up to the present.
+      _ = replan(edit state, calendar, calendar.today)
+      state.booked_days.put(date, Moment.epoch())
+      _ = replan(edit state, calendar, date)
+      return true
+    }
     2 | 3 => {
       from = midnight(date) + quarters(edit rng, 0, 16)
       state.absences.put("{rng.below(3)}", Absence {
@@ -239,7 +353,7 @@ fn change(edit rng: Rng, edit state: State, calendar: Calendar) -> Bool {
       })
     }
     4 => state.helpers.put(helper, any_helper(edit rng))
-    5 => _ = state.people.update(person, it => it = any_plan(edit rng, it))
+    5 => _ = state.people.update(person, it => it = any_plan(edit rng, it, mix))
     else => {
       visit = rng.choice(state.day_of(person, date).visits) else return false
       start = visit.window.earliest + quarters(edit rng, 0, 4)
@@ -265,7 +379,7 @@ fn change(edit rng: Rng, edit state: State, calendar: Calendar) -> Bool {
   true
 }
 
-fn run_agency(seed: u64) {
+fn run_agency(seed: u64, mix: Mix) {
   var rng = random.new(seed), state = State {}, now = midnight(saturday) - 60
   for id in helper_ids { state.helpers.put(id, any_helper(edit rng)) }
   for id in person_ids {
@@ -277,20 +391,25 @@ fn run_agency(seed: u64) {
       visits: [],
     }
 
-    state.people.put(id, any_plan(edit rng, person))
+    state.people.put(id, any_plan(edit rng, person, mix))
   }
 
   for _ in 0..20 {
     now = if rng.chance(0.15) { now.round_up(1440) } else { now + quarters(edit rng, 0, 4) }
     before = Model(state, now)
     calendar = Calendar(Zone.new_utc(), Moment.from_ms(now * 60_000))
-    if change(edit rng, edit state, calendar) { Model(state, now).check(before) }
+    if change(edit rng, edit state, calendar, mix) { Model(state, now).check(before) }
   }
 }
 
-test "every rule holds after every change" (seed: u64) { run_agency(seed) }
+test "every rule holds after every change" (seed: u64, mix: Mix) { run_agency(seed, mix) }
 
 test "and in the same 300 agencies on every run" {
   set_time_limit(120s)
-  for seed in 1..=300 { run_agency(u64(seed)) }
+  for seed in 1..=300 { run_agency(u64(seed), :usual) }
+}
+
+test "and in 600 more, where everyone has an overnight gap" {
+  set_time_limit(120s)
+  for seed in 1..=600 { run_agency(u64(seed), :nights) }
 }

@@ -22,7 +22,17 @@ pub data PersonInput {
 }
 
 // `people` are in the order of the rota's homes, and `helper_ids` in that of its rounds.
-pub data DayInput { rota: Rota, hints: Hints, people: List<PersonInput>, helper_ids: List<Text> }
+pub type DayInput {
+  pub rota: Rota,
+  pub hints: Hints,
+  pub readonly people: List<PersonInput>,
+  pub readonly helper_ids: List<Text>,
+  day: Day,
+}
+
+pub fn DayInput.date(self) -> Date { @day.date }
+
+pub fn DayInput.calendar(self) -> read Calendar { @day.calendar }
 
 pub fn read_day(state: State, calendar: Calendar, date: Date) -> DayInput {
   helper_ids = state.helpers.all().keys()
@@ -49,7 +59,7 @@ pub fn read_day(state: State, calendar: Calendar, date: Date) -> DayInput {
     Round(helper.skills, day.off_shift(helper) + absent, last_stops[day.number(row.key())])
   })
 
-  DayInput { rota: Rota(homes, rounds), hints: Hints { homes: hints }, people, helper_ids }
+  DayInput { rota: Rota(homes, rounds), hints: Hints { homes: hints }, people, helper_ids, day }
 }
 
 data Day {

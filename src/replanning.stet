@@ -2,10 +2,10 @@
 // by calling `replan`, in the same transaction.
 import time { Date }
 import ./calendar { Calendar }
-import ./day_input { DayInput, read_day }
-import ./planner { plan, why_uncovered }
-import ./rota { VisitId }
-import ./schedule { Cover, DayVisit, PersonDay, Staffing }
+import ./day_input { read_day }
+import ./day_output { store_visits }
+import ./planner { plan }
+import ./schedule { DayVisit }
 import ./state { State }
 
 // A visit that is new, or whose time, helpers or cover aren't what they were.
@@ -14,70 +14,27 @@ pub data Change { person_id: Text, date: Date, visit: DayVisit, was_covered: Boo
 // Plans each booked day from `first` on, since each depends on those before it. Days that are over
 // stay as they were.
 pub fn replan(edit state: State, calendar: Calendar, first: Date) -> List<Change> {
-  var changes = List<Change>()
+  before = copy state
   for date in state.booked_days.all().from(max(first, calendar.today)).keys() {
     var day = read_day(state, calendar, date)
     plan(edit day.rota, day.hints)
-    for home, person in day.people {
-      stored = state.day_of(person.id, date)
-      planned = planned_day(day, calendar, date, home, stored)
-      if planned == stored { continue }
-
-      for visit in planned.visits {
-        was = stored.visit(visit.name)
-        if was is some(it) and it.staffing() == visit.staffing() { continue }
-        changes.push(Change {
-          person_id: person.id,
-          date,
-          visit,
-          was_covered: was?.staffing() is not none,
-        })
-      }
-
-      state.visits.put((person.id, date), planned)
-    }
-
-    for person in day.people { state.note_first_visits(person.id, date) }
+    for home in 0..day.people.size { store_visits(edit state, day, home) }
   }
 
-  changes
+  changes_since(before, state)
 }
 
-// Returns all of one person's visits, whether they're under way, booked or uncovered.
-fn planned_day(
-  day: DayInput,
-  calendar: Calendar,
-  date: Date,
-  home: Size,
-  stored: PersonDay,
-) -> PersonDay {
-  person = day.people[home]
-  var visits = copy person.under_way
-  for visit, need in person.needs {
-    id = VisitId { home, visit }
-    window = calendar.window(date, need.earliest, need.latest)
-    pinned_start = stored.pinned_start(need.name, window)
-    cover: Cover = match day.rota.booking(id) {
-      some(booking) => {
-        var helpers: List<Text> = [day.helper_ids[booking.team.lead]]
-        if booking.team.partner is some(partner) { helpers.push(day.helper_ids[partner]) }
-        :booked(Staffing { start: booking.start, helpers: helpers.sorted() })
-      }
-      none if (pinned_start else window.latest) < person.earliest_arrival => :uncovered(:too_late)
-      none => :uncovered(why_uncovered(day.rota, id))
+fn changes_since(before: State, state: State) -> List<Change> {
+  var changes = List<Change>()
+  _ = state.visits.all_changes(before.visits, ((person_id, date), stored, planned) => {
+    for visit in planned?.visits else [] {
+      was = stored?.visit(visit.name)
+      if was is some(it) and it.staffing() == visit.staffing() { continue }
+      changes.push(Change { person_id, date, visit, was_covered: was?.staffing() is not none })
     }
 
-    visits.push(DayVisit {
-      name: need.name,
-      care: need.care,
-      minutes: need.minutes,
-      team_size: need.helpers,
-      window,
-      pinned_start,
-      cover,
-    })
-  }
+    true
+  })
 
-  visits.sort_by(visit => (visit.window.earliest, copy visit.name))
-  PersonDay { visits }
+  changes
 }

@@ -1,0 +1,49 @@
+// Turns the planner's answer for one date into stored visits.
+import ./day_input { DayInput }
+import ./planner { why_uncovered }
+import ./rota { VisitId }
+import ./schedule { Cover, DayVisit, PersonDay, Staffing }
+import ./state { State }
+
+// Stores one person's visits as the rota has them. Their later days have to be stored again after
+// this one, in order.
+pub fn store_visits(edit state: State, day: DayInput, home: Size) {
+  id = day.people[home].id
+  stored = state.day_of(id, day.date())
+  planned = planned_day(day, home, stored)
+  if planned != stored { state.visits.put((id, day.date()), planned) }
+  state.note_first_visits(id, day.date())
+}
+
+// Returns all of one person's visits, whether they're under way, booked or uncovered.
+fn planned_day(day: DayInput, home: Size, stored: PersonDay) -> PersonDay {
+  person = day.people[home]
+  var visits = copy person.under_way
+  for visit, need in person.needs {
+    id = VisitId { home, visit }
+    window = day.calendar().window(day.date(), need.earliest, need.latest)
+    pinned_start = stored.pinned_start(need.name, window)
+    cover: Cover = match day.rota.booking(id) {
+      some(booking) => {
+        var helpers: List<Text> = [day.helper_ids[booking.team.lead]]
+        if booking.team.partner is some(partner) { helpers.push(day.helper_ids[partner]) }
+        :booked(Staffing { start: booking.start, helpers: helpers.sorted() })
+      }
+      none if (pinned_start else window.latest) < person.earliest_arrival => :uncovered(:too_late)
+      none => :uncovered(why_uncovered(day.rota, id))
+    }
+
+    visits.push(DayVisit {
+      name: need.name,
+      care: need.care,
+      minutes: need.minutes,
+      team_size: need.helpers,
+      window,
+      pinned_start,
+      cover,
+    })
+  }
+
+  visits.sort_by(visit => (visit.window.earliest, copy visit.name))
+  PersonDay { visits }
+}

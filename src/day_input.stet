@@ -62,6 +62,16 @@ pub fn read_day(state: State, calendar: Calendar, date: Date) -> DayInput {
   DayInput { rota: Rota(homes, rounds), hints: Hints { homes: hints }, people, helper_ids, day }
 }
 
+// Reads one person's day again, after a change to their bookings on it or on other days. None of
+// their visits may be booked in the rota.
+pub fn DayInput.read_again(edit self, state: State, home: Size) {
+  input = @people[home]
+  person = state.people.get(input.id) else panic("nobody is removed during a repair")
+  yesterday = state.day_of(input.id, day_before(@date()))
+  @rota.replace_home(home, @day.home(state, person, input, yesterday))
+  @hints.homes[home] = @day.hints(state, input, state.day_of(input.id, @date()))
+}
+
 data Day {
   calendar: Calendar,
   date: Date,

@@ -9,6 +9,10 @@ pub data Team { lead: Size, partner: Size? = none }
 
 pub fn Team.has(self, helper: Size) -> Bool { @lead == helper or @partner == helper }
 
+pub fn Team.members(self) -> List<Size> {
+  if @partner is some(partner) { [@lead, partner] } else { [@lead] }
+}
+
 // How many different helpers there are.
 pub fn Team.size(self) -> Int {
   if @partner is some(partner) and partner != @lead { 2 } else { 1 }

@@ -28,8 +28,7 @@ pub fn make_room(edit rota: Rota, hints: Hints) {
 
 // The person's booked visits, whose gaps and helpers may be what leaves this one no opening.
 fn own_visits(rota: Rota, id: VisitId) -> List<VisitId> {
-  all = List.filled_by(rota.homes[id.home].visits.size, visit => VisitId { home: id.home, visit })
-  all.filter(other => rota.booking(other) is not none)
+  rota.visits_of(id.home).filter(other => rota.booking(other) is not none)
 }
 
 // Returns the stops around the time of this visit, each with the helper who could otherwise make

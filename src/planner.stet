@@ -14,9 +14,7 @@ pub fn plan(edit rota: Rota, hints: Hints) {
   }
 
   order = hints.in_order(rota)
-  for id in order {
-    if hints.was(id) is some(booking) { _ = rota.try_book(id, booking) }
-  }
+  keep_bookings(edit rota, hints, order)
 
   // Helpers go to the people who know them before they're offered to anyone as strangers.
   for max_strangers in [0, 2] {
@@ -29,6 +27,13 @@ pub fn plan(edit rota: Rota, hints: Hints) {
 
   make_room(edit rota, hints)
   settle(edit rota, hints)
+}
+
+// Gives each of these visits the booking that it had, if that still fits.
+pub fn keep_bookings(edit rota: Rota, hints: Hints, ids: [VisitId]) {
+  for id in ids {
+    if hints.was(id) is some(booking) { _ = rota.try_book(id, booking) }
+  }
 }
 
 // Whether the visit has no fitting opening that's better than what it has. So if it's uncovered it
@@ -45,7 +50,7 @@ pub spec fn is_settled(rota: Rota, id: VisitId) -> Bool {
 
 // One change can make an opening for a visit that was looked at earlier, so this goes round until
 // there's none. That ends, since each change covers a visit or takes a stranger off one.
-fn settle(edit rota: Rota, hints: Hints) {
+pub fn settle(edit rota: Rota, hints: Hints) {
   claim every id: VisitId {
     if rota.has(id) { is_settled(rota, id) }
   }
@@ -66,6 +71,50 @@ fn settle(edit rota: Rota, hints: Hints) {
 
     if not has_changed { return }
   }
+}
+
+// Settles a rota that was settled until these homes changed and these helpers were freed, looking
+// only at the visits that could gain by that. Returns the homes whose bookings it changed.
+pub fn settle_around(edit rota: Rota, hints: Hints, homes: [Size], freed: [Size]) -> Set<Size> {
+  var waiting = homes.flat_map(home => rota.visits_of(home))
+  for helper in freed { waiting.append(could_use(rota, helper)) }
+
+  var changed = Set<Size>(), at = 0
+  while waiting.get(at) is some(id) {
+    at += 1
+    better = improvement(rota, id, hints) else continue
+    was = rota.booking(id)
+    rota.book(id, better)
+    changed.add(id.home)
+    waiting.append(rota.visits_of(id.home))
+    for helper in was?.team.members() else [] { waiting.append(could_use(rota, helper)) }
+  }
+
+  changed
+}
+
+// The visits that this helper has time for, and that are uncovered or have a stranger to replace.
+fn could_use(rota: Rota, helper: Size) -> List<VisitId> {
+  var found = List<VisitId>()
+  alone = Team { lead: helper }
+  for at, home in rota.homes {
+    has_place = home.faces.size < home.max_faces or home.faces.has(helper)
+    strangers = home.strangers_in(alone)
+    for visit, booking in home.bookings {
+      could_gain = if booking is some(it) {
+        strangers < home.strangers_in(it.team)
+      } else {
+        has_place
+      }
+
+      id = VisitId { home: at, visit }
+      if could_gain and first_start(rota, id, alone, home.visits[visit].window) is not none {
+        found.push(id)
+      }
+    }
+  }
+
+  found
 }
 
 fn improvement(rota: Rota, id: VisitId, hints: Hints) -> Booking? {

@@ -71,3 +71,16 @@ test "a familiar helper's opening isn't taken if it would cost the next visit it
   rota = planned([home], [working(0, 30), working(110, 140), working(200, 230)])
   expect bookings(rota) == [by(1, 110), by(2, 200)]
 }
+
+test "a freed helper takes a stranger's place, and the stranger covers another visit" {
+  homes = [
+    home_with([meal(0, 100)], familiar: [0]),
+    home_with([meal(0, 0)], familiar: [0]),
+    home_with([meal(0, 0)]),
+  ]
+  var rota = Rota(copy homes, [working(0, 200), working(0, 30)])
+  expect rota.try_book(VisitId { home: 0, visit: 0 }, by(0, 100))
+  expect rota.try_book(VisitId { home: 1, visit: 0 }, by(1, 0))
+  expect settle_around(edit rota, hints_for(homes), homes: [0], freed: [0]) == Set.of([1, 2])
+  expect bookings(rota) == [by(0, 100), by(0, 0), by(1, 0)]
+}

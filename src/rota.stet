@@ -69,6 +69,10 @@ pub fn Rota.helpers(self) -> List<Size> {
   List.filled_by(@rounds.size, helper => helper)
 }
 
+pub fn Rota.visits_of(self, home: Size) -> List<VisitId> {
+  List.filled_by(@homes[home].visits.size, visit => VisitId { home, visit })
+}
+
 pub fn Rota.visit(self, id: VisitId) -> Visit { @homes[id.home].visits[id.visit] }
 
 pub fn Rota.booking(self, id: VisitId) -> Booking? { @homes[id.home].bookings[id.visit] }
@@ -143,6 +147,23 @@ pub fn Rota.unbook(edit self, id: VisitId) {
 
   if @booking(id) is some(was) { leave_rounds(edit @rounds, id, was) }
   @homes[id.home].unbook(id.visit)
+}
+
+pub fn Rota.unbook_home(edit self, home: Size) {
+  for id in @visits_of(home) { @unbook(id) }
+}
+
+pub fn Rota.replace_home(edit self, at: Size, take home: Home) {
+  require at < @homes.size, @homes[at].bookings.all(booking => booking is none)
+  require home.bookings.all(booking => booking is none)
+
+  @homes[at] = home
+}
+
+// Has the helper set out from where they end up in `yesterday`. Returns false, and changes nothing,
+// if they then couldn't get to one of their visits.
+pub fn Rota.follow_on(edit self, yesterday: Rota, helper: Size) -> Bool {
+  @rounds[helper].start_from(yesterday.rounds[helper].last_stop())
 }
 
 fn leave_rounds(edit rounds: List<Round>, id: VisitId, was: Booking) {

@@ -104,3 +104,34 @@ pub fn Round.remove(edit self, home: Size, visit: Size) {
 
   @stops.retain(it => not it.stop.is_for(home, visit))
 }
+
+// Replaces the stop that was made before planning began. Returns false, and changes nothing, if the
+// helper then couldn't get to one of their visits.
+pub fn Round.start_from(edit self, last_stop: TimedStop?) -> Bool {
+  require last_stop?.stop.visit is none
+  claim @skills == old @skills and @away == old @away
+  claim every timed: TimedStop {
+    if timed.stop.visit is not none { @stops.has(timed) == (old @stops).has(timed) }
+  }
+
+  var stops = @stops.filter(timed => timed.stop.visit is not none)
+  if last_stop is some(last) {
+    for next in stops {
+      travel = if next.stop.home == last.stop.home { 0 } else { next.stop.travel }
+      if next.start < last.start + last.stop.length + travel { return false }
+    }
+
+    stops.insert(0, last)
+  }
+
+  @stops = stops
+  true
+}
+
+// Where the helper comes from on the next day.
+pub fn Round.last_stop(self) -> TimedStop? {
+  claim result?.stop.visit is none
+
+  last = try @stops.last()
+  TimedStop { stop: Stop { ..last.stop, visit: none }, start: last.start }
+}

@@ -29,3 +29,13 @@ test "a stop isn't in its own way, nor in another's once it's removed" {
   round.remove(1, 0)
   expect round.skip_obstacles(stop_at(2), 210) == 210
 }
+
+test "a helper can start from another home only if there's time to get from there" {
+  var round = round_with_a_stop()
+  last = Stop { ..stop_at(2), visit: none }
+  expect not round.start_from(TimedStop { stop: last, start: 161 }) and round.stops.size == 1
+  expect round.start_from(TimedStop { stop: last, start: 160 })
+  expect round.start_from(TimedStop { stop: last, start: 50 })
+  expect round.stops.map(it => it.start) == [50, 200]
+  expect round.last_stop() == TimedStop { stop: Stop { ..stop_at(1), visit: none }, start: 200 }
+}

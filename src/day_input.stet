@@ -7,7 +7,7 @@ import ./calendar { Calendar, ClockTime, day_after, day_before, weekday_of }
 import ./care { Helper, Need, Person }
 import ./hints { Hints, HomeHints }
 import ./home { Booking, Home, Team, Visit }
-import ./rota { Rota }
+import ./rota { Rota, VisitId }
 import ./round { Round, Span, Stop, TimedStop }
 import ./schedule { Absence, DayVisit, PersonDay, Staffing }
 import ./spacing { Link, Minutes, Window }
@@ -62,14 +62,38 @@ pub fn read_day(state: State, calendar: Calendar, date: Date) -> DayInput {
   DayInput { rota: Rota(homes, rounds), hints: Hints { homes: hints }, people, helper_ids, day }
 }
 
-// Reads one person's day again, after a change to their bookings on it or on other days. None of
-// their visits may be booked in the rota.
+// Reads one person's day again, after a change to their bookings on it or on other days. That
+// leaves all their visits unbooked in the rota.
 pub fn DayInput.read_again(edit self, state: State, home: Size) {
   input = @people[home]
-  person = state.people.get(input.id) else panic("nobody is removed during a repair")
+  person = state.person(input.id)
   yesterday = state.day_of(input.id, day_before(@date()))
+  @rota.unbook_home(home)
   @rota.replace_home(home, @day.home(state, person, input, yesterday))
   @hints.homes[home] = @day.hints(state, input, state.day_of(input.id, @date()))
+}
+
+pub fn DayInput.need(self, id: VisitId) -> read Need { @people[id.home].needs[id.visit] }
+
+// Returns the starts that the visit could have with the person's other bookings as they are, on
+// this day and those on either side. The gaps from yesterday's visit `ignoring` are left out.
+pub fn DayInput.free_window(self, state: State, id: VisitId, ignoring: Str? = none) -> Window {
+  (input, need) = (@people[id.home], @need(id))
+  person = state.person(input.id)
+  var yesterday = state.day_of(input.id, day_before(@date()))
+  yesterday.visits.retain(visit => visit.name != ignoring)
+  (stored, next_day) = (state.day_of(input.id, @date()), state.day_of(input.id, day_after(@date())))
+
+  var window =
+    @day.before_tomorrow(person, need, @day.window(person, need, input, yesterday), next_day)
+  window = @day.pinned(need, window, stored)
+  for gap in person.gaps {
+    if gap.overnight and gap.from == need.name and next_day.visit(gap.to)?.staffing() is some(it) {
+      window = window.preceding(Window.at(it.start), need.minutes, gap.pause())
+    }
+  }
+
+  @rota.homes[id.home].within_gaps(id.visit, window)
 }
 
 data Day {
@@ -125,12 +149,8 @@ fn Day.note_last_stops(
 fn Day.home(self, state: State, person: Person, input: PersonInput, yesterday: PersonDay) -> Home {
   (stored, next_day) = (state.day_of(input.id, @date), state.day_of(input.id, day_after(@date)))
   visits = input.needs.map(need => {
-    var window = @before_tomorrow(person, need, @window(person, need, input, yesterday), next_day)
-    if stored.pinned_start(need.name, @calendar.window(@date, need.earliest, need.latest))
-        is some(start) {
-      window = window.overlap(Window.at(start))
-    }
-
+    unpinned = @before_tomorrow(person, need, @window(person, need, input, yesterday), next_day)
+    window = @pinned(need, unpinned, stored)
     Visit { care: need.care, length: need.minutes, window, team_size: need.helpers }
   })
 
@@ -152,6 +172,12 @@ fn Day.home(self, state: State, person: Person, input: PersonInput, yesterday: P
     @numbers_of(met),
     person.max_helpers,
   )
+}
+
+// A visit that's pinned has just that start, or none if it isn't in `window`.
+fn Day.pinned(self, need: Need, window: Window, stored: PersonDay) -> Window {
+  start = stored.pinned_start(need.name, @calendar.window(@date, need.earliest, need.latest))
+  window.overlap(Window.at(start else return window))
 }
 
 // Returns the starts that are still ahead, and that keep the gaps to the visits that can't change.

@@ -1,5 +1,6 @@
 // Turns the planner's answer for one date into stored visits.
 import ./day_input { DayInput }
+import ./home { Booking }
 import ./planner { why_uncovered }
 import ./rota { VisitId }
 import ./schedule { Cover, DayVisit, PersonDay, Staffing }
@@ -15,6 +16,20 @@ pub fn store_visits(edit state: State, day: DayInput, home: Size) {
   state.note_first_visits(id, day.date())
 }
 
+// Stores a booking that the rota doesn't have, and that may not fit it.
+pub fn store_booking(edit state: State, day: DayInput, id: VisitId, booking: Booking) {
+  _ = state.visits.update((day.people[id.home].id, day.date()), stored => {
+    for edit visit in stored.visits {
+      if visit.name == day.need(id).name { visit.cover = :booked(staffing(day, booking)) }
+    }
+  })
+}
+
+fn staffing(day: DayInput, booking: Booking) -> Staffing {
+  helpers = booking.team.members().map(helper => copy day.helper_ids[helper])
+  Staffing { start: booking.start, helpers: helpers.sorted() }
+}
+
 // Returns all of one person's visits, whether they're under way, booked or uncovered.
 fn planned_day(day: DayInput, home: Size, stored: PersonDay) -> PersonDay {
   person = day.people[home]
@@ -24,11 +39,7 @@ fn planned_day(day: DayInput, home: Size, stored: PersonDay) -> PersonDay {
     window = day.calendar().window(day.date(), need.earliest, need.latest)
     pinned_start = stored.pinned_start(need.name, window)
     cover: Cover = match day.rota.booking(id) {
-      some(booking) => {
-        var helpers: List<Text> = [day.helper_ids[booking.team.lead]]
-        if booking.team.partner is some(partner) { helpers.push(day.helper_ids[partner]) }
-        :booked(Staffing { start: booking.start, helpers: helpers.sorted() })
-      }
+      some(booking) => :booked(staffing(day, booking))
       none if (pinned_start else window.latest) < person.earliest_arrival => :uncovered(:too_late)
       none => :uncovered(why_uncovered(day.rota, id))
     }

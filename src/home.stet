@@ -154,16 +154,25 @@ pub fn Home.window_for(self, visit: Size) -> Window {
       == (@visits[visit].window.has(start) and @keeps_gaps(visit, start))
   }
 
-  var window = @visits[visit].window
+  @within_gaps(visit, @visits[visit].window)
+}
+
+// Returns the part of `window` that keeps the visit's gaps to the visits that are booked.
+pub fn Home.within_gaps(self, visit: Size, window: Window) -> Window {
+  claim every start: Minutes {
+    (result.earliest <= start <= result.latest) == (window.has(start) and @keeps_gaps(visit, start))
+  }
+
+  var narrow = window
   for link in @links {
     if link.from == visit and @bookings[link.to] is some(next) {
-      window = window.preceding(Window.at(next.start), link.length, link.pause)
+      narrow = narrow.preceding(Window.at(next.start), link.length, link.pause)
     } else if link.to == visit and @bookings[link.from] is some(first) {
-      window = window.following(Window.at(first.start), link.length, link.pause)
+      narrow = narrow.following(Window.at(first.start), link.length, link.pause)
     }
   }
 
-  window
+  narrow
 }
 
 // Whether the person has no other visit during this one.

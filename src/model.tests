@@ -7,7 +7,8 @@ import zone { Zone }
 import ./calendar { Calendar, ClockTime, Weekday }
 import ./care { Care, Gap, Helper, Need, Person, Shift }
 import ./moves { move_visit }
-import ./replanning { replan }
+import ./planner { plan }
+import ./replanning { plan_days, replan }
 import ./schedule { Absence, DayVisit }
 import ./state { State }
 
@@ -192,7 +193,7 @@ fn Model.check_visit(self, person: Str, date: Date, need: Need) {
   if booked is some(slot) {
     if @is_under_way(slot) { return }
     expect slot.visit.minutes == need.minutes and slot.visit.care == need.care
-    expect @fits(slot, need)
+    expect @fits(slot, need) and slot.start == (slot.visit.pinned_start else slot.start)
   }
 
   // Rule 3. Which other starts would leave room for tomorrow isn't modeled.
@@ -332,6 +333,25 @@ fn Model.check(self, before: Model) {
   }
 }
 
+fn covered_visits(state: State) -> Set<(Text, Date, Text)> {
+  Set.of(Model(state, 0).slots.map(it => (copy it.person, it.date, copy it.visit.name)))
+}
+
+// Repairs the days, and checks rule 9 against a repair that never goes back a day.
+fn repair(edit state: State, calendar: Calendar, first: Date) {
+  var forward_only = copy state
+  plan_days(edit forward_only, calendar, first, plan)
+  _ = replan(edit state, calendar, first)
+  (had, has) = (covered_visits(forward_only), covered_visits(state))
+  expect has.has_all(had)
+  expect has.size > had.size or Model(state, 0).slots == Model(forward_only, 0).slots
+
+  // Only a visit that gains its cover could be a reason to move anything again.
+  var again = copy state
+  changes = replan(edit again, calendar, first)
+  expect changes.is_empty() or changes.any(change => not change.was_covered)
+}
+
 // Makes one change as its route would. Returns false if it's refused.
 fn change(edit rng: Rng, edit state: State, calendar: Calendar, mix: Mix) -> Bool {
   date = calendar.today.plus_days(rng.below(3)) else panic("that's a date")
@@ -339,9 +359,9 @@ fn change(edit rng: Rng, edit state: State, calendar: Calendar, mix: Mix) -> Boo
   match rng.below(8) {
     0 | 1 => {
       // Booking leaves the earlier days alone, so first bring those up to the present.
-      _ = replan(edit state, calendar, calendar.today)
+      repair(edit state, calendar, calendar.today)
       state.booked_days.put(date, Moment.epoch())
-      _ = replan(edit state, calendar, date)
+      repair(edit state, calendar, date)
       return true
     }
     2 | 3 => {
@@ -375,7 +395,7 @@ fn change(edit rng: Rng, edit state: State, calendar: Calendar, mix: Mix) -> Boo
     }
   }
 
-  _ = replan(edit state, calendar, calendar.today)
+  repair(edit state, calendar, calendar.today)
   true
 }
 

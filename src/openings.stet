@@ -49,6 +49,13 @@ pub fn best_opening_in_room(
   )
 }
 
+// The best opening that the visit would have if its window and its gaps allowed just `window`.
+pub fn best_opening_within(rota: Rota, id: VisitId, window: Window, wish: Wish) -> Booking? {
+  require rota.has(id)
+
+  fewest_strangers(rota, Scope { ..scope_for(rota, id), window }, wish, 2)
+}
+
 fn fewest_strangers(rota: Rota, scope: Scope, wish: Wish, max_strangers: Int) -> Booking? {
   require rota.has(scope.id), max_strangers >= 0
   claim if result is some(best) {

@@ -29,6 +29,16 @@ pub fn plan(edit rota: Rota, hints: Hints) {
   settle(edit rota, hints)
 }
 
+// The same, for a day that has just been planned. It moves no visit to make room for another.
+pub fn confirm(edit rota: Rota, hints: Hints) {
+  claim every id: VisitId {
+    if rota.has(id) { is_settled(rota, id) }
+  }
+
+  keep_bookings(edit rota, hints, hints.in_order(rota))
+  settle(edit rota, hints)
+}
+
 // Gives each of these visits the booking that it had, if that still fits.
 pub fn keep_bookings(edit rota: Rota, hints: Hints, ids: [VisitId]) {
   for id in ids {
@@ -50,7 +60,7 @@ pub spec fn is_settled(rota: Rota, id: VisitId) -> Bool {
 
 // One change can make an opening for a visit that was looked at earlier, so this goes round until
 // there's none. That ends, since each change covers a visit or takes a stranger off one.
-pub fn settle(edit rota: Rota, hints: Hints) {
+fn settle(edit rota: Rota, hints: Hints) {
   claim every id: VisitId {
     if rota.has(id) { is_settled(rota, id) }
   }

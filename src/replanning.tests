@@ -2,6 +2,7 @@ import json
 import tzdata
 import zone { Zone }
 import ./care { Helper, Person }
+import ./schedule { Absence }
 
 fn march(day: Int) -> Date { Date.of(2027, 3, day) else panic("that's a date") }
 
@@ -30,7 +31,11 @@ fn State.book(edit self, calendar: Calendar, days: [Int] = []) {
 }
 
 fn State.edith_on(self, day: Int, calendar: Calendar = on(1, "00:00")) -> Text {
-  @day_of("edith", march(day)).visits
+  @visits_on("edith", day, calendar)
+}
+
+fn State.visits_on(self, person: Str, day: Int, calendar: Calendar = on(1, "00:00")) -> Text {
+  @day_of(person, march(day)).visits
     .map(visit => match visit.cover {
       :booked(it) => "{calendar.clock_time(it.start)} {it.helpers.join("+")}"
       :uncovered(reason) => "{reason}"
@@ -169,4 +174,113 @@ test "a limit that's lowered in midweek lets in nobody new" {
   state.hire("cy")
   state.book(on(2, "00:00"))
   expect state.edith_on(2) == "07:00 ann, helper_limit"
+}
+
+// Edith's "pm" is at 19:00, unless it's moved, and "am" can then be no later than 07:30.
+const short_night = `"gaps":[{"from":"pm","to":"am","overnight":true,"max_minutes":720}]`
+
+test "an evening moves far enough for a familiar helper, though a stranger could come sooner" {
+  var state = State {}
+  state.hire("ann", `{"from":"08:30","until":"22:00"}`)
+  state.hire("bo", `{"days":["tue"],"from":"08:00","until":"12:00"}`)
+  state.enter_edith(`"max_helpers":2,` + short_night)
+  state.book(on(1, "00:00"), [1, 2])
+  expect [1, 2].map(day => state.edith_on(day)) == ["08:30 ann, 20:00 ann", "08:30 ann, 19:00 ann"]
+}
+
+test "an evening moves past its helper's other visit, which stays" {
+  var state = State {}
+  state.hire("ann", `{"from":"08:00","until":"22:00"}`)
+  state.enter_edith(`"max_helpers":1,` + short_night)
+  state.enter_one_visit("frank", "tea", "19:45", "19:45")
+  state.book(on(1, "00:00"), [7, 8])
+  expect state.edith_on(7) == "08:00 ann, 20:30 ann" and state.visits_on("frank", 7) == "19:45 ann"
+  expect state.edith_on(8) == "08:00 ann, 19:00 ann"
+}
+
+test "an evening moves by real minutes when the clocks go forward" {
+  calendar = on(27, "00:00", tzdata.load("Europe/Berlin") else panic("that's a zone"))
+  var state = State {}
+  state.hire("ann", `{"from":"09:00","until":"22:00"}`)
+  state.enter_edith(`"max_helpers":1,` + short_night)
+  state.book(calendar, [27, 28])
+  expect state.edith_on(27, calendar) == "09:00 ann, 19:30 ann"
+  expect state.edith_on(28, calendar) == "09:00 ann, 19:00 ann"
+}
+
+test "an evening stays if the morning's helper would take the place of one who's needed later" {
+  (more_shifts, monday, wednesday) = each(
+    ("", "no_helper_free, 19:00 ann", "07:00 cy, 19:00 ann"),
+    (
+      `,{"days":["wed"],"from":"07:00","until":"12:00"}`,
+      "no_helper_free, 19:30 ann",
+      "07:00 bo, 19:00 ann",
+    ),
+  )
+  var state = State {}
+  state.hire("ann", `{"from":"19:00","until":"22:00"}`)
+  state.hire("cy", `{"days":["wed"],"from":"07:00","until":"12:00"}`)
+  state.enter_edith(`"max_helpers":2,` + short_night)
+  state.book(on(1, "00:00"), [1, 2, 3])
+  state.hire("bo", `{"days":["tue"],"from":"08:00","until":"12:00"}` + more_shifts)
+  state.book(on(1, "00:00"))
+  expect state.edith_on(1) == monday and state.edith_on(3) == wednesday
+}
+
+// Frank knows Ann, but gets Bo, since she's with Edith at 19:00. Ann works only on Monday, and Cy,
+// who has just been hired, could do Edith's next morning at 09:00.
+fn frank_and_edith(days: [Int], franks_limit: Int) -> State {
+  var state = State {}
+  state.hire("ann", `{"days":["mon"],"from":"07:00","until":"22:00"}`)
+  state.hire("bo", `{"from":"19:00","until":"19:30"}`)
+  state.enter_edith(`"max_helpers":2,"familiar":["ann"],` + short_night)
+  state.book(on(1, "00:00"), [1])
+  state.enter_one_visit("frank", "tea", "19:00", "19:00")
+  _ = state.people.update("frank", it => {
+    it.familiar = ["ann"]
+    it.max_helpers = franks_limit
+  })
+
+  state.book(on(1, "00:00"), days)
+  expect state.visits_on("frank", 1) == "19:00 bo"
+  state.hire("cy", `{"from":"09:00","until":"12:00"}`)
+  state
+}
+
+test "the time that an evening gives up goes to someone who knows its helper" {
+  var state = frank_and_edith([1], franks_limit: 2)
+  state.booked_days.put(march(2), Moment.epoch())
+  _ = replan(edit state, on(1, "00:00"), march(2))
+  expect state.edith_on(1) == "07:00 ann, 20:30 ann" and state.visits_on("frank", 1) == "19:00 ann"
+}
+
+test "an evening stays if the time that it gave up would cost someone else a later visit" {
+  // Frank would have to have Ann on Monday, and only Bo can come to him on Tuesday.
+  (limit, edith, frank) =
+    each((1, "07:00 ann, 19:00 ann", "19:00 bo"), (2, "07:00 ann, 20:30 ann", "19:00 ann"))
+  var state = frank_and_edith([1, 2], limit)
+  state.book(on(1, "00:00"))
+  expect state.edith_on(1) == edith and state.visits_on("frank", 1) == frank
+  expect state.visits_on("frank", 2) == "19:00 bo"
+}
+
+test "an evening doesn't move so late that its helper would miss a visit after midnight" {
+  (franks_time, evening) = each(("00:14", "20:45"), ("00:15", "21:00"))
+  var state = State {}
+  state.hire("ann")
+  state.enter_edith(`"max_helpers":1,` + short_night.replace("720", "690"))
+  state.enter_one_visit("frank", "night", franks_time, franks_time)
+  _ = state.people.update("frank", it => it.travel_minutes = 165)
+  for (id, until) in [("first", "08:45"), ("second", "09:00")] {
+    state.absences.put(id, Absence {
+      helper: "ann",
+      from: on(2, "07:00").now,
+      until: on(2, until).now,
+    })
+
+    state.book(on(1, "12:00"), [1, 2])
+  }
+
+  expect state.edith_on(1) == "too_late, {evening} ann"
+  expect state.visits_on("frank", 2) == "{franks_time} ann"
 }

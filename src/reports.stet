@@ -48,7 +48,7 @@ pub fn report(state: State, calendar: Calendar, take entries: List<Entry>) -> Re
   entries.sort_by_int(entry => entry.visit.staffing()?.start else entry.visit.window.earliest)
   var booked = List<BookedView>(), uncovered = List<UncoveredView>()
   for Entry { person_id, date, visit } in entries {
-    person = state.people.get(person_id) else panic("a person's visits are removed with them")
+    person = state.person(person_id)
     shown = PersonView { id: person_id, name: person.name, address: person.address }
     match visit.cover {
       :booked(staffing) => booked.push(BookedView {

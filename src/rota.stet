@@ -160,10 +160,18 @@ pub fn Rota.replace_home(edit self, at: Size, take home: Home) {
   @homes[at] = home
 }
 
-// Has the helper set out from where they end up in `yesterday`. Returns false, and changes nothing,
-// if they then couldn't get to one of their visits.
-pub fn Rota.follow_on(edit self, yesterday: Rota, helper: Size) -> Bool {
-  @rounds[helper].start_from(yesterday.rounds[helper].last_stop())
+// Has each helper set out from where they end up in `yesterday`, and returns those for whom that's
+// a change. Stops and returns none at one who then couldn't get to their first visit.
+pub fn Rota.follow_on(edit self, yesterday: Rota) -> List<Size>? {
+  var changed = List<Size>()
+  for helper in 0..@rounds.size {
+    last_stop = yesterday.rounds[helper].last_stop()
+    if last_stop == @rounds[helper].stop_before() { continue }
+    if not @rounds[helper].start_from(last_stop) { return none }
+    changed.push(helper)
+  }
+
+  changed
 }
 
 fn leave_rounds(edit rounds: List<Round>, id: VisitId, was: Booking) {

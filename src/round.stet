@@ -105,7 +105,13 @@ pub fn Round.remove(edit self, home: Size, visit: Size) {
   @stops.retain(it => not it.stop.is_for(home, visit))
 }
 
-// Replaces the stop that was made before planning began. Returns false, and changes nothing, if the
+// The stop that was made before planning began.
+pub fn Round.stop_before(self) -> TimedStop? {
+  first = try @stops.first()
+  if first.stop.visit is none { first } else { none }
+}
+
+// Replaces that stop. Returns false, and changes nothing, if the
 // helper then couldn't get to one of their visits.
 pub fn Round.start_from(edit self, last_stop: TimedStop?) -> Bool {
   require last_stop?.stop.visit is none

@@ -17,6 +17,14 @@ pub fn Window.overlap(self, other: Window) -> Window {
   Window { earliest: max(@earliest, other.earliest), latest: min(@latest, other.latest) }
 }
 
+// Returns what's left of this window on either side of `other`, which isn't empty.
+pub fn Window.without(self, other: Window) -> List<Window> {
+  [
+    Window { ..self, latest: min(@latest, other.earliest - 1) },
+    Window { ..self, earliest: max(@earliest, other.latest + 1) },
+  ].filter(part => not part.is_empty())
+}
+
 // How long it may be from the end of one visit to the start of another.
 pub data Pause { min: Minutes, max: Minutes? }
 

@@ -54,6 +54,10 @@ pub fn State.absences_after(self, at: Minutes) -> List<(Text, Absence)> {
   @absences.all_by(it => it.until).after(at).to_list()
 }
 
+pub fn State.person(self, id: Str) -> Person {
+  @people.get(id) else panic("a person's visits are removed with them")
+}
+
 pub fn State.day_of(self, person_id: Str, date: Date) -> PersonDay {
   @visits.get((person_id, date)) else PersonDay {}
 }

@@ -4,7 +4,7 @@
 // change, so they reach the planner as narrower windows, as faces met, and as helpers' last stops.
 import time { Date }
 import ./calendar { Calendar, ClockTime, day_after, day_before, weekday_of }
-import ./care { Helper, Need, Person }
+import ./care { Gap, Helper, Need, Person }
 import ./hints { Hints, HomeHints }
 import ./home { Booking, Home, Team, Visit }
 import ./rota { Rota, VisitId }
@@ -66,34 +66,53 @@ pub fn read_day(state: State, calendar: Calendar, date: Date) -> DayInput {
 // leaves all their visits unbooked in the rota.
 pub fn DayInput.read_again(edit self, state: State, home: Size) {
   input = @people[home]
-  person = state.person(input.id)
-  yesterday = state.day_of(input.id, day_before(@date()))
   @rota.unbook_home(home)
-  @rota.replace_home(home, @day.home(state, person, input, yesterday))
+  @rota.replace_home(home, @read_home(state, home))
   @hints.homes[home] = @day.hints(state, input, state.day_of(input.id, @date()))
+}
+
+fn DayInput.read_home(self, state: State, home: Size) -> Home {
+  input = @people[home]
+  @day.home(state, state.person(input.id), input, state.day_of(input.id, day_before(@date())))
 }
 
 pub fn DayInput.need(self, id: VisitId) -> read Need { @people[id.home].needs[id.visit] }
 
 // Returns the starts that the visit could have with the person's other bookings as they are, on
-// this day and those on either side. The gaps from yesterday's visit `ignoring` are left out.
-pub fn DayInput.free_window(self, state: State, id: VisitId, ignoring: Str? = none) -> Window {
+// this day and those on either side. It leaves out the gaps from yesterday's visit `after`, and to
+// tomorrow's visit `before`.
+pub fn DayInput.free_window(
+  self,
+  state: State,
+  id: VisitId,
+  after: Str? = none,
+  before: Str? = none,
+) -> Window {
   (input, need) = (@people[id.home], @need(id))
-  person = state.person(input.id)
-  var yesterday = state.day_of(input.id, day_before(@date()))
-  yesterday.visits.retain(visit => visit.name != ignoring)
-  (stored, next_day) = (state.day_of(input.id, @date()), state.day_of(input.id, day_after(@date())))
+  var person = state.person(input.id), yesterday = state.day_of(input.id, day_before(@date()))
+  next_day = state.day_of(input.id, day_after(@date()))
+  yesterday.visits.retain(visit => visit.name != after)
+  ahead = @day.window(person, need, input, yesterday)
 
-  var window =
-    @day.before_tomorrow(person, need, @day.window(person, need, input, yesterday), next_day)
-  window = @day.pinned(need, window, stored)
+  // A visit that's booked tomorrow needs its gap kept, and any other needs room.
+  var window = @day.pinned(need, ahead, state.day_of(input.id, @date())), open = List<Gap>()
   for gap in person.gaps {
-    if gap.overnight and gap.from == need.name and next_day.visit(gap.to)?.staffing() is some(it) {
+    leads_on = gap.overnight and gap.from == need.name
+    if leads_on and next_day.visit(gap.to)?.staffing() is some(it) {
       window = window.preceding(Window.at(it.start), need.minutes, gap.pause())
+    } else if not leads_on or gap.to != before {
+      open.push(gap)
     }
   }
 
+  person.gaps = open
+  window = window.overlap(@day.before_tomorrow(person, need, ahead, next_day))
   @rota.homes[id.home].within_gaps(id.visit, window)
+}
+
+// Whether the visit would have that start in its window, if the day were read again.
+pub fn DayInput.would_allow(self, state: State, id: VisitId, start: Minutes) -> Bool {
+  @read_home(state, id.home).visits[id.visit].window.has(start)
 }
 
 data Day {
@@ -149,8 +168,13 @@ fn Day.note_last_stops(
 fn Day.home(self, state: State, person: Person, input: PersonInput, yesterday: PersonDay) -> Home {
   (stored, next_day) = (state.day_of(input.id, @date), state.day_of(input.id, day_after(@date)))
   visits = input.needs.map(need => {
-    unpinned = @before_tomorrow(person, need, @window(person, need, input, yesterday), next_day)
-    window = @pinned(need, unpinned, stored)
+    ahead = @window(person, need, input, yesterday)
+    var window = @before_tomorrow(person, need, ahead, next_day)
+    if stored.visit(need.name)?.extra_start is some(start) and ahead.has(start) {
+      window = Window { earliest: min(window.earliest, start), latest: max(window.latest, start) }
+    }
+
+    window = @pinned(need, window, stored)
     Visit { care: need.care, length: need.minutes, window, team_size: need.helpers }
   })
 

@@ -18,9 +18,12 @@ pub fn store_visits(edit state: State, day: DayInput, home: Size) {
 
 // Stores a booking that the rota doesn't have, and that may not fit it.
 pub fn store_booking(edit state: State, day: DayInput, id: VisitId, booking: Booking) {
+  is_extra = not day.would_allow(state, id, booking.start)
   _ = state.visits.update((day.people[id.home].id, day.date()), stored => {
     for edit visit in stored.visits {
-      if visit.name == day.need(id).name { visit.cover = :booked(staffing(day, booking)) }
+      if visit.name != day.need(id).name { continue }
+      visit.cover = :booked(staffing(day, booking))
+      if is_extra { visit.extra_start = booking.start }
     }
   })
 }
@@ -51,6 +54,7 @@ fn planned_day(day: DayInput, home: Size, stored: PersonDay) -> PersonDay {
       team_size: need.helpers,
       window,
       pinned_start,
+      extra_start: stored.visit(need.name)?.extra_start,
       cover,
     })
   }

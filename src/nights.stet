@@ -102,12 +102,12 @@ fn Night.evenings_before(self, mornings: Window, take evenings: Window) -> Windo
 // Tries the moves that give the morning the fewest strangers first, and of those the shortest.
 fn cover_morning(edit state: State, edit days: [DayInput], night: Night) -> Bool {
   was = days[0].rota.booking(night.evening) else return false
-  evenings = days[0].free_window(state, night.evening)
+  evenings = days[0].free_window(state, night.evening, before: days[1].need(night.morning).name)
   var stretches = free_stretches(days[0].rota, night.evening, was.team, evenings)
     .flat_map(stretch => stretch.without(Window.at(was.start)))
   if stretches.is_empty() { return false }
 
-  mornings = days[1].free_window(state, night.morning, ignoring: days[0].need(night.evening).name)
+  mornings = days[1].free_window(state, night.morning, after: days[0].need(night.evening).name)
   loop {
     moves = stretches.filter_map(stretch => best_move(days[1], night, was.start, stretch, mornings))
     home = days[1].rota.homes[night.morning.home]

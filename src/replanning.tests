@@ -1,7 +1,7 @@
 import json
 import tzdata
 import zone { Zone }
-import ./care { Helper, Person }
+import ./care { Helper, Need, Person }
 import ./schedule { Absence }
 
 fn march(day: Int) -> Date { Date.of(2027, 3, day) else panic("that's a date") }
@@ -283,4 +283,25 @@ test "an evening doesn't move so late that its helper would miss a visit after m
 
   expect state.edith_on(1) == "too_late, {evening} ann"
   expect state.visits_on("frank", 2) == "{franks_time} ann"
+}
+
+test "an evening moves for the morning, though that leaves no room for a visit nobody can make" {
+  var state = State {}
+  state.hire("ann", `{"days":["mon"],"from":"07:00","until":"22:00"}`)
+  state.hire("bo", `{"days":["tue"],"from":"07:00","until":"07:30"}`)
+
+  // For lunch's sake, "am" would be at 07:30 or later, and so "pm" at 19:30 or later.
+  lunch = `{"name":"lunch","care":"meal","minutes":30,"earliest":"12:00","latest":"12:00"}`
+  same_day = `{"from":"am","to":"lunch","max_minutes":240}`
+  overnight = `{"from":"pm","to":"am","overnight":true,"min_minutes":690,"max_minutes":690}`
+  state.enter_edith("\"max_helpers\":2,\"gaps\":[{same_day},{overnight}]")
+  _ = state.people.update("edith", it => it.visits.push(json.decode<Need>(lunch)))
+  state.book(on(1, "00:00"), [1])
+  expect state.edith_on(1) == "07:30 ann, 12:00 ann, 19:30 ann"
+
+  for _ in 0..2 {
+    state.book(on(1, "00:00"), [2])
+    expect state.edith_on(1) == "07:30 ann, 12:00 ann, 19:00 ann"
+    expect state.edith_on(2) == "07:00 bo, no_helper_free, no_helper_free"
+  }
 }

@@ -16,6 +16,9 @@ pub data DayVisit {
   team_size: TeamSize,
   window: Window,
   pinned_start: Minutes? = none,  // where a coordinator has moved it to
+  // A start that it was given so as to cover a visit overnight, and may keep, though it doesn't
+  // leave room for a whole timetable on the next day.
+  extra_start: Minutes? = none,
   cover: Cover,
 }
   where cover is not :booked(it)

@@ -66,7 +66,6 @@ pub fn read_day(state: State, calendar: Calendar, date: Date) -> DayInput {
 // leaves all their visits unbooked in the rota.
 pub fn DayInput.read_again(edit self, state: State, home: Size) {
   input = @people[home]
-  @rota.unbook_home(home)
   @rota.replace_home(home, @read_home(state, home))
   @hints.homes[home] = @day.hints(state, input, state.day_of(input.id, @date()))
 }

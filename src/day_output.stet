@@ -10,10 +10,7 @@ import ./state { State }
 // this one, in order.
 pub fn store_visits(edit state: State, day: DayInput, home: Size) {
   id = day.people[home].id
-  stored = state.day_of(id, day.date())
-  planned = planned_day(day, home, stored)
-  if planned != stored { state.visits.put((id, day.date()), planned) }
-  state.note_first_visits(id, day.date())
+  state.put_day(id, day.date(), planned_day(day, home, state.day_of(id, day.date())))
 }
 
 // Stores a booking that the rota doesn't have, and that may not fit it.

@@ -5,20 +5,26 @@
 import ./day_input { DayInput }
 import ./day_output { store_visits }
 import ./planner { keep_bookings, settle_around }
+import ./schedule { PersonDay }
 import ./state { State }
 
-// `days` are planned as `before` has them, and `draft` differs from it in the bookings of one home.
-// Brings `days` and `draft` into line with those bookings. But if a visit would lose its cover, it
-// returns false and leaves `days` as they were.
-pub fn follow_through(edit days: [DayInput], before: State, edit draft: State, home: Size) -> Bool {
-  var homes = Set.of([home])
-  for at in 0..days.size {
-    if not settle_day(edit days[..=at], edit draft, edit homes) {
-      for undone in 0..=at {
-        _ = read_again(edit days[..=undone], before, homes.keys())
-          else panic("the helpers could make these rounds before")
-      }
+// The homes that a change has reached, each with its stored days as they were before. A copy of the
+// whole State would take longer with each edit that the transaction has made.
+type Reached = Map<Size, List<PersonDay>>
 
+// Has `change` edit one home's stored bookings, and brings `state` and `days` into line with them.
+// Returns false, with nothing changed, if a visit would lose its cover.
+pub fn try_change(
+  edit state: State,
+  edit days: [DayInput],
+  home: Size,
+  change: fn(edit State, [DayInput]),
+) -> Bool {
+  var reached = Map.of_pairs([(home, stored_days(state, days, home))])
+  change(edit state, days)
+  for at in 0..days.size {
+    if not settle_day(edit state, edit days, at, edit reached) {
+      undo(edit state, edit days, at, reached)
       return false
     }
   }
@@ -26,38 +32,64 @@ pub fn follow_through(edit days: [DayInput], before: State, edit draft: State, h
   true
 }
 
-// Settles and stores the last of `days`, and adds to `homes` any others that change. Returns false
-// if a visit loses its cover.
-fn settle_day(edit days: [DayInput], edit draft: State, edit homes: Set<Size>) -> Bool {
-  affected = homes.keys()
-  freed = read_again(edit days, draft, affected) else return false
-  edit day = days[days.size - 1]
-  homes.add_all(settle_around(edit day.rota, day.hints, affected, freed))
-  for id in affected.flat_map(home => day.rota.visits_of(home)) {
+fn stored_days(state: State, days: [DayInput], home: Size) -> List<PersonDay> {
+  days.map(day => state.day_of(day.people[home].id, day.date()))
+}
+
+// Settles and stores one day. Returns false if a visit loses its cover.
+fn settle_day(edit state: State, edit days: [DayInput], at: Size, edit reached: Reached) -> Bool {
+  homes = reached.keys()
+  changed = read_again(state, edit days, at, homes) else return false
+  for home in settle_around(edit days[at].rota, days[at].hints, changed.homes, changed.freed) {
+    if not reached.has(home) { reached[home] = stored_days(state, days, home) }
+  }
+
+  day = days[at]
+  for id in homes.flat_map(home => day.rota.visits_of(home)) {
     if day.hints.was(id) is not none and day.rota.booking(id) is none { return false }
   }
 
-  for home in homes { store_visits(edit draft, day, home) }
+  for home, _ in reached { store_visits(edit state, day, home) }
   true
 }
 
-// Gives these homes, on the last of `days`, the bookings that `state` has for them, where they fit.
-// Returns the helpers who may have more time than they had, or none if one can no longer get from
-// their last visit of the day before to someone else's.
-fn read_again(edit days: [DayInput], state: State, homes: [Size]) -> List<Size>? {
-  at = days.size - 1
-  ids = homes.flat_map(home => days[at].rota.visits_of(home))
-  were = ids.map(id => days[at].rota.booking(id))
-  for home in homes { days[at].read_again(state, home) }
-
-  var freed = List<Size>()
-  if at > 0 { freed = try days[at].rota.follow_on(days[at - 1].rota) }
-
-  edit day = days[at]
-  keep_bookings(edit day.rota, day.hints, ids)
-  for i, id in ids {
-    if were[i] is some(was) and day.rota.booking(id) != was { freed.append(was.team.members()) }
+// `last` is the last of the days whose rota has changed.
+fn undo(edit state: State, edit days: [DayInput], last: Size, reached: Reached) {
+  for home, were in reached {
+    for at, day in days { state.put_day(day.people[home].id, day.date(), were[at]) }
   }
 
-  freed
+  for at in 0..=last {
+    _ = read_again(state, edit days, at, reached.keys())
+      else panic("the helpers could make these rounds before")
+  }
+}
+
+// The homes that aren't as they were, and the helpers who may have more time than they had.
+data Difference { homes: List<Size>, freed: List<Size> }
+
+// Gives these homes the bookings that `state` has for them on one day, where they fit. Returns none
+// if a helper can no longer get from their last visit of the day before to someone else's.
+fn read_again(state: State, edit days: [DayInput], at: Size, homes: [Size]) -> Difference? {
+  were = homes.map(home => copy days[at].rota.homes[home])
+  for home in homes { days[at].read_again(state, home) }
+
+  var difference = Difference { homes: [], freed: [] }
+  if at > 0 {
+    difference.freed = try days[at].rota.follow_on(days[at - 1].rota)
+  }
+
+  edit day = days[at]
+  keep_bookings(edit day.rota, day.hints, homes.flat_map(home => day.rota.visits_of(home)))
+  for i, home in homes {
+    now = day.rota.homes[home]
+    if now != were[i] { difference.homes.push(home) }
+    for visit, was in were[i].bookings {
+      if was is some(it) and now.bookings[visit] != it {
+        difference.freed.append(it.team.members())
+      }
+    }
+  }
+
+  difference
 }

@@ -6,17 +6,17 @@ import ./care { Person }
 import ./day_input { DayInput, read_day }
 import ./day_output { store_booking }
 import ./home { Booking, Team }
-import ./knock_on { follow_through }
+import ./knock_on { try_change }
 import ./openings { Wish, best_opening_within, first_start }
 import ./planner { keep_bookings }
 import ./rota { Rota, VisitId }
 import ./spacing { Minutes, Pause, Window }
 import ./state { State }
 
-// Call this once the days from `first` on are planned. Returns the first day that it changed.
-pub fn cover_mornings(edit state: State, calendar: Calendar, first: Date) -> Date? {
+// Call this once the days are planned. Returns the first day that it changed.
+pub fn cover_mornings(edit state: State, calendar: Calendar) -> Date? {
   dates = state.booked_days.all().from(calendar.today).keys()
-  if not dates.any(date => date >= first and has_missed_morning(state, date)) { return none }
+  if not dates.any(date => has_missed_morning(state, date)) { return none }
 
   var days = dates.map(date => {
     var day = read_day(state, calendar, date)
@@ -25,31 +25,25 @@ pub fn cover_mornings(edit state: State, calendar: Calendar, first: Date) -> Dat
   })
 
   // One move can make room for another. That ends, since each covers a visit and uncovers none.
-  var changed: Date? = none
+  var changed = List<Date>()
   loop {
-    var has_moved = false
+    changes_before = changed.size
     for at in 1..days.size {
-      is_affected = dates[at] >= min(first, changed else first)
-      if is_affected and dates[at - 1] == day_before(dates[at]) {
-        if cover_night(edit state, edit days[at - 1..]) {
-          has_moved = true
-          changed = min(dates[at - 1], changed else dates[at - 1])
-        }
+      if dates[at - 1] == day_before(dates[at]) and cover_night(edit state, edit days[at - 1..]) {
+        changed.push(dates[at - 1])
       }
     }
 
-    if not has_moved { return changed }
+    if changed.size == changes_before { return changed.min() }
   }
 }
 
 fn has_missed_morning(state: State, date: Date) -> Bool {
   for row in state.people.all() {
-    for gap in row.value().gaps {
-      if gap.overnight
-          and state.day_of(row.key(), date).visit(gap.to)?.cover is some(:uncovered(_)) {
-        return true
-      }
-    }
+    mornings = row.value().gaps.filter(gap => gap.overnight).map(gap => copy gap.to)
+    if mornings.is_empty() { continue }
+    visits = state.day_of(row.key(), date).visits
+    if visits.any(it => it.cover is :uncovered(_) and mornings.has(it.name)) { return true }
   }
 
   false
@@ -99,7 +93,7 @@ fn Night.evenings_before(self, mornings: Window, take evenings: Window) -> Windo
   evenings
 }
 
-// Tries the moves that give the morning the fewest strangers first, and of those the shortest.
+// The evening's visit keeps its helpers. If it's pinned, it has no other start.
 fn cover_morning(edit state: State, edit days: [DayInput], night: Night) -> Bool {
   was = days[0].rota.booking(night.evening) else return false
   evenings = days[0].free_window(state, night.evening, before: days[1].need(night.morning).name)
@@ -108,21 +102,19 @@ fn cover_morning(edit state: State, edit days: [DayInput], night: Night) -> Bool
   if stretches.is_empty() { return false }
 
   mornings = days[1].free_window(state, night.morning, after: days[0].need(night.evening).name)
+  var has_failed = false
   loop {
-    moves = stretches.filter_map(stretch => best_move(days[1], night, was.start, stretch, mornings))
-    home = days[1].rota.homes[night.morning.home]
-    move = moves.min_by(it => (home.strangers_in(it.morning.team), (it.start - was.start).abs()))
+    move = best_move(days[1], night, was.start, stretches, mornings, spares_regulars: has_failed)
       else return false
+    is_covered = try_change(edit state, edit days, night.morning.home, (draft, planned) => {
+      store_booking(edit draft, planned[0], night.evening, Booking { ..was, start: move.evening })
+      store_booking(edit draft, planned[1], night.morning, move.morning)
+    })
 
-    var draft = copy state
-    store_booking(edit draft, days[0], night.evening, Booking { ..was, start: move.start })
-    store_booking(edit draft, days[1], night.morning, move.morning)
-    if follow_through(edit days, state, edit draft, night.morning.home) {
-      state = draft
-      return true
-    }
+    if is_covered { return true }
 
-    // These helpers would cost as much at the times around this one, but others may cost nothing.
+    // That would have cost a visit its cover, and so would these helpers at the times around it.
+    has_failed = true
     tried = free_stretches(days[1].rota, night.morning, move.morning.team, mornings)
         .first_where(it => it.has(move.morning.start))
       else panic("they're free then")
@@ -132,25 +124,31 @@ fn cover_morning(edit state: State, edit days: [DayInput], night: Night) -> Bool
 }
 
 // A new start for the evening's visit, from within `stretch`, and the opening that it makes.
-data Move { stretch: Window, start: Minutes, morning: Booking }
+data Move { stretch: Window, evening: Minutes, morning: Booking }
 
+// Returns the move that gives the morning the fewest strangers, and of those the shortest. With
+// `spares_regulars`, it takes no place in the person's limit that a later day needs.
 fn best_move(
   day: DayInput,
   night: Night,
   was: Minutes,
-  stretch: Window,
+  stretches: [Window],
   mornings: Window,
+  spares_regulars: Bool,
 ) -> Move? {
-  window = night.mornings_after(stretch, mornings)
-  wish = Wish {
-    start: night.mornings_after(Window.at(was), mornings).earliest,
-    room: window,
-    regulars: day.hints.homes[night.morning.home].regulars,
-  }
+  regulars = day.hints.homes[night.morning.home].regulars
+  reserved = if spares_regulars { copy regulars } else { [] }
+  nearest = night.mornings_after(Window.at(was), mornings).earliest
+  wish = Wish { start: nearest, room: mornings, regulars }
+  moves = stretches.filter_map(stretch => {
+    window = night.mornings_after(stretch, mornings)
+    morning = try best_opening_within(day.rota, night.morning, window, reserved, wish)
+    starts = night.evenings_before(Window.at(morning.start), stretch)
+    Move { stretch, evening: was.clamp(starts.earliest, starts.latest), morning }
+  })
 
-  morning = try best_opening_within(day.rota, night.morning, window, wish)
-  starts = night.evenings_before(Window.at(morning.start), stretch)
-  Move { stretch, start: was.clamp(starts.earliest, starts.latest), morning }
+  home = day.rota.homes[night.morning.home]
+  moves.min_by(move => (home.strangers_in(move.morning.team), (move.evening - was).abs()))
 }
 
 // Returns the parts of `window` in which the team could start the visit at any minute.

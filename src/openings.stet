@@ -49,11 +49,21 @@ pub fn best_opening_in_room(
   )
 }
 
-// The best opening that the visit would have if its window and its gaps allowed just `window`.
-pub fn best_opening_within(rota: Rota, id: VisitId, window: Window, wish: Wish) -> Booking? {
+// The best opening that the visit would have if its window and its gaps allowed just `window`, and
+// the helpers in `reserved` each had one of the places in the person's limit.
+pub fn best_opening_within(
+  rota: Rota,
+  id: VisitId,
+  window: Window,
+  reserved: [Size],
+  wish: Wish,
+) -> Booking? {
   require rota.has(id)
 
-  fewest_strangers(rota, Scope { ..scope_for(rota, id), window }, wish, 2)
+  home = rota.homes[id.home]
+  faces = Set.of(home.faces_without(id.visit) + reserved).keys()
+  scope = Scope { id, window, spare_places: home.max_faces - faces.size, faces }
+  fewest_strangers(rota, scope, wish, 2)
 }
 
 fn fewest_strangers(rota: Rota, scope: Scope, wish: Wish, max_strangers: Int) -> Booking? {

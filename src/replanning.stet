@@ -22,7 +22,7 @@ pub fn replan(edit state: State, calendar: Calendar, first: Date) -> List<Change
 
   // That step looks only at the visits near each move. This makes sure that the planner's proofs
   // cover the days as they're saved, and brings every uncovered visit's reason up to date.
-  if cover_mornings(edit state, calendar, first) is some(changed) {
+  if cover_mornings(edit state, calendar) is some(changed) {
     plan_days(edit state, calendar, changed, confirm)
   }
 

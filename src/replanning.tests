@@ -227,6 +227,24 @@ test "an evening stays if the morning's helper would take the place of one who's
   expect state.edith_on(1) == monday and state.edith_on(3) == wednesday
 }
 
+test "an evening then moves further, for the helper who's needed later" {
+  var state = State {}
+  state.hire("ann", `{"from":"19:00","until":"22:00"}`)
+  wednesday = `{"days":["wed"],"from":"07:00","until":"12:00"}`
+  state.hire("cy", wednesday)
+  state.hire("bo", "")
+
+  // The minimum gap is what keeps Bo, who is familiar, from having an opening as well.
+  gaps = short_night.replace("720", `720,"min_minutes":690`)
+  state.enter_edith(`"max_helpers":2,"familiar":["ann","bo"],` + gaps)
+  state.book(on(1, "00:00"), [1, 2, 3])
+  state.hire("bo", `{"days":["tue"],"from":"08:00","until":"08:30"}`)
+  state.hire("cy", `{"days":["tue"],"from":"09:00","until":"12:00"},` + wednesday)
+  state.book(on(1, "00:00"))
+  expect [1, 2, 3].map(day => state.edith_on(day))
+    == ["no_helper_free, 20:30 ann", "09:00 cy, 19:00 ann", "07:00 cy, 19:00 ann"]
+}
+
 // Frank knows Ann, but gets Bo, since she's with Edith at 19:00. Ann works only on Monday, and Cy,
 // who has just been hired, could do Edith's next morning at 09:00.
 fn frank_and_edith(days: [Int], franks_limit: Int) -> State {

@@ -149,14 +149,11 @@ pub fn Rota.unbook(edit self, id: VisitId) {
   @homes[id.home].unbook(id.visit)
 }
 
-pub fn Rota.unbook_home(edit self, home: Size) {
-  for id in @visits_of(home) { @unbook(id) }
-}
-
+// Frees the helpers of the home that was there.
 pub fn Rota.replace_home(edit self, at: Size, take home: Home) {
-  require at < @homes.size, @homes[at].bookings.all(booking => booking is none)
-  require home.bookings.all(booking => booking is none)
+  require at < @homes.size, home.bookings.all(booking => booking is none)
 
+  for visit in 0..@homes[at].visits.size { @unbook(VisitId { home: at, visit }) }
   @homes[at] = home
 }
 

@@ -52,7 +52,6 @@ test "nobody is booked without the skill, or beyond the person's limit" {
 test "a home that's replaced has its new windows, and holds none of its helpers" {
   var rota = Rota([home_with([meal(0, 0)]), home_with([meal(0, 0)])], [working(0, 200)])
   expect rota.try_book(first, by(0, 0))
-  rota.unbook_home(0)
   rota.replace_home(0, home_with([meal(50, 50)]))
   expect rota.try_book(next_door, by(0, 0)) and rota.try_book(first, by(0, 50))
 }

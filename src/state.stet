@@ -90,9 +90,11 @@ pub fn State.check_booked(self, date: Date) {
   }
 }
 
-// Call this once a day is planned, and then for each later day in order.
-pub fn State.note_first_visits(edit self, person_id: Str, date: Date) {
-  helpers = @day_of(person_id, date).helpers()
+// Call this once a day is planned, and then for each later day in order, which keeps `first_visits`
+// right.
+pub fn State.put_day(edit self, person_id: Str, date: Date, day: PersonDay) {
+  if day != @day_of(person_id, date) { @visits.put((person_id, date), day) }
+  helpers = day.helpers()
   for (key, first) in @first_visits.all().under(person_id).to_list() {
     if first == date and not helpers.has(key.1) { @first_visits.remove(key) }
   }

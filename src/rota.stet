@@ -153,7 +153,14 @@ pub fn Rota.unbook(edit self, id: VisitId) {
 pub fn Rota.replace_home(edit self, at: Size, take home: Home) {
   require at < @homes.size, home.bookings.all(booking => booking is none)
 
-  for visit in 0..@homes[at].visits.size { @unbook(VisitId { home: at, visit }) }
+  size = @homes[at].visits.size
+  for visit in 0..size {
+    invariant at < @homes.size and @homes[at].visits.size == size
+    invariant every done in 0..visit { @homes[at].bookings[done] is none }
+
+    @unbook(VisitId { home: at, visit })
+  }
+
   @homes[at] = home
 }
 

@@ -1,40 +1,9 @@
 // Runs the built server, with real sockets and files, for the largest agency that it allows. There
 // is far more work than the helpers can do, which is what takes the planner longest.
 import exec
-import json { Json }
-import settings
-import time { Date }
+import json
 import web
-
-const agency_size = 1_000  // of helpers, and of people
-const daily_visits = 12
-
-data Login is Json { name: Text, password: Text }
-data Session is Json { token: Text }
-data Id is Json { id: Text }
-data Booked is Json { person: Id, visit: Text, start: Text, helpers: List<Id> }
-data Uncovered is Json { person: Id, visit: Text }
-data Report is Json { booked: List<Booked>, uncovered: List<Uncovered> }
-
-// Starts the server, and waits until it says that it's ready.
-fn start() -> exec.Child {
-  program = settings.program("PROGRAM") else panic("PROGRAM isn't set")
-  options = exec.Start {
-    output: :pipe,
-    error: :inherit,
-    settings: [
-      exec.EnvVar { name: "ADMIN_NAME", value: "admin" },
-      exec.EnvVar { name: "ADMIN_PASSWORD", value: "a long password" },
-    ],
-    overrides: exec.any_environment(),
-  }
-
-  :started(server) = exec.start(program, options) else panic("the server didn't start")
-  if Exec.stream(server, :output)?.next() is none { panic("the server didn't start") }
-  server
-}
-
-fn clock(minutes: Int) -> Text { "{(minutes / 60).zero_pad(2)}:{(minutes % 60).zero_pad(2)}" }
+import ./agency { Id, Report, agency_size, clock, daily_visits, days_ahead, log_in, start }
 
 fn helper_json(number: Int) -> Text {
   hours = if number % 2 == 0 {
@@ -71,18 +40,14 @@ fn person_json(number: Int) -> Text {
 }
 
 fn main() {
-  url = settings.url("URL") else panic("URL isn't set")
-  var api = web.Client { site: web.site(url), timeout: 120s }, server = start()
-  login = Login { name: "admin", password: "a long password" }
-  token = api.post_json<Session>("/login", json.encode(login)).token
-  api.auth = web.bearer_from_secret(copy token, url)
+  var server = start()
+  api = log_in()
   for number in 0..agency_size {
     _ = api.post_json<Id>("/helpers", helper_json(number))
     _ = api.post_json<Id>("/people", person_json(number))
   }
 
-  today = time.date(Clock.now())
-  dates: List<Date> = List.filled_by(13, i => today.plus_days(i + 1) else panic("that's a date"))
+  dates = days_ahead()
   for date in dates {
     _ = api.request("/days/{date}", web.Request { method: "PUT" })
   }

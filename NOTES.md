@@ -1,20 +1,9 @@
 # Notes
 
 ## Open questions about the spec
-1. **Is the limit on different helpers strict, and over what time?** Here each person has a
-   `max_helpers` for a week, Monday to Sunday, and it is strict. A visit that only one helper too
-   many could make is listed as uncovered, with that reason, so a coordinator can raise the limit.
-   Earlier days go first: if Monday's stand-in takes the last place, a helper who was booked only for
-   later in the week is taken off, and the reply lists any visit that this uncovers.
-2. **Who is familiar?** Here: a helper whom the coordinator lists for the person, or who has been
-   to them, or who is booked for them on an earlier day. Nobody is ever forgotten.
-3. **What is a fitting opening?** Here: any start in the visit's window that keeps every other rule,
-   while the day's other visits and the earlier days stay as they are. So a visit changes its time
-   to get a familiar helper, but nobody else's visit is moved to get one. A start doesn't fit if it
-   would leave tomorrow's visit no time within an overnight gap, unless every start would.
-4. **What becomes of a gap when one of its two visits is uncovered?** Here it lapses. If breakfast
-   and supper have to stay apart even without lunch, give them a gap of their own.
-5. **How long are past days kept?** Here for as long as the person is, and in memory.
+1. **Should bedtime go to a stranger, if that would cover breakfast?** Here it doesn't. If a familiar
+   helper can come only too early for any breakfast that someone can make, rule 3 gives them the
+   bedtime, and breakfast is listed as uncovered.
 
 ## Rules that must always hold
 1. My visits are never closer together or further apart than my gaps allow, whatever is moved.
@@ -24,8 +13,30 @@
 5. Whoever is booked can come: they are qualified, on shift, not absent and not somewhere else.
 6. No visit vanishes. On a booked day, each of my visits has its helpers or is listed as uncovered.
 7. Only coordinators, my own relatives and the helpers who come to me can see my visits.
+8. I don't miss a visit when another start for the one that it follows overnight, with the same
+   helpers and no third visit moved, would give it a fitting opening. Only rule 9 overrides this.
+9. That earlier visit moves only if the later one is then covered, and nobody's visit on any day
+   loses its cover by it. It never moves if it's pinned, under way, or on a day that's over.
+10. Booking the same days again doesn't move my bedtime back and forth.
 
 ## Other rules
+- A person's `max_helpers` is for a week, Monday to Sunday, and is strict. A visit that only one
+  helper too many could make is listed as uncovered, with that reason. Earlier days go first: if
+  Monday's stand-in takes the last place, a helper who was booked only for later in the week is taken
+  off, and the reply lists any visit that this uncovers.
+- A helper is familiar if the coordinator lists them for the person, or they have been to them, or
+  they are booked for them on an earlier day. Nobody is ever forgotten.
+- A fitting opening is any start in the visit's window that keeps every other rule, while the day's
+  other visits and the earlier days stay as they are. So a visit changes its time to get a familiar
+  helper, but nobody else's visit is moved to get one. A start doesn't fit if it would leave
+  tomorrow's visit no time within an overnight gap, unless every start would.
+- A gap lapses when one of its two visits is uncovered. If breakfast and supper have to stay apart
+  even without lunch, give them a gap of their own.
+- Past days are kept for as long as the person is, and in memory.
+- A visit that moves under rule 8 goes as far as that takes to give the later one the fewest
+  strangers. It isn't pinned, and doesn't move back when the need has passed. The time that it gives
+  up may go to someone else, and rule 9 counts what that would cost them.
+- So booking a day may change earlier days too, though its reply has that day alone.
 - A day is booked only when a coordinator asks, from today to 13 days ahead. Until then it gets 404.
 - Days that are over never change, and an absence can't begin before today.
 - A visit is under way once its helpers have to set out. It then stays as it is, whatever is edited.

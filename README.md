@@ -3,7 +3,7 @@
 An HTTP service that books home help for older people. Coordinators enter helpers' shifts and each
 person's visits and gaps. The service books the visits into rounds, familiar faces first. When a
 helper is absent it repairs the booked days, shows relatives who is coming, and lists what it
-couldn't cover. NOTES.md has the rules, and the open questions about SPEC.md.
+couldn't cover. NOTES.md has the rules, and an open question about SPEC.md.
 
 ## Running it
 
@@ -62,7 +62,8 @@ api /uncovered           # the bath, since Bo can't do it alone
 - **A visit** has a `name`, a `care`, its `minutes`, its `earliest` and `latest` start, and may have
   `helpers` (1 or 2) and `days`.
 - **A gap** runs `from` the end of one visit `to` the start of another, with `min_minutes`,
-  `max_minutes` or both. With `"overnight": true`, the second visit is the next day's.
+  `max_minutes` or both. With `"overnight": true`, the second visit is the next day's. If it would be
+  uncovered, the first is moved to a time that covers it, as a later bedtime may for breakfast.
 
 A day is shown as `{"booked": […], "uncovered": […]}`. A change to a helper, a person, an absence or
 a start repairs the booked days at once, and replies in that form with just the visits that it
@@ -72,7 +73,8 @@ affected, and the record's `id`. An uncovered visit's `reason` is `no_helper_fre
 
 The quotas are 1,000 helpers and 1,000 people, with 12 visits each. With two weeks booked, a repair
 takes about 0.1 s for 100 people, 1 s for 700 people with five visits a day, and up to 10 s at the
-quotas. Other changes, including logins, wait for it.
+quotas. Each visit that has to move for the next day's adds up to about a millisecond. Other changes,
+including logins, wait for it.
 
 ## How the rules are checked
 
@@ -96,6 +98,9 @@ visit has as many different helpers as it needs. Only coordinators change the re
 - Turning the records into the planner's day, and its answer into stored visits and replies. That
   includes who is familiar or was met, shifts and absences, overnight gaps, visits under way, clock
   changes, and that no visit vanishes. src/model.tests checks random agencies by brute force.
+- Moving a visit to cover the one that follows it overnight, and that this uncovers nothing. The
+  model tries every other start, wherever that would disturb no other visit. The days then go
+  through the planner again, so the proofs above cover them.
 - That a repair changes little, the moves that make room for a visit, and the reasons. The planner
   doesn't promise to cover as many visits as the best possible plan would.
 - That each route asks for the right caller, and that a change and its repair are saved together,
@@ -103,5 +108,7 @@ visit has as many different helpers as it needs. Only coordinators change the re
 
 ## The code
 src/round.stet, home.stet and rota.stet hold a day and its rules. openings.stet searches for one
-visit, and planner.stet plans a day, with hints.stet and making_room.stet. day_input.stet and
-replanning.stet connect that to the store in state.stet. src/main.stet lists the modules with routes.
+visit, and planner.stet plans a day, with hints.stet and making_room.stet. day_input.stet,
+day_output.stet and replanning.stet connect that to the store in state.stet. nights.stet then moves
+evenings to cover mornings, and knock_on.stet follows each move through the days. src/main.stet
+lists the modules with routes.

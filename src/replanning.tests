@@ -188,6 +188,16 @@ test "an evening moves far enough for a familiar helper, though a stranger could
   expect [1, 2].map(day => state.edith_on(day)) == ["08:30 ann, 20:00 ann", "08:30 ann, 19:00 ann"]
 }
 
+test "an evening isn't given to a stranger for the morning's sake" {
+  var state = State {}
+  state.hire("ann", `{"from":"08:00","until":"19:30"}`)
+  state.hire("bo", `{"from":"19:00","until":"22:00"}`)
+  state.enter_edith(`"max_helpers":2,"familiar":["ann"],` + short_night)
+  state.book(on(1, "00:00"), [1, 2])
+  expect state.edith_on(1) == "08:00 ann, 19:00 ann"
+  expect state.edith_on(2) == "no_helper_free, 19:00 ann"
+}
+
 test "an evening moves past its helper's other visit, which stays" {
   var state = State {}
   state.hire("ann", `{"from":"08:00","until":"22:00"}`)

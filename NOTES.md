@@ -33,9 +33,9 @@
 - A gap lapses when one of its two visits is uncovered. If breakfast and supper have to stay apart
   even without lunch, give them a gap of their own.
 - Past days are kept for as long as the person is, and in memory.
-- A visit that moves under rule 8 goes as far as that takes to give the later one the fewest
-  strangers. It isn't pinned, and doesn't move back when the need has passed. The time that it gives
-  up may go to someone else, and rule 9 counts what that would cost them.
+- A visit that moves under rule 8 goes as far as it takes to give the later one the fewest strangers,
+  and further only to spare another visit. It isn't pinned, and doesn't move back when the need has
+  passed. The time that it gives up may go to someone else, and rule 9 counts what that costs them.
 - So booking a day may change earlier days too, though its reply has that day alone.
 - A day is booked only when a coordinator asks, from today to 13 days ahead. Until then it gets 404.
 - Days that are over never change, and an absence can't begin before today.

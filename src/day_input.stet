@@ -1,7 +1,7 @@
 // Turns the stored records into the planner's picture of one date.
 //
-// A day depends only on the days before it. Those, and today's visits that are under way, can't
-// change, so they reach the planner as narrower windows, as faces met, and as helpers' last stops.
+// The planner can't change the days before it, or today's visits that are under way. So those reach
+// it as narrower windows, as faces met, and as helpers' last stops.
 import time { Date }
 import ./calendar { Calendar, ClockTime, day_after, day_before, weekday_of }
 import ./care { Gap, Helper, Need, Person }

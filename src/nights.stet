@@ -102,10 +102,9 @@ fn cover_morning(edit state: State, edit days: [DayInput], night: Night) -> Bool
   if stretches.is_empty() { return false }
 
   mornings = days[1].free_window(state, night.morning, after: days[0].need(night.evening).name)
-  var has_failed = false
+  var is_cautious = false
   loop {
-    move = best_move(days[1], night, was.start, stretches, mornings, spares_regulars: has_failed)
-      else return false
+    move = best_move(days[1], night, was.start, stretches, mornings, is_cautious) else return false
     is_covered = try_change(edit state, edit days, night.morning.home, (draft, planned) => {
       store_booking(edit draft, planned[0], night.evening, Booking { ..was, start: move.evening })
       store_booking(edit draft, planned[1], night.morning, move.morning)
@@ -113,8 +112,12 @@ fn cover_morning(edit state: State, edit days: [DayInput], night: Night) -> Bool
 
     if is_covered { return true }
 
+    if not is_cautious {
+      is_cautious = true
+      continue
+    }
+
     // That would have cost a visit its cover, and so would these helpers at the times around it.
-    has_failed = true
     tried = free_stretches(days[1].rota, night.morning, move.morning.team, mornings)
         .first_where(it => it.has(move.morning.start))
       else panic("they're free then")
@@ -126,20 +129,26 @@ fn cover_morning(edit state: State, edit days: [DayInput], night: Night) -> Bool
 // A new start for the evening's visit, from within `stretch`, and the opening that it makes.
 data Move { stretch: Window, evening: Minutes, morning: Booking }
 
-// Returns the move that gives the morning the fewest strangers, and of those the shortest. With
-// `spares_regulars`, it takes no place in the person's limit that a later day needs.
+// Returns the move that gives the morning the fewest strangers, and of those the shortest. One that
+// `is_cautious` asks the least of later days instead: it takes no place in the person's limit that
+// they need, and has the morning's helpers done as early as they can be.
 fn best_move(
   day: DayInput,
   night: Night,
   was: Minutes,
   stretches: [Window],
   mornings: Window,
-  spares_regulars: Bool,
+  is_cautious: Bool,
 ) -> Move? {
   regulars = day.hints.homes[night.morning.home].regulars
-  reserved = if spares_regulars { copy regulars } else { [] }
+  reserved = if is_cautious { copy regulars } else { [] }
   nearest = night.mornings_after(Window.at(was), mornings).earliest
-  wish = Wish { start: nearest, room: mornings, regulars }
+  wish = Wish {
+    start: if is_cautious { mornings.earliest } else { nearest },
+    room: mornings,
+    regulars,
+  }
+
   moves = stretches.filter_map(stretch => {
     window = night.mornings_after(stretch, mornings)
     morning = try best_opening_within(day.rota, night.morning, window, reserved, wish)

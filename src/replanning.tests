@@ -1,7 +1,7 @@
 import json
 import tzdata
 import zone { Zone }
-import ./care { Helper, Need, Person }
+import ./care { Gap, Helper, Need, Person }
 import ./schedule { Absence }
 
 fn march(day: Int) -> Date { Date.of(2027, 3, day) else panic("that's a date") }
@@ -332,4 +332,29 @@ test "an evening moves for the morning, though that leaves no room for a visit n
     expect state.edith_on(1) == "07:30 ann, 12:00 ann, 19:00 ann"
     expect state.edith_on(2) == "07:00 bo, no_helper_free, no_helper_free"
   }
+}
+
+test "the later visit is put early enough for its helper to reach another after midnight" {
+  var state = State {}
+  state.hire("ann")
+  state.enter_one_visit("edith", "pills", "23:30", "23:30")
+  state.book(on(1, "00:00"), [1])
+  state.enter_one_visit("edith", "pills", "22:00", "23:30")
+  gap = Gap { from: "pills", to: "pills", min_minutes: 1410, overnight: true }
+  _ = state.people.update("edith", it => {
+    it.gaps = [gap]
+    it.visits[0].days = [:mon, :tue]
+  })
+
+  state.enter_one_visit("frank", "night", "00:00", "00:00")
+  _ = state.people.update("frank", it => it.visits[0].days = [:wed])
+  state.absences.put("break", Absence {
+    helper: "ann",
+    from: on(2, "23:55").now,
+    until: on(3, "00:00").now,
+  })
+
+  state.book(on(1, "00:00"), [2, 3])
+  expect state.edith_on(1) == "22:00 ann" and state.edith_on(2) == "22:00 ann"
+  expect state.visits_on("frank", 3) == "00:00 ann"
 }

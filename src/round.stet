@@ -111,8 +111,8 @@ pub fn Round.stop_before(self) -> TimedStop? {
   if first.stop.visit is none { first } else { none }
 }
 
-// Replaces that stop. Returns false, and changes nothing, if the
-// helper then couldn't get to one of their visits.
+// Replaces that stop. Returns false, and changes nothing, if the helper then couldn't get to one of
+// their visits.
 pub fn Round.start_from(edit self, last_stop: TimedStop?) -> Bool {
   require last_stop?.stop.visit is none
   claim @skills == old @skills and @away == old @away

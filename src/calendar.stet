@@ -86,7 +86,15 @@ pub fn Calendar.local_time(self, at: Minutes) -> LocalTime {
   @zone.to_local(Moment.from_ms(at * 60_000))
 }
 
+// Whether the agency's clocks show that time then.
+pub spec fn Calendar.is_shown_as(self, at: Minutes, shown: ClockTime) -> Bool {
+  Int.min_value() <= at <= Int.max_value()
+    and shown.minutes == @local_time(at).time.hour * 60 + @local_time(at).time.minute
+}
+
 pub fn Calendar.clock_time(self, at: Minutes) -> ClockTime {
+  claim @is_shown_as(at, result)
+
   shown = @local_time(at).time
   ClockTime { minutes: shown.hour * 60 + shown.minute }
 }

@@ -143,6 +143,33 @@ test "a day is booked with the familiar helper, and booking it again changes not
   })
 }
 
+const bath_and_tea = """
+  "address": "1 Elm Row",
+  "visits": [
+    \{"name": "bath", "care": "bathing", "minutes": 45, "earliest": "10:00", "latest": "11:00"},
+    \{"name": "tea", "care": "meal", "minutes": 20, "earliest": "16:00", "latest": "17:00", "helpers": 2}
+  ]
+  """
+
+test "a reply has each visit's details under their names, on the agency's own clock" {
+  scenarios.run(main, settings: admin_settings + ["TIME_ZONE=Asia/Kolkata"], () => {
+    admin = log_in("admin")
+    ann = add_helper(admin, "Ann")
+    edith = add_person(admin, "Edith", bath_and_tea)
+    person = json.object().put("id", edith).put("name", "Edith").put("address", "1 Elm Row")
+    day = admin.put("/days/{tuesday}", "")
+    expect day.body.replace(person.finish(), "EDITH").replace(ann, "ANN")
+      == [
+        `{"booked":[{"date":"2027-03-02","person":EDITH,"visit":"bath","care":"bathing",`,
+        `"start":"10:00","end":"10:45","is_pinned":false,`,
+        `"helpers":[{"id":"ANN","name":"Ann","is_familiar":false}]}],`,
+        `"uncovered":[{"date":"2027-03-02","person":EDITH,"visit":"tea","care":"meal",`,
+        `"earliest":"16:00","latest":"17:00","minutes":20,"helpers_needed":2,`,
+        `"reason":"no_helper_free"}]}`,
+      ].join("")
+  })
+}
+
 test "only the next two weeks can be booked, by the agency's own clock" {
   scenarios.run(main, settings: admin_settings + ["TIME_ZONE=Pacific/Honolulu"], () => {
     admin = log_in("admin")

@@ -41,13 +41,77 @@ pub Report is Json
 
 pub data Entry { person_id: Text, date: Date, visit: DayVisit }
 
+spec fn PersonView.shows(self, state: State, id: Text) -> Bool {
+  @id == id and state.people.row(id) is some(it) and @name == it.name and @address == it.address
+}
+
+spec fn HelperView.shows(self, state: State, id: Text, entry: Entry) -> Bool {
+  is_listed = state.people.row(entry.person_id) is some(person) and person.familiar.has(id)
+  has_come = state.first_visits.row((entry.person_id, id)) is some(first) and first < entry.date
+  @id == id
+    and state.helpers.row(id) is some(helper)
+    and @name == helper.name
+    and @is_familiar == (is_listed or has_come)
+}
+
+pub spec fn BookedView.shows(self, state: State, calendar: Calendar, entry: Entry) -> Bool {
+  visit = entry.visit
+  visit.cover is :booked(it)
+    and @date == entry.date
+    and @person.shows(state, entry.person_id)
+    and @visit == visit.name
+    and @care == visit.care
+    and calendar.is_shown_as(it.start, @start)
+    and calendar.is_shown_as(it.start + visit.minutes, @end)
+    and @is_pinned == (visit.pinned_start is not none)
+    and @helpers.size == it.helpers.size
+    and every i, helper in @helpers { helper.shows(state, it.helpers[i], entry) }
+}
+
+pub spec fn UncoveredView.shows(self, state: State, calendar: Calendar, entry: Entry) -> Bool {
+  visit = entry.visit
+  visit.cover is :uncovered(reason)
+    and @date == entry.date
+    and @person.shows(state, entry.person_id)
+    and @visit == visit.name
+    and @care == visit.care
+    and calendar.is_shown_as(visit.window.earliest, @earliest)
+    and calendar.is_shown_as(visit.window.latest, @latest)
+    and (if visit.pinned_start is some(start) {
+      @pinned_start is some(shown) and calendar.is_shown_as(start, shown)
+    } else {
+      @pinned_start is none
+    })
+    and @minutes == visit.minutes
+    and @helpers_needed == visit.team_size
+    and @reason == reason
+}
+
+pub spec fn Report.lists(self, state: State, calendar: Calendar, entry: Entry) -> Bool {
+  (any view in @booked { view.shows(state, calendar, entry) })
+    or any view in @uncovered { view.shows(state, calendar, entry) }
+}
+
 // Lists each of the entries as booked or as uncovered, in order of time.
 pub fn report(state: State, calendar: Calendar, take entries: List<Entry>) -> Report {
   claim result.booked.size + result.uncovered.size == (old entries).size
+  claim every entry in old entries { result.lists(state, calendar, entry) }
+  claim every view in result.booked {
+    any entry in old entries { view.shows(state, calendar, entry) }
+  }
+
+  claim every view in result.uncovered {
+    any entry in old entries { view.shows(state, calendar, entry) }
+  }
 
   entries.sort_by_int(entry => entry.visit.staffing()?.start else entry.visit.window.earliest)
   var booked = List<BookedView>(), uncovered = List<UncoveredView>()
-  for Entry { person_id, date, visit } in entries {
+  for at, Entry { person_id, date, visit } in entries {
+    invariant every i in 0..at {
+      (any view in booked { view.shows(state, calendar, entries[i]) })
+        or any view in uncovered { view.shows(state, calendar, entries[i]) }
+    }
+
     person = state.person(person_id)
     shown = PersonView { id: person_id, name: person.name, address: person.address }
     match visit.cover {

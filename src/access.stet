@@ -5,19 +5,25 @@ import error
 import server/http { SignedIn }
 import ./state { State, coordinator_role }
 
+pub spec fn may_see_person(state: State, caller: SignedIn<Text>, person_id: Str) -> Bool {
+  state.people.has(person_id)
+    and (caller.role >= coordinator_role or state.relatives.has((person_id, caller.id)))
+}
+
+pub spec fn may_see_round(state: State, caller: SignedIn<Text>, helper_id: Str) -> Bool {
+  state.helpers.has(helper_id)
+    and (caller.role >= coordinator_role or state.helper_accounts.has((helper_id, caller.id)))
+}
+
 pub fn check_may_see_person(state: State, caller: SignedIn<Text>, person_id: Str) {
-  claim succeeds
-    == (state.people.has(person_id)
-      and (caller.role >= coordinator_role or state.relatives.has((person_id, caller.id))))
+  claim succeeds == may_see_person(state, caller, person_id)
 
   is_allowed = caller.role >= coordinator_role or state.relatives.has((person_id, caller.id))
   if not is_allowed or not state.people.has(person_id) { fail error.not_found() }
 }
 
 pub fn check_may_see_round(state: State, caller: SignedIn<Text>, helper_id: Str) {
-  claim succeeds
-    == (state.helpers.has(helper_id)
-      and (caller.role >= coordinator_role or state.helper_accounts.has((helper_id, caller.id))))
+  claim succeeds == may_see_round(state, caller, helper_id)
 
   is_allowed = caller.role >= coordinator_role or state.helper_accounts.has((helper_id, caller.id))
   if not is_allowed or not state.helpers.has(helper_id) { fail error.not_found() }

@@ -5,7 +5,8 @@ import server/http { Request, Response, Staff }
 import server/verbs { Verbs }
 import ./calendar { agency_calendar }
 import ./replanning { replan }
-import ./reports { Entry, Report, entries_on, report }
+import ./replies
+import ./reports { Report }
 import ./state { database }
 
 // Today counts as one of them. A change may have to plan them all again.
@@ -28,26 +29,16 @@ fn book(caller: Staff<Text>, request: Request, date: Date) -> Response {
 
     if not state.booked_days.has(date) { state.booked_days.insert(date, tx.now) }
     _ = replan(edit state, calendar, date)
-    http.json_of(200, report(state, calendar, entries_on(state, date)))
+    http.json_of(200, replies.whole_day(state, calendar, date))
   })
 }
 
 fn show(_: Staff<Text>, request: Request, date: Date) -> Report {
   calendar = agency_calendar(Clock.now())
-  database.read(request, state => {
-    state.check_booked(date)
-    report(state, calendar, entries_on(state, date))
-  })
+  database.read(request, state => replies.whole_day(state, calendar, date))
 }
 
-// Every uncovered visit, from the start of today on.
 fn list_uncovered(_: Staff<Text>, request: Request) -> Report {
   calendar = agency_calendar(Clock.now())
-  database.read(request, state => {
-    entries = state.booked_days.all().from(calendar.today).keys().flat_map(date => {
-      entries_on(state, date).filter(entry => entry.visit.cover is :uncovered(_))
-    })
-
-    report(state, calendar, entries)
-  })
+  database.read(request, state => replies.uncovered(state, calendar))
 }

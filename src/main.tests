@@ -199,6 +199,21 @@ test "booked days follow each change to a helper or a person, and the reply says
   })
 }
 
+test "uncovered visits are listed until their day is over" {
+  with_server(() => {
+    admin = log_in("admin")
+    _ = add_person(admin, "Edith", two_meals)
+    for date in ["2027-03-01", tuesday] { _ = admin.put("/days/{date}", "") }
+    on_tuesday = "breakfast no_helper_free, lunch no_helper_free"
+
+    wait(14h + 59m)
+    expect uncovered(admin.get("/uncovered"))
+      == "breakfast too_late, lunch no_helper_free, {on_tuesday}"
+    wait(1m)
+    expect uncovered(admin.get("/uncovered")) == on_tuesday
+  })
+}
+
 fn absence_json(helper: Str, from: Str, until: Str) -> Text {
   json.object().put("helper", helper).put("from", from).put("until", until).finish()
 }

@@ -158,11 +158,3 @@ pub fn report_changes(state: State, calendar: Calendar, changes: [Change]) -> Re
   entries = changes.map(it => Entry { person_id: it.person_id, date: it.date, visit: it.visit })
   report(state, calendar, entries)
 }
-
-pub fn entries_for(state: State, person_id: Str, date: Date) -> List<Entry> {
-  state.day_of(person_id, date).visits.map(visit => Entry { person_id, date, visit })
-}
-
-pub fn entries_on(state: State, date: Date) -> List<Entry> {
-  state.people.all().keys().flat_map(person_id => entries_for(state, person_id, date))
-}

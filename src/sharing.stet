@@ -7,9 +7,9 @@ import json { Json }
 import time { Date }
 import server/http { Request, Response, SignedIn, Staff }
 import server/verbs { Verbs }
-import ./access
 import ./calendar { agency_calendar }
-import ./reports { Report, entries_for, entries_on, report }
+import ./replies
+import ./reports { Report }
 import ./state { Links, State, coordinator_role, database }
 
 pub fn add_routes(edit router: http.Router<Text>) {
@@ -50,22 +50,12 @@ fn linked_to(links: Links, account: Str) -> List<Text> {
 
 fn show_who_is_coming(caller: SignedIn<Text>, request: Request, id: Str, date: Date) -> Report {
   calendar = agency_calendar(Clock.now())
-  database.read(request, state => {
-    access.check_may_see_person(state, caller, id)
-    state.check_booked(date)
-    report(state, calendar, entries_for(state, id, date))
-  })
+  database.read(request, state => replies.who_is_coming(state, calendar, caller, id, date))
 }
 
 fn show_round(caller: SignedIn<Text>, request: Request, id: Str, date: Date) -> Report {
   calendar = agency_calendar(Clock.now())
-  database.read(request, state => {
-    access.check_may_see_round(state, caller, id)
-    state.check_booked(date)
-    stops = entries_on(state, date)
-      .filter(entry => entry.visit.staffing() is some(it) and it.helpers.has(id))
-    report(state, calendar, stops)
-  })
+  database.read(request, state => replies.round(state, calendar, caller, id, date))
 }
 
 fn accounts_of(links: Links, id: Str) -> AccountList {

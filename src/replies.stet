@@ -1,0 +1,147 @@
+// Which visits each GET lists, as a function of the stored data and the caller. The handlers only
+// pass their inputs here, so that the claims cover all that they send.
+import time { Date }
+import server/http { SignedIn }
+import ./access
+import ./calendar { Calendar }
+import ./reports { Entry, Report, report }
+import ./state { State }
+
+// Whether this visit is stored, for a person who is.
+spec fn is_stored(state: State, entry: Entry) -> Bool {
+  state.people.has(entry.person_id)
+    and state.visits.row((entry.person_id, entry.date)) is some(day)
+    and day.visits.has(entry.visit)
+}
+
+spec fn is_made_by(entry: Entry, helper_id: Str) -> Bool {
+  entry.visit.cover is :booked(it) and it.helpers.has(helper_id)
+}
+
+// Whether the report lists all of the stored visits that are `wanted`, and nothing else.
+spec fn lists_just(
+  report: Report,
+  state: State,
+  calendar: Calendar,
+  wanted: fn(Entry) -> Bool,
+) -> Bool {
+  (every entry: Entry {
+    if is_stored(state, entry) and wanted(entry) { report.lists(state, calendar, entry) }
+  })
+    and (every view in report.booked {
+      any entry: Entry {
+        is_stored(state, entry) and wanted(entry) and view.shows(state, calendar, entry)
+      }
+    })
+    and every view in report.uncovered {
+      any entry: Entry {
+        is_stored(state, entry) and wanted(entry) and view.shows(state, calendar, entry)
+      }
+    }
+}
+
+pub fn whole_day(state: State, calendar: Calendar, date: Date) -> Report {
+  claim succeeds == state.booked_days.has(date)
+  claim if succeeds {
+    lists_just(result, state, calendar, entry => entry.date == date)
+  }
+
+  state.check_booked(date)
+  report(state, calendar, entries_on(state, date))
+}
+
+// Every uncovered visit, from the start of today on.
+pub fn uncovered(state: State, calendar: Calendar) -> Report {
+  claim lists_just(result, state, calendar, entry => {
+    entry.visit.cover is :uncovered(_)
+      and entry.date >= calendar.today
+      and state.booked_days.row(entry.date) is not none
+  })
+
+  report(state, calendar, uncovered_on(state, booked_from(state, calendar.today)))
+}
+
+pub fn who_is_coming(
+  state: State,
+  calendar: Calendar,
+  caller: SignedIn<Text>,
+  id: Str,
+  date: Date,
+) -> Report {
+  claim succeeds == (access.may_see_person(state, caller, id) and state.booked_days.has(date))
+  claim if succeeds {
+    lists_just(result, state, calendar, entry => entry.person_id == id and entry.date == date)
+  }
+
+  access.check_may_see_person(state, caller, id)
+  state.check_booked(date)
+  report(state, calendar, entries_for(state, id, date))
+}
+
+pub fn round(
+  state: State,
+  calendar: Calendar,
+  caller: SignedIn<Text>,
+  id: Str,
+  date: Date,
+) -> Report {
+  claim succeeds == (access.may_see_round(state, caller, id) and state.booked_days.has(date))
+  claim if succeeds {
+    lists_just(result, state, calendar, entry => is_made_by(entry, id) and entry.date == date)
+  }
+
+  access.check_may_see_round(state, caller, id)
+  state.check_booked(date)
+  stops = entries_on(state, date)
+    .filter(entry => entry.visit.staffing() is some(it) and it.helpers.has(id))
+  report(state, calendar, stops)
+}
+
+fn entries_for(state: State, person_id: Str, date: Date) -> List<Entry> {
+  claim every entry: Entry {
+    result.has(entry)
+      == (entry.person_id == person_id
+        and entry.date == date
+        and state.visits.row((entry.person_id, date)) is some(day)
+        and day.visits.has(entry.visit))
+  }
+
+  state.day_of(person_id, date).visits.map(visit => Entry { person_id, date, visit })
+}
+
+fn entries_on(state: State, date: Date) -> List<Entry> {
+  claim every entry: Entry {
+    result.has(entry) == (is_stored(state, entry) and entry.date == date)
+  }
+
+  state.people.all().keys().flat_map(person_id => entries_for(state, person_id, date))
+}
+
+fn uncovered_on(state: State, dates: [Date]) -> List<Entry> {
+  claim every entry: Entry {
+    result.has(entry)
+      == (is_stored(state, entry) and entry.visit.cover is :uncovered(_) and dates.has(entry.date))
+  }
+
+  var found = List<Entry>()
+  for at, date in dates {
+    invariant every entry: Entry {
+      found.has(entry)
+        == (is_stored(state, entry)
+          and entry.visit.cover is :uncovered(_)
+          and dates[..at].has(entry.date))
+    }
+
+    found.append(entries_on(state, date).filter(entry => entry.visit.cover is :uncovered(_)))
+  }
+
+  found
+}
+
+fn booked_from(state: State, first: Date) -> List<Date> {
+  claim every date: Date {
+    result.has(date) == (date >= first and state.booked_days.row(date) is not none)
+  }
+
+  state.booked_days.all().keys().filter(date => date >= first)
+}

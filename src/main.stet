@@ -17,6 +17,7 @@ import ./days
 import ./helpers
 import ./moves
 import ./people
+import ./privacy
 import ./sharing
 import ./state { admin_role, coordinator_role, database }
 

@@ -5,6 +5,7 @@ import tasks
 import server/access_test { Customer }
 import server/request_search
 import server/scenarios { Reply, TestClient, anonymous, as_user, kill, start, wait }
+import server/two_worlds
 
 with scenarios
 
@@ -558,6 +559,64 @@ test "a helper sees their own round, and no more" {
     expect admin.delete(link).status() == 204
     expect phone.get("/helpers/{ann}/days/{tuesday}").status() == 404
   })
+}
+
+// Frank has one visit that Bo makes, and one that's uncovered for each reason.
+const franks_visits = """
+  "visits": [
+    \{"name": "early", "care": "meal", "minutes": 30, "earliest": "05:00", "latest": "05:00"},
+    \{"name": "tea", "care": "meal", "minutes": 30, "earliest": "16:00", "latest": "16:00"},
+    \{"name": "wash", "care": "bathing", "minutes": 30, "earliest": "16:10", "latest": "16:10"},
+    \{"name": "supper", "care": "meal", "minutes": 30, "earliest": "20:00", "latest": "20:00"},
+    \{"name": "bed", "care": "bedtime", "minutes": 30, "earliest": "23:00", "latest": "23:00"}
+  ]
+  """
+
+// The test below would play its scene again for each of these, which is more than a test may do.
+// "each route keeps households apart" checks that they refuse everyone but coordinators.
+const staff_writes: List<Text> = [
+  "POST /absences",
+  "DELETE /absences/:id",
+  "PUT /coordinators/:account",
+  "DELETE /coordinators/:account",
+  "PUT /days/:date",
+  "POST /helpers",
+  "PUT /helpers/:id",
+  "PUT /people/:id/days/:date/visits/:visit/start",
+  "DELETE /people/:id/days/:date/visits/:visit/start",
+  "POST /people",
+  "PUT /people/:id",
+  "DELETE /people/:id",
+  "PUT /people/:id/relatives/:account",
+  "DELETE /people/:id/relatives/:account",
+  "PUT /helpers/:id/accounts/:account",
+  "DELETE /helpers/:id/accounts/:account",
+]
+
+test "nothing that Edith's relative or her helper is sent depends on who Frank is" {
+  set_time_limit(5m)
+  two_worlds.run(with_server, worlds => {
+    (admin, relative, phone) = (log_in("admin"), sign_up("sam"), sign_up("ann"))
+    ann = add_helper(admin, "Ann", until: "14:00")
+    _ = add_helper(admin, "Bo", "15:00", "18:00")
+    _ = add_helper(admin, "Cy", "19:00", "22:00")
+    edith = add_person(admin, "Edith", two_meals)
+    _ = admin.put("/people/{edith}/relatives/{account_of(relative)}", "")
+    _ = admin.put("/helpers/{ann}/accounts/{account_of(phone)}", "")
+    frank = add_person(admin, "Frank", franks_visits, max_helpers: 1)
+    dates = ["2027-03-01", tuesday]
+    for date in dates { _ = admin.put("/days/{date}", "") }
+    reasons = ["too_late", "no_time_between_visits", "helper_limit", "no_helper_free"]
+    expect reasons.all(reason => admin.get("/uncovered").contains(reason))
+
+    moved = person_json("Francis", `"address": "2 Oak Lane",` + franks_visits, max_helpers: 1)
+    outsiders = [relative, phone, anonymous()]
+    _ = worlds.secretly(admin, outsiders, () => admin.put("/people/{frank}", moved))
+    for date in dates {
+      expect booked(relative.get("/people/{edith}/days/{date}")).contains("lunch")
+      expect booked(phone.get("/helpers/{ann}/days/{date}")).contains("lunch")
+    }
+  }, except: staff_writes)
 }
 
 test "only the admin appoints and dismisses coordinators" {

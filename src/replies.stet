@@ -1,11 +1,13 @@
-// Which visits each GET lists, as a function of the stored data and the caller. The handlers only
-// pass their inputs here, so that the claims cover all that they send.
+// The replies that list visits, and all that relatives and helpers can get, as functions of the
+// stored data and the caller. The handlers only pass their inputs here, so that these claims and
+// those in privacy.stet cover all that they send.
+import json { Json }
 import time { Date }
 import server/http { SignedIn }
 import ./access
 import ./calendar { Calendar }
 import ./reports { Entry, Report, report }
-import ./state { State }
+import ./state { Links, State, coordinator_role }
 
 // Whether this visit is stored, for a person who is.
 spec fn is_stored(state: State, entry: Entry) -> Bool {
@@ -92,9 +94,46 @@ pub fn round(
 
   access.check_may_see_round(state, caller, id)
   state.check_booked(date)
-  stops = entries_on(state, date)
-    .filter(entry => entry.visit.staffing() is some(it) and it.helpers.has(id))
-  report(state, calendar, stops)
+  report(state, calendar, stops_at(state, state.people.all().keys(), id, date))
+}
+
+// The helper's visits to any of these people.
+pub fn stops_at(state: State, person_ids: [Text], helper_id: Str, date: Date) -> List<Entry> {
+  claim every entry: Entry {
+    result.has(entry)
+      == (person_ids.has(entry.person_id)
+        and entry.date == date
+        and is_made_by(entry, helper_id)
+        and state.visits.row((entry.person_id, date)) is some(day)
+        and day.visits.has(entry.visit))
+  }
+
+  person_ids
+    .flat_map(person_id => entries_for(state, person_id, date))
+    .filter(entry => entry.visit.staffing() is some(it) and it.helpers.has(helper_id))
+}
+
+pub data Named { id: Text, name: Text }
+pub data Me { id: Text, is_coordinator: Bool, people: List<Named>, helpers: List<Named> }
+pub Me is Json
+
+pub fn me(state: State, caller: SignedIn<Text>) -> Me {
+  Me {
+    id: caller.id,
+    is_coordinator: caller.role >= coordinator_role,
+    people: linked_to(state.relatives, caller.id).map(id => Named {
+      id,
+      name: state.people.get(id)?.name else panic("a person's links are removed with them"),
+    }),
+    helpers: linked_to(state.helper_accounts, caller.id).map(id => Named {
+      id,
+      name: state.helpers.get(id)?.name else panic("helpers are never removed"),
+    }),
+  }
+}
+
+fn linked_to(links: Links, account: Str) -> List<Text> {
+  links.all_with_key(it => it.account, account).keys().map(((id, _)) => id)
 }
 
 fn entries_for(state: State, person_id: Str, date: Date) -> List<Entry> {

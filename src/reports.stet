@@ -105,6 +105,39 @@ pub fn report(state: State, calendar: Calendar, take entries: List<Entry>) -> Re
   }
 
   entries.sort_by_int(entry => entry.visit.staffing()?.start else entry.visit.window.earliest)
+  recipients = entries.map(entry => recipient(state, entry.person_id))
+  render(state, calendar, entries, recipients)
+}
+
+// All that a report takes from a person's record.
+data Recipient { shown: PersonView, familiar: List<Text> }
+
+fn recipient(state: State, id: Str) -> Recipient {
+  person = state.person(id)
+  Recipient {
+    shown: PersonView { id, name: person.name, address: person.address },
+    familiar: person.familiar,
+  }
+}
+
+// This reads nobody's record, which is what lets privacy.stet prove that it shows no other.
+fn render(state: State, calendar: Calendar, entries: [Entry], recipients: [Recipient]) -> Report {
+  proved require recipients.size == entries.size and every i, it in recipients {
+    it.shown.shows(state, entries[i].person_id)
+      and state.people.row(entries[i].person_id) is some(person)
+      and person.familiar == it.familiar
+  }
+
+  claim result.booked.size + result.uncovered.size == entries.size
+  claim every entry in entries { result.lists(state, calendar, entry) }
+  claim every view in result.booked {
+    any entry in entries { view.shows(state, calendar, entry) }
+  }
+
+  claim every view in result.uncovered {
+    any entry in entries { view.shows(state, calendar, entry) }
+  }
+
   var booked = List<BookedView>(), uncovered = List<UncoveredView>()
   for at, Entry { person_id, date, visit } in entries {
     invariant every i in 0..at {
@@ -112,8 +145,7 @@ pub fn report(state: State, calendar: Calendar, take entries: List<Entry>) -> Re
         or any view in uncovered { view.shows(state, calendar, entries[i]) }
     }
 
-    person = state.person(person_id)
-    shown = PersonView { id: person_id, name: person.name, address: person.address }
+    Recipient { shown, familiar } = recipients[at]
     match visit.cover {
       :booked(staffing) => booked.push(BookedView {
         date,
@@ -126,7 +158,7 @@ pub fn report(state: State, calendar: Calendar, take entries: List<Entry>) -> Re
         helpers: staffing.helpers.map(id => HelperView {
           id,
           name: state.helpers.get(id)?.name else panic("helpers are never removed"),
-          is_familiar: person.familiar.has(id) or state.has_come_before(person_id, id, date),
+          is_familiar: familiar.has(id) or state.has_come_before(person_id, id, date),
         }),
       })
       :uncovered(reason) => uncovered.push(UncoveredView {

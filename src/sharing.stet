@@ -8,9 +8,9 @@ import time { Date }
 import server/http { Request, Response, SignedIn, Staff }
 import server/verbs { Verbs }
 import ./calendar { agency_calendar }
-import ./replies
+import ./replies { Me, Named }
 import ./reports { Report }
-import ./state { Links, State, coordinator_role, database }
+import ./state { Links, database }
 
 pub fn add_routes(edit router: http.Router<Text>) {
   router.read("GET /me", show_me)
@@ -25,27 +25,10 @@ pub fn add_routes(edit router: http.Router<Text>) {
   router.write("DELETE /helpers/:id/accounts/:account", remove_helper_account)
 }
 
-data Named { id: Text, name: Text }
-data Me is Json { id: Text, is_coordinator: Bool, people: List<Named>, helpers: List<Named> }
 data AccountList is Json { accounts: List<Named> }
 
 fn show_me(caller: SignedIn<Text>, request: Request) -> Me {
-  database.read(request, state => Me {
-    id: caller.id,
-    is_coordinator: caller.role >= coordinator_role,
-    people: linked_to(state.relatives, caller.id).map(id => Named {
-      id,
-      name: state.people.get(id)?.name else panic("a person's links are removed with them"),
-    }),
-    helpers: linked_to(state.helper_accounts, caller.id).map(id => Named {
-      id,
-      name: state.helpers.get(id)?.name else panic("helpers are never removed"),
-    }),
-  })
-}
-
-fn linked_to(links: Links, account: Str) -> List<Text> {
-  links.all_with_key(it => it.account, account).keys().map(((id, _)) => id)
+  database.read(request, state => replies.me(state, caller))
 }
 
 fn show_who_is_coming(caller: SignedIn<Text>, request: Request, id: Str, date: Date) -> Report {

@@ -80,6 +80,16 @@ pub spec fn keeps_gap(link: Link, first_start: Minutes, next_start: Minutes) -> 
   gap >= link.pause.min and (link.pause.max is not some(most) or gap <= most)
 }
 
+// Whether the two differ in nothing but what's booked.
+pub spec fn Home.has_terms_of(self, other: Home) -> Bool {
+  @visits == other.visits
+    and @links == other.links
+    and @travel == other.travel
+    and @familiar == other.familiar
+    and @met == other.met
+    and @max_faces == other.max_faces
+}
+
 // Returns a home with nothing booked. If the limit was lowered after more helpers than that had
 // come this week, those may come again, but nobody else.
 pub fn Home.new(
@@ -92,6 +102,8 @@ pub fn Home.new(
 ) -> Home {
   require travel >= 0, are_links_between(links, visits)
   claim result.max_faces == max(max_helpers, (old met).size)
+  claim result.visits == old visits and result.links == old links and result.travel == travel
+  claim result.familiar == old familiar and result.met == old met
 
   Home {
     bookings: List.filled(visits.size, none),

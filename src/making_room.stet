@@ -10,6 +10,8 @@ const max_tries_for_a_visit = 200
 const max_tries_for_a_day = 3_000
 
 pub fn make_room(edit rota: Rota, hints: Hints) {
+  claim rota.has_terms_of(old rota)
+
   var tries = 0
   for id in hints.in_order(rota) {
     if tries >= max_tries_for_a_day { return }
@@ -57,6 +59,8 @@ fn stops_in_the_way(rota: Rota, id: VisitId) -> List<(Size, VisitId)> {
 
 // Whether the helper would have time for this visit without the other. It saves a whole search.
 fn would_free(edit rota: Rota, id: VisitId, helper: Size, other: VisitId) -> Bool {
+  claim rota.has_terms_of(old rota)
+
   lifted = lift(edit rota, [other])
   start = first_start(rota, id, Team { lead: helper }, rota.homes[id.home].window_for(id.visit))
   put_back(edit rota, lifted)
@@ -66,6 +70,8 @@ fn would_free(edit rota: Rota, id: VisitId, helper: Size, other: VisitId) -> Boo
 // Gives this visit its pick of the openings, and then books the others again, as close as they can
 // be to how they were. Returns false, with nothing changed, if one of them is left over.
 fn book_ahead_of(edit rota: Rota, hints: Hints, id: VisitId, others: [VisitId]) -> Bool {
+  claim rota.has_terms_of(old rota)
+
   if others.is_empty() { return false }
 
   lifted = lift(edit rota, others)
@@ -89,18 +95,24 @@ fn book_ahead_of(edit rota: Rota, hints: Hints, id: VisitId, others: [VisitId]) 
 
 // Returns false if the visit has no opening that leaves room for the person's others.
 pub fn book_in_room(edit rota: Rota, id: VisitId, wish: Wish, max_strangers: Int = 2) -> Bool {
+  claim rota.has_terms_of(old rota)
+
   found = best_opening_in_room(rota, id, wish, max_strangers) else return false
   rota.book(id, found)
   true
 }
 
 fn lift(edit rota: Rota, ids: [VisitId]) -> List<(VisitId, Booking)> {
+  claim rota.has_terms_of(old rota)
+
   lifted = ids.map(id => (id, rota.booking(id) else panic("only booked visits are lifted")))
   for id in ids { rota.unbook(id) }
   lifted
 }
 
 fn put_back(edit rota: Rota, lifted: [(VisitId, Booking)]) {
+  claim rota.has_terms_of(old rota)
+
   for (id, _) in lifted { rota.unbook(id) }
   for (id, was) in lifted {
     if not rota.try_book(id, was) { panic("bookings that fitted together still do") }

@@ -9,6 +9,7 @@ import ./spacing { Window }
 
 // Books the visits of a rota that has none booked yet.
 pub fn plan(edit rota: Rota, hints: Hints) {
+  claim rota.has_terms_of(old rota)
   claim every id: VisitId {
     if rota.has(id) { is_settled(rota, id) }
   }
@@ -31,6 +32,7 @@ pub fn plan(edit rota: Rota, hints: Hints) {
 
 // The same, for a day that has just been planned. It moves no visit to make room for another.
 pub fn confirm(edit rota: Rota, hints: Hints) {
+  claim rota.has_terms_of(old rota)
   claim every id: VisitId {
     if rota.has(id) { is_settled(rota, id) }
   }
@@ -41,6 +43,8 @@ pub fn confirm(edit rota: Rota, hints: Hints) {
 
 // Gives each of these visits the booking that it had, if that still fits.
 pub fn keep_bookings(edit rota: Rota, hints: Hints, ids: [VisitId]) {
+  claim rota.has_terms_of(old rota)
+
   for id in ids {
     if hints.was(id) is some(booking) { _ = rota.try_book(id, booking) }
   }
@@ -61,6 +65,7 @@ pub spec fn is_settled(rota: Rota, id: VisitId) -> Bool {
 // One change can make an opening for a visit that was looked at earlier, so this goes round until
 // there's none. That ends, since each change covers a visit or takes a stranger off one.
 fn settle(edit rota: Rota, hints: Hints) {
+  claim rota.has_terms_of(old rota)
   claim every id: VisitId {
     if rota.has(id) { is_settled(rota, id) }
   }

@@ -52,9 +52,20 @@ spec fn is_in_round(
     and rounds[helper].stops.has(TimedStop { stop: stop_for(home, at, visit), start })
 }
 
+// Whether the two differ in nothing but what's booked. The rules are stated in terms of a rota's
+// own windows, gaps, limits and hours, so a planner that could change those could keep them by
+// cheating.
+pub spec fn Rota.has_terms_of(self, other: Rota) -> Bool {
+  @homes.size == other.homes.size
+    and @rounds.size == other.rounds.size
+    and (every at in 0..@homes.size { @homes[at].has_terms_of(other.homes[at]) })
+    and every at in 0..@rounds.size { @rounds[at].has_terms_of(other.rounds[at]) }
+}
+
 pub fn Rota.new(take homes: List<Home>, take rounds: List<Round>) -> Rota {
   require homes.all(home => home.bookings.all(booking => booking is none))
   require rounds.all(round => round.stops.all(timed => timed.stop.visit is none))
+  claim result.homes == old homes and result.rounds == old rounds
 
   Rota { homes, rounds }
 }
@@ -127,6 +138,7 @@ pub fn Rota.fits(self, id: VisitId, booking: Booking) -> Bool {
 pub fn Rota.book(edit self, id: VisitId, booking: Booking) {
   proved require @is_opening(id, booking)
   claim @has(id) and @booking(id) == booking
+  claim @has_terms_of(old self)
 
   stop = @stop(id)
   if @booking(id) is some(was) { leave_rounds(edit @rounds, id, was) }
@@ -144,6 +156,7 @@ pub fn Rota.try_book(edit self, id: VisitId, booking: Booking) -> Bool {
 
 pub fn Rota.unbook(edit self, id: VisitId) {
   require @has(id)
+  claim @has_terms_of(old self)
 
   if @booking(id) is some(was) { leave_rounds(edit @rounds, id, was) }
   @homes[id.home].unbook(id.visit)

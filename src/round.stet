@@ -39,12 +39,22 @@ pub type Round {
     }
   }
 
+// Whether the two differ in nothing but the visits that they're booked for.
+pub spec fn Round.has_terms_of(self, other: Round) -> Bool {
+  @skills == other.skills and @away == other.away and every timed: TimedStop {
+    if timed.stop.visit is none { @stops.has(timed) == other.stops.has(timed) }
+  }
+}
+
 // `last_stop` is where the helper already is, or last was.
 pub fn Round.new(
   take skills: List<Care>,
   take away: List<Span>,
   last_stop: TimedStop? = none,
 ) -> Round {
+  claim result.skills == old skills and is_permutation(result.away, old away)
+  claim every timed: TimedStop { result.stops.has(timed) == (last_stop == timed) }
+
   away.sort_by(span => span.start)
   Round { skills, away, stops: if last_stop is some(it) { [it] } else { [] } }
 }

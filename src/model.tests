@@ -7,7 +7,6 @@ import zone { Zone }
 import ./calendar { Calendar, ClockTime, Weekday }
 import ./care { Care, Gap, Helper, Need, Person, Shift }
 import ./moves { move_visit }
-import ./planner { plan }
 import ./replanning { plan_days, replan }
 import ./schedule { Absence, DayVisit }
 import ./state { State }
@@ -340,11 +339,16 @@ fn covered_visits(state: State) -> Set<(Text, Date, Text)> {
 // Repairs the days, and checks rule 9 against a repair that never goes back a day.
 fn repair(edit state: State, calendar: Calendar, first: Date) {
   var forward_only = copy state
-  plan_days(edit forward_only, calendar, first, plan)
+  plan_days(edit forward_only, calendar, first, :plan)
   _ = replan(edit state, calendar, first)
   (had, has) = (covered_visits(forward_only), covered_visits(state))
   expect has.has_all(had)
   expect has.size > had.size or Model(state, 0).slots == Model(forward_only, 0).slots
+
+  // The saved days are the planner's own, so it has nothing to add, not even another reason.
+  var confirmed = copy state
+  plan_days(edit confirmed, calendar, calendar.today, :confirm)
+  expect confirmed.visits.all().to_list() == state.visits.all().to_list()
 
   // Only a visit that gains its cover could be a reason to move anything again.
   var again = copy state

@@ -4,10 +4,9 @@ import time { Date }
 import ./calendar { Calendar }
 import ./day_input { read_day }
 import ./day_output { store_visits }
-import ./hints { Hints }
 import ./nights { cover_mornings }
-import ./planner { confirm, plan }
-import ./rota { Rota }
+import ./planner { confirm, is_settled, plan }
+import ./rota { VisitId }
 import ./schedule { DayVisit }
 import ./state { State }
 
@@ -17,28 +16,39 @@ pub data Change { person_id: Text, date: Date, visit: DayVisit, was_covered: Boo
 // Plans each booked day from `first` on. A visit of an earlier day may move too, to cover one that
 // follows it overnight. Days that are over stay as they were.
 pub fn replan(edit state: State, calendar: Calendar, first: Date) -> List<Change> {
+  claim plan_days(first: first, pass: :plan) called
+  claim after cover_mornings(_, _) returned some(changed) { plan_days(first: changed) called }
+
   before = copy state
-  plan_days(edit state, calendar, first, plan)
+  plan_days(edit state, calendar, first, :plan)
 
   // That step looks only at the visits near each move. This makes sure that the planner's proofs
   // cover the days as they're saved, and brings every uncovered visit's reason up to date.
   if cover_mornings(edit state, calendar) is some(changed) {
-    plan_days(edit state, calendar, changed, confirm)
+    plan_days(edit state, calendar, changed, :confirm)
   }
 
   changes_since(before, state)
 }
 
+pub type Pass = plan | confirm
+
 // The days go in order, since each depends on those before it.
-pub fn plan_days(
-  edit state: State,
-  calendar: Calendar,
-  first: Date,
-  planner: fn(edit Rota, Hints),
-) {
+pub fn plan_days(edit state: State, calendar: Calendar, first: Date, pass: Pass) {
+  // What's stored is the planner's answer to the day as it was read.
+  claim before store_visits(_, day, _) {
+    (last read_day returned given and day.rota.has_terms_of(given.rota)) and every id: VisitId {
+      if day.rota.has(id) { is_settled(day.rota, id) }
+    }
+  }
+
   for date in state.booked_days.all().from(max(first, calendar.today)).keys() {
     var day = read_day(state, calendar, date)
-    planner(edit day.rota, day.hints)
+    match pass {
+      :plan => plan(edit day.rota, day.hints)
+      :confirm => confirm(edit day.rota, day.hints)
+    }
+
     for home in 0..day.people.size { store_visits(edit state, day, home) }
   }
 }

@@ -358,3 +358,27 @@ test "the later visit is put early enough for its helper to reach another after 
   expect state.edith_on(1) == "22:00 ann" and state.edith_on(2) == "22:00 ann"
   expect state.visits_on("frank", 3) == "00:00 ann"
 }
+
+test "each day that a move has changed gives its uncovered visits their present reasons" {
+  var state = State {}
+  state.hire("ann", `{"from":"19:00","until":"22:00"}`)
+  state.enter_edith(`"max_helpers":2,` + short_night)
+  state.book(on(1, "00:00"), [1, 2, 3])
+
+  // Frank meets only Bo, who makes his breakfast, so Ann is no use to him even when she's free.
+  state.hire("bo", `{"from":"06:00","until":"06:30"}`)
+  state.enter_one_visit("frank", "breakfast", "06:00", "06:00")
+  tea = `{"name":"tea","care":"meal","minutes":30,"earliest":"19:00","latest":"19:00"}`
+  _ = state.people.update("frank", it => {
+    it.max_helpers = 1
+    it.familiar = ["bo"]
+    it.visits.push(json.decode<Need>(tea))
+  })
+
+  state.book(on(1, "00:00"))
+  expect [1, 2].all(day => state.visits_on("frank", day) == "06:00 bo, no_helper_free")
+  state.hire("cy", `{"days":["tue","wed"],"from":"09:00","until":"12:00"}`)
+  state.book(on(1, "00:00"))
+  expect [1, 2].all(day => state.edith_on(day).ends_with("20:30 ann"))
+  expect [1, 2].all(day => state.visits_on("frank", day) == "06:00 bo, helper_limit")
+}

@@ -200,6 +200,19 @@ test "booked days follow each change to a helper or a person, and the reply says
   })
 }
 
+test "the helper whom a removal frees goes to someone who had none, at once" {
+  with_server(() => {
+    admin = log_in("admin")
+    (_, _) = (add_helper(admin, "Ann"), add_helper(admin, "Bo"))
+    edith = add_person(admin, "Edith", hoisted_bath)
+    _ = admin.put("/days/{tuesday}", "")
+    expect uncovered(admin.post("/people", person_json("Frank", hoisted_bath)))
+      == "bath no_helper_free"
+    expect booked(admin.delete("/people/{edith}")) == "bath 10:00 Ann+Bo"
+    expect admin.get("/days/{tuesday}").text_at("booked.0.person.name") == "Frank"
+  })
+}
+
 test "uncovered visits are listed until their day is over" {
   with_server(() => {
     admin = log_in("admin")

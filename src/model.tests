@@ -6,7 +6,7 @@ import time { Date }
 import zone { Zone }
 import ./calendar { Calendar, ClockTime, Weekday }
 import ./care { Care, Gap, Helper, Need, Person, Shift }
-import ./moves { move_visit }
+import ./moves { move_visit, release_visit }
 import ./replanning { plan_days, replan }
 import ./schedule { Absence, DayVisit }
 import ./state { State }
@@ -74,6 +74,18 @@ fn any_plan(edit rng: Rng, person: Person, mix: Mix) -> Person {
   }
 }
 
+fn any_person(edit rng: Rng, id: Str, mix: Mix) -> Person {
+  person = Person {
+    name: id,
+    travel_minutes: quarters(edit rng, 0, 2),
+    max_helpers: rng.between(1, 4),
+    familiar: rng.sample(helper_ids, rng.below(3)),
+    visits: [],
+  }
+
+  any_plan(edit rng, person, mix)
+}
+
 fn midnight(date: Date) -> Int { date.day_number() * 1440 }
 
 // One visit with the time and the helpers that it has, or might have.
@@ -135,7 +147,7 @@ fn Model.may_follow(self, first: Slot, next: Slot) -> Bool {
     applies = gap.from == first.visit.name
       and gap.to == next.visit.name
       and time.days_between(first.date, next.date) == if gap.overnight { 1 } else { 0 }
-    not applies or gap.min_minutes <= between <= (gap.max_minutes else between)
+    not applies or is_kept(gap, first.end(), next.start)
   })
 }
 
@@ -183,6 +195,73 @@ fn teams(size: Int) -> List<List<Text>> {
   found
 }
 
+fn starts_of(need: Need, date: Date) -> List<Int> {
+  first = midnight(date) + need.earliest.minutes
+  List.filled_by((need.latest.minutes - need.earliest.minutes) / 15 + 1, i => first + 15 * i)
+}
+
+fn next_day(date: Date) -> Date { date.plus_days(1) else panic("that's a date") }
+
+fn is_due(need: Need, date: Date) -> Bool { need.days.has(Weekday.all[date.weekday() - 1]) }
+
+fn is_kept(gap: Gap, end: Int, next_start: Int) -> Bool {
+  gap.min_minutes <= next_start - end <= (gap.max_minutes else next_start - end)
+}
+
+// The starts that each visit has in some timetable for this day and the next, whoever might come.
+fn Model.timetable_starts(self, person: Str, first: Date) -> Map<(Date, Text), List<Int>> {
+  Person { visits, gaps, .. } = @person(person)
+  dates = [first, next_day(first)]
+  var starts = Map<(Date, Text), List<Int>>()
+  for date in dates {
+    for need in visits {
+      if is_due(need, date) { starts[(date, need.name)] = starts_of(need, date) }
+    }
+  }
+
+  loop {
+    before = copy starts
+    for gap in gaps {
+      length = @need(person, gap.from).minutes
+      for date in dates {
+        from = (date, copy gap.from)
+        to = (if gap.overnight { next_day(date) } else { date }, copy gap.to)
+        if not starts.has(from) or not starts.has(to) { continue }
+        starts[from] = starts[from].filter(a => starts[to].any(b => is_kept(gap, a + length, b)))
+        starts[to] = starts[to].filter(b => starts[from].any(a => is_kept(gap, a + length, b)))
+      }
+    }
+
+    if starts == before { return starts }
+  }
+}
+
+// The starts that leave tomorrow's visits time within their overnight gaps, or all if none that's
+// still possible does.
+fn Model.starts_before_tomorrow(self, wanted: Slot, need: Need) -> List<Int> {
+  starts = starts_of(need, wanted.date)
+  gaps = @person(wanted.person).gaps.filter(gap => gap.overnight and gap.from == need.name)
+  if gaps.is_empty() { return starts }
+
+  fixed =
+    @slots.filter(it => it.person == wanted.person and (it.date < wanted.date or @is_under_way(it)))
+  tomorrow = next_day(wanted.date)
+  timetable = @timetable_starts(wanted.person, tomorrow)
+  with_room = starts.filter(start => {
+    slot = Slot { ..wanted, start }
+    is_possible = not @is_under_way(slot)
+      and fixed.all(it => it.end() <= start and @may_follow(it, slot) and @may_follow(slot, it))
+    is_possible and gaps.all(gap => {
+      mornings = timetable.get((tomorrow, copy gap.to)) else return true
+      pin = @state.day_of(wanted.person, tomorrow).visit(gap.to)?.pinned_start
+      is_pinned = pin is some(it) and mornings.has(it)
+      mornings.any(it => (not is_pinned or it == pin) and is_kept(gap, slot.end(), it))
+    })
+  })
+
+  if with_room.is_empty() { starts } else { with_room }
+}
+
 fn Model.check_visit(self, person: Str, date: Date, need: Need) {
   visits = @state.day_of(person, date).visits.filter(visit => visit.name == need.name)
   expect visits.size == 1  // rule 6
@@ -195,11 +274,14 @@ fn Model.check_visit(self, person: Str, date: Date, need: Need) {
     expect @fits(slot, need) and slot.start == (slot.visit.pinned_start else slot.start)
   }
 
-  // Rule 3. Which other starts would leave room for tomorrow isn't modeled.
-  leads_into_night = @person(person).gaps.any(gap => gap.overnight and gap.from == need.name)
-  for start in midnight(date) + need.earliest.minutes..=midnight(date) + need.latest.minutes by 15 {
+  // A visit that moved under rule 8 may have left the next day less room.
+  starts = @starts_before_tomorrow(wanted, need)
+  if booked is some(slot) and slot.visit.extra_start is none { expect starts.has(slot.start) }
+
+  // Rule 3.
+  for start in starts_of(need, date) {
     if start != (wanted.visit.pinned_start else start) { continue }
-    if leads_into_night and start != booked?.start { continue }
+    if not starts.has(start) and start != booked?.start { continue }
     for helpers in teams(need.helpers) {
       opening = Slot { ..wanted, start, helpers }
       if @is_under_way(opening) or not @fits(opening, need) { continue }
@@ -258,11 +340,11 @@ fn Model.would_improve(self, opening: Slot) -> Bool {
 // Whether every visit that has to follow this one overnight is booked, and so is known to have
 // time.
 fn Model.has_morning_after(self, slot: Slot) -> Bool {
-  tomorrow = slot.date.plus_days(1) else panic("that's a date")
+  tomorrow = next_day(slot.date)
   @person(slot.person).gaps.all(gap => {
     not gap.overnight
       or gap.from != slot.visit.name
-      or not @need(slot.person, gap.to).days.has(Weekday.all[tomorrow.weekday() - 1])
+      or not is_due(@need(slot.person, gap.to), tomorrow)
       or @slots.any(
         it => it.person == slot.person and it.date == tomorrow and it.visit.name == gap.to
       )
@@ -310,7 +392,7 @@ fn Model.check_night(self, missed: Slot) {
 fn Model.check(self, before: Model) {
   // The past is neither rewritten nor invented.
   for slot in before.slots {
-    if @is_under_way(slot) {
+    if @state.people.has(slot.person) and @is_under_way(slot) {
       is_missed = @has_absentee(slot) and @now < midnight(slot.date) + 1440
       expect @slots.has(slot) != is_missed
     }
@@ -318,11 +400,13 @@ fn Model.check(self, before: Model) {
 
   for slot in @slots { expect not @is_under_way(slot) or before.slots.has(slot) }
 
+  expect @state.visits.all().keys().all(((person, _)) => @state.people.has(person))
+
   for date in @state.booked_days.all().keys() {
     if midnight(date) + 1440 <= @now { continue }
-    for person in person_ids {
+    for person in @state.people.all().keys() {
       for need in @person(person).visits {
-        if need.days.has(Weekday.all[date.weekday() - 1]) { @check_visit(person, date, need) }
+        if is_due(need, date) { @check_visit(person, date, need) }
       }
     }
   }
@@ -356,19 +440,34 @@ fn repair(edit state: State, calendar: Calendar, first: Date) {
   expect changes.is_empty() or changes.any(change => not change.was_covered)
 }
 
+fn release_any(edit rng: Rng, edit state: State, calendar: Calendar) -> Bool {
+  pinned = Model(state, calendar.now).visits().filter(it => it.visit.pinned_start is not none)
+  Slot { person, date, visit, .. } = rng.choice(pinned) else return false
+  _ = release_visit(edit state, calendar, person, date, visit.name)
+  expect state.day_of(person, date).visit(visit.name) is some(it) and it.pinned_start is none
+  true
+}
+
 // Makes one change as its route would. Returns false if it's refused.
 fn change(edit rng: Rng, edit state: State, calendar: Calendar, mix: Mix) -> Bool {
   date = calendar.today.plus_days(rng.below(3)) else panic("that's a date")
   (helper, person) = (one_of(edit rng, helper_ids), one_of(edit rng, person_ids))
-  match rng.below(8) {
-    0 | 1 => {
+  if not state.people.has(person) {
+    // They have their old id, so that anything which their removal left behind would show.
+    state.people.put(person, any_person(edit rng, person, mix))
+    repair(edit state, calendar, calendar.today)
+    return true
+  }
+
+  match rng.below(19) {
+    0..=3 => {
       // Booking leaves the earlier days alone, so first bring those up to the present.
       repair(edit state, calendar, calendar.today)
       state.booked_days.put(date, Moment.epoch())
       repair(edit state, calendar, date)
       return true
     }
-    2 | 3 => {
+    4..=7 => {
       from = midnight(date) + quarters(edit rng, 0, 16)
       state.absences.put("{rng.below(3)}", Absence {
         helper,
@@ -376,8 +475,10 @@ fn change(edit rng: Rng, edit state: State, calendar: Calendar, mix: Mix) -> Boo
         until: from + quarters(edit rng, 1, 30),
       })
     }
-    4 => state.helpers.put(helper, any_helper(edit rng))
-    5 => _ = state.people.update(person, it => it = any_plan(edit rng, it, mix))
+    8 | 9 => state.helpers.put(helper, any_helper(edit rng))
+    10 | 11 => _ = state.people.update(person, it => it = any_plan(edit rng, it, mix))
+    12 => state.remove_person(person)
+    13 | 14 => return release_any(edit rng, edit state, calendar)
     else => {
       visit = rng.choice(state.day_of(person, date).visits) else return false
       start = visit.window.earliest + quarters(edit rng, 0, 4)
@@ -406,19 +507,9 @@ fn change(edit rng: Rng, edit state: State, calendar: Calendar, mix: Mix) -> Boo
 fn run_agency(seed: u64, mix: Mix) {
   var rng = random.new(seed), state = State {}, now = midnight(saturday) - 60
   for id in helper_ids { state.helpers.put(id, any_helper(edit rng)) }
-  for id in person_ids {
-    person = Person {
-      name: id,
-      travel_minutes: quarters(edit rng, 0, 2),
-      max_helpers: rng.between(1, 4),
-      familiar: rng.sample(helper_ids, rng.below(3)),
-      visits: [],
-    }
+  for id in person_ids { state.people.put(id, any_person(edit rng, id, mix)) }
 
-    state.people.put(id, any_plan(edit rng, person, mix))
-  }
-
-  for _ in 0..20 {
+  for _ in 0..24 {
     now = if rng.chance(0.15) { now.round_up(1440) } else { now + quarters(edit rng, 0, 4) }
     before = Model(state, now)
     calendar = Calendar(Zone.new_utc(), Moment.from_ms(now * 60_000))

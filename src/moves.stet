@@ -32,12 +32,10 @@ fn move(
   })
 }
 
-// The visit stays where it is, but a repair may move it again.
 fn release(caller: Staff<Text>, request: Request, id: Str, date: Date, visit: Str) -> Response {
   database.write(request, caller, (state, tx) => {
     calendar = agency_calendar(tx.now)
-    pin(edit state, calendar, id, date, visit, none)
-    changes = replan(edit state, calendar, calendar.today)
+    changes = release_visit(edit state, calendar, id, date, visit)
     http.json_of(200, report_changes(state, calendar, changes))
   })
 }
@@ -70,6 +68,18 @@ pub fn move_visit(
   }
 
   changes
+}
+
+// The visit stays where it is, but a repair may move it again.
+pub fn release_visit(
+  edit state: State,
+  calendar: Calendar,
+  id: Str,
+  date: Date,
+  name: Str,
+) -> List<Change> {
+  pin(edit state, calendar, id, date, name, none)
+  replan(edit state, calendar, calendar.today)
 }
 
 fn pin(edit state: State, calendar: Calendar, id: Str, date: Date, name: Str, start: Minutes?) {

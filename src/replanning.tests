@@ -1,6 +1,7 @@
 import json
 import tzdata
 import zone { Zone }
+import ./calendar { ClockTime }
 import ./care { Gap, Helper, Need, Person }
 import ./schedule { Absence }
 
@@ -381,4 +382,26 @@ test "each day that a move has changed gives its uncovered visits their present 
   state.book(on(1, "00:00"))
   expect [1, 2].all(day => state.edith_on(day).ends_with("20:30 ann"))
   expect [1, 2].all(day => state.visits_on("frank", day) == "06:00 bo, helper_limit")
+}
+
+test "an evening moves into the time that someone else's has just given up" {
+  var state = State {}
+  state.hire("ann", `{"days":["mon"],"from":"07:00","until":"22:00"}`)
+  state.enter_edith(`"max_helpers":2,` + short_night)
+  state.people.put("frank", state.person("edith"))
+  _ = state.people.update("edith", it => it.visits[1].latest = ClockTime { minutes: 19 * 60 + 45 })
+
+  state.book(on(1, "00:00"), [1])
+  expect state.edith_on(1) == "07:00 ann, 19:00 ann"
+  expect state.visits_on("frank", 1) == "07:45 ann, 19:45 ann"
+
+  // Edith's night is looked at first, while Frank's evening is still in the way.
+  state.hire("bo", `{"days":["tue"],"from":"08:15","until":"08:45"}`)
+  state.hire("cy", `{"days":["tue"],"from":"09:00","until":"09:45"}`)
+  _ = state.people.update("frank", it => it.visits[0].minutes = 45)
+  state.book(on(1, "00:00"), [2])
+  expect state.visits_on("frank", 1).ends_with("20:30 ann")
+    and state.edith_on(1).ends_with("19:45 ann")
+  expect state.visits_on("frank", 2).starts_with("09:00 cy")
+    and state.edith_on(2).starts_with("08:15 bo")
 }

@@ -12,45 +12,59 @@ import ./state { State }
 // whole State would take longer with each edit that the transaction has made.
 type Reached = Map<Size, List<PersonDay>>
 
+// Why a change was undone: `loser` would have lost a visit on the day at position `day`. It's none
+// if a helper couldn't have got there from their last visit of the day before. `rebooked` has, for
+// each day so far, the homes in which the change made a better opening.
+pub data Setback { day: Size, loser: Size?, rebooked: List<Set<Size>> }
+
 // Has `change` edit one home's stored bookings, and brings `state` and `days` into line with them.
-// Returns false, with nothing changed, if a visit would lose its cover.
+// If a visit would lose its cover, this changes nothing, and says why.
 pub fn try_change(
   edit state: State,
   edit days: [DayInput],
   home: Size,
   change: fn(edit State, [DayInput]),
-) -> Bool {
-  var reached = Map.of_pairs([(home, stored_days(state, days, home))])
+) -> Setback? {
+  var reached = Map.of_pairs([(home, stored_days(state, days, home))]), rebooked = List<Set<Size>>()
   change(edit state, days)
   for at in 0..days.size {
-    if not settle_day(edit state, edit days, at, edit reached) {
+    if settle_day(edit state, edit days, at, edit reached, edit rebooked) is :lost(loser) {
       undo(edit state, edit days, at, reached)
-      return false
+      return Setback { day: at, loser, rebooked }
     }
   }
 
-  true
+  none
 }
 
 fn stored_days(state: State, days: [DayInput], home: Size) -> List<PersonDay> {
   days.map(day => state.day_of(day.people[home].id, day.date()))
 }
 
-// Settles and stores one day. Returns false if a visit loses its cover.
-fn settle_day(edit state: State, edit days: [DayInput], at: Size, edit reached: Reached) -> Bool {
+type Outcome = settled | lost(Size?)
+
+// Settles and stores one day, unless a visit loses its cover.
+fn settle_day(
+  edit state: State,
+  edit days: [DayInput],
+  at: Size,
+  edit reached: Reached,
+  edit rebooked: List<Set<Size>>,
+) -> Outcome {
   homes = reached.keys()
-  changed = read_again(state, edit days, at, homes) else return false
-  for home in settle_around(edit days[at].rota, days[at].hints, changed.homes, changed.freed) {
+  changed = read_again(state, edit days, at, homes) else return :lost(none)
+  rebooked.push(settle_around(edit days[at].rota, days[at].hints, changed.homes, changed.freed))
+  for home in rebooked[at] {
     if not reached.has(home) { reached[home] = stored_days(state, days, home) }
   }
 
   day = days[at]
   for id in homes.flat_map(home => day.rota.visits_of(home)) {
-    if day.hints.was(id) is not none and day.rota.booking(id) is none { return false }
+    if day.hints.was(id) is not none and day.rota.booking(id) is none { return :lost(id.home) }
   }
 
   for home, _ in reached { store_visits(edit state, day, home) }
-  true
+  :settled
 }
 
 // `last` is the last of the days whose rota has changed.

@@ -8,7 +8,7 @@ import ./calendar { Calendar, ClockTime, Weekday }
 import ./care { Care, Gap, Helper, Need, Person, Shift }
 import ./moves { move_visit, release_visit }
 import ./replanning { plan_days, replan }
-import ./schedule { Absence, DayVisit }
+import ./schedule { Absence, DayVisit, Staffing }
 import ./state { State }
 
 const saturday = Date { year: 2027, month: 3, day: 6 }
@@ -85,6 +85,8 @@ fn any_person(edit rng: Rng, id: Str, mix: Mix) -> Person {
 
   any_plan(edit rng, person, mix)
 }
+
+fn calendar_at(now: Int) -> Calendar { Calendar(Zone.new_utc(), Moment.from_ms(now * 60_000)) }
 
 fn midnight(date: Date) -> Int { date.day_number() * 1440 }
 
@@ -362,6 +364,32 @@ fn Model.disturbs_nothing(self, before: Model) -> Bool {
   })
 }
 
+// Whether the visits of later days could all stay where they are, with their gaps and their travel.
+fn Model.pushes_no_visit(self, slot: Slot) -> Bool {
+  @slots.all(later => later.date <= slot.date or @may_follow(slot, later))
+}
+
+// Whether every visit keeps its cover if these two are booked, and the planner then settles all of
+// the days. This shares the planner with the program, but not the search for a move.
+fn Model.costs_no_cover(self, evening: Slot, morning: Slot) -> Bool {
+  var state = copy @state
+  for slot in [evening, morning] {
+    has_room = @starts_before_tomorrow(slot, @need(slot.person, slot.visit.name)).has(slot.start)
+    _ = state.visits.update(
+      (slot.person, slot.date),
+      day => for edit visit in day.visits {
+        if visit.name != slot.visit.name { continue }
+        visit.cover = :booked(Staffing { start: slot.start, helpers: slot.helpers })
+        if not has_room { visit.extra_start = slot.start }
+      },
+    )
+  }
+
+  wanted = covered_visits(state)
+  plan_days(edit state, calendar_at(@now), evening.date, :confirm)
+  covered_visits(state).has_all(wanted)
+}
+
 // Rule 8: tries every other start for each visit that an uncovered one has to follow overnight.
 fn Model.check_night(self, missed: Slot) {
   for gap in @person(missed.person).gaps {
@@ -382,7 +410,9 @@ fn Model.check_night(self, missed: Slot) {
         covered = after_move.with_slot(morning)
         is_needlessly_missed = covered.has_morning_after(moved)
           and covered.has_morning_after(morning)
-          and covered.disturbs_nothing(self)
+          and covered.pushes_no_visit(moved)
+          and covered.pushes_no_visit(morning)
+          and (covered.disturbs_nothing(self) or @costs_no_cover(moved, morning))
         expect not is_needlessly_missed
       }
     }
@@ -512,8 +542,7 @@ fn run_agency(seed: u64, mix: Mix) {
   for _ in 0..24 {
     now = if rng.chance(0.15) { now.round_up(1440) } else { now + quarters(edit rng, 0, 4) }
     before = Model(state, now)
-    calendar = Calendar(Zone.new_utc(), Moment.from_ms(now * 60_000))
-    if change(edit rng, edit state, calendar, mix) { Model(state, now).check(before) }
+    if change(edit rng, edit state, calendar_at(now), mix) { Model(state, now).check(before) }
   }
 }
 

@@ -6,12 +6,16 @@ import ./care { Person }
 import ./day_input { DayInput, read_day }
 import ./day_output { store_booking }
 import ./home { Booking, Team }
-import ./knock_on { try_change }
-import ./openings { Wish, best_opening_within, first_start }
+import ./knock_on { Setback, try_change }
+import ./openings { Wish, best_opening_within, first_start, teams_within }
 import ./planner { keep_bookings }
 import ./rota { Rota, VisitId }
 import ./spacing { Minutes, Pause, Window }
 import ./state { State }
+
+// How much of `try_every_move` one repair may do, counting each start that it lists and each move
+// that it tries. Without a limit, a large agency's hopeless nights could hold it up for hours.
+const max_extra_tries = 5_000
 
 // Call this once the days are planned. Returns the first day that it changed.
 pub fn cover_mornings(edit state: State, calendar: Calendar) -> Date? {
@@ -25,11 +29,12 @@ pub fn cover_mornings(edit state: State, calendar: Calendar) -> Date? {
   })
 
   // One move can make room for another. That ends, since each covers a visit and uncovers none.
-  var changed = List<Date>()
+  var changed = List<Date>(), tries_left = max_extra_tries
   loop {
     changes_before = changed.size
     for at in 1..days.size {
-      if dates[at - 1] == day_before(dates[at]) and cover_night(edit state, edit days[at - 1..]) {
+      if dates[at - 1] == day_before(dates[at])
+          and cover_night(edit state, edit days[at - 1..], edit tries_left) {
         changed.push(dates[at - 1])
       }
     }
@@ -53,13 +58,13 @@ fn has_missed_morning(state: State, date: Date) -> Bool {
 data Night { evening: VisitId, morning: VisitId, length: Minutes, pauses: List<Pause> }
 
 // The night is that between the first two of `days`. Returns whether anything moved.
-fn cover_night(edit state: State, edit days: [DayInput]) -> Bool {
+fn cover_night(edit state: State, edit days: [DayInput], edit tries_left: Int) -> Bool {
   var has_moved = false
   for home in 0..days[0].people.size {
     if days[1].rota.homes[home].bookings.all(booking => booking is not none) { continue }
     for night in nights_of(state.person(days[0].people[home].id), days, home) {
       if days[1].rota.booking(night.morning) is none
-          and cover_morning(edit state, edit days, night) {
+          and cover_morning(edit state, edit days, night, edit tries_left) {
         has_moved = true
       }
     }
@@ -93,53 +98,135 @@ fn Night.evenings_before(self, mornings: Window, take evenings: Window) -> Windo
   evenings
 }
 
+// Where a night's visits could be. `stretches` are the other starts that the evening could have
+// with the helpers of `was`, and `mornings` are the starts that the morning could then choose from.
+data Leeway { was: Booking, stretches: List<Window>, mornings: Window }
+
 // The evening's visit keeps its helpers. If it's pinned, it has no other start.
-fn cover_morning(edit state: State, edit days: [DayInput], night: Night) -> Bool {
+fn cover_morning(
+  edit state: State,
+  edit days: [DayInput],
+  night: Night,
+  edit tries_left: Int,
+) -> Bool {
   was = days[0].rota.booking(night.evening) else return false
   evenings = days[0].free_window(state, night.evening, before: days[1].need(night.morning).name)
-  var stretches = free_stretches(days[0].rota, night.evening, was.team, evenings)
+  stretches = free_stretches(days[0].rota, night.evening, was.team, evenings)
     .flat_map(stretch => stretch.without(Window.at(was.start)))
   if stretches.is_empty() { return false }
 
   mornings = days[1].free_window(state, night.morning, after: days[0].need(night.evening).name)
-  var is_cautious = false
-  loop {
-    move = best_move(days[1], night, was.start, stretches, mornings, is_cautious) else return false
-    is_covered = try_change(edit state, edit days, night.morning.home, (draft, planned) => {
-      store_booking(edit draft, planned[0], night.evening, Booking { ..was, start: move.evening })
-      store_booking(edit draft, planned[1], night.morning, move.morning)
-    })
+  leeway = Leeway { was, stretches, mornings }
+  best = best_move(days[1], night, leeway, is_cautious: false) else return false
+  try_move(edit state, edit days, night, was, best) is none
+    or try_cautious_moves(edit state, edit days, night, leeway)
+    or try_every_move(edit state, edit days, night, leeway, edit tries_left)
+}
 
-    if is_covered { return true }
+// Makes the move, unless that would cost a visit its cover.
+fn try_move(
+  edit state: State,
+  edit days: [DayInput],
+  night: Night,
+  was: Booking,
+  move: Move,
+) -> Setback? {
+  try_change(edit state, edit days, night.morning.home, (draft, planned) => {
+    store_booking(edit draft, planned[0], night.evening, Booking { ..was, start: move.evening })
+    store_booking(edit draft, planned[1], night.morning, move.morning)
+  })
+}
 
-    if not is_cautious {
-      is_cautious = true
-      continue
-    }
+// Makes a few tries, which nearly always find a move if there is one.
+fn try_cautious_moves(
+  edit state: State,
+  edit days: [DayInput],
+  night: Night,
+  take leeway: Leeway,
+) -> Bool {
+  while best_move(days[1], night, leeway, is_cautious: true) is some(move) {
+    if try_move(edit state, edit days, night, leeway.was, move) is none { return true }
 
-    // That would have cost a visit its cover, and so would these helpers at the times around it.
-    tried = free_stretches(days[1].rota, night.morning, move.morning.team, mornings)
+    // These helpers probably wouldn't do at the times around it either.
+    tried = free_stretches(days[1].rota, night.morning, move.morning.team, leeway.mornings)
         .first_where(it => it.has(move.morning.start))
       else panic("they're free then")
-    ruled_out = night.evenings_before(tried, move.stretch)
-    stretches = stretches.flat_map(stretch => stretch.without(ruled_out))
+    skipped = night.evenings_before(tried, move.stretch)
+    leeway.stretches = leeway.stretches.flat_map(stretch => stretch.without(skipped))
   }
+
+  false
+}
+
+// Tries each start of the evening with each team that the morning could then have, leaving out only
+// a start or a team that has been to blame for a setback.
+fn try_every_move(
+  edit state: State,
+  edit days: [DayInput],
+  night: Night,
+  leeway: Leeway,
+  edit tries_left: Int,
+) -> Bool {
+  var moves = List<Move>()
+  for stretch in leeway.stretches {
+    for evening in stretch.earliest..=stretch.latest {
+      if tries_left <= 0 { return false }
+      tries_left -= 1
+      window = night.mornings_after(Window.at(evening), leeway.mornings)
+      for morning in teams_within(days[1].rota, night.morning, window, limit: tries_left) {
+        moves.push(Move { stretch, evening, morning })
+      }
+    }
+  }
+
+  moves.sort_by(move => move.rank(days[1], night, leeway))
+  var bad_evenings = Set<Minutes>(), bad_teams = Set<Team>()
+  for move in moves {
+    if bad_evenings.has(move.evening) or bad_teams.has(move.morning.team) { continue }
+    if tries_left <= 0 { return false }
+    tries_left -= 1
+    setback = try_move(edit state, edit days, night, leeway.was, move) else return true
+    match blame(setback, night.morning.home) {
+      :evening => _ = bad_evenings.add(move.evening)
+      :team => _ = bad_teams.add(move.morning.team)
+      :both => {}
+    }
+  }
+
+  false
+}
+
+// Whether a setback comes from the evening's start, whoever makes the morning, or from the
+// morning's team, whenever the evening starts, or only from the two together.
+type Blame = evening | team | both
+
+fn blame(setback: Setback, home: Size) -> Blame {
+  Setback { day, loser, rebooked } = setback
+  if day == 0 { return :evening }
+
+  // It's the evening's helpers who are late on the first day after, and the morning's on the next.
+  lost = loser else return if day == 1 { :evening } else { :both }
+  if lost != home and rebooked[0].has(lost) { return :evening }
+
+  // The evening's start reaches the days after the morning only through what it rebooks.
+  is_unaffected =
+    rebooked[..2].all(homes => if lost == home { not homes.has(home) } else { homes.is_empty() })
+  if day >= 2 and is_unaffected { :team } else { :both }
 }
 
 // A new start for the evening's visit, from within `stretch`, and the opening that it makes.
 data Move { stretch: Window, evening: Minutes, morning: Booking }
 
-// Returns the move that gives the morning the fewest strangers, and of those the shortest. One that
-// `is_cautious` asks the least of later days instead: it takes no place in the person's limit that
-// they need, and has the morning's helpers done as early as they can be.
-fn best_move(
-  day: DayInput,
-  night: Night,
-  was: Minutes,
-  stretches: [Window],
-  mornings: Window,
-  is_cautious: Bool,
-) -> Move? {
+// The best move gives the morning the fewest strangers, and of those it's the shortest.
+fn Move.rank(self, day: DayInput, night: Night, leeway: Leeway) -> (Int, Minutes) {
+  strangers = day.rota.homes[night.morning.home].strangers_in(@morning.team)
+  (strangers, (@evening - leeway.was.start).abs())
+}
+
+// A move that `is_cautious` asks the least of later days: it takes no place in the person's limit
+// that they need, and has the morning's helpers done as early as they can be.
+fn best_move(day: DayInput, night: Night, leeway: Leeway, is_cautious: Bool) -> Move? {
+  (was, mornings) = (leeway.was.start, leeway.mornings)
   regulars = day.hints.homes[night.morning.home].regulars
   reserved = if is_cautious { copy regulars } else { [] }
   nearest = night.mornings_after(Window.at(was), mornings).earliest
@@ -149,15 +236,14 @@ fn best_move(
     regulars,
   }
 
-  moves = stretches.filter_map(stretch => {
+  moves = leeway.stretches.filter_map(stretch => {
     window = night.mornings_after(stretch, mornings)
     morning = try best_opening_within(day.rota, night.morning, window, reserved, wish)
     starts = night.evenings_before(Window.at(morning.start), stretch)
     Move { stretch, evening: was.clamp(starts.earliest, starts.latest), morning }
   })
 
-  home = day.rota.homes[night.morning.home]
-  moves.min_by(move => (home.strangers_in(move.morning.team), (move.evening - was).abs()))
+  moves.min_by(move => move.rank(day, night, leeway))
 }
 
 // Returns the parts of `window` in which the team could start the visit at any minute.

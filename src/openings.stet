@@ -60,10 +60,48 @@ pub fn best_opening_within(
 ) -> Booking? {
   require rota.has(id)
 
+  fewest_strangers(rota, scope_within(rota, id, window, reserved), wish, 2)
+}
+
+// Returns the first opening in `window` of each team that has the fewest strangers, or of the first
+// `limit` such teams. A team's lead is the helper with the lower number.
+pub fn teams_within(rota: Rota, id: VisitId, window: Window, limit: Int) -> List<Booking> {
+  require rota.has(id)
+
+  home = rota.homes[id.home]
+  scope = scope_within(rota, id, window, [])
+  wish = Wish { start: window.earliest, room: window }
+  best = fewest_strangers(rota, scope, wish, 2) else return []
+  strangers = home.strangers_in(best.team)
+  helpers = candidates(
+    rota,
+    scope,
+    if strangers == 0 { copy home.familiar } else { rota.helpers() },
+    wish,
+  ).sorted()
+  var found = List<Booking>()
+  for at, lead in helpers {
+    teams = if best.team.partner is none {
+      [Team { lead }]
+    } else {
+      helpers[at + 1..].map(partner => Team { lead, partner })
+    }
+
+    for team in teams {
+      if found.size >= limit { return found }
+      if home.strangers_in(team) == strangers and opening_for(rota, scope, team, wish) is some(it) {
+        found.push(it)
+      }
+    }
+  }
+
+  found
+}
+
+fn scope_within(rota: Rota, id: VisitId, window: Window, reserved: [Size]) -> Scope {
   home = rota.homes[id.home]
   faces = Set.of(home.faces_without(id.visit) + reserved).keys()
-  scope = Scope { id, window, spare_places: home.max_faces - faces.size, faces }
-  fewest_strangers(rota, scope, wish, 2)
+  Scope { id, window, spare_places: home.max_faces - faces.size, faces }
 }
 
 fn fewest_strangers(rota: Rota, scope: Scope, wish: Wish, max_strangers: Int) -> Booking? {

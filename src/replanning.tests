@@ -405,3 +405,65 @@ test "an evening moves into the time that someone else's has just given up" {
   expect state.visits_on("frank", 2).starts_with("09:00 cy")
     and state.edith_on(2).starts_with("08:15 bo")
 }
+
+test "an evening moves for the one stand-in who can also take over from the helper they displace" {
+  var state = State {}
+  state.hire("ann", `{"from":"19:00","until":"22:00"}`)
+  state.hire("cy", `{"days":["wed"],"from":"07:00","until":"12:00"}`)
+  state.enter_edith(`"max_helpers":2,` + short_night)
+  state.book(on(1, "00:00"), [1, 2, 3])
+  state.hire("bo", `{"days":["tue"],"from":"08:00","until":"12:00"}`)
+  state.hire(
+    "di",
+    `{"days":["tue"],"from":"08:00","until":"12:00"},{"days":["wed"],"from":"07:00","until":"12:00"}`,
+  )
+  state.book(on(1, "00:00"))
+  expect [1, 2, 3].map(day => state.edith_on(day))
+    == ["no_helper_free, 19:30 ann", "08:00 di, 19:00 ann", "07:00 di, 19:00 ann"]
+}
+
+test "an evening moves for a second helper, if the first would miss a visit after midnight" {
+  var state = State {}
+  state.hire("ann", `{"days":["mon"],"from":"22:00","until":"24:00"}`)
+  state.hire("bo", `{"days":["tue","wed"],"from":"00:00","until":"01:00"}`)
+  state.enter_one_visit("edith", "pills", "22:00", "23:30")
+  gap = Gap { from: "pills", to: "pills", max_minutes: 1410, overnight: true }
+  _ = state.people.update("edith", it => {
+    it.gaps = [gap]
+    it.max_helpers = 3
+    it.visits[0].days = [:mon, :tue]
+  })
+
+  state.enter_one_visit("frank", "night", "00:00", "00:00")
+  state.book(on(1, "00:00"), [1, 2, 3])
+  expect state.edith_on(1) == "22:00 ann" and state.visits_on("frank", 3) == "00:00 bo"
+
+  late = `{"days":["tue"],"from":"23:30","until":"24:00"}`
+  state.hire("bo", `{"days":["tue","wed"],"from":"00:00","until":"01:00"},` + late)
+  state.hire("cy", late)
+  state.book(on(1, "00:00"))
+  expect state.edith_on(1) == "23:30 ann" and state.edith_on(2) == "23:30 cy"
+  expect state.visits_on("frank", 3) == "00:00 bo"
+}
+
+test "an evening moves further, past the starts that would cost a later visit its helper" {
+  var state = State {}
+  state.hire(
+    "ann",
+    `{"from":"19:00","until":"22:00"},{"days":["tue"],"from":"08:00","until":"09:00"}`,
+  )
+  state.hire("cy", `{"days":["wed"],"from":"07:00","until":"12:00"}`)
+  snack =
+    `{"name":"snack","care":"meal","minutes":30,"earliest":"09:30","latest":"11:30","days":["tue"]}`
+  gap = `{"from":"pm","to":"snack","overnight":true,"min_minutes":840,"max_minutes":840}`
+  state.enter_edith(`"max_helpers":2,` + short_night.replace("]", ",{gap}]"))
+  _ = state.people.update("edith", it => it.visits.push(json.decode<Need>(snack)))
+  state.book(on(1, "00:00"), [1, 3])
+
+  // If "pm" were from 19:30 to 19:40, Bo would make the snack, and take Cy's place in the limit.
+  state.hire("bo", `{"days":["tue"],"from":"10:00","until":"10:40"}`)
+  state.book(on(1, "00:00"), [2])
+  expect state.edith_on(1) == "no_helper_free, 19:41 ann"
+  expect [2, 3].map(day => state.edith_on(day))
+    == ["08:00 ann, no_helper_free, 19:00 ann", "07:00 cy, 19:00 ann"]
+}

@@ -2,14 +2,18 @@
 // checks the stored visits against the rules in NOTES.md, by trying every team at every time. The
 // checks call none of the planner's code. All times are whole quarters of an hour, in UTC.
 import random { Rng }
+import settings
 import time { Date }
 import zone { Zone }
+import server/saved_state
 import ./calendar { Calendar, ClockTime, Weekday }
 import ./care { Care, Gap, Helper, Need, Person, Shift }
 import ./moves { move_visit, release_visit }
 import ./replanning { plan_days, replan }
 import ./schedule { Absence, DayVisit, Staffing }
-import ./state { State }
+import ./state { State, coordinator_role }
+
+with settings.Given = settings.give(Zone.new_utc())
 
 const saturday = Date { year: 2027, month: 3, day: 6 }
 const helper_ids: List<Text> = ["ann", "bo", "cy", "di"]
@@ -470,6 +474,13 @@ fn repair(edit state: State, calendar: Calendar, first: Date) {
   expect changes.is_empty() or changes.any(change => not change.was_covered)
 }
 
+// A rule of the store that's too strict would refuse a coordinator's change.
+fn expect_saved(before: State, after: State, now: Int) {
+  var tx = saved_state.fake_tx("kim", Moment.from_ms(now * 60_000), role: coordinator_role)
+  saved_state.run_rules(before, after, edit tx)
+  expect tx.broken_rule is none
+}
+
 fn release_any(edit rng: Rng, edit state: State, calendar: Calendar) -> Bool {
   pinned = Model(state, calendar.now).visits().filter(it => it.visit.pinned_start is not none)
   Slot { person, date, visit, .. } = rng.choice(pinned) else return false
@@ -491,6 +502,11 @@ fn change(edit rng: Rng, edit state: State, calendar: Calendar, mix: Mix) -> Boo
 
   match rng.below(19) {
     0..=3 => {
+      var draft = copy state
+      draft.booked_days.put(date, Moment.epoch())
+      _ = replan(edit draft, calendar, date)
+      expect_saved(state, draft, calendar.now)
+
       // Booking leaves the earlier days alone, so first bring those up to the present.
       repair(edit state, calendar, calendar.today)
       state.booked_days.put(date, Moment.epoch())
@@ -542,7 +558,9 @@ fn run_agency(seed: u64, mix: Mix) {
   for _ in 0..24 {
     now = if rng.chance(0.15) { now.round_up(1440) } else { now + quarters(edit rng, 0, 4) }
     before = Model(state, now)
-    if change(edit rng, edit state, calendar_at(now), mix) { Model(state, now).check(before) }
+    if not change(edit rng, edit state, calendar_at(now), mix) { continue }
+    Model(state, now).check(before)
+    expect_saved(before.state, state, now)
   }
 }
 

@@ -3,7 +3,8 @@ import error
 import time { Date }
 import server/saved_state { Tx }
 import server/store
-import ./calendar { day_after, day_before }
+import ./audit
+import ./calendar { agency_calendar, day_after, day_before }
 import ./care { Helper, Person }
 import ./schedule { Absence, PersonDay }
 import ./spacing { Minutes }
@@ -145,6 +146,19 @@ pub State is saved_state.Stored {
       visits.all_changes(before.visits, ((id, date), _, _) => keeps_gaps(before, after, id, date))
     tx.guard_rule("no change to a booking breaks a gap", gaps_are_kept)
 
+    calendar = agency_calendar(tx.now)
+    breach = if first_affected(before, after, calendar.today) is some(first) {
+      audit.find_breach(after, calendar, first)
+    } else {
+      none
+    }
+
+    tx.guard_rule("each visit of a booked day is listed", breach != :visit_missing)
+    tx.guard_rule("each visit is as its person's plan says", breach != :not_as_planned)
+    tx.guard_rule("nobody meets more helpers than their limit", breach != :over_limit)
+    tx.guard_rule("a booked helper is qualified, on shift and not absent", breach != :cannot_come)
+    tx.guard_rule("no helper is in two places at once", breach != :double_booked)
+
     tx.guard_rule(
       "the number of helpers is limited",
       helpers.size() <= max_helpers,
@@ -157,6 +171,28 @@ pub State is saved_state.Stored {
       message: "There are too many people.",
     )
   }
+}
+
+// The first day on which this change could have broken a rule, or none if it touched no booking and
+// nothing that bookings depend on.
+fn first_affected(before: State, after: State, today: Date) -> Date? {
+  has_same_records = after.helpers.all_changes(before.helpers, (_, _, _) => false)
+    and after.people.all_changes(before.people, (_, _, _) => false)
+    and after.absences.all_changes(before.absences, (_, _, _) => false)
+  if not has_same_records { return today }
+
+  var dates = List<Date>()
+  _ = after.booked_days.all_changes(before.booked_days, (date, _, _) => {
+    dates.push(date)
+    true
+  })
+
+  _ = after.visits.all_changes(before.visits, ((_, date), _, _) => {
+    dates.push(date)
+    true
+  })
+
+  max(try dates.min(), today)
 }
 
 // Checks each gap that has an end on this date. Two visits that haven't changed may have been made

@@ -1,8 +1,12 @@
 // These tests break each rule in `State.rules` on purpose. The routes never do, so nothing else
 // would notice if a rule were weakened or removed.
 import json
+import settings
+import zone { Zone }
 import ./schedule { DayVisit, Staffing }
 import ./spacing { Window }
+
+with settings.Given = settings.give(Zone.new_utc())
 
 const monday = Date { year: 2027, month: 3, day: 1 }
 const tuesday = Date { year: 2027, month: 3, day: 2 }
@@ -51,7 +55,7 @@ test "only coordinators change the records" {
     2 => state.relatives.put(("edith", "someone"), Moment.epoch())
     3 => state.helper_accounts.put(("ann", "someone"), Moment.epoch())
     4 => state.absences.put("flu", Absence { helper: "ann", from: 0, until: 1 })
-    5 => state.booked_days.put(monday, Moment.epoch())
+    5 => state.booked_days.put(day_before(monday), Moment.epoch())
     else => state.visits.remove(("edith", monday))
   })
 }

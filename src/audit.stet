@@ -4,7 +4,7 @@
 import time { Date }
 import ./calendar { Calendar, day_before, weekday_of }
 import ./care { Care, Helper, Person }
-import ./schedule { Absence, DayVisit }
+import ./schedule { Absence, DayVisit, PersonDay }
 import ./spacing { Minutes }
 import ./state { State }
 
@@ -73,6 +73,29 @@ fn breach_on(state: State, calendar: Calendar, date: Date) -> Breach? {
   }
 
   none
+}
+
+// Whether one person's day may change from `was` to `now`. A visit that has begun may be dropped
+// only if one of its helpers was absent, and none may be booked too late for its helpers to get
+// there.
+pub fn keeps_past(
+  state: State,
+  calendar: Calendar,
+  id: Str,
+  date: Date,
+  was: PersonDay,
+  now: PersonDay,
+) -> Bool {
+  person = state.people.get(id) else return now.visits.is_empty()
+  if date < calendar.today { return false }
+
+  arrival = calendar.earliest_arrival(date, person.travel_minutes)
+  now.visits.all(visit => not has_begun(visit, arrival) or was.visits.has(visit))
+    and was.visits.all(
+      visit => not has_begun(visit, arrival)
+        or now.visits.has(visit)
+        or state.absences_after(calendar.midnight(date)).any(((_, it)) => it.prevents(visit))
+    )
 }
 
 fn has_begun(visit: DayVisit, earliest_arrival: Minutes) -> Bool {

@@ -154,3 +154,31 @@ test "and so they have across midnight" {
     state.book("frank", tuesday, start, "ann")
   }) == expected
 }
+
+const past = "what's under way or over stays as it was"
+
+test "a visit stays once its helper has to set out, and none is booked too late for that" {
+  (start, now, expected) = each(
+    ("11:00", "09:45", ""),
+    ("11:00", "09:46", past),
+    ("09:00", "08:45", ""),
+    ("09:00", "08:46", past),
+  )
+  expect refusal(state => state.book("edith", tuesday, start, "ann"), at(tuesday, now)) == expected
+}
+
+test "a visit that an absent helper never made may be booked again that day, but not afterward" {
+  (now, expected) = each((at(monday, "10:30"), ""), (at(tuesday, "00:00"), past))
+  absence = Absence { helper: "ann", from: at(monday, "10:00"), until: at(monday, "10:30") }
+  expect refusal(state => {
+    state.absences.put("flu", absence)
+    state.book("edith", monday, "11:00", "ann")
+  }, now) == expected
+}
+
+test "a person's past goes only with them, and nobody else has visits" {
+  now = at(tuesday, "12:00")
+  expect refusal(state => state.remove_person("edith"), now) == ""
+  expect refusal(state => state.visits.remove(("edith", monday)), now) == past
+  expect refusal(state => state.book("gus", tuesday, "15:00", "ann"), now) == past
+}

@@ -147,6 +147,12 @@ pub State is saved_state.Stored {
     tx.guard_rule("no change to a booking breaks a gap", gaps_are_kept)
 
     calendar = agency_calendar(tx.now)
+    past_is_kept = visits.all_changes(before.visits, ((id, date), was, now) => {
+      audit.keeps_past(after, calendar, id, date, was else PersonDay {}, now else PersonDay {})
+    })
+
+    tx.guard_rule("what's under way or over stays as it was", past_is_kept)
+
     breach = if first_affected(before, after, calendar.today) is some(first) {
       audit.find_breach(after, calendar, first)
     } else {

@@ -4,6 +4,7 @@
 import random { Rng }
 import settings
 import time { Date }
+import tzdata
 import zone { Zone }
 import server/saved_state
 import ./calendar { Calendar, ClockTime, Weekday }
@@ -574,4 +575,40 @@ test "and in the same 300 agencies on every run" {
 test "and in 600 more, where everyone has an overnight gap" {
   set_time_limit(120s)
   for seed in 1..=600 { run_agency(u64(seed), :nights) }
+}
+
+// The model knows only UTC, so here it's the store's rules that check the visits.
+test "every repair can be saved on the nights that the clocks change" {
+  set_time_limit(120s)
+  (name, month, day) = each(
+    ("Europe/Berlin", 3, 27),
+    ("Europe/Berlin", 10, 30),
+    ("America/Santiago", 4, 3),  // Its clocks change at midnight.
+    ("America/Santiago", 9, 4),
+  )
+  agency_zone = tzdata.load(name) else panic("that's a zone")
+  eve = Date.of(2027, month, day) else panic("that's a date")
+  with settings.Given = settings.give(agency_zone) {
+    for seed in 1..=50 { run_in_zone(u64(seed), agency_zone, eve) }
+  }
+}
+
+fn run_in_zone(seed: u64, agency_zone: Zone, eve: Date) {
+  var rng = random.new(seed), state = State {}
+  var now = Calendar(agency_zone, Moment.epoch()).midnight(eve)
+  for id in helper_ids { state.helpers.put(id, any_helper(edit rng)) }
+  for id in person_ids { state.people.put(id, any_person(edit rng, id, :nights)) }
+  for date in [eve, next_day(eve), next_day(next_day(eve))] {
+    state.booked_days.put(date, Moment.epoch())
+  }
+
+  for step in 0..24 {
+    (before, calendar) = (copy state, Calendar(agency_zone, Moment.from_ms(now * 60_000)))
+    (helper, from) = (one_of(edit rng, helper_ids), now + rng.below(600))
+    state.absences.put("{step % 3}", Absence { helper, from, until: from + rng.between(1, 300) })
+    state.helpers.put(one_of(edit rng, helper_ids), any_helper(edit rng))
+    _ = replan(edit state, calendar, calendar.today)
+    expect_saved(before, state, now)
+    now += if step == 0 { 22 * 60 } else { rng.below(40) }
+  }
 }

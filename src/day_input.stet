@@ -165,25 +165,14 @@ fn Day.note_last_stops(
 }
 
 fn Day.home(self, state: State, person: Person, input: PersonInput, yesterday: PersonDay) -> Home {
+  claim result.travel == person.travel_minutes and has_links(result.links, person, input.needs)
+  claim result.visits.size == input.needs.size and every at, need in input.needs {
+    @is_visit_for(result.visits[at], person, need, input, yesterday)
+  }
+
   (stored, next_day) = (state.day_of(input.id, @date), state.day_of(input.id, day_after(@date)))
-  visits = input.needs.map(need => {
-    ahead = @window(person, need, input, yesterday)
-    var window = @before_tomorrow(person, need, ahead, next_day)
-    if stored.visit(need.name)?.extra_start is some(start) and ahead.has(start) {
-      window = Window { earliest: min(window.earliest, start), latest: max(window.latest, start) }
-    }
-
-    window = @pinned(need, window, stored)
-    Visit { care: need.care, length: need.minutes, window, team_size: need.helpers }
-  })
-
-  links = person.gaps.filter_map(gap => {
-    if gap.overnight { return none }
-    from = try input.needs.find_where(need => need.name == gap.from)
-    to = try input.needs.find_where(need => need.name == gap.to)
-    Link { from, to, length: input.needs[from].minutes, pause: gap.pause() }
-  })
-
+  visits = input.needs.map(need => @visit(person, need, input, yesterday, stored, next_day))
+  links = links_between(input.needs, person)
   came_today = PersonDay { visits: input.under_way }.helpers()
   familiar = person.familiar + state.helpers_before(input.id, @date) + came_today
   met = state.helpers_between(input.id, @date.monday(), day_before(@date)) + came_today
@@ -197,13 +186,129 @@ fn Day.home(self, state: State, person: Person, input: PersonInput, yesterday: P
   )
 }
 
+// Whether the planner's visit is the one that's needed, and has only starts that are allowed.
+spec fn Day.is_visit_for(
+  self,
+  visit: Visit,
+  person: Person,
+  need: Need,
+  input: PersonInput,
+  yesterday: PersonDay,
+) -> Bool {
+  visit.care == need.care
+    and visit.length == need.minutes
+    and visit.team_size == need.helpers
+    and every start: Minutes {
+      if visit.window.has(start) { @allows(person, need, input, yesterday, start) }
+    }
+}
+
+fn Day.visit(
+  self,
+  person: Person,
+  need: Need,
+  input: PersonInput,
+  yesterday: PersonDay,
+  stored: PersonDay,
+  next_day: PersonDay,
+) -> Visit {
+  claim @is_visit_for(result, person, need, input, yesterday)
+
+  ahead = @window(person, need, input, yesterday)
+  var window = @before_tomorrow(person, need, ahead, next_day)
+  if stored.visit(need.name)?.extra_start is some(start) and ahead.has(start) {
+    window = Window { earliest: min(window.earliest, start), latest: max(window.latest, start) }
+  }
+
+  window = @pinned(need, window, stored)
+  Visit { care: need.care, length: need.minutes, window, team_size: need.helpers }
+}
+
+// Whether each gap between two of these visits has a link that says the same.
+spec fn has_links(links: [Link], person: Person, needs: [Need]) -> Bool {
+  every gap in person.gaps {
+    if not gap.overnight
+        and needs.any(it => it.name == gap.from)
+        and needs.any(it => it.name == gap.to) {
+      any link in links {
+        needs.get(link.from)?.name == gap.from
+          and needs.get(link.to)?.name == gap.to
+          and link.pause.min == gap.min_minutes
+          and link.pause.max == gap.max_minutes
+      }
+    }
+  }
+}
+
+fn links_between(needs: [Need], person: Person) -> List<Link> {
+  claim has_links(result, person, needs)
+
+  person.gaps.filter_map(gap => {
+    if gap.overnight { return none }
+    from = try needs.find_where(need => need.name == gap.from)
+    to = try needs.find_where(need => need.name == gap.to)
+    Link { from, to, length: needs[from].minutes, pause: gap.pause() }
+  })
+}
+
 // A visit that's pinned has just that start, or none if it isn't in `window`.
 fn Day.pinned(self, need: Need, window: Window, stored: PersonDay) -> Window {
   start = stored.pinned_start(need.name, @calendar.window(@date, need.earliest, need.latest))
   window.overlap(Window.at(start else return window))
 }
 
-// Returns the starts that are still ahead, and that keep the gaps to the visits that can't change.
+spec fn is_kept(gap: Gap, end: Int, next_start: Int) -> Bool {
+  next_start - end >= gap.min_minutes
+    and (gap.max_minutes is not some(most) or next_start - end <= most)
+}
+
+// Whether a visit from `start` comes after one that's under way, and keeps its gaps to it.
+spec fn can_follow(person: Person, need: Need, start: Minutes, other: DayVisit) -> Bool {
+  other.cover is :booked(it) and start >= it.start + other.minutes and every gap in person.gaps {
+    if gap.overnight {
+      true
+    } else if gap.from == other.name and gap.to == need.name {
+      is_kept(gap, it.start + other.minutes, start)
+    } else if gap.from == need.name and gap.to == other.name {
+      is_kept(gap, start + need.minutes, it.start)
+    } else {
+      true
+    }
+  }
+}
+
+spec fn keeps_overnight_gaps(
+  person: Person,
+  need: Need,
+  start: Minutes,
+  yesterday: PersonDay,
+) -> Bool {
+  every gap in person.gaps {
+    if gap.overnight
+        and gap.to == need.name
+        and yesterday.visit(gap.from) is some(last)
+        and last.cover is :booked(it) {
+      is_kept(gap, it.start + last.minutes, start)
+    }
+  }
+}
+
+// Whether the start is in the visit's window and still ahead, and keeps the gaps to the visits that
+// can't change.
+spec fn Day.allows(
+  self,
+  person: Person,
+  need: Need,
+  input: PersonInput,
+  yesterday: PersonDay,
+  start: Minutes,
+) -> Bool {
+  @calendar.at(@date, need.earliest) <= start <= @calendar.at(@date, need.latest)
+    and start >= input.earliest_arrival
+    and (every other in input.under_way { can_follow(person, need, start, other) })
+    and keeps_overnight_gaps(person, need, start, yesterday)
+}
+
 fn Day.window(
   self,
   person: Person,
@@ -211,31 +316,62 @@ fn Day.window(
   input: PersonInput,
   yesterday: PersonDay,
 ) -> Window {
+  claim every start: Minutes {
+    result.has(start) == @allows(person, need, input, yesterday, start)
+  }
+
   var window = @calendar.window(@date, need.earliest, need.latest)
   window.earliest = max(window.earliest, input.earliest_arrival)
-  for other in input.under_way {
-    start = other.staffing()?.start else panic("a visit that's under way is booked")
-    window.earliest = max(window.earliest, start + other.minutes)
-    for gap in person.gaps {
-      if gap.overnight { continue }
-      if gap.from == other.name and gap.to == need.name {
-        window = window.following(Window.at(start), other.minutes, gap.pause())
-      } else if gap.from == need.name and gap.to == other.name {
-        window = window.preceding(Window.at(start), need.minutes, gap.pause())
-      }
+  spec ahead = window
+  for at, other in input.under_way {
+    invariant every start: Minutes {
+      window.has(start)
+        == (ahead.has(start)
+          and every it in input.under_way[..at] { can_follow(person, need, start, it) })
+    }
+
+    window = after_under_way(window, person, need, other)
+  }
+
+  after_yesterday(window, person, need, yesterday)
+}
+
+fn after_under_way(window: Window, person: Person, need: Need, other: DayVisit) -> Window {
+  claim every start: Minutes {
+    result.has(start) == (window.has(start) and can_follow(person, need, start, other))
+  }
+
+  start = other.staffing()?.start else panic("a visit that's under way is booked")
+  var narrow = Window { ..window, earliest: max(window.earliest, start + other.minutes) }
+  for gap in person.gaps {
+    if gap.overnight { continue }
+    if gap.from == other.name and gap.to == need.name {
+      narrow = narrow.following(Window.at(start), other.minutes, gap.pause())
+    } else if gap.from == need.name and gap.to == other.name {
+      narrow = narrow.preceding(Window.at(start), need.minutes, gap.pause())
     }
   }
 
+  narrow
+}
+
+fn after_yesterday(window: Window, person: Person, need: Need, yesterday: PersonDay) -> Window {
+  claim every start: Minutes {
+    result.has(start)
+      == (window.has(start) and keeps_overnight_gaps(person, need, start, yesterday))
+  }
+
+  var narrow = window
   for gap in person.gaps {
     if gap.overnight
         and gap.to == need.name
         and yesterday.visit(gap.from) is some(last)
         and last.staffing() is some(it) {
-      window = window.following(Window.at(it.start), last.minutes, gap.pause())
+      narrow = narrow.following(Window.at(it.start), last.minutes, gap.pause())
     }
   }
 
-  window
+  narrow
 }
 
 // Returns the part of `window` that lets tomorrow's visits keep their overnight gaps. If no part
@@ -247,6 +383,8 @@ fn Day.before_tomorrow(
   window: Window,
   next_day: PersonDay,
 ) -> Window {
+  claim result == window or window.earliest <= result.earliest <= result.latest <= window.latest
+
   tomorrow = day_after(@date)
   var narrow = window
   for gap in person.gaps {
@@ -279,8 +417,21 @@ fn Day.booking(self, staffing: Staffing) -> Booking {
   Booking { start: staffing.start, team: Team { lead: helpers[0], partner: helpers.get(1) } }
 }
 
+spec fn Day.is_on_shift(self, helper: Helper, minute: Minutes) -> Bool {
+  any shift in helper.shifts {
+    shift.days.has(weekday_of(@date))
+      and @calendar.at(@date, shift.from) <= minute < @calendar.at(@date, shift.until)
+  }
+}
+
 // Returns the time around the helper's shifts, which reaches well into the days on either side.
 fn Day.off_shift(self, helper: Helper) -> List<Span> {
+  claim every minute in @calendar.midnight(day_before(@date))..@calendar.midnight(
+    day_after(day_after(@date))
+  ) {
+    @is_on_shift(helper, minute) or any span in result { span.start <= minute < span.end }
+  }
+
   shifts = helper.shifts.filter(shift => shift.days.has(weekday_of(@date)))
   var spans = List<Span>(), off_since = @calendar.midnight(day_before(@date))
   for shift in shifts.sorted_by(it => it.from.minutes) {

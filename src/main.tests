@@ -687,7 +687,8 @@ fn set_up_household(name: Str) -> Customer {
   admin = log_in("admin")
   (relative, former, phone) = (sign_up(name), sign_up("{name}-former"), sign_up("{name}-helper"))
   helper = add_helper(admin, "{name}'s helper")
-  person = add_person(admin, "{name}'s mother", two_meals, [helper])
+  plan = "\"address\":\"{name}'s street\",{two_meals}"
+  person = add_person(admin, "{name}'s mother", plan, [helper])
   _ = admin.put("/days/{tuesday}", "")
   _ = absent_on_tuesday(admin, helper, from: "20:00")
   _ = move(admin, person, "lunch", "12:15")

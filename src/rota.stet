@@ -168,7 +168,6 @@ pub fn Rota.replace_home(edit self, at: Size, take home: Home) {
 
   size = @homes[at].visits.size
   for visit in 0..size {
-    invariant at < @homes.size and @homes[at].visits.size == size
     invariant every done in 0..visit { @homes[at].bookings[done] is none }
 
     @unbook(VisitId { home: at, visit })

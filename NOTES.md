@@ -6,8 +6,8 @@
    bedtime, and breakfast is listed as uncovered.
 2. **May one repair stop searching under rule 8?** The rule says no, but trying every move could hold
    up a large agency for hours. So every night gets a few likely tries, and after those one repair
-   has 5,000 more to share among the nights where they all failed. That's enough for about 20 such
-   nights. Beyond that, a move that rule 8 asks for can be missed, and the visit stays uncovered.
+   has 5,000 more to share among the nights where they all failed. That's enough for some 10 to 30
+   of them. Beyond that, a move that rule 8 asks for can be missed, and the visit stays uncovered.
 
 ## Rules that must always hold
 1. My visits are never closer together or further apart than my gaps allow, whatever is moved.

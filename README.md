@@ -3,7 +3,7 @@
 An HTTP service that books home help for older people. Coordinators enter helpers' shifts and each
 person's visits and gaps. The service books the visits into rounds, familiar faces first. When a
 helper is absent it repairs the booked days, shows relatives who is coming, and lists what it
-couldn't cover. NOTES.md has the rules, and an open question about SPEC.md.
+couldn't cover. NOTES.md has the rules, and two open questions.
 
 ## Running it
 
@@ -73,7 +73,8 @@ affected, and the record's `id`. An uncovered visit's `reason` is `no_helper_fre
 
 The quotas are 1,000 helpers and 1,000 people, with 12 visits each. With two weeks booked, a repair
 takes about 0.1 s for 100 people, 1 s for 700 people with five visits a day, and up to 10 s at the
-quotas. Each visit that has to move for the next day's adds up to about a millisecond. Other changes,
+quotas. Each visit that has to move for the next day's adds up to about a millisecond, and
+visits that can't move without costing another its cover add a second or two in all. Other changes,
 including logins, wait for it.
 
 ## How the rules are checked
@@ -87,28 +88,61 @@ including logins, wait for it.
   uncovered visit has a fitting opening at all.
 - A person's different helpers, counting those met earlier in the week, stay within their limit.
   If it was lowered below the number already met, nobody new is added.
+- It changes only the bookings. The visits, windows, gaps, familiar lists, limits, skills and hours
+  stay as they were given.
 
-It's also proved that the check for seeing a person's day or a helper's round lets in just
-coordinators and linked accounts.
+**Proved,** of the steps around it:
+- A visit reaches the planner with its own care, length and number of helpers, and with its gaps to
+  the day's other visits. It's offered no start that's outside its window, too soon to get to, or
+  that breaks a gap to yesterday's visits or to one that's under way.
+- All of the day outside a helper's shifts is counted as time off.
+- Each pass over the days stores only a day that the planner has settled. When the overnight step
+  says that it changed a day, another pass is started from that day.
+- These stop at single functions. Choosing the visits that are due, handing each function the right
+  records, which days a pass covers, and which day the overnight step names are only tested.
 
-**Checked on every save:** no change to a booking breaks a gap, overnight ones included. A booked
-visit has as many different helpers as it needs. Only coordinators change the records.
+**Proved,** of the replies:
+- A day, a person's day, a helper's round and `/uncovered` list every stored visit that they should,
+  and no other. Each is shown with its own person, address, times, helpers or reason.
+- A person's day and a helper's round go to just coordinators and linked accounts, who get them for
+  any booked day.
+- Another household's record and visits make no difference to a relative's day, its refusal or
+  `/me`. The record of someone whom a helper doesn't visit that day makes none to their round.
+- These are about the functions in src/replies.stet, for the visits as they're stored. That each
+  route passes them its real caller, the JSON's names, the order of a list and the time zone's
+  arithmetic are only tested. Other people's needs do affect when a helper is free, and so which
+  times are booked. Nothing is claimed of how long a reply takes. The proof for a round takes it as
+  given that replacing a stored row leaves its table's keys as they were.
+
+**Checked on every save,** which is refused with 500 if one fails:
+- No change to a booking breaks a gap, overnight ones included.
+- On each booked day that the change could affect, every visit that's due is listed once. Unless
+  it's under way, it's as its plan and its pin say, its helpers are qualified and on shift, and
+  they have time to get there. Nobody is booked during an absence, or beyond a person's limit.
+- A booked visit has as many different helpers as it needs.
+- Days that are over don't change, and nor does a visit that's under way, unless a helper was absent.
+- Only coordinators change the records.
 
 **Only tested:**
-- Turning the records into the planner's day, and its answer into stored visits and replies. That
-  includes who is familiar or was met, shifts and absences, overnight gaps, visits under way, clock
-  changes, and that no visit vanishes. src/model.tests checks random agencies by brute force.
+- The rest of turning the records into the planner's day, and its answer into stored visits. That
+  includes who is familiar, and that no opening is hidden from the planner, so rule 3 as a whole is
+  tested and not proved. src/model.tests checks random agencies by brute force, in UTC. For the
+  nights when the clocks change there are examples, and random agencies against the checks above.
 - Moving a visit to cover the one that follows it overnight, and that this uncovers nothing. The
-  model tries every other start, wherever that would disturb no other visit. The days then go
-  through the planner again, so the proofs above cover them.
-- That a repair changes little, the moves that make room for a visit, and the reasons. The planner
-  doesn't promise to cover as many visits as the best possible plan would.
-- That each route asks for the right caller, and that a change and its repair are saved together,
-  through races and crashes.
+  model tries every other start and team, wherever no third visit's gap or travel is in the way.
+  The program tries a few likely moves, and then every start with every team at its earliest time,
+  apart from a start or a team that it has blamed for a failed try. **That search has a limit for
+  each repair,** past which rule 8 can be missed. It's the second open question in NOTES.md.
+- That a repair follows each change and changes little, the moves that make room for a visit, and
+  the reasons. The planner doesn't promise to cover as many visits as the best possible plan would.
+- That each route asks for the right caller, and that no GET tells a relative or a helper another
+  household's name or address.
+- That a change and its repair are saved together, through races and crashes.
 
 ## The code
 src/round.stet, home.stet and rota.stet hold a day and its rules. openings.stet searches for one
 visit, and planner.stet plans a day, with hints.stet and making_room.stet. day_input.stet,
-day_output.stet and replanning.stet connect that to the store in state.stet. nights.stet then moves
-evenings to cover mornings, and knock_on.stet follows each move through the days. src/main.stet
-lists the modules with routes.
+day_output.stet and replanning.stet connect that to the store in state.stet, whose rules call
+audit.stet. nights.stet then moves evenings to cover mornings, and knock_on.stet follows each move
+through the days. replies.stet chooses the visits for a reply, reports.stet shows them, and
+privacy.stet proves what they don't depend on. src/main.stet lists the modules with routes.

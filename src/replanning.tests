@@ -142,6 +142,26 @@ test "a helper has time to travel across midnight" {
   expect state.edith_on(2) == "00:15 ann"
 }
 
+test "nothing is booked after midnight sooner than a helper could get there" {
+  (now, expected) = each(("23:45", "00:00 ann"), ("23:55", "00:10 ann"), ("23:59", "too_late"))
+  var state = State {}
+  state.hire("ann")
+  state.enter_one_visit("edith", "pills", "00:00", "00:10")
+  state.book(on(1, now), [2])
+  expect state.edith_on(2) == expected
+}
+
+test "a helper who has set out for a visit after midnight keeps it, and is sent nowhere else" {
+  var state = State {}
+  state.hire("ann")
+  state.enter_one_visit("edith", "pills", "00:30", "00:30")
+  _ = state.people.update("edith", it => it.travel_minutes = 120)
+  state.book(on(1, "12:00"), [1, 2])
+  state.enter_one_visit("frank", "late", "23:15", "23:15")
+  state.book(on(1, "23:00"))
+  expect state.edith_on(2) == "00:30 ann" and state.visits_on("frank", 1) == "no_helper_free"
+}
+
 test "a new visit waits for the one that's under way" {
   var state = State {}
   state.hire("ann")

@@ -79,10 +79,15 @@ fn any_plan(edit rng: Rng, person: Person, mix: Mix) -> Person {
   }
 }
 
+// Some homes are so far that a helper sets out on the day before.
+fn any_travel(edit rng: Rng) -> Int {
+  quarters(edit rng, 0, if rng.chance(0.2) { 10 } else { 2 })
+}
+
 fn any_person(edit rng: Rng, id: Str, mix: Mix) -> Person {
   person = Person {
     name: id,
-    travel_minutes: quarters(edit rng, 0, 2),
+    travel_minutes: any_travel(edit rng),
     max_helpers: rng.between(1, 4),
     familiar: rng.sample(helper_ids, rng.below(3)),
     visits: [],
@@ -122,8 +127,7 @@ fn Model.new(state: State, now: Int) -> Model {
 fn Model.person(self, id: Str) -> Person { @state.people.get(id) else panic("they're all entered") }
 
 fn Model.is_under_way(self, slot: Slot) -> Bool {
-  slot.start
-    < @now + if midnight(slot.date) <= @now { @person(slot.person).travel_minutes } else { 0 }
+  slot.start < @now + @person(slot.person).travel_minutes
 }
 
 fn Model.has_absentee(self, slot: Slot) -> Bool {
@@ -557,7 +561,12 @@ fn run_agency(seed: u64, mix: Mix) {
   for id in person_ids { state.people.put(id, any_person(edit rng, id, mix)) }
 
   for _ in 0..24 {
-    now = if rng.chance(0.15) { now.round_up(1440) } else { now + quarters(edit rng, 0, 4) }
+    now = if rng.chance(0.15) {
+      max(now, now.round_up(1440) - quarters(edit rng, 0, 4))
+    } else {
+      now + quarters(edit rng, 0, 4)
+    }
+
     before = Model(state, now)
     if not change(edit rng, edit state, calendar_at(now), mix) { continue }
     Model(state, now).check(before)

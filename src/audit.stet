@@ -28,7 +28,7 @@ fn breach_on(state: State, calendar: Calendar, date: Date) -> Breach? {
   for home, id in state.people.all().keys() {
     (person, visits) = (state.person(id), state.day_of(id, date).visits)
     travel = person.travel_minutes
-    arrival = calendar.earliest_arrival(date, travel)
+    arrival = calendar.earliest_arrival(travel)
     if misses_visit(person, date, visits) { return :visit_missing }
     if not visits.all(it => has_begun(it, arrival) or is_as_planned(calendar, person, date, it)) {
       return :not_as_planned
@@ -37,23 +37,18 @@ fn breach_on(state: State, calendar: Calendar, date: Date) -> Breach? {
     if is_over_limit(state, id, date, arrival, person.max_helpers) { return :over_limit }
 
     // A helper may be coming from a visit that ended at midnight.
-    for (day, begun_by) in [
-      (state.day_of(id, day_before(date)).visits, calendar.midnight(date)),
-      (visits, arrival),
-    ] {
-      for visit in day {
-        :booked(it) = visit.cover else continue
-        call = Call {
-          home,
-          care: visit.care,
-          start: it.start,
-          end: it.start + visit.minutes,
-          travel,
-          is_fixed: it.start < begun_by,
-        }
-
-        for helper in it.helpers { rounds.get_or_insert(helper, []).push(call) }
+    for visit in state.day_of(id, day_before(date)).visits + visits {
+      :booked(it) = visit.cover else continue
+      call = Call {
+        home,
+        care: visit.care,
+        start: it.start,
+        end: it.start + visit.minutes,
+        travel,
+        is_fixed: has_begun(visit, arrival),
       }
+
+      for helper in it.helpers { rounds.get_or_insert(helper, []).push(call) }
     }
   }
 
@@ -62,10 +57,8 @@ fn breach_on(state: State, calendar: Calendar, date: Date) -> Breach? {
   for id, calls in rounds {
     helper = state.helpers.get(id) else return :cannot_come
     for call in calls {
-      if call.start >= midnight and is_absent(absences.get(id) else [], call) {
-        return :cannot_come
-      }
-
+      if call.start < midnight { continue }
+      if is_absent(absences.get(id) else [], call) { return :cannot_come }
       if not call.is_fixed and not can_work(calendar, date, helper, call) { return :cannot_come }
     }
 
@@ -89,7 +82,7 @@ pub fn keeps_past(
   person = state.people.get(id) else return now.visits.is_empty()
   if date < calendar.today { return false }
 
-  arrival = calendar.earliest_arrival(date, person.travel_minutes)
+  arrival = calendar.earliest_arrival(person.travel_minutes)
   now.visits.all(visit => not has_begun(visit, arrival) or was.visits.has(visit))
     and was.visits.all(
       visit => not has_begun(visit, arrival)

@@ -167,6 +167,11 @@ test "a visit stays once its helper has to set out, and none is booked too late 
   expect refusal(state => state.book("edith", tuesday, start, "ann"), at(tuesday, now)) == expected
 }
 
+test "the same goes for a visit after midnight" {
+  (now, expected) = each(("23:45", ""), ("23:46", past))
+  expect refusal(state => state.book("edith", tuesday, "00:00", "ann"), at(monday, now)) == expected
+}
+
 test "a visit that an absent helper never made may be booked again that day, but not afterward" {
   (now, expected) = each((at(monday, "10:30"), ""), (at(tuesday, "00:00"), past))
   absence = Absence { helper: "ann", from: at(monday, "10:00"), until: at(monday, "10:30") }

@@ -72,11 +72,9 @@ pub fn Calendar.at(self, date: time.Date, clock_time: ClockTime) -> Minutes {
 
 pub fn Calendar.midnight(self, date: time.Date) -> Minutes { @at(date, ClockTime { minutes: 0 }) }
 
-// The earliest that a helper who has to travel could start a visit on that date. A visit that's
-// booked for sooner than this is under way.
-pub fn Calendar.earliest_arrival(self, date: time.Date, travel: Minutes) -> Minutes {
-  if date == @today { @now + travel } else { @now }
-}
+// The earliest that a helper who has to travel could start a visit, which may be tomorrow. A visit
+// that's booked for sooner than this is under way.
+pub fn Calendar.earliest_arrival(self, travel: Minutes) -> Minutes { @now + travel }
 
 pub fn Calendar.window(self, date: time.Date, earliest: ClockTime, latest: ClockTime) -> Window {
   Window { earliest: @at(date, earliest), latest: @at(date, latest) }

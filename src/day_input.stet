@@ -1,6 +1,6 @@
 // Turns the stored records into the planner's picture of one date.
 //
-// The planner can't change the days before it, or today's visits that are under way. So those reach
+// The planner can't change the days before it, or the visits that are under way. So those reach
 // it as narrower windows, as faces met, and as helpers' last stops.
 import time { Date }
 import ./calendar { Calendar, ClockTime, day_after, day_before, weekday_of }
@@ -47,7 +47,11 @@ pub fn read_day(state: State, calendar: Calendar, date: Date) -> DayInput {
     (id, person) = (row.key(), row.value())
     (yesterday, stored) = (state.day_of(id, day_before(date)), state.day_of(id, date))
     input = day.person_input(id, person, stored)
-    day.note_last_stops(edit last_stops, homes.size, person, yesterday.visits + input.under_way)
+
+    // A helper may already have set out for a visit after midnight.
+    after_midnight = day.under_way(person, state.day_of(id, day_after(date)))
+    fixed = yesterday.visits + input.under_way + after_midnight
+    day.note_last_stops(edit last_stops, homes.size, person, fixed)
     homes.push(day.home(state, person, input, yesterday))
     hints.push(day.hints(state, input, stored))
     people.push(input)
@@ -133,14 +137,17 @@ fn Day.absences_of(self, helper_id: Str) -> List<Absence> { @absences.get(helper
 
 // A visit is under way from when its helpers have to set out. But if one of them turns out to have
 // been absent for any of it, it wasn't made, and is planned again.
-fn Day.person_input(self, id: Str, person: Person, stored: PersonDay) -> PersonInput {
-  earliest_arrival = @calendar.earliest_arrival(@date, person.travel_minutes)
-  under_way = stored.visits.filter(visit => {
+fn Day.under_way(self, person: Person, stored: PersonDay) -> List<DayVisit> {
+  stored.visits.filter(visit => {
     visit.staffing() is some(it)
-      and it.start < earliest_arrival
+      and it.start < @calendar.earliest_arrival(person.travel_minutes)
       and not it.helpers.any(helper => @absences_of(helper).any(absence => absence.prevents(visit)))
   })
+}
 
+fn Day.person_input(self, id: Str, person: Person, stored: PersonDay) -> PersonInput {
+  earliest_arrival = @calendar.earliest_arrival(person.travel_minutes)
+  under_way = @under_way(person, stored)
   needs = person.visits.filter(
     need => need.is_due(@date) and not under_way.any(it => it.name == need.name)
   )

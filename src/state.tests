@@ -40,7 +40,9 @@ fn is_allowed(role: Int, make_edit: fn(edit State)) -> Bool {
   before.people.put("edith", edith())
   book(edit before, monday, 0, 100)
   book(edit before, tuesday, 1440, 1540)
-  var after = copy before, tx = saved_state.fake_tx("someone", Moment.epoch(), role: role)
+
+  // The visits' times count from 1970, and none is under way a day before that.
+  var after = copy before, tx = saved_state.fake_tx("someone", Moment.epoch() - 24h, role: role)
   make_edit(edit after)
   saved_state.run_rules(before, after, edit tx)
   tx.broken_rule is none

@@ -162,6 +162,31 @@ test "a helper who has set out for a visit after midnight keeps it, and is sent 
   expect state.edith_on(2) == "00:30 ann" and state.visits_on("frank", 1) == "no_helper_free"
 }
 
+test "a longer journey is allowed for, if the helper hasn't set out yet" {
+  var state = State {}
+  state.hire("ann")
+  state.enter_one_visit("edith", "tea", "10:45", "12:00")
+  state.enter_one_visit("frank", "bath", "10:00", "10:00")
+  state.book(on(1, "00:00"), [1])
+  expect state.edith_on(1) == "10:45 ann"
+  _ = state.people.update("edith", it => it.travel_minutes = 60)
+  state.book(on(1, "10:10"))
+  expect state.edith_on(1) == "11:30 ann" and state.visits_on("frank", 1) == "10:00 ann"
+}
+
+test "a shorter journey doesn't call back a helper who has set out" {
+  var state = State {}
+  state.hire("ann")
+  state.enter_one_visit("edith", "tea", "10:45", "12:00")
+  _ = state.people.update("edith", it => it.travel_minutes = 60)
+  state.book(on(1, "00:00"), [1])
+  _ = state.people.update("edith", it => it.travel_minutes = 5)
+  state.book(on(1, "10:00"))
+  state.enter_one_visit("frank", "bath", "10:20", "10:20")
+  state.book(on(1, "10:01"))
+  expect state.edith_on(1) == "10:45 ann" and state.visits_on("frank", 1) == "no_helper_free"
+}
+
 test "a new visit waits for the one that's under way" {
   var state = State {}
   state.hire("ann")

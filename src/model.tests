@@ -109,9 +109,10 @@ fn Slot.is_same_visit(self, other: Slot) -> Bool {
   @person == other.person and @date == other.date and @visit.name == other.visit.name
 }
 
-data Model { state: State, now: Int, slots: List<Slot> }
+// `begun` are the slots whose helpers have set out. Only the passing of time adds to them.
+data Model { state: State, now: Int, slots: List<Slot>, begun: List<Slot> }
 
-fn Model.new(state: State, now: Int) -> Model {
+fn Model.new(state: State, now: Int, begun: [Slot] = []) -> Model {
   var slots = List<Slot>()
   for ((person, date), day) in state.visits.all().to_list() {
     for visit in day.visits {
@@ -121,12 +122,19 @@ fn Model.new(state: State, now: Int) -> Model {
     }
   }
 
-  Model { state: copy state, now, slots }
+  Model { state: copy state, now, begun: begun.filter(it => slots.has(it)), slots }
+}
+
+fn Model.wait_until(edit self, now: Int) {
+  @now = now
+  @begun = @slots.filter(slot => @is_under_way(slot) or @is_too_soon(slot))
 }
 
 fn Model.person(self, id: Str) -> Person { @state.people.get(id) else panic("they're all entered") }
 
-fn Model.is_under_way(self, slot: Slot) -> Bool {
+fn Model.is_under_way(self, slot: Slot) -> Bool { @begun.has(slot) }
+
+fn Model.is_too_soon(self, slot: Slot) -> Bool {
   slot.start < @now + @person(slot.person).travel_minutes
 }
 
@@ -168,6 +176,14 @@ fn Model.fits(self, slot: Slot, need: Need) -> Bool {
       and Set.of(slot.helpers).size == need.helpers
       and slot.helpers.all(id => @can_work(id, slot))
       and not @has_absentee(slot)) {
+    return false
+  }
+
+  // Nothing can go ahead of a visit that's under way, for its person or for its helpers.
+  if @begun.any(it => {
+    it.start > slot.start
+      and (it.person == slot.person or it.helpers.any(id => slot.helpers.has(id)))
+  }) {
     return false
   }
 
@@ -260,7 +276,7 @@ fn Model.starts_before_tomorrow(self, wanted: Slot, need: Need) -> List<Int> {
   timetable = @timetable_starts(wanted.person, tomorrow)
   with_room = starts.filter(start => {
     slot = Slot { ..wanted, start }
-    is_possible = not @is_under_way(slot)
+    is_possible = not @is_too_soon(slot)
       and fixed.all(it => it.end() <= start and @may_follow(it, slot) and @may_follow(slot, it))
     is_possible and gaps.all(gap => {
       mornings = timetable.get((tomorrow, copy gap.to)) else return true
@@ -295,7 +311,7 @@ fn Model.check_visit(self, person: Str, date: Date, need: Need) {
     if not starts.has(start) and start != booked?.start { continue }
     for helpers in teams(need.helpers) {
       opening = Slot { ..wanted, start, helpers }
-      if @is_under_way(opening) or not @fits(opening, need) { continue }
+      if @is_too_soon(opening) or not @fits(opening, need) { continue }
       expect booked is some(slot) and @strangers(slot) <= @strangers(opening)
     }
   }
@@ -331,7 +347,7 @@ fn Model.need(self, person: Str, name: Str) -> Need {
 }
 
 fn Model.is_opening(self, slot: Slot) -> Bool {
-  not @is_under_way(slot) and @fits(slot, @need(slot.person, slot.visit.name))
+  not @is_too_soon(slot) and @fits(slot, @need(slot.person, slot.visit.name))
 }
 
 fn Model.with_slot(self, slot: Slot) -> Model {
@@ -339,6 +355,7 @@ fn Model.with_slot(self, slot: Slot) -> Model {
     state: copy @state,
     now: @now,
     slots: @slots.filter(it => not it.is_same_visit(slot)) + [slot],
+    begun: copy @begun,
   }
 }
 
@@ -430,14 +447,14 @@ fn Model.check_night(self, missed: Slot) {
 
 fn Model.check(self, before: Model) {
   // The past is neither rewritten nor invented.
-  for slot in before.slots {
-    if @state.people.has(slot.person) and @is_under_way(slot) {
+  for slot in before.begun {
+    if @state.people.has(slot.person) {
       is_missed = @has_absentee(slot) and @now < midnight(slot.date) + 1440
       expect @slots.has(slot) != is_missed
     }
   }
 
-  for slot in @slots { expect not @is_under_way(slot) or before.slots.has(slot) }
+  for slot in @slots { expect @is_under_way(slot) or not @is_too_soon(slot) }
 
   expect @state.visits.all().keys().all(((person, _)) => @state.people.has(person))
 
@@ -486,8 +503,8 @@ fn expect_saved(before: State, after: State, now: Int) {
   expect tx.broken_rule is none
 }
 
-fn release_any(edit rng: Rng, edit state: State, calendar: Calendar) -> Bool {
-  pinned = Model(state, calendar.now).visits().filter(it => it.visit.pinned_start is not none)
+fn release_any(edit rng: Rng, edit state: State, calendar: Calendar, before: Model) -> Bool {
+  pinned = before.visits().filter(it => it.visit.pinned_start is not none)
   Slot { person, date, visit, .. } = rng.choice(pinned) else return false
   _ = release_visit(edit state, calendar, person, date, visit.name)
   expect state.day_of(person, date).visit(visit.name) is some(it) and it.pinned_start is none
@@ -495,7 +512,8 @@ fn release_any(edit rng: Rng, edit state: State, calendar: Calendar) -> Bool {
 }
 
 // Makes one change as its route would. Returns false if it's refused.
-fn change(edit rng: Rng, edit state: State, calendar: Calendar, mix: Mix) -> Bool {
+fn change(edit rng: Rng, edit state: State, before: Model, mix: Mix) -> Bool {
+  calendar = calendar_at(before.now)
   date = calendar.today.plus_days(rng.below(3)) else panic("that's a date")
   (helper, person) = (one_of(edit rng, helper_ids), one_of(edit rng, person_ids))
   if not state.people.has(person) {
@@ -505,7 +523,7 @@ fn change(edit rng: Rng, edit state: State, calendar: Calendar, mix: Mix) -> Boo
     return true
   }
 
-  match rng.below(19) {
+  match rng.below(21) {
     0..=3 => {
       var draft = copy state
       draft.booked_days.put(date, Moment.epoch())
@@ -529,7 +547,8 @@ fn change(edit rng: Rng, edit state: State, calendar: Calendar, mix: Mix) -> Boo
     8 | 9 => state.helpers.put(helper, any_helper(edit rng))
     10 | 11 => _ = state.people.update(person, it => it = any_plan(edit rng, it, mix))
     12 => state.remove_person(person)
-    13 | 14 => return release_any(edit rng, edit state, calendar)
+    13 | 14 => return release_any(edit rng, edit state, calendar, before)
+    15 | 16 => _ = state.people.update(person, it => it.travel_minutes = any_travel(edit rng))
     else => {
       visit = rng.choice(state.day_of(person, date).visits) else return false
       start = visit.window.earliest + quarters(edit rng, 0, 4)
@@ -560,6 +579,7 @@ fn run_agency(seed: u64, mix: Mix) {
   for id in helper_ids { state.helpers.put(id, any_helper(edit rng)) }
   for id in person_ids { state.people.put(id, any_person(edit rng, id, mix)) }
 
+  var model = Model(state, now)
   for _ in 0..24 {
     now = if rng.chance(0.15) {
       max(now, now.round_up(1440) - quarters(edit rng, 0, 4))
@@ -567,10 +587,12 @@ fn run_agency(seed: u64, mix: Mix) {
       now + quarters(edit rng, 0, 4)
     }
 
-    before = Model(state, now)
-    if not change(edit rng, edit state, calendar_at(now), mix) { continue }
-    Model(state, now).check(before)
-    expect_saved(before.state, state, now)
+    model.wait_until(now)
+    if not change(edit rng, edit state, model, mix) { continue }
+    after = Model(state, now, model.begun)
+    after.check(model)
+    expect_saved(model.state, state, now)
+    model = after
   }
 }
 

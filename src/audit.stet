@@ -27,14 +27,14 @@ fn breach_on(state: State, calendar: Calendar, date: Date) -> Breach? {
   var rounds = Map<Text, List<Call>>()
   for home, id in state.people.all().keys() {
     (person, visits) = (state.person(id), state.day_of(id, date).visits)
-    travel = person.travel_minutes
-    arrival = calendar.earliest_arrival(travel)
     if misses_visit(person, date, visits) { return :visit_missing }
-    if not visits.all(it => has_begun(it, arrival) or is_as_planned(calendar, person, date, it)) {
+    if not visits.all(
+      it => it.has_begun(calendar, person) or is_as_planned(calendar, person, date, it)
+    ) {
       return :not_as_planned
     }
 
-    if is_over_limit(state, id, date, arrival, person.max_helpers) { return :over_limit }
+    if is_over_limit(state, calendar, id, person, date) { return :over_limit }
 
     // A helper may be coming from a visit that ended at midnight.
     for visit in state.day_of(id, day_before(date)).visits + visits {
@@ -44,8 +44,8 @@ fn breach_on(state: State, calendar: Calendar, date: Date) -> Breach? {
         care: visit.care,
         start: it.start,
         end: it.start + visit.minutes,
-        travel,
-        is_fixed: has_begun(visit, arrival),
+        travel: visit.travel(person),
+        is_fixed: visit.has_begun(calendar, person),
       }
 
       for helper in it.helpers { rounds.get_or_insert(helper, []).push(call) }
@@ -82,17 +82,12 @@ pub fn keeps_past(
   person = state.people.get(id) else return now.visits.is_empty()
   if date < calendar.today { return false }
 
-  arrival = calendar.earliest_arrival(person.travel_minutes)
-  now.visits.all(visit => not has_begun(visit, arrival) or was.visits.has(visit))
+  now.visits.all(visit => not visit.has_begun(calendar, person) or was.visits.has(visit))
     and was.visits.all(
-      visit => not has_begun(visit, arrival)
+      visit => not visit.has_begun(calendar, person)
         or now.visits.has(visit)
         or state.absences_after(calendar.midnight(date)).any(((_, it)) => it.prevents(visit))
     )
-}
-
-fn has_begun(visit: DayVisit, earliest_arrival: Minutes) -> Bool {
-  visit.cover is :booked(it) and it.start < earliest_arrival
 }
 
 fn misses_visit(person: Person, date: Date, visits: [DayVisit]) -> Bool {
@@ -108,18 +103,19 @@ fn is_as_planned(calendar: Calendar, person: Person, date: Date, visit: DayVisit
     and visit.care == need.care
     and visit.minutes == need.minutes
     and visit.team_size == need.helpers
+    and visit.travel(person) == person.travel_minutes
     and (visit.cover is not :booked(it)
       or (calendar.window(date, need.earliest, need.latest).has(it.start)
         and it.start == (visit.pinned_start else it.start)))
 }
 
 // Those who have come this week may come again, even if the limit has since been lowered.
-fn is_over_limit(state: State, id: Str, date: Date, arrival: Minutes, limit: Int) -> Bool {
+fn is_over_limit(state: State, calendar: Calendar, id: Str, person: Person, date: Date) -> Bool {
   var met = Set<Text>(), coming = Set<Text>()
   for day in date.monday().through(date) {
     for visit in state.day_of(id, day).visits {
       :booked(it) = visit.cover else continue
-      if day < date or it.start < arrival {
+      if day < date or visit.has_begun(calendar, person) {
         met.extend(it.helpers)
       } else {
         coming.extend(it.helpers)
@@ -127,7 +123,7 @@ fn is_over_limit(state: State, id: Str, date: Date, arrival: Minutes, limit: Int
     }
   }
 
-  not met.has_all(coming) and met.union(coming).size > limit
+  not met.has_all(coming) and met.union(coming).size > person.max_helpers
 }
 
 fn is_absent(absences: [Absence], call: Call) -> Bool {

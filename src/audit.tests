@@ -24,6 +24,7 @@ fn State.book(edit self, person: Str, date: Date, start: Str, helper: Str) {
     minutes: 30,
     team_size: 1,
     window: spacing.Window { earliest: at(date, "00:00"), latest: at(date, "23:30") },
+    travel_minutes: 15,
     cover: :booked(Staffing { start: at(date, start), helpers: [helper] }),
   }
 
@@ -75,7 +76,7 @@ test "no visit vanishes, and none is left out" {
 }
 
 test "a visit follows its person's plan and its pin" {
-  case = each(0..8)
+  case = each(0..9)
   expect refusal(state => match case {
     0 => state.change_edith(it => it.visits.clear())
     1 => state.change_edith(it => it.visits[0].days = [:mon])
@@ -84,6 +85,7 @@ test "a visit follows its person's plan and its pin" {
     4 => state.change_edith(it => it.visits[0].helpers = 2)
     5 => state.change_edith(it => it.visits[0].earliest = clock("10:01"))
     6 => state.change_edith(it => it.visits[0].latest = clock("09:59"))
+    7 => state.change_edith(it => it.travel_minutes = 16)
     else => _ = state.visits.update(
       ("edith", tuesday),
       day => day.visits[0].pinned_start = at(tuesday, "10:01"),
@@ -167,7 +169,14 @@ test "a visit stays once its helper has to set out, and none is booked too late 
   expect refusal(state => state.book("edith", tuesday, start, "ann"), at(tuesday, now)) == expected
 }
 
-test "the same goes for a visit after midnight" {
+test "a shorter journey doesn't free a visit that's under way" {
+  expect refusal(state => {
+    state.change_edith(it => it.travel_minutes = 0)
+    state.book("edith", tuesday, "11:00", "ann")
+  }, at(tuesday, "09:46")) == past
+}
+
+test "a helper sets out before midnight for a visit just after it" {
   (now, expected) = each(("23:45", ""), ("23:46", past))
   expect refusal(state => state.book("edith", tuesday, "00:00", "ann"), at(monday, now)) == expected
 }

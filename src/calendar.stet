@@ -72,8 +72,7 @@ pub fn Calendar.at(self, date: time.Date, clock_time: ClockTime) -> Minutes {
 
 pub fn Calendar.midnight(self, date: time.Date) -> Minutes { @at(date, ClockTime { minutes: 0 }) }
 
-// The earliest that a helper who has to travel could start a visit, which may be tomorrow. A visit
-// that's booked for sooner than this is under way.
+// The earliest that a helper who has to travel could start a visit, which may be tomorrow.
 pub fn Calendar.earliest_arrival(self, travel: Minutes) -> Minutes { @now + travel }
 
 pub fn Calendar.window(self, date: time.Date, earliest: ClockTime, latest: ClockTime) -> Window {

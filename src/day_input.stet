@@ -46,10 +46,10 @@ pub fn read_day(state: State, calendar: Calendar, date: Date) -> DayInput {
   for row in state.people.all() {
     (id, person) = (row.key(), row.value())
     (yesterday, stored) = (state.day_of(id, day_before(date)), state.day_of(id, date))
-    input = day.person_input(id, person, stored)
 
     // A helper may already have set out for a visit after midnight.
     after_midnight = day.under_way(person, state.day_of(id, day_after(date)))
+    input = day.person_input(id, person, stored, after_midnight)
     fixed = yesterday.visits + input.under_way + after_midnight
     day.note_last_stops(edit last_stops, homes.size, person, fixed)
     homes.push(day.home(state, person, input, yesterday))
@@ -135,18 +135,30 @@ fn Day.numbers_of(self, helper_ids: [Text]) -> List<Size> {
 
 fn Day.absences_of(self, helper_id: Str) -> List<Absence> { @absences.get(helper_id) else [] }
 
-// A visit is under way from when its helpers have to set out. But if one of them turns out to have
-// been absent for any of it, it wasn't made, and is planned again.
+// The visits that have begun, apart from any for which a helper turns out to have been absent. Such
+// a visit wasn't made, and is planned again.
 fn Day.under_way(self, person: Person, stored: PersonDay) -> List<DayVisit> {
   stored.visits.filter(visit => {
     visit.staffing() is some(it)
-      and it.start < @calendar.earliest_arrival(person.travel_minutes)
+      and visit.has_begun(@calendar, person)
       and not it.helpers.any(helper => @absences_of(helper).any(absence => absence.prevents(visit)))
   })
 }
 
-fn Day.person_input(self, id: Str, person: Person, stored: PersonDay) -> PersonInput {
-  earliest_arrival = @calendar.earliest_arrival(person.travel_minutes)
+fn Day.person_input(
+  self,
+  id: Str,
+  person: Person,
+  stored: PersonDay,
+  after_midnight: [DayVisit],
+) -> PersonInput {
+  var earliest_arrival = @calendar.earliest_arrival(person.travel_minutes)
+
+  // Nothing goes ahead of a visit that's under way, even if the journey has since been shortened.
+  if not after_midnight.is_empty() {
+    earliest_arrival = max(earliest_arrival, @calendar.midnight(day_after(@date)))
+  }
+
   under_way = @under_way(person, stored)
   needs = person.visits.filter(
     need => need.is_due(@date) and not under_way.any(it => it.name == need.name)
@@ -163,7 +175,7 @@ fn Day.note_last_stops(
 ) {
   for visit in visits {
     staffing = visit.staffing() else continue
-    stop = Stop { home, visit: none, length: visit.minutes, travel: person.travel_minutes }
+    stop = Stop { home, visit: none, length: visit.minutes, travel: visit.travel(person) }
     for helper in @numbers_of(staffing.helpers) {
       if last_stops[helper] is some(last) and last.start > staffing.start { continue }
       last_stops[helper] = TimedStop { stop, start: staffing.start }

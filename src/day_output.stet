@@ -50,6 +50,7 @@ fn planned_day(day: DayInput, home: Size, stored: PersonDay) -> PersonDay {
       minutes: need.minutes,
       team_size: need.helpers,
       window,
+      travel_minutes: day.rota.homes[home].travel,
       pinned_start,
       extra_start: stored.visit(need.name)?.extra_start,
       cover,

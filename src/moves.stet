@@ -86,8 +86,7 @@ fn pin(edit state: State, calendar: Calendar, id: Str, date: Date, name: Str, st
   var day = state.day_of(id, date)
   at = error.found(day.visits.find_where(visit => visit.name == name))
   if date < calendar.today { fail error.conflict("that day is over", code: "too_late") }
-  arrival = calendar.earliest_arrival(error.found(state.people.get(id)).travel_minutes)
-  if day.visits[at].staffing() is some(it) and it.start < arrival {
+  if day.visits[at].has_begun(calendar, state.person(id)) {
     fail error.conflict("the visit is under way, or over", code: "under_way")
   }
 

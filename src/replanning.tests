@@ -187,6 +187,34 @@ test "a shorter journey doesn't call back a helper who has set out" {
   expect state.edith_on(1) == "10:45 ann" and state.visits_on("frank", 1) == "no_helper_free"
 }
 
+test "a shorter journey lets no visit in ahead of one that's under way for tomorrow" {
+  var state = State {}
+  state.hire("ann", `{"from":"00:00","until":"01:00"}`)
+  state.enter_one_visit("edith", "pills", "00:30", "00:30")
+  late = `{"name":"late","care":"meal","minutes":30,"earliest":"23:15","latest":"23:15"}`
+  _ = state.people.update("edith", it => {
+    it.travel_minutes = 120
+    it.visits.push(json.decode<Need>(late))
+  })
+
+  state.book(on(1, "12:00"), [1, 2])
+  _ = state.people.update("edith", it => it.travel_minutes = 0)
+  state.hire("bo")
+  state.book(on(1, "23:00"))
+  expect state.edith_on(1) == "too_late, too_late" and state.edith_on(2) == "00:30 ann, 23:15 bo"
+}
+
+test "a visit that was stored without its travel time has the person's" {
+  var state = State {}
+  state.hire("ann")
+  state.enter_one_visit("edith", "tea", "10:45", "12:00")
+  _ = state.people.update("edith", it => it.travel_minutes = 60)
+  state.book(on(1, "00:00"), [1])
+  _ = state.visits.update(("edith", march(1)), day => day.visits[0].travel_minutes = none)
+  state.book(on(1, "10:00"))
+  expect state.edith_on(1) == "10:45 ann"
+}
+
 test "a new visit waits for the one that's under way" {
   var state = State {}
   state.hire("ann")

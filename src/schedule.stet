@@ -1,5 +1,6 @@
 // What is stored about particular dates: the visits of a booked day, and helpers' absences.
-import ./care { Care, TeamSize, VisitLength, VisitName }
+import ./calendar { Calendar }
+import ./care { Care, Person, TeamSize, TravelTime, VisitLength, VisitName }
 import ./planner { Reason }
 import ./spacing { Minutes, Window }
 
@@ -15,7 +16,8 @@ pub data DayVisit {
   minutes: VisitLength,
   team_size: TeamSize,
   window: Window,
-  pinned_start: Minutes? = none,  // where a coordinator has moved it to
+  travel_minutes: TravelTime? = none,  // none if it was last planned before this was stored
+  pinned_start: Minutes? = none,       // where a coordinator has moved it to
   // A start that it was given so as to cover a visit overnight, and may keep, though it doesn't
   // leave room for a whole timetable on the next day.
   extra_start: Minutes? = none,
@@ -26,6 +28,17 @@ pub data DayVisit {
 
 pub fn DayVisit.staffing(self) -> Staffing? {
   if @cover is :booked(it) { it } else { none }
+}
+
+// How long its helpers need to get there. An edit to the person doesn't change that once they've
+// set out.
+pub fn DayVisit.travel(self, person: Person) -> Minutes {
+  @travel_minutes else person.travel_minutes
+}
+
+// Whether it's under way or over, which is from when its helpers have to set out.
+pub fn DayVisit.has_begun(self, calendar: Calendar, person: Person) -> Bool {
+  @cover is :booked(it) and it.start < calendar.earliest_arrival(@travel(person))
 }
 
 // All of one person's visits on one date.

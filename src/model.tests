@@ -187,16 +187,17 @@ fn Model.fits(self, slot: Slot, need: Need) -> Bool {
     return false
   }
 
-  var faces = Set.of(slot.helpers)
+  var faces = Set.of(slot.helpers), met = Set<Text>()
   for other in @slots {
     if other.date > slot.date or other.is_same_visit(slot) { continue }
     if not @may_follow(other, slot) or not @may_follow(slot, other) { return false }
     if other.person == slot.person and other.date.monday() == slot.date.monday() {
       faces.extend(other.helpers)
+      if other.date < slot.date or @is_under_way(other) { met.extend(other.helpers) }
     }
   }
 
-  faces.size <= @person(slot.person).max_helpers
+  faces.size <= @person(slot.person).max_helpers or met.has_all(faces)
 }
 
 fn Model.strangers(self, slot: Slot) -> Int {
@@ -523,7 +524,7 @@ fn change(edit rng: Rng, edit state: State, before: Model, mix: Mix) -> Bool {
     return true
   }
 
-  match rng.below(21) {
+  match rng.below(22) {
     0..=3 => {
       var draft = copy state
       draft.booked_days.put(date, Moment.epoch())
@@ -549,6 +550,10 @@ fn change(edit rng: Rng, edit state: State, before: Model, mix: Mix) -> Bool {
     12 => state.remove_person(person)
     13 | 14 => return release_any(edit rng, edit state, calendar, before)
     15 | 16 => _ = state.people.update(person, it => it.travel_minutes = any_travel(edit rng))
+    17 => _ = state.people.update(person, it => {
+      it.max_helpers = rng.between(1, 4)
+      it.familiar = rng.sample(helper_ids, rng.below(3))
+    })
     else => {
       visit = rng.choice(state.day_of(person, date).visits) else return false
       start = visit.window.earliest + quarters(edit rng, 0, 4)

@@ -540,3 +540,19 @@ test "an evening moves further, past the starts that would cost a later visit it
   expect [2, 3].map(day => state.edith_on(day))
     == ["08:00 ann, no_helper_free, 19:00 ann", "07:00 cy, 19:00 ann"]
 }
+
+test "an evening moves, though the next one would then leave more room at another time" {
+  var state = State {}
+  state.hire(
+    "ann",
+    `{"days":["mon"],"from":"07:00","until":"22:00"},{"days":["tue"],"from":"19:15","until":"19:45"}`,
+  )
+  state.hire("bo", `{"days":["tue"],"from":"08:15","until":"08:45"}`)
+
+  // Up to Thursday, each "pm" is 15 to 30 minutes earlier than the last.
+  earlier = `{"from":"pm","to":"pm","overnight":true,"min_minutes":1380,"max_minutes":1395}`
+  state.enter_edith(`"max_helpers":2,` + short_night.replace("]", ",{earlier}]"))
+  _ = state.people.update("edith", it => it.visits[1].days = [:mon, :tue, :wed, :thu])
+  state.book(on(1, "00:00"), [1, 2])
+  expect [1, 2].map(day => state.edith_on(day)) == ["07:00 ann, 19:45 ann", "08:15 bo, 19:15 ann"]
+}

@@ -613,6 +613,55 @@ test "and in 600 more, where everyone has an overnight gap" {
   for seed in 1..=600 { run_agency(u64(seed), :nights) }
 }
 
+fn shift(day: Weekday, from: Int, until: Int) -> Shift {
+  Shift { days: [day], from: ClockTime { minutes: from }, until: ClockTime { minutes: until } }
+}
+
+// A visit from Saturday to Tuesday, with two hours in which to start.
+fn long_weekend_meal(name: Str, earliest: Int) -> Need {
+  Need {
+    name,
+    care: :meal,
+    minutes: 30,
+    earliest: ClockTime { minutes: earliest },
+    latest: ClockTime { minutes: earliest + 120 },
+    days: [:sat, :sun, :mon, :tue],
+  }
+}
+
+// Random agencies seldom have a visit that ends one overnight gap and begins another, and that has
+// just one time at which anyone can come.
+test "and wherever Sunday's helpers are free, when each evening is tied to the next" {
+  (drift, night) = (each(-30, -15, 0, 15), each((0, 720), (660, 1440)))
+  (morning, evening) = (420 + 15 * each(0..=8), 1140 + 15 * each(0..=8))
+  var state = State {}
+  for id in helper_ids {
+    state.helpers.put(id, Helper { name: id, skills: [:meal], shifts: [] })
+  }
+
+  _ = state.helpers.update("ann", it => it.shifts = [
+    shift(:sat, 0, 1440),
+    shift(:sun, morning, morning + 30),
+    shift(:sun, evening, evening + 30),
+  ])
+
+  next = Gap { from: "pm", to: "pm", overnight: true }
+  state.people.put("edith", Person {
+    name: "Edith",
+    max_helpers: 1,
+    visits: [long_weekend_meal("am", 420), long_weekend_meal("pm", 1140)],
+    gaps: [
+      Gap { ..next, min_minutes: 1410 + drift, max_minutes: 1425 + drift },
+      Gap { ..next, to: "am", min_minutes: night.0, max_minutes: night.1 },
+    ],
+  })
+
+  before = Model(state, midnight(saturday))
+  for date in [saturday, next_day(saturday)] { state.booked_days.put(date, Moment.epoch()) }
+  repair(edit state, calendar_at(before.now), saturday)
+  Model(state, before.now).check(before)
+}
+
 // The model knows only UTC, so here it's the store's rules that check the visits.
 test "every repair can be saved on the nights that the clocks change" {
   set_time_limit(120s)

@@ -74,7 +74,8 @@ pub fn DayInput.read_again(edit self, state: State, home: Size) {
   @hints.homes[home] = @day.hints(state, input, state.day_of(input.id, @date()))
 }
 
-fn DayInput.read_home(self, state: State, home: Size) -> Home {
+// The home as it would be, with nothing booked, if the day were read again.
+pub fn DayInput.read_home(self, state: State, home: Size) -> Home {
   input = @people[home]
   @day.home(state, state.person(input.id), input, state.day_of(input.id, day_before(@date())))
 }
@@ -111,11 +112,6 @@ pub fn DayInput.free_window(
   person.gaps = open
   window = window.overlap(@day.before_tomorrow(person, need, ahead, next_day))
   @rota.homes[id.home].within_gaps(id.visit, window)
-}
-
-// Whether the visit would have that start in its window, if the day were read again.
-pub fn DayInput.would_allow(self, state: State, id: VisitId, start: Minutes) -> Bool {
-  @read_home(state, id.home).visits[id.visit].window.has(start)
 }
 
 data Day {

@@ -13,14 +13,16 @@ pub fn store_visits(edit state: State, day: DayInput, home: Size) {
   state.put_day(id, day.date(), planned_day(day, home, state.day_of(id, day.date())))
 }
 
-// Stores a booking that the rota doesn't have, and that may not fit it.
+// Stores a booking that the rota doesn't have, and that may not fit it. Each of the person's visits
+// that day may then keep its start, even if another would leave the next day more room.
 pub fn store_booking(edit state: State, day: DayInput, id: VisitId, booking: Booking) {
-  is_extra = not day.would_allow(state, id, booking.start)
+  (needs, home) = (day.people[id.home].needs, day.read_home(state, id.home))
   _ = state.visits.update((day.people[id.home].id, day.date()), stored => {
     for edit visit in stored.visits {
-      if visit.name != day.need(id).name { continue }
-      visit.cover = :booked(staffing(day, booking))
-      if is_extra { visit.extra_start = booking.start }
+      at = needs.find_where(need => need.name == visit.name) else continue  // It's under way.
+      if at == id.visit { visit.cover = :booked(staffing(day, booking)) }
+      start = visit.staffing()?.start else continue
+      if not home.visits[at].window.has(start) { visit.extra_start = start }
     }
   })
 }

@@ -18,8 +18,8 @@ pub data DayVisit {
   window: Window,
   travel_minutes: TravelTime? = none,  // none if it was last planned before this was stored
   pinned_start: Minutes? = none,       // where a coordinator has moved it to
-  // A start that it was given so as to cover a visit overnight, and may keep, though it doesn't
-  // leave room for a whole timetable on the next day.
+  // A start that it was given or left at so as to cover a visit overnight, and may keep, though it
+  // doesn't leave room for a whole timetable on the next day.
   extra_start: Minutes? = none,
   cover: Cover,
 }

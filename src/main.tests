@@ -83,6 +83,9 @@ test "a coordinator enters, edits and removes a person" {
   })
 }
 
+// Lunch takes 30 minutes, so it would be half an hour later every day.
+const later_each_day = `{"from": "lunch", "to": "lunch", "overnight": true, "min_minutes": 1440},`
+
 test "a plan that could never be booked is refused" {
   with_server(() => {
     admin = log_in("admin")
@@ -91,6 +94,7 @@ test "a plan that could never be booked is refused" {
       (`"to": "lunch"`, `"to": "tea"`, "gap_names_unknown_visit"),
       (`"latest": "09:00"`, `"latest": "07:29"`, "gaps_cannot_be_kept"),
       (`"to": "lunch"`, `"to": "lunch", "overnight": true`, "gaps_cannot_be_kept"),
+      (`"gaps": [`, `"gaps": [` + later_each_day, "gaps_cannot_be_kept"),
       (`"latest": "13:00"`, `"latest": "23:31"`, "must end by midnight"),
       (`"max_minutes": 240`, `"max_minutes": 179`, "less than its minimum"),
     ] {

@@ -75,7 +75,9 @@ fn any_plan(edit rng: Rng, person: Person, mix: Mix) -> Person {
     }
 
     if mix is :nights and not planned.gaps.any(gap => gap.overnight) { continue }
-    if planned.flaw() is none { return planned }
+
+    // This includes plans that work for only a few days, which older releases accepted and stored.
+    if Weekday.all.all(day => planned.room_on(day) is not none) { return planned }
   }
 }
 
@@ -236,10 +238,9 @@ fn is_kept(gap: Gap, end: Int, next_start: Int) -> Bool {
   gap.min_minutes <= next_start - end <= (gap.max_minutes else next_start - end)
 }
 
-// The starts that each visit has in some timetable for this day and the next, whoever might come.
-fn Model.timetable_starts(self, person: Str, first: Date) -> Map<(Date, Text), List<Int>> {
+// The starts that each visit has in some timetable for these days, whoever might come.
+fn Model.timetable_starts(self, person: Str, dates: [Date]) -> Map<(Date, Text), List<Int>> {
   Person { visits, gaps, .. } = @person(person)
-  dates = [first, next_day(first)]
   var starts = Map<(Date, Text), List<Int>>()
   for date in dates {
     for need in visits {
@@ -274,7 +275,7 @@ fn Model.starts_before_tomorrow(self, wanted: Slot, need: Need) -> List<Int> {
   fixed =
     @slots.filter(it => it.person == wanted.person and (it.date < wanted.date or @is_under_way(it)))
   tomorrow = next_day(wanted.date)
-  timetable = @timetable_starts(wanted.person, tomorrow)
+  timetable = @timetable_starts(wanted.person, [tomorrow, next_day(tomorrow)])
   with_room = starts.filter(start => {
     slot = Slot { ..wanted, start }
     is_possible = not @is_too_soon(slot)
@@ -611,6 +612,19 @@ test "and in the same 300 agencies on every run" {
 test "and in 600 more, where everyone has an overnight gap" {
   set_time_limit(120s)
   for seed in 1..=600 { run_agency(u64(seed), :nights) }
+}
+
+// A visit that drifts by a quarter of an hour a week leaves the widest window within eight weeks.
+test "a plan is accepted just if some timetable keeps its gaps week after week" {
+  set_time_limit(120s)
+  dates = List.filled_by(8 * 7, i => saturday.plus_days(i) else panic("that's a date"))
+  for seed in 1..=200 {
+    var rng = random.new(u64(seed)), state = State {}
+    state.people.put("edith", any_person(edit rng, "edith", :nights))
+    has_timetable =
+      Model(state, 0).timetable_starts("edith", dates).all((_, it) => not it.is_empty())
+    expect (state.person("edith").flaw() is none) == has_timetable
+  }
 }
 
 fn shift(day: Weekday, from: Int, until: Int) -> Shift {

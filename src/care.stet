@@ -89,19 +89,22 @@ pub fn Person.flaw(self) -> Flaw? {
     return :gap_names_unknown_visit
   }
 
-  for day in Weekday.all {
-    if @room_on(day) is none { return :gaps_cannot_be_kept }
-  }
-
-  none
+  // If any timetable could go on for good, so could one that's the same every week.
+  if @room_through(Weekday.all, repeats: true) is none { :gaps_cannot_be_kept } else { none }
 }
 
 // Returns, for each of `visits`, the starts that leave room for all the others on this day and on
 // the next, in minutes after midnight. Returns none if the gaps can't be kept.
 pub fn Person.room_on(self, day: Weekday) -> List<Window>? {
-  days = [day, Weekday.all[(Int(day) + 1) % 7]]
+  room = try @room_through([day, Weekday.all[(Int(day) + 1) % 7]], repeats: false)
+  copy room[..@visits.size]
+}
+
+// The same for each visit on each of a run of days, from the first day's midnight. If the run
+// `repeats`, its last night leads into its first day.
+fn Person.room_through(self, days: [Weekday], repeats: Bool) -> List<Window>? {
   var windows = List<Window>(), links = List<Link>()
-  for offset in 0..2 {
+  for offset in 0..days.size {
     midnight = offset * minutes_per_day
     for need in @visits {
       windows.push(Window {
@@ -111,7 +114,8 @@ pub fn Person.room_on(self, day: Weekday) -> List<Window>? {
     }
 
     for gap in @gaps {
-      next_offset = if gap.overnight { offset + 1 } else { offset }
+      wraps = repeats and gap.overnight and offset == days.size - 1
+      next_offset = if wraps { 0 } else if gap.overnight { offset + 1 } else { offset }
       next_day = days.get(next_offset) else continue
       from =
         @visits.find_where(it => it.name == gap.from and it.days.has(days[offset])) else continue
@@ -119,12 +123,11 @@ pub fn Person.room_on(self, day: Weekday) -> List<Window>? {
       links.push(Link {
         from: offset * @visits.size + from,
         to: next_offset * @visits.size + to,
-        length: @visits[from].minutes,
+        length: @visits[from].minutes - if wraps { days.size * minutes_per_day } else { 0 },
         pause: gap.pause(),
       })
     }
   }
 
-  room = try spacing.narrowed(windows, links)
-  copy room[..@visits.size]
+  spacing.narrowed(windows, links)
 }

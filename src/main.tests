@@ -204,6 +204,18 @@ test "booked days follow each change to a helper or a person, and the reply says
   })
 }
 
+test "the reply lists a visit that keeps its start and helper, but is longer or for other care" {
+  (was, now, shown) = each(("30", "45", `"end":"08:15"`), ("meal", "bathing", `"care":"bathing"`))
+  with_server(() => {
+    admin = log_in("admin")
+    _ = add_helper(admin, "Ann")
+    edith = add_person(admin, "Edith", two_meals)
+    _ = admin.put("/days/{tuesday}", "")
+    reply = admin.put("/people/{edith}", person_json("Edith", two_meals.replace(was, now)))
+    expect booked(reply) == "breakfast 07:30 Ann, lunch 12:00 Ann" and reply.contains(shown)
+  })
+}
+
 test "the helper whom a removal frees goes to someone who had none, at once" {
   with_server(() => {
     admin = log_in("admin")

@@ -478,11 +478,32 @@ fn covered_visits(state: State) -> Set<(Text, Date, Text)> {
   Set.of(Model(state, 0).slots.map(it => (copy it.person, it.date, copy it.visit.name)))
 }
 
+// What each visit's helpers and relatives have to be told.
+fn notices(state: State) -> Map<(Text, Date, Text), Text> {
+  var found = Map<(Text, Date, Text), Text>()
+  for ((person, date), day) in state.visits.all().to_list() {
+    for visit in day.visits {
+      found[(copy person, date, copy visit.name)] = if visit.cover is :booked(it) {
+        "{visit.care} from {it.start} to {it.start + visit.minutes} by {it.helpers}"
+      } else {
+        "uncovered"
+      }
+    }
+  }
+
+  found
+}
+
 // Repairs the days, and checks rule 9 against a repair that never goes back a day.
 fn repair(edit state: State, calendar: Calendar, first: Date) {
   var forward_only = copy state
   plan_days(edit forward_only, calendar, first, :plan)
-  _ = replan(edit state, calendar, first)
+  told = notices(state)
+  listed: List<(Text, Date, Text)> =
+    replan(edit state, calendar, first).map(it => (copy it.person_id, it.date, copy it.visit.name))
+  expect Set.of(listed)
+    == Set.of(notices(state).filter((key, notice) => told.get(key) != notice).keys())
+
   (had, has) = (covered_visits(forward_only), covered_visits(state))
   expect has.has_all(had)
   expect has.size > had.size or Model(state, 0).slots == Model(forward_only, 0).slots

@@ -10,7 +10,7 @@ import ./rota { VisitId }
 import ./schedule { DayVisit }
 import ./state { State }
 
-// A visit that is new, or whose time, helpers or cover aren't what they were.
+// A visit that is new, or whose cover, helpers, times or care aren't what they were.
 pub data Change { person_id: Text, date: Date, visit: DayVisit, was_covered: Bool }
 
 // Plans each booked day from `first` on. A visit of an earlier day may move too, to cover one that
@@ -53,12 +53,17 @@ pub fn plan_days(edit state: State, calendar: Calendar, first: Date, pass: Pass)
   }
 }
 
+fn is_same_booking(was: DayVisit, now: DayVisit) -> Bool {
+  was.staffing() == now.staffing()
+    and (now.cover is :uncovered(_) or (was.minutes == now.minutes and was.care == now.care))
+}
+
 fn changes_since(before: State, state: State) -> List<Change> {
   var changes = List<Change>()
   _ = state.visits.all_changes(before.visits, ((person_id, date), stored, planned) => {
     for visit in planned?.visits else [] {
       was = stored?.visit(visit.name)
-      if was is some(it) and it.staffing() == visit.staffing() { continue }
+      if was is some(it) and is_same_booking(it, visit) { continue }
       changes.push(Change { person_id, date, visit, was_covered: was?.staffing() is not none })
     }
 

@@ -44,7 +44,10 @@ pub fn day_hides_other_households(
 
   if not is_outsider(state, caller, other.id) { return proof_only(true) }
   before = outcome(() => replies.who_is_coming(state, calendar, caller, id, date))
+  entries = replies.entries_for(state, id, date)
+  spec was = state
   replace_household(edit state, other)
+  proof report_reads_only_its_people(was, state, calendar, entries)
   after = outcome(() => replies.who_is_coming(state, calendar, caller, id, date))
   proof_only(identical(before, after))
 }

@@ -136,7 +136,7 @@ fn linked_to(links: Links, account: Str) -> List<Text> {
   links.all_with_key(it => it.account, account).keys().map(((id, _)) => id)
 }
 
-fn entries_for(state: State, person_id: Str, date: Date) -> List<Entry> {
+pub fn entries_for(state: State, person_id: Str, date: Date) -> List<Entry> {
   claim every entry: Entry {
     result.has(entry)
       == (entry.person_id == person_id

@@ -105,18 +105,20 @@ pub fn report(state: State, calendar: Calendar, take entries: List<Entry>) -> Re
   }
 
   entries.sort_by_int(entry => entry.visit.staffing()?.start else entry.visit.window.earliest)
-  recipients = entries.map(entry => recipient(state, entry.person_id))
+  recipients = entries.map(entry => recipient(state, entry))
   render(state, calendar, entries, recipients)
 }
 
-// All that a report takes from a person's record.
+// All that a report takes from a person's record for one visit. `familiar` has only those of the
+// visit's own helpers whom the record lists.
 data Recipient { shown: PersonView, familiar: List<Text> }
 
-fn recipient(state: State, id: Str) -> Recipient {
-  person = state.person(id)
+fn recipient(state: State, entry: Entry) -> Recipient {
+  person = state.person(entry.person_id)
+  helpers = entry.visit.staffing()?.helpers else []
   Recipient {
-    shown: PersonView { id, name: person.name, address: person.address },
-    familiar: person.familiar,
+    shown: PersonView { id: entry.person_id, name: person.name, address: person.address },
+    familiar: helpers.filter(id => person.familiar.has(id)),
   }
 }
 
@@ -125,7 +127,8 @@ fn render(state: State, calendar: Calendar, entries: [Entry], recipients: [Recip
   proved require recipients.size == entries.size and every i, it in recipients {
     it.shown.shows(state, entries[i].person_id)
       and state.people.row(entries[i].person_id) is some(person)
-      and person.familiar == it.familiar
+      and (entries[i].visit.cover is not :booked(staffing)
+        or every id in staffing.helpers { it.familiar.has(id) == person.familiar.has(id) })
   }
 
   claim result.booked.size + result.uncovered.size == entries.size

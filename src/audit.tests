@@ -103,6 +103,17 @@ test "the limit counts the whole week, whichever day changes" {
   }) == ""
 }
 
+test "a new gap has to be kept by the booked visits, unless both have begun" {
+  (min_minutes, now, expected) = each(
+    (1410, at(monday, "00:00"), ""),
+    (1411, at(monday, "00:00"), "every gap is kept"),
+    (1411, at(tuesday, "09:45"), "every gap is kept"),
+    (1411, at(tuesday, "09:46"), ""),
+  )
+  gap = care.Gap { from: "meal", to: "meal", min_minutes, overnight: true }
+  expect refusal(state => state.change_edith(it => it.gaps = [gap]), now) == expected
+}
+
 const cannot_come = "a booked helper is qualified, on shift and not absent"
 
 test "nobody is booked during an absence" {

@@ -4,7 +4,7 @@ import time { Date }
 import server/saved_state { Tx }
 import server/store
 import ./audit
-import ./calendar { agency_calendar, day_after, day_before }
+import ./calendar { Calendar, agency_calendar, day_after, day_before }
 import ./care { Helper, Person }
 import ./schedule { Absence, PersonDay }
 import ./spacing { Minutes }
@@ -142,11 +142,20 @@ pub State is saved_state.Stored {
     )
 
     // The planner is proved to keep the gaps that it's given. This also covers what feeds it.
-    gaps_are_kept =
-      visits.all_changes(before.visits, ((id, date), _, _) => keeps_gaps(before, after, id, date))
-    tx.guard_rule("no change to a booking breaks a gap", gaps_are_kept)
-
     calendar = agency_calendar(tx.now)
+    gaps_are_kept = visits.all_changes(
+      before.visits,
+      ((id, date), _, _) => keeps_gaps(after, calendar, id, date),
+    )
+      and people.all_changes(before.people, (id, _, _) => {
+        booked_days.all()
+          .from(calendar.today)
+          .keys()
+          .all(date => keeps_gaps(after, calendar, id, date))
+      })
+
+    tx.guard_rule("every gap is kept", gaps_are_kept)
+
     past_is_kept = visits.all_changes(before.visits, ((id, date), was, now) => {
       audit.keeps_past(after, calendar, id, date, was else PersonDay {}, now else PersonDay {})
     })
@@ -201,21 +210,20 @@ fn first_affected(before: State, after: State, today: Date) -> Date? {
   max(try dates.min(), today)
 }
 
-// Checks each gap that has an end on this date. Two visits that haven't changed may have been made
+// Checks each gap that has an end on this date. Two visits that have both begun may have done so
 // before their gap was entered.
-fn keeps_gaps(before: State, after: State, id: Str, date: Date) -> Bool {
-  person = after.people.get(id) else return true
-  dates = [day_before(date), date, day_after(date)]
-  (were, are) = (dates.map(it => before.day_of(id, it)), dates.map(it => after.day_of(id, it)))
+fn keeps_gaps(state: State, calendar: Calendar, id: Str, date: Date) -> Bool {
+  person = state.people.get(id) else return true
+  days = [day_before(date), date, day_after(date)].map(it => state.day_of(id, it))
   for gap in person.gaps {
     day_pairs: List<(Size, Size)> = if gap.overnight { [(0, 1), (1, 2)] } else { [(1, 1)] }
     for (from_day, to_day) in day_pairs {
-      visit = are[from_day].visit(gap.from) else continue
-      from = visit.staffing() else continue
-      to = are[to_day].visit(gap.to)?.staffing() else continue
-      is_unchanged = were[from_day].visit(gap.from)?.staffing() == from
-        and were[to_day].visit(gap.to)?.staffing() == to
-      if not is_unchanged and not gap.pause().allows(from.start + visit.minutes, to.start) {
+      from = days[from_day].visit(gap.from) else continue
+      to = days[to_day].visit(gap.to) else continue
+      if from.has_begun(calendar, person) and to.has_begun(calendar, person) { continue }
+      if from.cover is :booked(first)
+          and to.cover is :booked(next)
+          and not gap.pause().allows(first.start + from.minutes, next.start) {
         return false
       }
     }

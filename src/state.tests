@@ -70,6 +70,13 @@ test "no change to a booking breaks a gap" {
   expect not is_allowed(1, state => book(edit state, tuesday, 1451, 1550))
 }
 
+test "nor does a longer visit with the same start" {
+  minutes = each(40, 41)
+  expect (minutes == 40) == is_allowed(1, state => {
+    _ = state.visits.update(("edith", monday), day => day.visits[0].minutes = minutes)
+  })
+}
+
 test "the numbers of helpers and of people are limited" {
   extra = each(0, 1)
   person = edith()

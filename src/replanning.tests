@@ -556,3 +556,24 @@ test "an evening moves, though the next one would then leave more room at anothe
   state.book(on(1, "00:00"), [1, 2])
   expect [1, 2].map(day => state.edith_on(day)) == ["07:00 ann, 19:45 ann", "08:15 bo, 19:15 ann"]
 }
+
+test "an evening stays where it is, if the morning can be covered from there" {
+  var state = State {}
+  state.hire(
+    "ann",
+    `{"from":"19:00","until":"22:00"},{"days":["tue","wed"],"from":"07:00","until":"07:30"}`,
+  )
+
+  // For the sake of Wednesday's lunch, which nobody can make, "am" would be at 07:30 or later.
+  lunch =
+    `{"name":"lunch","care":"meal","minutes":30,"earliest":"12:00","latest":"12:00","days":["wed"]}`
+  same_day = `{"from":"am","to":"lunch","max_minutes":240}`
+  daily = `{"from":"am","to":"am","overnight":true,"max_minutes":1410}`
+  state.enter_edith(
+    `"max_helpers":1,` + short_night.replace("720", "780").replace("]", ",{same_day},{daily}]")
+  )
+  _ = state.people.update("edith", it => it.visits.push(json.decode<Need>(lunch)))
+  state.book(on(1, "00:00"), [1, 2, 3])
+  expect [1, 2].map(day => state.edith_on(day))
+    == ["no_helper_free, 19:00 ann", "07:00 ann, 19:00 ann"]
+}

@@ -508,6 +508,16 @@ fn repair(edit state: State, calendar: Calendar, first: Date) {
   expect has.has_all(had)
   expect has.size > had.size or Model(state, 0).slots == Model(forward_only, 0).slots
 
+  // No visit has moved that could as well have stayed.
+  var repaired = Model(state, calendar.now)
+  repaired.wait_until(calendar.now)
+  for was in Model(forward_only, 0).slots {
+    has_moved = repaired.slots.any(
+      it => it.is_same_visit(was) and it.helpers == was.helpers and it.start != was.start
+    )
+    expect not has_moved or not repaired.with_slot(was).disturbs_nothing(repaired)
+  }
+
   // The saved days are the planner's own, so it has nothing to add, not even another reason.
   var confirmed = copy state
   plan_days(edit confirmed, calendar, calendar.today, :confirm)
@@ -664,6 +674,16 @@ fn long_weekend_meal(name: Str, earliest: Int) -> Need {
   }
 }
 
+fn book_and_check(edit state: State, days: Int) {
+  before = Model(state, midnight(saturday))
+  for i in 0..days {
+    state.booked_days.put(saturday.plus_days(i) else panic("that's a date"), Moment.epoch())
+  }
+
+  repair(edit state, calendar_at(before.now), saturday)
+  Model(state, before.now).check(before)
+}
+
 // Random agencies seldom have a visit that ends one overnight gap and begins another, and that has
 // just one time at which anyone can come.
 test "and wherever Sunday's helpers are free, when each evening is tied to the next" {
@@ -691,10 +711,38 @@ test "and wherever Sunday's helpers are free, when each evening is tied to the n
     ],
   })
 
-  before = Model(state, midnight(saturday))
-  for date in [saturday, next_day(saturday)] { state.booked_days.put(date, Moment.epoch()) }
-  repair(edit state, calendar_at(before.now), saturday)
-  Model(state, before.now).check(before)
+  book_and_check(edit state, days: 2)
+}
+
+test "and whenever mornings can be made, when each is tied to the next and to a lunch" {
+  (morning, lunch_gap) = (420 + 15 * each(0..=8), each(180, 240, 270))
+  var state = State {}
+  for id in helper_ids {
+    state.helpers.put(id, Helper { name: id, skills: [:meal], shifts: [] })
+  }
+
+  _ = state.helpers.update("ann", it => it.shifts = [
+    shift(:sat, 1140, 1440),
+    shift(:sun, morning, morning + 30),
+    shift(:mon, morning, morning + 30),
+  ])
+
+  state.people.put("edith", Person {
+    name: "Edith",
+    max_helpers: 1,
+    visits: [
+      long_weekend_meal("am", 420),
+      Need { ..long_weekend_meal("lunch", 720), days: [:mon] },
+      long_weekend_meal("pm", 1140),
+    ],
+    gaps: [
+      Gap { from: "pm", to: "am", max_minutes: 780, overnight: true },
+      Gap { from: "am", to: "am", max_minutes: 1410, overnight: true },
+      Gap { from: "am", to: "lunch", max_minutes: lunch_gap },
+    ],
+  })
+
+  book_and_check(edit state, days: 3)
 }
 
 // The model knows only UTC, so here it's the store's rules that check the visits.

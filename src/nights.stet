@@ -214,7 +214,8 @@ fn blame(setback: Setback, home: Size) -> Blame {
   if day >= 2 and is_unaffected { :team } else { :both }
 }
 
-// A new start for the evening's visit, from within `stretch`, and the opening that it makes.
+// A start for the evening's visit, from within `stretch` unless it stays where it is, and the
+// opening that it makes.
 data Move { stretch: Window, evening: Minutes, morning: Booking }
 
 // The best move gives the morning the fewest strangers, and of those it's the shortest.
@@ -239,6 +240,11 @@ fn best_move(day: DayInput, night: Night, leeway: Leeway, is_cautious: Bool) -> 
   moves = leeway.stretches.filter_map(stretch => {
     window = night.mornings_after(stretch, mornings)
     morning = try best_opening_within(day.rota, night.morning, window, reserved, wish)
+
+    // The morning may have been kept from this start only to leave the next day more room.
+    can_stay = night.mornings_after(Window.at(was), mornings).has(morning.start)
+    if can_stay { return Move { stretch, evening: was, morning } }
+
     starts = night.evenings_before(Window.at(morning.start), stretch)
     Move { stretch, evening: was.clamp(starts.earliest, starts.latest), morning }
   })

@@ -8,6 +8,18 @@
    up a large agency for hours. So every night gets a few likely tries, and after those one repair
    has 5,000 more to share among the nights where they all failed. That's enough for some 10 to 30
    of them. Beyond that, a move that rule 8 asks for can be missed, and the visit stays uncovered.
+   Every repair takes the nights in the same order, so it's the same people who miss out. The search
+   also tries each team only at its earliest time, and so misses a move that needs a later one.
+3. **Should a stranger's visits go back to a familiar helper together?** Here they go one at a time.
+   So if a stand-in has two of a day's visits and the person is at their limit, neither goes back
+   when the usual helper is free again: for a moment there would be one helper too many. The stand-in
+   then counts as familiar on the later days. The planner could instead try rebooking them all.
+4. **Should a visit be missed to leave time for tomorrow's, if nobody can make that one anyway?**
+   Here it is. If the only helper can do bedtime just too early for any breakfast, and nobody works
+   mornings, both are uncovered. Bedtime could instead go ahead whenever it would otherwise be missed.
+5. **How long may a helper see a person whom they once visited?** Here for as long as their account
+   is linked. A past round shows the person's name and address as they are now, even after a move.
+   Past rounds could instead be closed to helpers, or leave out the address.
 
 ## Rules that must always hold
 1. My visits are never closer together or further apart than my gaps allow, whatever is moved.
@@ -34,6 +46,7 @@
   other visits and the earlier days stay as they are. So a visit changes its time to get a familiar
   helper, but nobody else's visit is moved to get one. A start doesn't fit if it would leave
   tomorrow's visit no time within an overnight gap, unless every start would.
+- That time has to leave room for the other gaps of tomorrow and the day after, too.
 - A gap lapses when one of its two visits is uncovered. If breakfast and supper have to stay apart
   even without lunch, give them a gap of their own.
 - Past days are kept for as long as the person is, and in memory.
@@ -43,7 +56,8 @@
 - So booking a day may change earlier days too, though its reply has that day alone.
 - A day is booked only when a coordinator asks, from today to 13 days ahead. Until then it gets 404.
 - Days that are over never change, and an absence can't begin before today.
-- A visit is under way once its helpers have to set out. It then stays as it is, whatever is edited.
+- A visit is under way once its helpers have to set out. That may be before midnight. It then stays
+  as it is, whatever is edited, and a new travel time counts only for the visits that aren't.
 - But if an absence covers any part of a visit today, even a finished one, that visit counts as not
   made. It's booked again if its window allows, and is otherwise listed as `too_late`.
 - A repair keeps each booking that still fits. It moves one only to cover another visit, or to put a
@@ -58,7 +72,8 @@
 - A visit ends by midnight. Travel is needed only between two homes, and may fall outside a shift.
 - Gaps are in real minutes when the clocks change. A skipped time is read as the moment of the jump,
   and a repeated one as its first occurrence.
-- A plan is refused if no timetable could keep its gaps.
+- A plan is refused if no timetable could keep its gaps week after week. Visits that would have to
+  overlap are accepted, and one of them is listed as uncovered.
 - If a limit is lowered below the number of helpers who have come that week, they may come again.
 - A helper who leaves is given no shifts, and isn't removed. Removing a person removes all their
   visits and their relatives' links.

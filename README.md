@@ -3,7 +3,7 @@
 An HTTP service that books home help for older people. Coordinators enter helpers' shifts and each
 person's visits and gaps. The service books the visits into rounds, familiar faces first. When a
 helper is absent it repairs the booked days, shows relatives who is coming, and lists what it
-couldn't cover. NOTES.md has the rules, and two open questions.
+couldn't cover. NOTES.md has the rules, and the open questions.
 
 ## Running it
 
@@ -67,15 +67,16 @@ api /uncovered           # the bath, since Bo can't do it alone
 
 A day is shown as `{"booked": […], "uncovered": […]}`. A change to a helper, a person, an absence or
 a start repairs the booked days at once, and replies in that form with just the visits that it
-affected, and the record's `id`. An uncovered visit's `reason` is `no_helper_free`, `helper_limit`,
-`no_time_between_visits` or `too_late`. A refused move gets 409 with one of those, or
-`outside_window`, `under_way` or `would_uncover_another`, and changes nothing.
+affected, and the record's `id`. Those are the ones that are new, or whose cover, helpers, times or
+care have changed. A visit that's been removed isn't listed. An uncovered visit's `reason` is
+`no_helper_free`, `helper_limit`, `no_time_between_visits` or `too_late`. A refused move gets 409
+with one of those, or `outside_window`, `under_way` or `would_uncover_another`, and changes nothing.
 
 The quotas are 1,000 helpers and 1,000 people, with 12 visits each. With two weeks booked, a repair
 takes about 0.1 s for 100 people, 1 s for 700 people with five visits a day, and up to 10 s at the
-quotas. Each visit that has to move for the next day's adds up to about a millisecond, and
-visits that can't move without costing another its cover add a second or two in all. Other changes,
-including logins, wait for it.
+quotas. Moving visits for the next day's adds to that: with too few helpers and a tight overnight gap
+on all 12 of everyone's visits, it took 30 s. A repair is refused after 60 s. Other changes,
+including logins, wait for it. The longest reply, from `/uncovered`, may use up to 1 GiB of memory.
 
 ## How the rules are checked
 
@@ -85,7 +86,8 @@ including logins, wait for it.
 - A two-person visit has two different helpers, and both are there for every minute of it.
 - Each booked helper is qualified and at work, and has time to travel between their visits.
 - When planning ends, no visit has a fitting opening with fewer strangers than it got, and no
-  uncovered visit has a fitting opening at all.
+  uncovered visit has a fitting opening at all. That's for one visit at a time, with the others as
+  they are.
 - A person's different helpers, counting those met earlier in the week, stay within their limit.
   If it was lowered below the number already met, nobody new is added.
 - It changes only the bookings. The visits, windows, gaps, familiar lists, limits, skills and hours
@@ -98,8 +100,9 @@ including logins, wait for it.
 - All of the day outside a helper's shifts is counted as time off.
 - Each pass over the days stores only a day that the planner has settled. When the overnight step
   says that it changed a day, another pass is started from that day.
-- These stop at single functions. Choosing the visits that are due, handing each function the right
-  records, which days a pass covers, and which day the overnight step names are only tested.
+- These stop at single functions. Choosing the visits that are due or under way, how soon a helper
+  could arrive, handing each function the right records, which days a pass covers, and which day the
+  overnight step names are only tested.
 
 **Proved,** of the replies:
 - A day, a person's day, a helper's round and `/uncovered` list every stored visit that they should,
@@ -115,7 +118,8 @@ including logins, wait for it.
   given that replacing a stored row leaves its table's keys as they were.
 
 **Checked on every save,** which is refused with 500 if one fails:
-- No change to a booking breaks a gap, overnight ones included.
+- No change to a booking or a person leaves a gap broken, overnight ones included, unless both of
+  its visits have begun.
 - On each booked day that the change could affect, every visit that's due is listed once. Unless
   it's under way, it's as its plan and its pin say, its helpers are qualified and on shift, and
   they have time to get there. Nobody is booked during an absence, or beyond a person's limit.
@@ -129,12 +133,15 @@ including logins, wait for it.
   tested and not proved. src/model.tests checks random agencies by brute force, in UTC. For the
   nights when the clocks change there are examples, and random agencies against the checks above.
 - Moving a visit to cover the one that follows it overnight, and that this uncovers nothing. The
-  model tries every other start and team, wherever no third visit's gap or travel is in the way.
-  The program tries a few likely moves, and then every start with every team at its earliest time,
-  apart from a start or a team that it has blamed for a failed try. **That search has a limit for
-  each repair,** past which rule 8 can be missed. It's the second open question in NOTES.md.
-- That a repair follows each change and changes little, the moves that make room for a visit, and
-  the reasons. The planner doesn't promise to cover as many visits as the best possible plan would.
+  model tries every other start and team, wherever no third visit's gap or travel is in the way. The
+  program tries a few likely moves, and then every start with every team at its earliest time, apart
+  from a start or a team that it has blamed for a failed try. **That search has a limit for each
+  repair, and tries no later time,** so rule 8 can be missed. It's the second open question in
+  NOTES.md.
+- Which plans are refused. Random ones are checked against eight weeks of timetables.
+- That a repair follows each change, changes little and lists what it changed, the moves that make
+  room for a visit, and the reasons. The planner doesn't promise to cover as many visits as the best
+  possible plan would.
 - That each route asks for the right caller, and that no GET tells a relative or a helper another
   household's name or address.
 - That a change and its repair are saved together, through races and crashes.

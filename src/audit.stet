@@ -1,6 +1,7 @@
 // Checks the visits that are about to be saved against the stored records. The planner is proved to
 // keep the rules for the day that it's given, so this is for a mistake in what feeds it, or a
-// change that wasn't followed by a repair. That's why it uses none of their code.
+// change that wasn't followed by a repair. That's why it uses none of their code, apart from
+// `has_begun`, which the model in model.tests works out for itself.
 import time { Date }
 import ./calendar { Calendar, day_before, weekday_of }
 import ./care { Care, Helper, Person }

@@ -26,7 +26,7 @@ fn add_routes(edit router: http.Router<Text>) {
   sharing.add_routes(edit router)
 
   // One change may plan every booked day again, which takes a while in a large agency. And a
-  // reply may list every visit of those days, which is some 170 MB at the quotas.
+  // reply may list every visit of those days, which is over 150 MB at the quotas.
   router.with(http.Options { cpu: 60s, time_limit: 120s, memory: 1 << 30 }, group => {
     helpers.add_routes(edit group)
     people.add_routes(edit group)

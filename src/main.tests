@@ -590,6 +590,39 @@ test "a helper sees their own round, and no more" {
   })
 }
 
+test "once a day is over, its round doesn't tell the helper where anyone lives" {
+  // It's then just after 00:00 on Tuesday, on the agency's clock.
+  (zone_name, delay) = each(("UTC", 15h), ("Asia/Tokyo", 6h), ("Pacific/Honolulu", 25h))
+  scenarios.run(main, settings: admin_settings + ["TIME_ZONE={zone_name}"], () => {
+    (planner, helper, relative) = (log_in("admin"), sign_up("ann"), sign_up("sam"))
+    ann = add_helper(planner, "Ann")
+    plan = "\"address\":\"1 Old Road\",{two_meals}"
+    edith = add_person(planner, "Edith", plan, [ann], 3)
+    _ = planner.put("/helpers/{ann}/accounts/{account_of(helper)}", "")
+    _ = planner.put("/people/{edith}/relatives/{account_of(relative)}", "")
+    _ = book_days(planner, [0, 1])
+    rounds = [0, 1].map(day => "/helpers/{ann}/days/{next_week(day)}")
+
+    wait(7 * 24h + delay - 1m)
+    (admin, phone, sam) = (log_in("admin"), log_in("ann"), log_in("sam"))
+    monday = phone.get(rounds[0])
+    expect monday.text_at("booked.0.person.address") == "1 Old Road"
+
+    wait(1m)
+    moved = person_json("Edith", plan.replace("1 Old Road", "2 New Street"), [ann], 3)
+    expect admin.put("/people/{edith}", moved).status() == 200
+    expect phone.get(rounds[0]).body == monday.body.replace("1 Old Road", "")
+    for reply in [
+      phone.get(rounds[1]),
+      admin.get(rounds[0]),
+      admin.get(rounds[1]),
+      sam.get("/people/{edith}/days/{next_week(0)}"),
+    ] {
+      expect reply.text_at("booked.0.person.address") == "2 New Street"
+    }
+  })
+}
+
 // Frank has one visit that Bo makes, and one that's uncovered for each reason.
 const franks_visits = """
   "visits": [

@@ -92,6 +92,11 @@ pub fn round(
     lists_just(result, state, calendar, entry => is_made_by(entry, id) and entry.date == date)
   }
 
+  // Nobody but a coordinator gets an address from a day that's over.
+  claim if succeeds and caller.role < coordinator_role and date < calendar.today {
+    result.has_no_address()
+  }
+
   access.check_may_see_round(state, caller, id)
   state.check_booked(date)
   report(state, calendar, stops_at(state, state.people.all().keys(), id, date))

@@ -92,6 +92,11 @@ pub spec fn Report.lists(self, state: State, calendar: Calendar, entry: Entry) -
     or any view in @uncovered { view.shows(state, calendar, entry) }
 }
 
+pub spec fn Report.has_no_address(self) -> Bool {
+  (every view in @booked { view.person.address == "" })
+    and every view in @uncovered { view.person.address == "" }
+}
+
 // Lists each of the entries as booked or as uncovered, in order of time.
 pub fn report(state: State, calendar: Calendar, take entries: List<Entry>) -> Report {
   claim result.booked.size + result.uncovered.size == (old entries).size

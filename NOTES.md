@@ -17,9 +17,6 @@
 4. **Should a visit be missed to leave time for tomorrow's, if nobody can make that one anyway?**
    Here it is. If the only helper can do bedtime just too early for any breakfast, and nobody works
    mornings, both are uncovered. Bedtime could instead go ahead whenever it would otherwise be missed.
-5. **How long may a helper see a person whom they once visited?** Here for as long as their account
-   is linked. A past round shows the person's name and address as they are now, even after a move.
-   Past rounds could instead be closed to helpers, or leave out the address.
 
 ## Rules that must always hold
 1. My visits are never closer together or further apart than my gaps allow, whatever is moved.
@@ -34,6 +31,7 @@
 9. That earlier visit moves only if the later one is then covered, and nobody's visit on any day
    loses its cover by it. It never moves if it's pinned, under way, or on a day that's over.
 10. Booking the same days again doesn't move my bedtime back and forth.
+11. A helper can't learn from an old round where I live now.
 
 ## Other rules
 - A person's `max_helpers` is for a week, Monday to Sunday, and is strict. A visit that only one

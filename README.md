@@ -53,7 +53,7 @@ api /uncovered           # the bath, since Bo can't do it alone
 | `GET /people/:id/relatives`, `PUT`, `DELETE …/:account` | coordinators | Links a relative, by their account's id |
 | `GET /helpers/:id/accounts`, `PUT`, `DELETE …/:account` | coordinators | Links a helper's own account |
 | `GET /people/:id/days/:date` | their relatives, coordinators | Who is coming, and what's uncovered |
-| `GET /helpers/:id/days/:date` | that helper, coordinators | The helper's round |
+| `GET /helpers/:id/days/:date` | that helper, coordinators | The helper's round. Once the day is over, the helper gets `""` as each `address` |
 
 - **A helper** has a `name`, `skills` (`meal`, `bathing`, `bedtime`) and `shifts`. A shift has `from`,
   `until` (up to `24:00`) and `days` (`mon` to `sun`, all by default).
@@ -109,6 +109,8 @@ including logins, wait for it. The longest reply, from `/uncovered`, may use up 
   and no other. Each is shown with its own person, address, times, helpers or reason.
 - A person's day and a helper's round go to just coordinators and linked accounts, who get them for
   any booked day.
+- In a round for a day that's over, every address is `""`, unless the caller is a coordinator. The
+  rest of that round, and every other reply, is as above.
 - Another household's record and visits make no difference to a relative's day, its refusal or
   `/me`. The record of someone whom a helper doesn't visit that day makes none to their round.
 - These are about the functions in src/replies.stet, for the visits as they're stored. That each

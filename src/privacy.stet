@@ -7,7 +7,7 @@ import server/http { SignedIn }
 import ./calendar { Calendar }
 import ./care { Person }
 import ./replies
-import ./reports { Entry, report }
+import ./reports { Addresses, Entry, report }
 import ./schedule { PersonDay }
 import ./state { State, coordinator_role }
 
@@ -47,7 +47,7 @@ pub fn day_hides_other_households(
   entries = replies.entries_for(state, id, date)
   spec was = state
   replace_household(edit state, other)
-  proof report_reads_only_its_people(was, state, calendar, entries)
+  proof report_reads_only_its_people(was, state, calendar, entries, :shown)
   after = outcome(() => replies.who_is_coming(state, calendar, caller, id, date))
   proof_only(identical(before, after))
 }
@@ -96,7 +96,8 @@ pub fn round_hides_other_households(
     every stop in stops { stop.person_id != other_id }
   }
 
-  proof report_reads_only_its_people(was, state, calendar, stops)
+  proof report_reads_only_its_people(was, state, calendar, stops, :shown)
+  proof report_reads_only_its_people(was, state, calendar, stops, :hidden)
   after = outcome(() => replies.round(state, calendar, caller, id, date))
   proof_only(identical(before, after))
 }
@@ -106,13 +107,14 @@ proof fn report_reads_only_its_people(
   b: State,
   calendar: Calendar,
   entries: List<Entry>,
+  addresses: Addresses,
 ) {
   require identical(a.helpers, b.helpers), identical(a.first_visits, b.first_visits)
   claim if (every it in entries {
     identical(a.people.row(it.person_id), b.people.row(it.person_id))
   })
-      and report(a, calendar, entries) returns first
-      and report(b, calendar, entries) returns second {
+      and report(a, calendar, entries, addresses) returns first
+      and report(b, calendar, entries, addresses) returns second {
     identical(first, second)
   }
 }

@@ -6,7 +6,7 @@ import time { Date }
 import server/http { SignedIn }
 import ./access
 import ./calendar { Calendar }
-import ./reports { Entry, Report, report }
+import ./reports { Addresses, Entry, Report, report }
 import ./state { Links, State, coordinator_role }
 
 // Whether this visit is stored, for a person who is.
@@ -25,19 +25,20 @@ spec fn lists_just(
   report: Report,
   state: State,
   calendar: Calendar,
+  addresses: Addresses,
   wanted: fn(Entry) -> Bool,
 ) -> Bool {
   (every entry: Entry {
-    if is_stored(state, entry) and wanted(entry) { report.lists(state, calendar, entry) }
+    if is_stored(state, entry) and wanted(entry) { report.lists(state, calendar, entry, addresses) }
   })
     and (every view in report.booked {
       any entry: Entry {
-        is_stored(state, entry) and wanted(entry) and view.shows(state, calendar, entry)
+        is_stored(state, entry) and wanted(entry) and view.shows(state, calendar, entry, addresses)
       }
     })
     and every view in report.uncovered {
       any entry: Entry {
-        is_stored(state, entry) and wanted(entry) and view.shows(state, calendar, entry)
+        is_stored(state, entry) and wanted(entry) and view.shows(state, calendar, entry, addresses)
       }
     }
 }
@@ -45,22 +46,22 @@ spec fn lists_just(
 pub fn whole_day(state: State, calendar: Calendar, date: Date) -> Report {
   claim succeeds == state.booked_days.has(date)
   claim if succeeds {
-    lists_just(result, state, calendar, entry => entry.date == date)
+    lists_just(result, state, calendar, :shown, entry => entry.date == date)
   }
 
   state.check_booked(date)
-  report(state, calendar, entries_on(state, date))
+  report(state, calendar, entries_on(state, date), :shown)
 }
 
 // Every uncovered visit, from the start of today on.
 pub fn uncovered(state: State, calendar: Calendar) -> Report {
-  claim lists_just(result, state, calendar, entry => {
+  claim lists_just(result, state, calendar, :shown, entry => {
     entry.visit.cover is :uncovered(_)
       and entry.date >= calendar.today
       and state.booked_days.row(entry.date) is not none
   })
 
-  report(state, calendar, uncovered_on(state, booked_from(state, calendar.today)))
+  report(state, calendar, uncovered_on(state, booked_from(state, calendar.today)), :shown)
 }
 
 pub fn who_is_coming(
@@ -72,12 +73,18 @@ pub fn who_is_coming(
 ) -> Report {
   claim succeeds == (access.may_see_person(state, caller, id) and state.booked_days.has(date))
   claim if succeeds {
-    lists_just(result, state, calendar, entry => entry.person_id == id and entry.date == date)
+    lists_just(
+      result,
+      state,
+      calendar,
+      :shown,
+      entry => entry.person_id == id and entry.date == date,
+    )
   }
 
   access.check_may_see_person(state, caller, id)
   state.check_booked(date)
-  report(state, calendar, entries_for(state, id, date))
+  report(state, calendar, entries_for(state, id, date), :shown)
 }
 
 pub fn round(
@@ -89,7 +96,13 @@ pub fn round(
 ) -> Report {
   claim succeeds == (access.may_see_round(state, caller, id) and state.booked_days.has(date))
   claim if succeeds {
-    lists_just(result, state, calendar, entry => is_made_by(entry, id) and entry.date == date)
+    lists_just(
+      result,
+      state,
+      calendar,
+      access.addresses_in_round(caller, calendar, date),
+      entry => is_made_by(entry, id) and entry.date == date,
+    )
   }
 
   // Nobody but a coordinator gets an address from a day that's over.
@@ -99,7 +112,8 @@ pub fn round(
 
   access.check_may_see_round(state, caller, id)
   state.check_booked(date)
-  report(state, calendar, stops_at(state, state.people.all().keys(), id, date))
+  addresses = access.addresses_in_round(caller, calendar, date)
+  report(state, calendar, stops_at(state, state.people.all().keys(), id, date), addresses)
 }
 
 // The helper's visits to any of these people.

@@ -41,8 +41,14 @@ pub Report is Json
 
 pub data Entry { person_id: Text, date: Date, visit: DayVisit }
 
-spec fn PersonView.shows(self, state: State, id: Text) -> Bool {
-  @id == id and state.people.row(id) is some(it) and @name == it.name and @address == it.address
+// An address that's hidden is shown as "".
+pub type Addresses = shown | hidden
+
+spec fn PersonView.shows(self, state: State, id: Text, addresses: Addresses) -> Bool {
+  @id == id
+    and state.people.row(id) is some(it)
+    and @name == it.name
+    and if addresses is :shown { @address == it.address } else { @address == "" }
 }
 
 spec fn HelperView.shows(self, state: State, id: Text, entry: Entry) -> Bool {
@@ -54,11 +60,17 @@ spec fn HelperView.shows(self, state: State, id: Text, entry: Entry) -> Bool {
     and @is_familiar == (is_listed or has_come)
 }
 
-pub spec fn BookedView.shows(self, state: State, calendar: Calendar, entry: Entry) -> Bool {
+pub spec fn BookedView.shows(
+  self,
+  state: State,
+  calendar: Calendar,
+  entry: Entry,
+  addresses: Addresses,
+) -> Bool {
   visit = entry.visit
   visit.cover is :booked(it)
     and @date == entry.date
-    and @person.shows(state, entry.person_id)
+    and @person.shows(state, entry.person_id, addresses)
     and @visit == visit.name
     and @care == visit.care
     and calendar.is_shown_as(it.start, @start)
@@ -68,11 +80,17 @@ pub spec fn BookedView.shows(self, state: State, calendar: Calendar, entry: Entr
     and every i, helper in @helpers { helper.shows(state, it.helpers[i], entry) }
 }
 
-pub spec fn UncoveredView.shows(self, state: State, calendar: Calendar, entry: Entry) -> Bool {
+pub spec fn UncoveredView.shows(
+  self,
+  state: State,
+  calendar: Calendar,
+  entry: Entry,
+  addresses: Addresses,
+) -> Bool {
   visit = entry.visit
   visit.cover is :uncovered(reason)
     and @date == entry.date
-    and @person.shows(state, entry.person_id)
+    and @person.shows(state, entry.person_id, addresses)
     and @visit == visit.name
     and @care == visit.care
     and calendar.is_shown_as(visit.window.earliest, @earliest)
@@ -87,9 +105,15 @@ pub spec fn UncoveredView.shows(self, state: State, calendar: Calendar, entry: E
     and @reason == reason
 }
 
-pub spec fn Report.lists(self, state: State, calendar: Calendar, entry: Entry) -> Bool {
-  (any view in @booked { view.shows(state, calendar, entry) })
-    or any view in @uncovered { view.shows(state, calendar, entry) }
+pub spec fn Report.lists(
+  self,
+  state: State,
+  calendar: Calendar,
+  entry: Entry,
+  addresses: Addresses,
+) -> Bool {
+  (any view in @booked { view.shows(state, calendar, entry, addresses) })
+    or any view in @uncovered { view.shows(state, calendar, entry, addresses) }
 }
 
 pub spec fn Report.has_no_address(self) -> Bool {
@@ -98,59 +122,71 @@ pub spec fn Report.has_no_address(self) -> Bool {
 }
 
 // Lists each of the entries as booked or as uncovered, in order of time.
-pub fn report(state: State, calendar: Calendar, take entries: List<Entry>) -> Report {
+pub fn report(
+  state: State,
+  calendar: Calendar,
+  take entries: List<Entry>,
+  addresses: Addresses,
+) -> Report {
   claim result.booked.size + result.uncovered.size == (old entries).size
-  claim every entry in old entries { result.lists(state, calendar, entry) }
+  claim every entry in old entries { result.lists(state, calendar, entry, addresses) }
   claim every view in result.booked {
-    any entry in old entries { view.shows(state, calendar, entry) }
+    any entry in old entries { view.shows(state, calendar, entry, addresses) }
   }
 
   claim every view in result.uncovered {
-    any entry in old entries { view.shows(state, calendar, entry) }
+    any entry in old entries { view.shows(state, calendar, entry, addresses) }
   }
 
   entries.sort_by_int(entry => entry.visit.staffing()?.start else entry.visit.window.earliest)
-  recipients = entries.map(entry => recipient(state, entry))
-  render(state, calendar, entries, recipients)
+  recipients = entries.map(entry => recipient(state, entry, addresses))
+  render(state, calendar, entries, recipients, addresses)
 }
 
 // All that a report takes from a person's record for one visit. `familiar` has only those of the
 // visit's own helpers whom the record lists.
 data Recipient { shown: PersonView, familiar: List<Text> }
 
-fn recipient(state: State, entry: Entry) -> Recipient {
+fn recipient(state: State, entry: Entry, addresses: Addresses) -> Recipient {
   person = state.person(entry.person_id)
   helpers = entry.visit.staffing()?.helpers else []
+  address = if addresses is :shown { person.address[..] } else { "" }
   Recipient {
-    shown: PersonView { id: entry.person_id, name: person.name, address: person.address },
+    shown: PersonView { id: entry.person_id, name: person.name, address },
     familiar: helpers.filter(id => person.familiar.has(id)),
   }
 }
 
 // This reads nobody's record, which is what lets privacy.stet prove that it shows no other.
-fn render(state: State, calendar: Calendar, entries: [Entry], recipients: [Recipient]) -> Report {
+fn render(
+  state: State,
+  calendar: Calendar,
+  entries: [Entry],
+  recipients: [Recipient],
+  addresses: Addresses,
+) -> Report {
   proved require recipients.size == entries.size and every i, it in recipients {
-    it.shown.shows(state, entries[i].person_id)
+    it.shown.shows(state, entries[i].person_id, addresses)
       and state.people.row(entries[i].person_id) is some(person)
       and (entries[i].visit.cover is not :booked(staffing)
         or every id in staffing.helpers { it.familiar.has(id) == person.familiar.has(id) })
   }
 
   claim result.booked.size + result.uncovered.size == entries.size
-  claim every entry in entries { result.lists(state, calendar, entry) }
+  claim every entry in entries { result.lists(state, calendar, entry, addresses) }
   claim every view in result.booked {
-    any entry in entries { view.shows(state, calendar, entry) }
+    any entry in entries { view.shows(state, calendar, entry, addresses) }
   }
 
   claim every view in result.uncovered {
-    any entry in entries { view.shows(state, calendar, entry) }
+    any entry in entries { view.shows(state, calendar, entry, addresses) }
   }
 
   var booked = List<BookedView>(), uncovered = List<UncoveredView>()
   for at, Entry { person_id, date, visit } in entries {
     invariant every i in 0..at {
-      (any view in booked { view.shows(state, calendar, entries[i]) })
-        or any view in uncovered { view.shows(state, calendar, entries[i]) }
+      (any view in booked { view.shows(state, calendar, entries[i], addresses) })
+        or any view in uncovered { view.shows(state, calendar, entries[i], addresses) }
     }
 
     Recipient { shown, familiar } = recipients[at]
@@ -196,5 +232,5 @@ pub fn replan_and_report(edit state: State, calendar: Calendar, id: Str) -> Repo
 
 pub fn report_changes(state: State, calendar: Calendar, changes: [Change]) -> Report {
   entries = changes.map(it => Entry { person_id: it.person_id, date: it.date, visit: it.visit })
-  report(state, calendar, entries)
+  report(state, calendar, entries, :shown)
 }

@@ -545,6 +545,90 @@ test "a bedtime that's under way or over isn't moved for breakfast" {
   })
 }
 
+const breakfast_json =
+  `{"name":"breakfast","care":"meal","minutes":30,"earliest":"07:00","latest":"09:30"}`
+
+const lunch_json = `{"name":"lunch","care":"meal","minutes":30,"earliest":"12:00","latest":"13:00"}`
+const bed_json = `{"name":"bed","care":"bedtime","minutes":30,"earliest":"19:00","latest":"21:30"}`
+
+fn plan_json(visits: [Str], gap: Str = "") -> Text {
+  "\"visits\":[{visits.join(",")}],\"gaps\":[{gap}]"
+}
+
+fn absent_all_day(admin: TestClient, helper: Str, day: Int) -> Reply {
+  admin.post(
+    "/absences",
+    absence_json(helper, "{next_week(day)}T00:00", "{next_week(day + 1)}T00:00"),
+  )
+}
+
+fn withdraw(admin: TestClient, absence: Reply) -> Reply {
+  admin.delete("/absences/{absence.text_at("id")}")
+}
+
+test "when an absence is withdrawn, the usual helper has the stand-in's day and the week back" {
+  with_server(() => {
+    admin = log_in("admin")
+    (ann, cy) =
+      (add_helper(admin, "Ann", "07:00", "14:00"), add_helper(admin, "Cy", "18:00", "22:00"))
+    _ = admin.post(
+      "/helpers",
+      helper_json("Bo", "07:00", "14:00").replace("}]", `,"days":["mon"]}]`),
+    )
+    _ = add_person(admin, "Edith", plan_json([breakfast_json, lunch_json, bed_json]), [ann, cy], 2)
+    week = [0, 1, 2, 3, 4, 5, 6]
+    _ = book_days(admin, week)
+    absence = absent_all_day(admin, ann, 0)
+    expect booked(absence) == "breakfast 07:00 Bo, lunch 12:00 Bo"
+    expect absence.int_at("uncovered.size") == 12
+
+    meals = "breakfast 07:00 Ann, lunch 12:00 Ann"
+    expect booked(withdraw(admin, absence)) == List.filled(7, copy meals).join(", ")
+    expect uncovered(admin.get("/uncovered")) == ""
+    expect show_days(admin, week).all(day => day == "{meals}, bed 19:00 Cy")
+    expect book_days(admin, week).all(day => day == "{meals}, bed 19:00 Cy")
+  })
+}
+
+test "a stand-in's visits change their starts to go back together, unless one is pinned" {
+  is_pinned = each(false, true)
+  with_server(() => {
+    admin = log_in("admin")
+    two_shifts =
+      helper_json("Ann", "07:00", "08:00").replace("}]", `},{"from":"12:00","until":"12:30"}]`)
+    ann = admin.post("/helpers", two_shifts).text_at("id")
+    _ = add_helper(admin, "Bo", "08:30", "14:00")
+    gap = `{"from":"breakfast","to":"lunch","min_minutes":240,"max_minutes":270}`
+    edith = add_person(admin, "Edith", plan_json([breakfast_json, lunch_json], gap), [ann], 3)
+    _ = book_days(admin, [0])
+    absence = absent_all_day(admin, ann, 0)
+    expect booked(absence) == "breakfast 08:30 Bo, lunch 13:00 Bo"
+
+    reply = if is_pinned {
+      _ = move(admin, edith, "breakfast", "08:30", next_week(0))
+      expect booked(withdraw(admin, absence)) == ""
+      admin.delete("/people/{edith}/days/{next_week(0)}/visits/breakfast/start")
+    } else {
+      withdraw(admin, absence)
+    }
+
+    expect booked(reply) == "breakfast 07:30 Ann, lunch 12:00 Ann"
+  })
+}
+
+test "a stand-in's visits for two go back together, and keep their second helper" {
+  with_server(() => {
+    admin = log_in("admin")
+    (ann, _, cy) = (add_helper(admin, "Ann"), add_helper(admin, "Bo"), add_helper(admin, "Cy"))
+    for_two = plan_json([breakfast_json, lunch_json]).replace("}", `,"helpers":2}`)
+    _ = add_person(admin, "Edith", for_two, [ann, cy], 2)
+    _ = book_days(admin, [0])
+    absence = absent_all_day(admin, ann, 0)
+    expect booked(absence) == "breakfast 07:00 Bo+Cy, lunch 12:00 Bo+Cy"
+    expect booked(withdraw(admin, absence)) == "breakfast 07:00 Ann+Cy, lunch 12:00 Ann+Cy"
+  })
+}
+
 fn account_of(client: TestClient) -> Text { client.get("/me").text_at("id") }
 
 test "a relative sees who is coming to their own person, for as long as they're linked" {

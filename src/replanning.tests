@@ -578,9 +578,8 @@ test "an evening stays where it is, if the morning can be covered from there" {
     == ["no_helper_free, 19:00 ann", "07:00 ann, 19:00 ann"]
 }
 
-// This is open question 3 in NOTES.md.
-test "a stranger keeps two visits, if giving either back would go over the limit" {
-  (limit, expected) = each((1, "07:00 bo, 19:00 bo"), (2, "07:00 ann, 19:00 ann"))
+test "a stranger gives back two visits, even if giving back just one would go over the limit" {
+  limit = each(1, 2)
   var state = State {}
   state.hire("ann", "")
   state.hire("bo")
@@ -588,5 +587,5 @@ test "a stranger keeps two visits, if giving either back would go over the limit
   state.book(on(1, "00:00"), [1])
   state.hire("ann")
   state.book(on(1, "00:00"))
-  expect state.edith_on(1) == expected
+  expect state.edith_on(1) == "07:00 ann, 19:00 ann"
 }

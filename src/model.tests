@@ -202,15 +202,15 @@ fn Model.fits(self, slot: Slot, need: Need) -> Bool {
   faces.size <= @person(slot.person).max_helpers or met.has_all(faces)
 }
 
-fn Model.strangers(self, slot: Slot) -> Int {
-  slot.helpers.count(
-    id => not @person(slot.person).familiar.has(id) and not @slots.any(other => {
-      other.person == slot.person
-        and other.helpers.has(id)
-        and (other.date < slot.date or @is_under_way(other))
-    })
-  )
+fn Model.is_familiar(self, helper: Text, slot: Slot) -> Bool {
+  @person(slot.person).familiar.has(helper) or @slots.any(other => {
+    other.person == slot.person
+      and other.helpers.has(helper)
+      and (other.date < slot.date or @is_under_way(other))
+  })
 }
+
+fn Model.strangers(self, slot: Slot) -> Int { slot.helpers.count(id => not @is_familiar(id, slot)) }
 
 fn teams(size: Int) -> List<List<Text>> {
   var found = List<List<Text>>()
@@ -361,6 +361,37 @@ fn Model.with_slot(self, slot: Slot) -> Model {
   }
 }
 
+// Whether these visits could all have the helpers that they name, in this order and after `last`.
+fn Model.can_book_in_order(self, wanted: [Slot], last: Int = 0) -> Bool {
+  next = wanted.first() else return true
+  with_room = @starts_before_tomorrow(next, @need(next.person, next.visit.name))
+  choices(next).any(slot => {
+    slot.helpers == next.helpers
+      and slot.start > last
+      and (with_room.has(slot.start) or slot.start == next.start)
+      and @is_opening(slot)
+      and @with_slot(slot).can_book_in_order(wanted[1..], slot.start)
+  })
+}
+
+// Whether one familiar helper could take a stranger's place in all of their visits, on this visit's
+// day and to its person.
+fn Model.has_needless_stand_in(self, slot: Slot) -> Bool {
+  slot.helpers.any(stranger => {
+    if @is_familiar(stranger, slot) { return false }
+    theirs = @slots
+      .filter(it => it.person == slot.person and it.date == slot.date and it.helpers.has(stranger))
+      .sorted_by(it => it.start)
+    var without = copy self
+    without.slots.retain(it => not theirs.has(it))
+    helper_ids.any(
+      known => @is_familiar(known, slot) and without.can_book_in_order(theirs.map(it => {
+        Slot { ..it, helpers: (it.helpers.filter(id => id != stranger) + [known]).sorted() }
+      }))
+    )
+  })
+}
+
 // Whether `opening` would cover the visit, or take a stranger off it.
 fn Model.would_improve(self, opening: Slot) -> Bool {
   booked = @slots.first_where(slot => slot.is_same_visit(opening))
@@ -471,6 +502,7 @@ fn Model.check(self, before: Model) {
 
   for slot in @visits() {
     if slot.helpers.is_empty() { @check_night(slot) }
+    expect not @has_needless_stand_in(slot)  // rule 12
   }
 }
 
@@ -743,6 +775,38 @@ test "and whenever mornings can be made, when each is tied to the next and to a 
   })
 
   book_and_check(edit state, days: 3)
+}
+
+// A helper with a few short shifts in the hours that visits crowd into.
+fn part_timer(edit rng: Rng) -> Helper {
+  var shifts = List<Shift>(), from = quarters(edit rng, 0, 4)
+  while from < 420 {
+    until = from + quarters(edit rng, 2, 7)
+    shifts.push(Shift { from: ClockTime { minutes: from }, until: ClockTime { minutes: until } })
+    from = until + quarters(edit rng, 1, 3)
+  }
+
+  Helper { name: "helper", skills: copy Care.all, shifts }
+}
+
+// Random agencies seldom have a helper who could make several visits, but only at other times.
+test "and when part-timers whom everyone knows come back, one after the other" {
+  set_time_limit(120s)
+  for seed in 1..=1_000 {
+    var rng = random.new(u64(seed)), state = State {}
+    for id in helper_ids { state.helpers.put(id, any_helper(edit rng)) }
+    known = helper_ids[..2]
+    for id in known { _ = state.helpers.update(id, it => it.shifts = []) }
+    for id in person_ids[..2] {
+      state.people.put(id, Person { ..any_person(edit rng, id, :nights), familiar: copy known })
+    }
+
+    book_and_check(edit state, days: 2)
+    for id in known {
+      state.helpers.put(id, part_timer(edit rng))
+      book_and_check(edit state, days: 2)
+    }
+  }
 }
 
 // The model knows only UTC, so here it's the store's rules that check the visits.

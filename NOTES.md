@@ -10,11 +10,7 @@
    of them. Beyond that, a move that rule 8 asks for can be missed, and the visit stays uncovered.
    Every repair takes the nights in the same order, so it's the same people who miss out. The search
    also tries each team only at its earliest time, and so misses a move that needs a later one.
-3. **Should a stranger's visits go back to a familiar helper together?** Here they go one at a time.
-   So if a stand-in has two of a day's visits and the person is at their limit, neither goes back
-   when the usual helper is free again: for a moment there would be one helper too many. The stand-in
-   then counts as familiar on the later days. The planner could instead try rebooking them all.
-4. **Should a visit be missed to leave time for tomorrow's, if nobody can make that one anyway?**
+3. **Should a visit be missed to leave time for tomorrow's, if nobody can make that one anyway?**
    Here it is. If the only helper can do bedtime just too early for any breakfast, and nobody works
    mornings, both are uncovered. Bedtime could instead go ahead whenever it would otherwise be missed.
 
@@ -32,6 +28,8 @@
    loses its cover by it. It never moves if it's pinned, under way, or on a day that's over.
 10. Booking the same days again doesn't move my bedtime back and forth.
 11. A helper can't learn from an old round where I live now.
+12. I don't keep a stranger for the day when one helper whom I know could take their place in all of
+    their visits, in the same order.
 
 ## Other rules
 - A person's `max_helpers` is for a week, Monday to Sunday, and is strict. A visit that only one
@@ -45,6 +43,9 @@
   helper, but nobody else's visit is moved to get one. A start doesn't fit if it would leave
   tomorrow's visit no time within an overnight gap, unless every start would.
 - That time has to leave room for the other gaps of tomorrow and the day after, too.
+- Under rule 12, the visits keep any second helper, and the day's other visits and the earlier days
+  stay as they are. Each start changes as little as it can, the earliest visit's first. A stand-in
+  who has set out for one visit is familiar from then on, and so keeps the rest.
 - A gap lapses when one of its two visits is uncovered. If breakfast and supper have to stay apart
   even without lunch, give them a gap of their own.
 - Past days are kept for as long as the person is, and in memory.

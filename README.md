@@ -134,6 +134,8 @@ including logins, wait for it. The longest reply, from `/uncovered`, may use up 
   includes who is familiar, and that no opening is hidden from the planner, so rule 3 as a whole is
   tested and not proved. src/model.tests checks random agencies by brute force, in UTC. For the
   nights when the clocks change there are examples, and random agencies against the checks above.
+- That a stranger's visits go back to a familiar helper together. The model tries every such helper
+  at every choice of starts.
 - Moving a visit to cover the one that follows it overnight, and that this uncovers nothing. The
   model tries every other start and team, wherever no third visit's gap or travel is in the way. The
   program tries a few likely moves, and then every start with every team at its earliest time, apart
@@ -150,8 +152,8 @@ including logins, wait for it. The longest reply, from `/uncovered`, may use up 
 
 ## The code
 src/round.stet, home.stet and rota.stet hold a day and its rules. openings.stet searches for one
-visit, and planner.stet plans a day, with hints.stet and making_room.stet. day_input.stet,
-day_output.stet and replanning.stet connect that to the store in state.stet, whose rules call
+visit, and planner.stet plans a day, with hints.stet, making_room.stet and stand_ins.stet.
+day_input.stet, day_output.stet and replanning.stet connect that to the store in state.stet, whose rules call
 audit.stet. nights.stet then moves evenings to cover mornings, and knock_on.stet follows each move
 through the days. replies.stet chooses the visits for a reply, reports.stet shows them, and
 privacy.stet proves what they don't depend on. src/main.stet lists the modules with routes.

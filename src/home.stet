@@ -13,6 +13,10 @@ pub fn Team.members(self) -> List<Size> {
   if @partner is some(partner) { [@lead, partner] } else { [@lead] }
 }
 
+pub fn Team.replacing(self, leaver: Size, helper: Size) -> Team {
+  if @lead == leaver { Team { ..self, lead: helper } } else { Team { ..self, partner: helper } }
+}
+
 // How many different helpers there are.
 pub fn Team.size(self) -> Int {
   if @partner is some(partner) and partner != @lead { 2 } else { 1 }
@@ -128,6 +132,16 @@ pub fn Home.meets_anyway(self, helper: Size, visit: Size) -> Bool {
   @met.has(helper) or any i in 0..@bookings.size {
     i != visit and @bookings[i] is some(booking) and booking.team.has(helper)
   }
+}
+
+// The helpers of those bookings in `were` that the home no longer has.
+pub fn Home.freed_since(self, were: [Booking?]) -> List<Size> {
+  var freed = List<Size>()
+  for visit, was in were {
+    if was is some(it) and @bookings[visit] != it { freed.append(it.team.members()) }
+  }
+
+  freed
 }
 
 pub fn Home.faces_without(self, visit: Size) -> List<Size> {

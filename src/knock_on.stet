@@ -98,11 +98,7 @@ fn read_again(state: State, edit days: [DayInput], at: Size, homes: [Size]) -> D
   for i, home in homes {
     now = day.rota.homes[home]
     if now != were[i] { difference.homes.push(home) }
-    for visit, was in were[i].bookings {
-      if was is some(it) and now.bookings[visit] != it {
-        difference.freed.append(it.team.members())
-      }
-    }
+    difference.freed.append(now.freed_since(were[i].bookings))
   }
 
   difference

@@ -102,7 +102,7 @@ pub fn book_in_room(edit rota: Rota, id: VisitId, wish: Wish, max_strangers: Int
   true
 }
 
-fn lift(edit rota: Rota, ids: [VisitId]) -> List<(VisitId, Booking)> {
+pub fn lift(edit rota: Rota, ids: [VisitId]) -> List<(VisitId, Booking)> {
   claim rota.has_terms_of(old rota)
 
   lifted = ids.map(id => (id, rota.booking(id) else panic("only booked visits are lifted")))
@@ -110,11 +110,12 @@ fn lift(edit rota: Rota, ids: [VisitId]) -> List<(VisitId, Booking)> {
   lifted
 }
 
-fn put_back(edit rota: Rota, lifted: [(VisitId, Booking)]) {
+// The bookings have to fit together.
+pub fn put_back(edit rota: Rota, lifted: [(VisitId, Booking)]) {
   claim rota.has_terms_of(old rota)
 
   for (id, _) in lifted { rota.unbook(id) }
   for (id, was) in lifted {
-    if not rota.try_book(id, was) { panic("bookings that fitted together still do") }
+    if not rota.try_book(id, was) { panic("these bookings fit together") }
   }
 }

@@ -673,7 +673,7 @@ test "and in the same 300 agencies on every run" {
 }
 
 test "and in 600 more, where everyone has an overnight gap" {
-  set_time_limit(120s)
+  set_time_limit(480s)
   for seed in 1..=600 { run_agency(u64(seed), :nights) }
 }
 

@@ -98,6 +98,13 @@ pub fn teams_within(rota: Rota, id: VisitId, window: Window, limit: Int) -> List
   found
 }
 
+// The familiar helpers who could make the visit if they had it to themselves, the best first.
+pub fn familiar_candidates(rota: Rota, id: VisitId, wish: Wish) -> List<Size> {
+  require rota.has(id)
+
+  candidates(rota, scope_for(rota, id), rota.homes[id.home].familiar, wish)
+}
+
 fn scope_within(rota: Rota, id: VisitId, window: Window, reserved: [Size]) -> Scope {
   home = rota.homes[id.home]
   faces = Set.of(home.faces_without(id.visit) + reserved).keys()

@@ -6,6 +6,7 @@ import ./making_room { book_in_room, make_room }
 import ./openings { best_opening, first_start, has_opening_beyond_limit }
 import ./rota { Rota, VisitId }
 import ./spacing { Window }
+import ./stand_ins { hand_back }
 
 // Books the visits of a rota that has none booked yet.
 pub fn plan(edit rota: Rota, hints: Hints) {
@@ -26,8 +27,11 @@ pub fn plan(edit rota: Rota, hints: Hints) {
     }
   }
 
-  make_room(edit rota, hints)
-  settle(edit rota, hints)
+  // A familiar helper who takes over from a stranger may be able to cover more, once room is made.
+  loop {
+    make_room(edit rota, hints)
+    if not settle(edit rota, hints) { return }
+  }
 }
 
 // The same, for a day that has just been planned. It moves no visit to make room for another.
@@ -38,7 +42,7 @@ pub fn confirm(edit rota: Rota, hints: Hints) {
   }
 
   keep_bookings(edit rota, hints, hints.in_order(rota))
-  settle(edit rota, hints)
+  _ = settle(edit rota, hints)
 }
 
 // Gives each of these visits the booking that it had, if that still fits.
@@ -64,16 +68,29 @@ pub spec fn is_settled(rota: Rota, id: VisitId) -> Bool {
 
 // One change can make an opening for a visit that was looked at earlier, so this goes round until
 // there's none. That ends, since each change covers a visit or takes a stranger off one.
-fn settle(edit rota: Rota, hints: Hints) {
+// Returns whether any stranger handed back their visits.
+fn settle(edit rota: Rota, hints: Hints) -> Bool {
   claim rota.has_terms_of(old rota)
   claim every id: VisitId {
     if rota.has(id) { is_settled(rota, id) }
   }
 
+  var has_handed_back = false
   loop {
+    // This goes first, or a helper who could take just one of a stranger's visits might leave the
+    // stranger with the rest.
+    var has_changed = false
+    for home in 0..rota.homes.size {
+      if hand_back(edit rota, hints, home) { has_changed = true }
+    }
+
+    if has_changed {
+      has_handed_back = true
+      continue
+    }
+
     spec unchanged = rota
     order = hints.in_order(rota)
-    var has_changed = false
     for done, id in order {
       invariant has_changed or identical(rota, unchanged)
       invariant has_changed or every i in 0..done { is_settled(unchanged, order[i]) }
@@ -84,7 +101,7 @@ fn settle(edit rota: Rota, hints: Hints) {
       }
     }
 
-    if not has_changed { return }
+    if not has_changed { return has_handed_back }
   }
 }
 
@@ -97,12 +114,15 @@ pub fn settle_around(edit rota: Rota, hints: Hints, homes: [Size], freed: [Size]
   var changed = Set<Size>(), at = 0
   while waiting.get(at) is some(id) {
     at += 1
-    better = improvement(rota, id, hints) else continue
-    was = rota.booking(id)
-    rota.book(id, better)
+    were = copy rota.homes[id.home].bookings
+    has_stranger = were[id.visit] is some(it) and rota.homes[id.home].strangers_in(it.team) > 0
+    if not (has_stranger and hand_back(edit rota, hints, id.home)) {
+      rota.book(id, improvement(rota, id, hints) else continue)
+    }
+
     changed.add(id.home)
     waiting.append(rota.visits_of(id.home))
-    for helper in was?.team.members() else [] { waiting.append(could_use(rota, helper)) }
+    for helper in rota.homes[id.home].freed_since(were) { waiting.append(could_use(rota, helper)) }
   }
 
   changed
@@ -116,16 +136,14 @@ fn could_use(rota: Rota, helper: Size) -> List<VisitId> {
     has_place = home.faces.size < home.max_faces or home.faces.has(helper)
     strangers = home.strangers_in(alone)
     for visit, booking in home.bookings {
+      id = VisitId { home: at, visit }
       could_gain = if booking is some(it) {
-        strangers < home.strangers_in(it.team)
+        strangers < home.strangers_in(it.team) and rota.has_time(id, helper)
       } else {
-        has_place
+        has_place and first_start(rota, id, alone, home.visits[visit].window) is not none
       }
 
-      id = VisitId { home: at, visit }
-      if could_gain and first_start(rota, id, alone, home.visits[visit].window) is not none {
-        found.push(id)
-      }
+      if could_gain { found.push(id) }
     }
   }
 

@@ -94,6 +94,22 @@ pub fn Rota.is_qualified(self, id: VisitId, helper: Size) -> Bool {
   helper < @rounds.size and @rounds[helper].skills.has(@visit(id).care)
 }
 
+// Whether the helper is qualified for the visit and free at some start in its window, whatever the
+// person's other visits allow.
+pub fn Rota.has_time(self, id: VisitId, helper: Size) -> Bool {
+  if not @is_qualified(id, helper) { return false }
+
+  (stop, window) = (@stop(id), @visit(id).window)
+  var start = window.earliest
+  while start <= window.latest {
+    next = @rounds[helper].skip_obstacles(stop, start)
+    if next == start { return true }
+    start = next
+  }
+
+  false
+}
+
 // Whether the helper is qualified for the visit, and free to make it from `start`.
 pub spec fn Rota.can_come(self, id: VisitId, helper: Size, start: Minutes) -> Bool {
   @has(id)

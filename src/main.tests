@@ -629,6 +629,39 @@ test "a stand-in's visits for two go back together, and keep their second helper
   })
 }
 
+test "bedtime goes ahead if it can only be made too early for any breakfast" {
+  order = each([0, 1], [1, 0])
+  with_server(() => {
+    admin = log_in("admin")
+    ann = add_helper(admin, "Ann", "19:00", "19:30")
+    _ = add_person(admin, "Edith", bed_and_breakfast, [ann], 3)
+    for _ in 0..2 {
+      expect book_days(admin, order) == ["bed 19:00 Ann", "bed 19:00 Ann"]
+      expect show_days(admin, order) == ["bed 19:00 Ann", "bed 19:00 Ann"]
+      expect uncovered(admin.get("/uncovered"))
+        == "breakfast no_helper_free, breakfast no_time_between_visits"
+    }
+  })
+}
+
+test "bedtime is missed for a breakfast that's booked, and goes ahead once it isn't" {
+  with_server(() => {
+    admin = log_in("admin")
+    (ann, bo) =
+      (add_helper(admin, "Ann", "19:00", "22:00"), add_helper(admin, "Bo", "07:00", "12:00"))
+    _ = add_person(admin, "Edith", bed_and_breakfast, [ann, bo], 3)
+    _ = book_days(admin, [0, 1])
+    evening =
+      admin.post("/absences", absence_json(ann, "{next_week(0)}T19:30", "{next_week(0)}T22:00"))
+    expect booked(evening) == "" and uncovered(evening) == "bed no_helper_free"
+    expect show_days(admin, [1]) == ["breakfast 07:00 Bo, bed 19:30 Ann"]
+
+    morning = absent_all_day(admin, bo, 1)
+    expect booked(morning) == "bed 19:00 Ann" and morning.text_at("booked.0.date") == next_week(0)
+    expect uncovered(morning) == "breakfast no_time_between_visits"
+  })
+}
+
 fn account_of(client: TestClient) -> Text { client.get("/me").text_at("id") }
 
 test "a relative sees who is coming to their own person, for as long as they're linked" {

@@ -428,11 +428,11 @@ fn Model.pushes_no_visit(self, slot: Slot) -> Bool {
   @slots.all(later => later.date <= slot.date or @may_follow(slot, later))
 }
 
-// Whether every visit keeps its cover if these two are booked, and the planner then settles all of
+// Whether every visit keeps its cover if these are booked, and the planner then settles all of
 // the days. This shares the planner with the program, but not the search for a move.
-fn Model.costs_no_cover(self, evening: Slot, morning: Slot) -> Bool {
+fn Model.costs_no_cover(self, slots: [Slot]) -> Bool {
   var state = copy @state
-  for slot in [evening, morning] {
+  for slot in slots {
     has_room = @starts_before_tomorrow(slot, @need(slot.person, slot.visit.name)).has(slot.start)
     _ = state.visits.update(
       (slot.person, slot.date),
@@ -445,8 +445,16 @@ fn Model.costs_no_cover(self, evening: Slot, morning: Slot) -> Bool {
   }
 
   wanted = covered_visits(state)
-  plan_days(edit state, calendar_at(@now), evening.date, :confirm)
+  plan_days(edit state, calendar_at(@now), slots[0].date, :confirm)
   covered_visits(state).has_all(wanted)
+}
+
+// Rule 13: whatever room it leaves, an opening is passed over only for a booked visit's sake.
+fn Model.check_missed(self, missed: Slot) {
+  for opening in choices(missed) {
+    if not @is_opening(opening) { continue }
+    expect not @with_slot(opening).disturbs_nothing(self) and not @costs_no_cover([opening])
+  }
 }
 
 // Rule 8: tries every other start for each visit that an uncovered one has to follow overnight.
@@ -471,7 +479,7 @@ fn Model.check_night(self, missed: Slot) {
           and covered.has_morning_after(morning)
           and covered.pushes_no_visit(moved)
           and covered.pushes_no_visit(morning)
-          and (covered.disturbs_nothing(self) or @costs_no_cover(moved, morning))
+          and (covered.disturbs_nothing(self) or @costs_no_cover([moved, morning]))
         expect not is_needlessly_missed
       }
     }
@@ -501,7 +509,11 @@ fn Model.check(self, before: Model) {
   }
 
   for slot in @visits() {
-    if slot.helpers.is_empty() { @check_night(slot) }
+    if slot.helpers.is_empty() {
+      @check_missed(slot)
+      @check_night(slot)
+    }
+
     expect not @has_needless_stand_in(slot)  // rule 12
   }
 }

@@ -10,9 +10,6 @@
    of them. Beyond that, a move that rule 8 asks for can be missed, and the visit stays uncovered.
    Every repair takes the nights in the same order, so it's the same people who miss out. The search
    also tries each team only at its earliest time, and so misses a move that needs a later one.
-3. **Should a visit be missed to leave time for tomorrow's, if nobody can make that one anyway?**
-   Here it is. If the only helper can do bedtime just too early for any breakfast, and nobody works
-   mornings, both are uncovered. Bedtime could instead go ahead whenever it would otherwise be missed.
 
 ## Rules that must always hold
 1. My visits are never closer together or further apart than my gaps allow, whatever is moved.
@@ -30,6 +27,7 @@
 11. A helper can't learn from an old round where I live now.
 12. I don't keep a stranger for the day when one helper whom I know could take their place in all of
     their visits, in the same order.
+13. I don't miss a visit just to leave time for one that isn't booked.
 
 ## Other rules
 - A person's `max_helpers` is for a week, Monday to Sunday, and is strict. A visit that only one
@@ -43,6 +41,10 @@
   helper, but nobody else's visit is moved to get one. A start doesn't fit if it would leave
   tomorrow's visit no time within an overnight gap, unless every start would.
 - That time has to leave room for the other gaps of tomorrow and the day after, too.
+- Under rule 13, a visit that has no other opening goes ahead at a start that leaves no such room, as
+  near as it can be to those that do, unless a booked visit on any day would lose its cover. It then
+  counts as booked itself, so a breakfast that it leaves no time for is `no_time_between_visits`.
+- A move to such a start is refused, if the visit is booked at one that leaves room.
 - Under rule 12, the visits keep any second helper, and the day's other visits and the earlier days
   stay as they are. Each start changes as little as it can, the earliest visit's first. A stand-in
   who has set out for one visit is familiar from then on, and so keeps the rest.

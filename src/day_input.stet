@@ -82,6 +82,25 @@ pub fn DayInput.read_home(self, state: State, home: Size) -> Home {
 
 pub fn DayInput.need(self, id: VisitId) -> read Need { @people[id.home].needs[id.visit] }
 
+// The starts that each of the home's visits could have, if tomorrow's needed no room.
+pub fn DayInput.allowed_starts(self, state: State, home: Size) -> List<Window> {
+  input = @people[home]
+  (person, stored) = (state.person(input.id), state.day_of(input.id, @date()))
+  yesterday = state.day_of(input.id, day_before(@date()))
+  input.needs.map(need => @day.pinned(need, @day.window(person, need, input, yesterday), stored))
+}
+
+// The starts that the planner would be offered for each of them, if none had gone ahead without
+// room.
+pub fn DayInput.starts_with_room(self, state: State, home: Size) -> List<Window> {
+  input = @people[home]
+  var stored = state.day_of(input.id, @date())
+  for edit visit in stored.visits { visit.leaves_no_room = false }
+  (person, yesterday) = (state.person(input.id), state.day_of(input.id, day_before(@date())))
+  next_day = state.day_of(input.id, day_after(@date()))
+  input.needs.map(need => @day.visit(person, need, input, yesterday, stored, next_day).window)
+}
+
 // Returns the starts that the visit could have with the person's other bookings as they are, on
 // this day and those on either side. It leaves out the gaps from yesterday's visit `after`, and to
 // tomorrow's visit `before`.
@@ -231,12 +250,22 @@ fn Day.visit(
 
   ahead = @window(person, need, input, yesterday)
   var window = @before_tomorrow(person, need, ahead, next_day)
-  if stored.visit(need.name)?.extra_start is some(start) and ahead.has(start) {
-    window = Window { earliest: min(window.earliest, start), latest: max(window.latest, start) }
+  if stored.visit(need.name) is some(it) {
+    window = stretched(window, it.extra_start, ahead)
+    if it.leaves_no_room { window = stretched(window, it.staffing()?.start, ahead) }
   }
 
   window = @pinned(need, window, stored)
   Visit { care: need.care, length: need.minutes, window, team_size: need.helpers }
+}
+
+// Widens `window` to take in `start`, if that's `allowed`.
+fn stretched(window: Window, start: Minutes?, allowed: Window) -> Window {
+  if start is some(it) and allowed.has(it) {
+    Window { earliest: min(window.earliest, it), latest: max(window.latest, it) }
+  } else {
+    window
+  }
 }
 
 // Whether each gap between two of these visits has a link that says the same.
@@ -424,6 +453,13 @@ fn Day.hints(self, state: State, input: PersonInput, stored: PersonDay) -> HomeH
   HomeHints {
     was,
     regulars: @numbers_of(state.helpers_between(input.id, day_after(@date), sunday)),
+    without_room: stored.visits.filter_map(visit => {
+      if visit.leaves_no_room {
+        input.needs.find_where(need => need.name == visit.name)
+      } else {
+        none
+      }
+    }),
   }
 }
 

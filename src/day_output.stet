@@ -10,7 +10,7 @@ import ./state { State }
 // this one, in order.
 pub fn store_visits(edit state: State, day: DayInput, home: Size) {
   id = day.people[home].id
-  state.put_day(id, day.date(), planned_day(day, home, state.day_of(id, day.date())))
+  state.put_day(id, day.date(), planned_day(state, day, home))
 }
 
 // Stores a booking that the rota doesn't have, and that may not fit it. Each of the person's visits
@@ -27,14 +27,25 @@ pub fn store_booking(edit state: State, day: DayInput, id: VisitId, booking: Boo
   })
 }
 
+// The same, for a booking that may leave tomorrow's visits no room. Once the day has been read
+// again and stored, the visit is marked only if that's so.
+pub fn store_without_room(edit state: State, day: DayInput, id: VisitId, booking: Booking) {
+  state.edit_visit(day.people[id.home].id, day.date(), day.need(id).name, visit => {
+    visit.cover = :booked(staffing(day, booking))
+    visit.leaves_no_room = true
+  })
+}
+
 fn staffing(day: DayInput, booking: Booking) -> Staffing {
   helpers = booking.team.members().map(helper => copy day.helper_ids[helper])
   Staffing { start: booking.start, helpers: helpers.sorted() }
 }
 
 // Returns all of one person's visits, whether they're under way, booked or uncovered.
-fn planned_day(day: DayInput, home: Size, stored: PersonDay) -> PersonDay {
-  person = day.people[home]
+fn planned_day(state: State, day: DayInput, home: Size) -> PersonDay {
+  (person, marked) = (day.people[home], day.hints.homes[home].without_room)
+  stored = state.day_of(person.id, day.date())
+  rooms = if marked.is_empty() { [] } else { day.starts_with_room(state, home) }
   var visits = copy person.under_way
   for visit, need in person.needs {
     id = VisitId { home, visit }
@@ -55,6 +66,7 @@ fn planned_day(day: DayInput, home: Size, stored: PersonDay) -> PersonDay {
       travel_minutes: day.rota.homes[home].travel,
       pinned_start,
       extra_start: stored.visit(need.name)?.extra_start,
+      leaves_no_room: marked.has(visit) and cover is :booked(it) and not rooms[visit].has(it.start),
       cover,
     })
   }

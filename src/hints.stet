@@ -6,8 +6,8 @@ import ./rota { Rota, VisitId }
 import ./spacing { Window }
 
 // `was` has each visit's last booking, and `regulars` are the helpers who are booked for this
-// person later in the week.
-pub data HomeHints { was: List<Booking?>, regulars: List<Size> = [] }
+// person later in the week. `without_room` are the visits whose bookings left tomorrow's no room.
+pub data HomeHints { was: List<Booking?>, regulars: List<Size> = [], without_room: List<Size> = [] }
 
 pub data Hints { homes: List<HomeHints> }
 

@@ -662,6 +662,19 @@ test "bedtime is missed for a breakfast that's booked, and goes ahead once it is
   })
 }
 
+test "bedtime can be moved to a start that leaves no room only if it had none" {
+  (until, status) = each(("19:45", 200), ("22:00", 409))
+  with_server(() => {
+    admin = log_in("admin")
+    ann = add_helper(admin, "Ann", "19:00", until)
+    edith = add_person(admin, "Edith", bed_and_breakfast, [ann], 3)
+    _ = book_days(admin, [0])
+    reply = move(admin, edith, "bed", "19:05", next_week(0))
+    expect reply.status() == status
+    expect is_refused(reply, "no_time_between_visits") or booked(reply) == "bed 19:05 Ann"
+  })
+}
+
 fn account_of(client: TestClient) -> Text { client.get("/me").text_at("id") }
 
 test "a relative sees who is coming to their own person, for as long as they're linked" {

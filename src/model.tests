@@ -303,9 +303,12 @@ fn Model.check_visit(self, person: Str, date: Date, need: Need) {
     expect @fits(slot, need) and slot.start == (slot.visit.pinned_start else slot.start)
   }
 
-  // A visit that moved under rule 8 may have left the next day less room.
+  // A visit that moved under rule 8, or went ahead under rule 13, may have left the next day less
+  // room.
   starts = @starts_before_tomorrow(wanted, need)
-  if booked is some(slot) and slot.visit.extra_start is none { expect starts.has(slot.start) }
+  if booked is some(slot) and slot.visit.extra_start is none {
+    expect starts.has(slot.start) != slot.visit.leaves_no_room
+  }
 
   // Rule 3.
   for start in starts_of(need, date) {
@@ -439,7 +442,7 @@ fn Model.costs_no_cover(self, slots: [Slot]) -> Bool {
       day => for edit visit in day.visits {
         if visit.name != slot.visit.name { continue }
         visit.cover = :booked(Staffing { start: slot.start, helpers: slot.helpers })
-        if not has_room { visit.extra_start = slot.start }
+        visit.leaves_no_room = not has_room
       },
     )
   }

@@ -63,6 +63,11 @@ pub fn move_visit(
     fail error.conflict("the visit can't be covered then", code: "{reason}")
   }
 
+  // Room is given up to save a visit from being missed, and this one wasn't going to be.
+  if moved.leaves_no_room and visit.cover is :booked(_) and not visit.leaves_no_room {
+    fail error.conflict("the visit can't be covered then", code: "no_time_between_visits")
+  }
+
   if changes.any(change => change.was_covered and change.visit.staffing() is none) {
     fail error.conflict("another visit would lose its helpers", code: "would_uncover_another")
   }

@@ -1,10 +1,12 @@
 // Covers a visit by moving the one at the other end of its overnight gap, such as last night's
-// bedtime. This is the only step of a repair that goes back a day.
+// bedtime, or else by having it go ahead without room for the next day. This is the only step of a
+// repair that goes back a day.
 import time { Date }
 import ./calendar { Calendar, day_before }
 import ./care { Person }
 import ./day_input { DayInput, read_day }
 import ./day_output { store_booking }
+import ./going_ahead { go_ahead }
 import ./home { Booking, Team }
 import ./knock_on { Setback, try_change }
 import ./openings { Wish, best_opening_within, first_start, teams_within }
@@ -15,12 +17,13 @@ import ./state { State }
 
 // How much of `try_every_move` one repair may do, counting each start that it lists and each move
 // that it tries. Without a limit, a large agency's hopeless nights could hold it up for hours.
+// The search for a way to go ahead has as many again.
 const max_extra_tries = 5_000
 
 // Call this once the days are planned. Returns the first day that it changed.
-pub fn cover_mornings(edit state: State, calendar: Calendar) -> Date? {
+pub fn mend_nights(edit state: State, calendar: Calendar) -> Date? {
   dates = state.booked_days.all().from(calendar.today).keys()
-  if not dates.any(date => has_missed_morning(state, date)) { return none }
+  if not dates.any(date => has_night_to_mend(state, date)) { return none }
 
   var days = dates.map(date => {
     var day = read_day(state, calendar, date)
@@ -29,7 +32,7 @@ pub fn cover_mornings(edit state: State, calendar: Calendar) -> Date? {
   })
 
   // One move can make room for another. That ends, since each covers a visit and uncovers none.
-  var changed = List<Date>(), tries_left = max_extra_tries
+  var changed = List<Date>(), tries_left = max_extra_tries, tries_ahead = max_extra_tries
   loop {
     changes_before = changed.size
     for at in 1..days.size {
@@ -39,16 +42,20 @@ pub fn cover_mornings(edit state: State, calendar: Calendar) -> Date? {
       }
     }
 
+    // Room is given up only once nothing more can be covered with it.
+    if changed.size > changes_before { continue }
+    for at, date in dates {
+      if go_ahead(edit state, edit days[at..], edit tries_ahead) { changed.push(date) }
+    }
+
     if changed.size == changes_before { return changed.min() }
   }
 }
 
-fn has_missed_morning(state: State, date: Date) -> Bool {
+fn has_night_to_mend(state: State, date: Date) -> Bool {
   for row in state.people.all() {
-    mornings = row.value().gaps.filter(gap => gap.overnight).map(gap => copy gap.to)
-    if mornings.is_empty() { continue }
-    visits = state.day_of(row.key(), date).visits
-    if visits.any(it => it.cover is :uncovered(_) and mornings.has(it.name)) { return true }
+    if not row.value().gaps.any(gap => gap.overnight) { continue }
+    if state.day_of(row.key(), date).visits.any(it => it.cover is :uncovered(_)) { return true }
   }
 
   false

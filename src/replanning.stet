@@ -4,7 +4,8 @@ import time { Date }
 import ./calendar { Calendar }
 import ./day_input { read_day }
 import ./day_output { store_visits }
-import ./nights { cover_mornings }
+import ./going_ahead { end_lapsed_bookings }
+import ./nights { mend_nights }
 import ./planner { confirm, is_settled, plan }
 import ./rota { VisitId }
 import ./schedule { DayVisit }
@@ -14,17 +15,18 @@ import ./state { State }
 pub data Change { person_id: Text, date: Date, visit: DayVisit, was_covered: Bool }
 
 // Plans each booked day from `first` on. A visit of an earlier day may move too, to cover one that
-// follows it overnight. Days that are over stay as they were.
+// follows it overnight, or be covered, if no booked visit needs room after it. Days that are over
+// stay as they were.
 pub fn replan(edit state: State, calendar: Calendar, first: Date) -> List<Change> {
   claim plan_days(first: first, pass: :plan) called
-  claim after cover_mornings(_, _) returned some(changed) { plan_days(first: changed) called }
+  claim after mend_nights(_, _) returned some(changed) { plan_days(first: changed) called }
 
   before = copy state
   plan_days(edit state, calendar, first, :plan)
 
   // That step looks only at the visits near each move. This makes sure that the planner's proofs
   // cover the days as they're saved, and brings every uncovered visit's reason up to date.
-  if cover_mornings(edit state, calendar) is some(changed) {
+  if mend_nights(edit state, calendar) is some(changed) {
     plan_days(edit state, calendar, changed, :confirm)
   }
 
@@ -44,6 +46,7 @@ pub fn plan_days(edit state: State, calendar: Calendar, first: Date, pass: Pass)
 
   for date in state.booked_days.all().from(max(first, calendar.today)).keys() {
     var day = read_day(state, calendar, date)
+    if end_lapsed_bookings(edit state, day) { day = read_day(state, calendar, date) }
     match pass {
       :plan => plan(edit day.rota, day.hints)
       :confirm => confirm(edit day.rota, day.hints)

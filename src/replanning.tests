@@ -589,3 +589,65 @@ test "a stranger gives back two visits, even if giving back just one would go ov
   state.book(on(1, "00:00"))
   expect state.edith_on(1) == "07:00 ann, 19:00 ann"
 }
+
+// "pm" leaves room for the next "am" only from 19:30 on.
+const shorter_night = `"gaps":[{"from":"pm","to":"am","overnight":true,"max_minutes":660}]`
+const at_seven = `{"from":"19:00","until":"19:30"}`
+
+test "an evening goes ahead without room with a familiar helper, though a stranger could come later" {
+  var state = State {}
+  state.hire("ann", `{"from":"19:15","until":"19:45"}`)
+  state.hire("bo", at_seven)
+  state.enter_edith(`"max_helpers":2,"familiar":["bo"],` + shorter_night)
+  state.book(on(1, "00:00"), [1])
+  expect state.edith_on(1) == "no_helper_free, 19:00 bo"
+}
+
+test "an evening doesn't go ahead with a stand-in who would take the place of one who's needed later" {
+  (limit, monday) = each((1, "no_helper_free, no_helper_free"), (2, "no_helper_free, 19:00 bo"))
+  var state = State {}
+  state.hire("ann", at_seven)
+  state.hire("bo", at_seven.replace("}", `,"days":["mon"]}`))
+  state.enter_edith("\"max_helpers\":{limit},\"familiar\":[\"ann\"],{shorter_night}")
+  state.book(on(1, "00:00"), [1, 2])
+  state.absences.put("flu", Absence {
+    helper: "ann",
+    from: on(1, "00:00").now,
+    until: on(2, "00:00").now,
+  })
+
+  state.book(on(1, "00:00"))
+  expect state.edith_on(1) == monday and state.edith_on(2).ends_with("19:00 ann")
+}
+
+test "an evening goes ahead with the one stand-in who can also take over from the helper they displace" {
+  var state = State {}
+  state.hire("ann", `{"days":["wed"],"from":"19:00","until":"22:00"}`)
+  state.enter_edith(`"max_helpers":1,` + shorter_night)
+  state.book(on(1, "00:00"), [1, 3])
+  state.hire("bo", at_seven.replace("}", `,"days":["mon"]}`))
+  state.hire(
+    "cy",
+    at_seven.replace("}", `,"days":["mon"]},{"days":["wed"],"from":"20:00","until":"22:00"}`),
+  )
+  state.book(on(1, "00:00"))
+  expect [1, 3].map(day => state.edith_on(day))
+    == ["no_helper_free, 19:00 cy", "no_helper_free, 20:00 cy"]
+}
+
+test "an evening that once went ahead doesn't go back there at the cost of a booked morning" {
+  var state = State {}
+  state.hire("ann", at_seven)
+  state.hire("bo", `{"days":["tue"],"from":"07:00","until":"12:00"}`)
+  state.enter_edith(`"max_helpers":2,` + shorter_night)
+  for day in [1, 2] { state.book(on(1, "00:00"), [day]) }
+  expect state.edith_on(2) == "no_time_between_visits, 19:00 ann"
+
+  state.hire("ann", `{"from":"19:00","until":"22:00"}`)
+  state.book(on(1, "00:00"))
+  expect state.edith_on(1).ends_with("19:30 ann") and state.edith_on(2).starts_with("07:00 bo")
+
+  state.hire("ann", at_seven)
+  state.book(on(1, "00:00"))
+  expect state.edith_on(1).ends_with("no_helper_free") and state.edith_on(2).starts_with("07:00 bo")
+}

@@ -21,6 +21,9 @@ pub data DayVisit {
   // A start that it was given or left at so as to cover a visit overnight, and may keep, though it
   // doesn't leave room for a whole timetable on the next day.
   extra_start: Minutes? = none,
+  // Whether it's booked at a start that leaves tomorrow's visits no room, so that it, or another of
+  // the day's visits, isn't missed.
+  leaves_no_room: Bool = false,
   cover: Cover,
 }
   where cover is not :booked(it)

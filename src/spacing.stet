@@ -13,6 +13,10 @@ pub fn Window.has(self, start: Minutes) -> Bool { @earliest <= start <= @latest 
 
 pub fn Window.is_empty(self) -> Bool { @latest < @earliest }
 
+pub fn Window.contains(self, other: Window) -> Bool {
+  other.is_empty() or (@earliest <= other.earliest and other.latest <= @latest)
+}
+
 pub fn Window.overlap(self, other: Window) -> Window {
   Window { earliest: max(@earliest, other.earliest), latest: min(@latest, other.latest) }
 }

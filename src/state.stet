@@ -6,7 +6,7 @@ import server/store
 import ./audit
 import ./calendar { Calendar, agency_calendar, day_after, day_before }
 import ./care { Helper, Person }
-import ./schedule { Absence, PersonDay }
+import ./schedule { Absence, DayVisit, PersonDay }
 import ./spacing { Minutes }
 
 // An account with a lower role sees only what a coordinator has linked it to.
@@ -104,6 +104,21 @@ pub fn State.put_day(edit self, person_id: Str, date: Date, day: PersonDay) {
     if @first_visits.get((person_id, helper)) is some(first) and first <= date { continue }
     @first_visits.put((person_id, helper), date)
   }
+}
+
+pub fn State.edit_visit(
+  edit self,
+  person_id: Str,
+  date: Date,
+  name: Str,
+  change: fn(edit DayVisit),
+) {
+  _ = @visits.update(
+    (person_id, date),
+    day => for edit visit in day.visits {
+      if visit.name == name { change(edit visit) }
+    },
+  )
 }
 
 pub fn State.remove_person(edit self, id: Str) {

@@ -1,0 +1,147 @@
+// Books a visit at a start that leaves no room for tomorrow's, if it would otherwise be missed. The
+// planner is never offered such starts, since it can't see what they would cost on later days.
+import ./calendar { day_after }
+import ./day_input { DayInput }
+import ./day_output { store_without_room }
+import ./home { Booking }
+import ./knock_on { try_change }
+import ./openings { best_opening_within, teams_within }
+import ./planner { keep_bookings }
+import ./rota { VisitId }
+import ./spacing { Window }
+import ./state { State }
+
+// Works on the first of `days`. Returns whether anything changed.
+pub fn go_ahead(edit state: State, edit days: [DayInput], edit tries_left: Int) -> Bool {
+  var has_changed = false
+  for home in 0..days[0].people.size {
+    if days[0].rota.homes[home].bookings.all(booking => booking is not none) { continue }
+    for visit, leeway in leeways(state, days[0], home) {
+      id = VisitId { home, visit }
+      if days[0].rota.booking(id) is none
+          and not days[0].rota.visit(id).window.contains(leeway.widest)
+          and rebook(edit state, edit days, id, leeway, edit tries_left) {
+        has_changed = true
+      }
+    }
+  }
+
+  has_changed
+}
+
+// The starts that a visit could have if tomorrow's visits needed no room. Those that are booked
+// could stay as they are after a start in `steady`, and at least in their windows after one in
+// `widest`.
+data Leeway { steady: Window, widest: Window }
+
+// Returns one for each of the home's visits.
+fn leeways(state: State, day: DayInput, home: Size) -> List<Leeway> {
+  input = day.people[home]
+  next_day = state.day_of(input.id, day_after(day.date()))
+  var found = day.allowed_starts(state, home).map(it => Leeway { steady: it, widest: it })
+  for gap in state.person(input.id).gaps {
+    if not gap.overnight { continue }
+    visit = input.needs.find_where(need => need.name == gap.from) else continue
+    next = next_day.visit(gap.to) else continue
+    start = next.staffing()?.start else continue
+    starts = if next.pinned_start is none { next.window } else { Window.at(start) }
+    length = input.needs[visit].minutes
+    found[visit] = Leeway {
+      steady: found[visit].steady.preceding(Window.at(start), length, gap.pause()),
+      widest: found[visit].widest.preceding(starts, length, gap.pause()),
+    }
+  }
+
+  found
+}
+
+// Gives the visit the opening with the fewest strangers, of those that cost no visit its cover.
+fn rebook(
+  edit state: State,
+  edit days: [DayInput],
+  id: VisitId,
+  leeway: Leeway,
+  edit tries_left: Int,
+) -> Bool {
+  likely = likely_openings(days[0], id, leeway)
+  if likely.is_empty() { return false }
+  for booking in likely {
+    if try_booking(edit state, edit days, id, booking) { return true }
+  }
+
+  for booking in every_opening(days[0], id, leeway.widest, edit tries_left) {
+    if try_booking(edit state, edit days, id, booking) { return true }
+  }
+
+  false
+}
+
+// Returns the best opening, and the best of those that ask less of later days: that let tomorrow's
+// visits stay, or that take no place in the person's limit which those days need.
+fn likely_openings(day: DayInput, id: VisitId, leeway: Leeway) -> List<Booking> {
+  (home, wish) = (day.rota.homes[id.home], day.hints.wish(day.rota, id))
+  var found = List<Booking>()
+  for window in [leeway.steady, leeway.widest] {
+    for reserved in [wish.regulars[..0], wish.regulars[..]] {
+      starts = home.within_gaps(id.visit, window)
+      found.push_unique(best_opening_within(day.rota, id, starts, reserved, wish) else break)
+    }
+  }
+
+  found.sorted_by(booking => home.strangers_in(booking.team))
+}
+
+// Returns each start with each team that has the fewest strangers then. Every start and every
+// opening uses up a try.
+fn every_opening(
+  day: DayInput,
+  id: VisitId,
+  window: Window,
+  edit tries_left: Int,
+) -> List<Booking> {
+  home = day.rota.homes[id.home]
+  starts = home.within_gaps(id.visit, window)
+  var found = List<Booking>()
+  for start in starts.earliest..=starts.latest {
+    if tries_left <= 0 { break }
+    teams = teams_within(day.rota, id, Window.at(start), limit: tries_left)
+    tries_left -= 1 + teams.size
+    found.append(teams)
+  }
+
+  found.sorted_by(booking => home.strangers_in(booking.team))
+}
+
+// Returns false, with nothing changed, if it would cost a visit its cover.
+fn try_booking(edit state: State, edit days: [DayInput], id: VisitId, booking: Booking) -> Bool {
+  setback = try_change(edit state, edit days, id.home, (draft, planned) => {
+    store_without_room(edit draft, planned[0], id, booking)
+  })
+
+  setback is none
+}
+
+// A visit keeps a start that leaves no room only while its booking fits, since a stand-in might
+// cost a later visit its cover. Returns whether any lost such a start, and then the day has to be
+// read again.
+pub fn end_lapsed_bookings(edit state: State, day: DayInput) -> Bool {
+  if day.hints.homes.all(hints => hints.without_room.is_empty()) { return false }
+
+  var kept = copy day.rota, has_lapsed = false
+  keep_bookings(edit kept, day.hints, day.hints.in_order(kept))
+  for home, hints in day.hints.homes {
+    for visit in hints.without_room {
+      id = VisitId { home, visit }
+      if kept.booking(id) is not none { continue }
+      state.edit_visit(
+        day.people[home].id,
+        day.date(),
+        day.need(id).name,
+        it => it.leaves_no_room = false,
+      )
+      has_lapsed = true
+    }
+  }
+
+  has_lapsed
+}

@@ -15,12 +15,23 @@ import ./state { State }
 pub fn go_ahead(edit state: State, edit days: [DayInput], edit tries_left: Int) -> Bool {
   var has_changed = false
   for home in 0..days[0].people.size {
-    if days[0].rota.homes[home].bookings.all(booking => booking is not none) { continue }
+    has_gone_ahead = not days[0].hints.homes[home].without_room.is_empty()
+    if not has_gone_ahead and not days[0].rota.homes[home].bookings.has(none) { continue }
+    rooms = if has_gone_ahead {
+      days[0].starts_with_room(state, home)
+    } else {
+      days[0].rota.homes[home].visits.map(visit => visit.window)
+    }
+
     for visit, leeway in leeways(state, days[0], home) {
-      id = VisitId { home, visit }
-      if days[0].rota.booking(id) is none
-          and not days[0].rota.visit(id).window.contains(leeway.widest)
-          and rebook(edit state, edit days, id, leeway, edit tries_left) {
+      if improve(
+        edit state,
+        edit days,
+        VisitId { home, visit },
+        leeway,
+        rooms[visit],
+        edit tries_left,
+      ) {
         has_changed = true
       }
     }
@@ -29,10 +40,43 @@ pub fn go_ahead(edit state: State, edit days: [DayInput], edit tries_left: Int) 
   has_changed
 }
 
+// Covers the visit if it's uncovered. If it has gone ahead already, this finds it a start in `room`
+// that takes no more strangers, or else any start that takes fewer.
+fn improve(
+  edit state: State,
+  edit days: [DayInput],
+  id: VisitId,
+  leeway: Leeway,
+  room: Window,
+  edit tries_left: Int,
+) -> Bool {
+  booking = days[0].rota.booking(id) else return not room.contains(leeway.widest)
+    and rebook(edit state, edit days, id, leeway, edit tries_left)
+
+  if room.has(booking.start) { return false }
+
+  strangers = days[0].rota.homes[id.home].strangers_in(booking.team)
+  in_room = Leeway {
+    steady: leeway.steady.overlap(room),
+    widest: leeway.widest.overlap(room),
+    max_strangers: strangers,
+  }
+
+  rebook(edit state, edit days, id, in_room, edit tries_left)
+    or (strangers > 0
+      and rebook(
+        edit state,
+        edit days,
+        id,
+        Leeway { ..leeway, max_strangers: strangers - 1 },
+        edit tries_left,
+      ))
+}
+
 // The starts that a visit could have if tomorrow's visits needed no room. Those that are booked
 // could stay as they are after a start in `steady`, and at least in their windows after one in
 // `widest`.
-data Leeway { steady: Window, widest: Window }
+data Leeway { steady: Window, widest: Window, max_strangers: Int = 2 }
 
 // Returns one for each of the home's visits.
 fn leeways(state: State, day: DayInput, home: Size) -> List<Leeway> {
@@ -69,7 +113,7 @@ fn rebook(
     if try_booking(edit state, edit days, id, booking) { return true }
   }
 
-  for booking in every_opening(days[0], id, leeway.widest, edit tries_left) {
+  for booking in every_opening(days[0], id, leeway, edit tries_left) {
     if try_booking(edit state, edit days, id, booking) { return true }
   }
 
@@ -84,7 +128,9 @@ fn likely_openings(day: DayInput, id: VisitId, leeway: Leeway) -> List<Booking> 
   for window in [leeway.steady, leeway.widest] {
     for reserved in [wish.regulars[..0], wish.regulars[..]] {
       starts = home.within_gaps(id.visit, window)
-      found.push_unique(best_opening_within(day.rota, id, starts, reserved, wish) else break)
+      found.push_unique(
+        best_opening_within(day.rota, id, starts, reserved, wish, leeway.max_strangers) else break
+      )
     }
   }
 
@@ -96,17 +142,17 @@ fn likely_openings(day: DayInput, id: VisitId, leeway: Leeway) -> List<Booking> 
 fn every_opening(
   day: DayInput,
   id: VisitId,
-  window: Window,
+  leeway: Leeway,
   edit tries_left: Int,
 ) -> List<Booking> {
   home = day.rota.homes[id.home]
-  starts = home.within_gaps(id.visit, window)
+  starts = home.within_gaps(id.visit, leeway.widest)
   var found = List<Booking>()
   for start in starts.earliest..=starts.latest {
     if tries_left <= 0 { break }
     teams = teams_within(day.rota, id, Window.at(start), limit: tries_left)
     tries_left -= 1 + teams.size
-    found.append(teams)
+    found.append(teams.filter(it => home.strangers_in(it.team) <= leeway.max_strangers))
   }
 
   found.sorted_by(booking => home.strangers_in(booking.team))

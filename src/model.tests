@@ -452,10 +452,15 @@ fn Model.costs_no_cover(self, slots: [Slot]) -> Bool {
   covered_visits(state).has_all(wanted)
 }
 
-// Rule 13: whatever room it leaves, an opening is passed over only for a booked visit's sake.
-fn Model.check_missed(self, missed: Slot) {
-  for opening in choices(missed) {
-    if not @is_opening(opening) { continue }
+// Rule 13: whatever room it leaves, an opening is passed over only for a booked visit's sake. So is
+// one with fewer strangers for a visit that has gone ahead, or one with as many that leaves room.
+fn Model.check_going_ahead(self, slot: Slot) {
+  with_room = @starts_before_tomorrow(slot, @need(slot.person, slot.visit.name))
+  for opening in choices(slot) {
+    is_better = slot.helpers.is_empty()
+      or @strangers(opening) < @strangers(slot)
+      or (@strangers(opening) == @strangers(slot) and with_room.has(opening.start))
+    if not is_better or not @is_opening(opening) { continue }
     expect not @with_slot(opening).disturbs_nothing(self) and not @costs_no_cover([opening])
   }
 }
@@ -512,11 +517,8 @@ fn Model.check(self, before: Model) {
   }
 
   for slot in @visits() {
-    if slot.helpers.is_empty() {
-      @check_missed(slot)
-      @check_night(slot)
-    }
-
+    if slot.helpers.is_empty() { @check_night(slot) }
+    if slot.helpers.is_empty() or slot.visit.leaves_no_room { @check_going_ahead(slot) }
     expect not @has_needless_stand_in(slot)  // rule 12
   }
 }
@@ -553,7 +555,10 @@ fn repair(edit state: State, calendar: Calendar, first: Date) {
 
   (had, has) = (covered_visits(forward_only), covered_visits(state))
   expect has.has_all(had)
-  expect has.size > had.size or Model(state, 0).slots == Model(forward_only, 0).slots
+  has_gone_ahead = Model(forward_only, 0).slots.any(it => it.visit.leaves_no_room)
+  expect has.size > had.size
+    or has_gone_ahead
+    or Model(state, 0).slots == Model(forward_only, 0).slots
 
   // No visit has moved that could as well have stayed.
   var repaired = Model(state, calendar.now)
@@ -562,6 +567,7 @@ fn repair(edit state: State, calendar: Calendar, first: Date) {
     has_moved = repaired.slots.any(
       it => it.is_same_visit(was) and it.helpers == was.helpers and it.start != was.start
     )
+    if was.visit.leaves_no_room { continue }  // It may have moved to leave room again.
     expect not has_moved or not repaired.with_slot(was).disturbs_nothing(repaired)
   }
 

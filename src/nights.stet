@@ -55,7 +55,8 @@ pub fn mend_nights(edit state: State, calendar: Calendar) -> Date? {
 fn has_night_to_mend(state: State, date: Date) -> Bool {
   for row in state.people.all() {
     if not row.value().gaps.any(gap => gap.overnight) { continue }
-    if state.day_of(row.key(), date).visits.any(it => it.cover is :uncovered(_)) { return true }
+    visits = state.day_of(row.key(), date).visits
+    if visits.any(it => it.cover is :uncovered(_) or it.leaves_no_room) { return true }
   }
 
   false

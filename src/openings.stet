@@ -57,10 +57,11 @@ pub fn best_opening_within(
   window: Window,
   reserved: [Size],
   wish: Wish,
+  max_strangers: Int = 2,
 ) -> Booking? {
-  require rota.has(id)
+  require rota.has(id), max_strangers >= 0
 
-  fewest_strangers(rota, scope_within(rota, id, window, reserved), wish, 2)
+  fewest_strangers(rota, scope_within(rota, id, window, reserved), wish, max_strangers)
 }
 
 // Returns the first opening in `window` of each team that has the fewest strangers, or of the first

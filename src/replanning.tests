@@ -651,3 +651,22 @@ test "an evening that once went ahead doesn't go back there at the cost of a boo
   state.book(on(1, "00:00"))
   expect state.edith_on(1).ends_with("no_helper_free") and state.edith_on(2).starts_with("07:00 bo")
 }
+
+test "an evening that went ahead gets a familiar helper, or room again, but never a stranger for that" {
+  (first, hired, from, until, expected) = each(
+    ("bo", "ann", "19:00", "19:30", "19:00 ann"),
+    ("bo", "cy", "20:00", "22:00", "20:00 cy"),
+    ("ann", "ann", "19:00", "22:00", "19:30 ann"),
+    ("ann", "cy", "20:00", "22:00", "19:15 ann"),
+  )
+  var state = State {}
+  state.hire("ann", "")
+  state.hire(first, `{"from":"19:15","until":"19:45"}`)
+  state.enter_edith(`"max_helpers":1,"familiar":["ann"],` + shorter_night)
+  state.book(on(1, "00:00"), [1])
+  state.hire(hired, json.object().put("from", from).put("until", until).finish())
+  for _ in 0..2 {
+    state.book(on(1, "00:00"))
+    expect state.edith_on(1) == "no_helper_free, {expected}"
+  }
+}

@@ -44,6 +44,10 @@
 - Under rule 13, a visit that has no other opening goes ahead at a start that leaves no such room, as
   near as it can be to those that do, unless a booked visit on any day would lose its cover. It then
   counts as booked itself, so a breakfast that it leaves no time for is `no_time_between_visits`.
+- A visit that went ahead moves to a start with room, or to fewer strangers, once that costs no visit
+  its cover. It never takes more strangers for the sake of room.
+- Tomorrow's visit isn't booked, under rule 13, if it would be only by the same repair. So a new
+  person gets the same evenings as if their days had been booked in order.
 - A move to such a start is refused, if the visit is booked at one that leaves room.
 - Under rule 12, the visits keep any second helper, and the day's other visits and the earlier days
   stay as they are. Each start changes as little as it can, the earliest visit's first. A stand-in

@@ -82,6 +82,8 @@ pub fn DayInput.read_home(self, state: State, home: Size) -> Home {
 
 pub fn DayInput.need(self, id: VisitId) -> read Need { @people[id.home].needs[id.visit] }
 
+pub fn DayInput.booking(self, staffing: Staffing) -> Booking { @day.booking(staffing) }
+
 // The starts that each of the home's visits could have, if tomorrow's needed no room.
 pub fn DayInput.allowed_starts(self, state: State, home: Size) -> List<Window> {
   input = @people[home]

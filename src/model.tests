@@ -107,6 +107,8 @@ data Slot { person: Text, date: Date, visit: DayVisit, start: Int, helpers: List
 
 fn Slot.end(self) -> Int { @start + @visit.minutes }
 
+fn Slot.key(self) -> (Text, Date, Text) { (copy @person, @date, copy @visit.name) }
+
 fn Slot.is_same_visit(self, other: Slot) -> Bool {
   @person == other.person and @date == other.date and @visit.name == other.visit.name
 }
@@ -170,6 +172,14 @@ fn Model.may_follow(self, first: Slot, next: Slot) -> Bool {
       and time.days_between(first.date, next.date) == if gap.overnight { 1 } else { 0 }
     not applies or is_kept(gap, first.end(), next.start)
   })
+}
+
+// Whether there's an overnight gap between the two.
+fn Model.follows(self, morning: Slot, evening: Slot) -> Bool {
+  morning.person == evening.person
+    and morning.date == next_day(evening.date)
+    and @person(morning.person).gaps
+      .any(gap => gap.overnight and gap.from == evening.visit.name and gap.to == morning.visit.name)
 }
 
 // Whether the slot keeps rules 1, 2, 4 and 5, given the other visits up to the end of its day.
@@ -524,7 +534,7 @@ fn Model.check(self, before: Model) {
 }
 
 fn covered_visits(state: State) -> Set<(Text, Date, Text)> {
-  Set.of(Model(state, 0).slots.map(it => (copy it.person, it.date, copy it.visit.name)))
+  Set.of(Model(state, 0).slots.map(it => it.key()))
 }
 
 // What each visit's helpers and relatives have to be told.
@@ -547,22 +557,40 @@ fn notices(state: State) -> Map<(Text, Date, Text), Text> {
 fn repair(edit state: State, calendar: Calendar, first: Date) {
   var forward_only = copy state
   plan_days(edit forward_only, calendar, first, :plan)
-  told = notices(state)
+  (told, promised) = (notices(state), covered_visits(state))
   listed: List<(Text, Date, Text)> =
     replan(edit state, calendar, first).map(it => (copy it.person_id, it.date, copy it.visit.name))
   expect Set.of(listed)
     == Set.of(notices(state).filter((key, notice) => told.get(key) != notice).keys())
 
   (had, has) = (covered_visits(forward_only), covered_visits(state))
-  expect has.has_all(had)
+  var repaired = Model(state, calendar.now)
+  repaired.wait_until(calendar.now)
+
+  // A visit that this repair would have booked gives way to one that it follows overnight.
+  just_booked = Model(forward_only, 0).slots.filter(it => not promised.has(it.key()))
+  for lost in had.difference(has) {
+    expect just_booked.any(
+      morning => morning.key() == lost and repaired.slots.any(evening => {
+        not had.has(evening.key()) and repaired.follows(morning, evening)
+      })
+    )
+  }
+
+  for missed in repaired.visits().filter(it => it.helpers.is_empty()) {
+    var without = copy repaired
+    without.slots.retain(it => not (just_booked.has(it) and repaired.follows(it, missed)))
+    if without.slots.size == repaired.slots.size { continue }
+    expect not choices(missed)
+      .any(it => without.is_opening(it) and without.with_slot(it).disturbs_nothing(repaired))
+  }
+
   has_gone_ahead = Model(forward_only, 0).slots.any(it => it.visit.leaves_no_room)
-  expect has.size > had.size
+  expect not had.has_all(has)
     or has_gone_ahead
     or Model(state, 0).slots == Model(forward_only, 0).slots
 
   // No visit has moved that could as well have stayed.
-  var repaired = Model(state, calendar.now)
-  repaired.wait_until(calendar.now)
   for was in Model(forward_only, 0).slots {
     has_moved = repaired.slots.any(
       it => it.is_same_visit(was) and it.helpers == was.helpers and it.start != was.start

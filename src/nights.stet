@@ -6,7 +6,7 @@ import ./calendar { Calendar, day_before }
 import ./care { Person }
 import ./day_input { DayInput, read_day }
 import ./day_output { store_booking }
-import ./going_ahead { go_ahead }
+import ./going_ahead { Repair, go_ahead }
 import ./home { Booking, Team }
 import ./knock_on { Setback, try_change }
 import ./openings { Wish, best_opening_within, first_start, teams_within }
@@ -20,8 +20,9 @@ import ./state { State }
 // The search for a way to go ahead has as many again.
 const max_extra_tries = 5_000
 
-// Call this once the days are planned. Returns the first day that it changed.
-pub fn mend_nights(edit state: State, calendar: Calendar) -> Date? {
+// Call this once the days are planned, with the state from before that. Returns the first day that
+// it changed.
+pub fn mend_nights(edit state: State, calendar: Calendar, before: State) -> Date? {
   dates = state.booked_days.all().from(calendar.today).keys()
   if not dates.any(date => has_night_to_mend(state, date)) { return none }
 
@@ -31,7 +32,10 @@ pub fn mend_nights(edit state: State, calendar: Calendar) -> Date? {
     day
   })
 
-  // One move can make room for another. That ends, since each covers a visit and uncovers none.
+  repair = Repair { before, planned: copy state }
+
+  // One change can make room for another. That ends, since each covers a visit and uncovers none
+  // but on a later day, or leaves a visit with fewer strangers or with room again.
   var changed = List<Date>(), tries_left = max_extra_tries, tries_ahead = max_extra_tries
   loop {
     changes_before = changed.size
@@ -45,7 +49,7 @@ pub fn mend_nights(edit state: State, calendar: Calendar) -> Date? {
     // Room is given up only once nothing more can be covered with it.
     if changed.size > changes_before { continue }
     for at, date in dates {
-      if go_ahead(edit state, edit days[at..], edit tries_ahead) { changed.push(date) }
+      if go_ahead(edit state, edit days[at..], repair, edit tries_ahead) { changed.push(date) }
     }
 
     if changed.size == changes_before { return changed.min() }

@@ -19,14 +19,14 @@ pub data Change { person_id: Text, date: Date, visit: DayVisit, was_covered: Boo
 // stay as they were.
 pub fn replan(edit state: State, calendar: Calendar, first: Date) -> List<Change> {
   claim plan_days(first: first, pass: :plan) called
-  claim after mend_nights(_, _) returned some(changed) { plan_days(first: changed) called }
+  claim after mend_nights(_, _, _) returned some(changed) { plan_days(first: changed) called }
 
   before = copy state
   plan_days(edit state, calendar, first, :plan)
 
   // That step looks only at the visits near each move. This makes sure that the planner's proofs
   // cover the days as they're saved, and brings every uncovered visit's reason up to date.
-  if mend_nights(edit state, calendar) is some(changed) {
+  if mend_nights(edit state, calendar, before) is some(changed) {
     plan_days(edit state, calendar, changed, :confirm)
   }
 

@@ -670,3 +670,20 @@ test "an evening that went ahead gets a familiar helper, or room again, but neve
     expect state.edith_on(1) == "no_helper_free, {expected}"
   }
 }
+
+test "a stand-in has the evening that went ahead, though the morning could be booked without it" {
+  var state = State {}
+  for id in ["ann", "cy", "di"] { state.hire(id, at_seven) }
+  state.hire("bo", `{"days":["tue"],"from":"07:00","until":"12:00"}`)
+  state.enter_edith(`"max_helpers":4,"familiar":["ann","bo","cy","di"],` + shorter_night)
+  _ = state.people.update("edith", it => it.visits[1].helpers = 2)
+  state.hire("ann", "")
+  for day in [1, 2] { state.book(on(1, "00:00"), [day]) }
+  expect state.edith_on(1) == "no_helper_free, 19:00 cy+di"
+
+  state.hire("ann", at_seven)
+  state.hire("cy", "")
+  state.book(on(1, "00:00"))
+  expect state.edith_on(1) == "no_helper_free, 19:00 ann+di"
+  expect state.edith_on(2).starts_with("no_time_between_visits")
+}

@@ -105,11 +105,12 @@ pub fn DayInput.starts_with_room(self, state: State, home: Size) -> List<Window>
 
 // Returns the starts that the visit could have with the person's other bookings as they are, on
 // this day and those on either side. It leaves out the gaps from yesterday's visit `after`, and to
-// tomorrow's visit `before`.
+// tomorrow's visit `before`. Those of tomorrow's that aren't booked count only if `leaves_room`.
 pub fn DayInput.free_window(
   self,
   state: State,
   id: VisitId,
+  leaves_room: Bool,
   after: Str? = none,
   before: Str? = none,
 ) -> Window {
@@ -125,7 +126,7 @@ pub fn DayInput.free_window(
     leads_on = gap.overnight and gap.from == need.name
     if leads_on and next_day.visit(gap.to)?.staffing() is some(it) {
       window = window.preceding(Window.at(it.start), need.minutes, gap.pause())
-    } else if not leads_on or gap.to != before {
+    } else if leaves_room and (not leads_on or gap.to != before) {
       open.push(gap)
     }
   }

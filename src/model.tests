@@ -411,20 +411,6 @@ fn Model.would_improve(self, opening: Slot) -> Bool {
   (booked is not some(slot) or @strangers(opening) < @strangers(slot)) and @is_opening(opening)
 }
 
-// Whether every visit that has to follow this one overnight is booked, and so is known to have
-// time.
-fn Model.has_morning_after(self, slot: Slot) -> Bool {
-  tomorrow = next_day(slot.date)
-  @person(slot.person).gaps.all(gap => {
-    not gap.overnight
-      or gap.from != slot.visit.name
-      or not is_due(@need(slot.person, gap.to), tomorrow)
-      or @slots.any(
-        it => it.person == slot.person and it.date == tomorrow and it.visit.name == gap.to
-      )
-  })
-}
-
 // Whether every booking of this model fits, and none would have to change because of how it
 // differs from `before`.
 fn Model.disturbs_nothing(self, before: Model) -> Bool {
@@ -493,9 +479,7 @@ fn Model.check_night(self, missed: Slot) {
       for morning in choices(missed) {
         if moved == evening or not after_move.is_opening(morning) { continue }
         covered = after_move.with_slot(morning)
-        is_needlessly_missed = covered.has_morning_after(moved)
-          and covered.has_morning_after(morning)
-          and covered.pushes_no_visit(moved)
+        is_needlessly_missed = covered.pushes_no_visit(moved)
           and covered.pushes_no_visit(morning)
           and (covered.disturbs_nothing(self) or @costs_no_cover([moved, morning]))
         expect not is_needlessly_missed

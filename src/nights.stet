@@ -5,7 +5,7 @@ import time { Date }
 import ./calendar { Calendar, day_before }
 import ./care { Person }
 import ./day_input { DayInput, read_day }
-import ./day_output { store_booking }
+import ./day_output { store_booking, store_without_room }
 import ./going_ahead { Repair, go_ahead }
 import ./home { Booking, Team }
 import ./knock_on { Setback, try_change }
@@ -39,12 +39,7 @@ pub fn mend_nights(edit state: State, calendar: Calendar, before: State) -> Date
   var changed = List<Date>(), tries_left = max_extra_tries, tries_ahead = max_extra_tries
   loop {
     changes_before = changed.size
-    for at in 1..days.size {
-      if dates[at - 1] == day_before(dates[at])
-          and cover_night(edit state, edit days[at - 1..], edit tries_left) {
-        changed.push(dates[at - 1])
-      }
-    }
+    changed.append(cover_mornings(edit state, edit days, edit tries_left, leaves_room: true))
 
     // Room is given up only once nothing more can be covered with it.
     if changed.size > changes_before { continue }
@@ -52,6 +47,7 @@ pub fn mend_nights(edit state: State, calendar: Calendar, before: State) -> Date
       if go_ahead(edit state, edit days[at..], repair, edit tries_ahead) { changed.push(date) }
     }
 
+    changed.append(cover_mornings(edit state, edit days, edit tries_left, leaves_room: false))
     if changed.size == changes_before { return changed.min() }
   }
 }
@@ -66,15 +62,46 @@ fn has_night_to_mend(state: State, date: Date) -> Bool {
   false
 }
 
-// Two of a person's visits, on one day and the next, and the gaps between them.
-data Night { evening: VisitId, morning: VisitId, length: Minutes, pauses: List<Pause> }
+// Two of a person's visits, on one day and the next, and the gaps between them. With
+// `leaves_room`, both have to leave room for any others that follow them overnight.
+data Night {
+  evening: VisitId,
+  morning: VisitId,
+  length: Minutes,
+  pauses: List<Pause>,
+  leaves_room: Bool,
+}
+
+// Returns the days on which an evening moved.
+fn cover_mornings(
+  edit state: State,
+  edit days: [DayInput],
+  edit tries_left: Int,
+  leaves_room: Bool,
+) -> List<Date> {
+  var changed = List<Date>()
+  for at in 1..days.size {
+    eve = days[at - 1].date()
+    if eve == day_before(days[at].date())
+        and cover_night(edit state, edit days[at - 1..], edit tries_left, leaves_room) {
+      changed.push(eve)
+    }
+  }
+
+  changed
+}
 
 // The night is that between the first two of `days`. Returns whether anything moved.
-fn cover_night(edit state: State, edit days: [DayInput], edit tries_left: Int) -> Bool {
+fn cover_night(
+  edit state: State,
+  edit days: [DayInput],
+  edit tries_left: Int,
+  leaves_room: Bool,
+) -> Bool {
   var has_moved = false
   for home in 0..days[0].people.size {
     if days[1].rota.homes[home].bookings.all(booking => booking is not none) { continue }
-    for night in nights_of(state.person(days[0].people[home].id), days, home) {
+    for night in nights_of(state.person(days[0].people[home].id), days, home, leaves_room) {
       if days[1].rota.booking(night.morning) is none
           and cover_morning(edit state, edit days, night, edit tries_left) {
         has_moved = true
@@ -86,7 +113,7 @@ fn cover_night(edit state: State, edit days: [DayInput], edit tries_left: Int) -
 }
 
 // A visit that's under way isn't among its day's needs, and so has no night here.
-fn nights_of(person: Person, days: [DayInput], home: Size) -> List<Night> {
+fn nights_of(person: Person, days: [DayInput], home: Size, leaves_room: Bool) -> List<Night> {
   overnight = person.gaps.filter(gap => gap.overnight)
   overnight.filter_map(gap => {
     from = try days[0].people[home].needs.find_where(need => need.name == gap.from)
@@ -96,6 +123,7 @@ fn nights_of(person: Person, days: [DayInput], home: Size) -> List<Night> {
       morning: VisitId { home, visit: to },
       length: days[0].people[home].needs[from].minutes,
       pauses: overnight.filter(it => it.from == gap.from and it.to == gap.to).map(it => it.pause()),
+      leaves_room,
     }
   })
 }
@@ -115,22 +143,30 @@ fn Night.evenings_before(self, mornings: Window, take evenings: Window) -> Windo
 data Leeway { was: Booking, stretches: List<Window>, mornings: Window }
 
 // The evening's visit keeps its helpers. If it's pinned, it has no other start.
+fn Night.leeway(self, state: State, days: [DayInput]) -> Leeway? {
+  was = try days[0].rota.booking(@evening)
+  evenings = days[0].free_window(state, @evening, @leaves_room, before: days[1].need(@morning).name)
+  stretches = free_stretches(days[0].rota, @evening, was.team, evenings)
+    .flat_map(stretch => stretch.without(Window.at(was.start)))
+  if stretches.is_empty() { return none }
+
+  mornings = days[1].free_window(state, @morning, @leaves_room, after: days[0].need(@evening).name)
+  Leeway { was, stretches, mornings }
+}
+
 fn cover_morning(
   edit state: State,
   edit days: [DayInput],
   night: Night,
   edit tries_left: Int,
 ) -> Bool {
-  was = days[0].rota.booking(night.evening) else return false
-  evenings = days[0].free_window(state, night.evening, before: days[1].need(night.morning).name)
-  stretches = free_stretches(days[0].rota, night.evening, was.team, evenings)
-    .flat_map(stretch => stretch.without(Window.at(was.start)))
-  if stretches.is_empty() { return false }
-
-  mornings = days[1].free_window(state, night.morning, after: days[0].need(night.evening).name)
-  leeway = Leeway { was, stretches, mornings }
+  leeway = night.leeway(state, days) else return false
   best = best_move(days[1], night, leeway, is_cautious: false) else return false
-  try_move(edit state, edit days, night, was, best) is none
+  has_been_tried =
+    not night.leaves_room and Night { ..night, leaves_room: true }.leeway(state, days) == leeway
+  if has_been_tried { return false }
+
+  try_move(edit state, edit days, night, leeway.was, best) is none
     or try_cautious_moves(edit state, edit days, night, leeway)
     or try_every_move(edit state, edit days, night, leeway, edit tries_left)
 }
@@ -145,6 +181,10 @@ fn try_move(
 ) -> Setback? {
   try_change(edit state, edit days, night.morning.home, (draft, planned) => {
     store_booking(edit draft, planned[0], night.evening, Booking { ..was, start: move.evening })
+    if not night.leaves_room {
+      store_without_room(edit draft, planned[1], night.morning, move.morning)
+    }
+
     store_booking(edit draft, planned[1], night.morning, move.morning)
   })
 }

@@ -687,3 +687,20 @@ test "a stand-in has the evening that went ahead, though the morning could be bo
   expect state.edith_on(1) == "no_helper_free, 19:00 ann+di"
   expect state.edith_on(2).starts_with("no_time_between_visits")
 }
+
+test "an evening moves for a morning, though one of them then leaves no room for what isn't booked" {
+  gap = each(
+    `{"from":"am","to":"tea","overnight":true,"min_minutes":1920}`,
+    `{"from":"pm","to":"tea","overnight":true,"min_minutes":1200}`,
+  )
+  var state = State {}
+  state.hire("ann", `{"days":["mon"],"from":"19:00","until":"22:00"}`)
+  state.hire("bo", `{"days":["tue"],"from":"08:30","until":"09:00"}`)
+  state.enter_edith(`"max_helpers":2,` + short_night.replace("]", ",{gap}]"))
+  tea = `{"name":"tea","care":"meal","minutes":30,"earliest":"16:00","latest":"16:00"}`
+  _ = state.people.update("edith", it => it.visits.push(json.decode<Need>(tea)))
+  for _ in 0..2 {
+    state.book(on(1, "00:00"), [1, 2])
+    expect state.edith_on(1).ends_with("20:00 ann") and state.edith_on(2).starts_with("08:30 bo")
+  }
+}

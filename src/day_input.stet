@@ -95,6 +95,10 @@ pub fn DayInput.allowed_starts(self, state: State, home: Size) -> List<Window> {
 // The starts that the planner would be offered for each of them, if none had gone ahead without
 // room.
 pub fn DayInput.starts_with_room(self, state: State, home: Size) -> List<Window> {
+  if @hints.homes[home].without_room.is_empty() {
+    return @rota.homes[home].visits.map(it => it.window)
+  }
+
   input = @people[home]
   var stored = state.day_of(input.id, @date())
   for edit visit in stored.visits { visit.leaves_no_room = false }

@@ -43,9 +43,8 @@ fn staffing(day: DayInput, booking: Booking) -> Staffing {
 
 // Returns all of one person's visits, whether they're under way, booked or uncovered.
 fn planned_day(state: State, day: DayInput, home: Size) -> PersonDay {
-  (person, marked) = (day.people[home], day.hints.homes[home].without_room)
-  stored = state.day_of(person.id, day.date())
-  rooms = if marked.is_empty() { [] } else { day.starts_with_room(state, home) }
+  person = day.people[home]
+  (stored, rooms) = (state.day_of(person.id, day.date()), day.starts_with_room(state, home))
   var visits = copy person.under_way
   for visit, need in person.needs {
     id = VisitId { home, visit }
@@ -66,7 +65,7 @@ fn planned_day(state: State, day: DayInput, home: Size) -> PersonDay {
       travel_minutes: day.rota.homes[home].travel,
       pinned_start,
       extra_start: stored.visit(need.name)?.extra_start,
-      leaves_no_room: marked.has(visit) and cover is :booked(it) and not rooms[visit].has(it.start),
+      leaves_no_room: cover is :booked(it) and not rooms[visit].has(it.start),
       cover,
     })
   }

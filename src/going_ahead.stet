@@ -8,6 +8,7 @@ import ./home { Booking }
 import ./knock_on { try_change }
 import ./openings { Wish, best_opening_within, teams_within }
 import ./planner { keep_bookings }
+import ./rearranging { rearrange }
 import ./rota { VisitId }
 import ./spacing { Window }
 import ./state { State }
@@ -21,90 +22,92 @@ fn Repair.has_just_booked(self, person_id: Str, date: Date, name: Str) -> Bool {
     and @planned.day_of(person_id, date).visit(name)?.staffing() is not none
 }
 
+// What's left for one repair, besides the likely tries that every visit gets: `openings` for single
+// visits, and `moves` of other visits. A large agency's hopeless visits could take hours otherwise.
+pub data Tries { openings: Int = 5_000, moves: Int = 3_000 }
+
 // Works on the first of `days`. Returns whether anything changed.
 pub fn go_ahead(
   edit state: State,
   edit days: [DayInput],
   repair: Repair,
-  edit tries_left: Int,
+  edit tries: Tries,
 ) -> Bool {
-  var has_changed = false
+  var has_changed = false, homes = List<(Size, List<Leeway>)>()
   for home in 0..days[0].people.size {
     has_gone_ahead = not days[0].hints.homes[home].without_room.is_empty()
     if not has_gone_ahead and not days[0].rota.homes[home].bookings.has(none) { continue }
-    rooms = if has_gone_ahead {
-      days[0].starts_with_room(state, home)
-    } else {
-      days[0].rota.homes[home].visits.map(visit => visit.window)
-    }
-
-    for visit, leeway in leeways(state, days[0], repair, home) {
-      if improve(
-        edit state,
-        edit days,
-        VisitId { home, visit },
-        leeway,
-        rooms[visit],
-        edit tries_left,
-      ) {
+    found = leeways(state, days[0], repair, home)
+    for visit, leeway in found {
+      if improve(edit state, edit days, VisitId { home, visit }, leeway, edit tries.openings) {
         has_changed = true
       }
     }
+
+    if found.any(it => it.is_held()) { homes.push((home, found)) }
   }
 
-  has_changed
+  has_changed or rearrange(edit state, edit days, homes, edit tries.moves)
 }
 
-// Covers the visit if it's uncovered. If it has gone ahead already, this finds it a start in `room`
+// Covers the visit if it's uncovered. If it has gone ahead already, this finds it a start with room
 // that takes no more strangers, or else any start that takes fewer.
 fn improve(
   edit state: State,
   edit days: [DayInput],
   id: VisitId,
   leeway: Leeway,
-  room: Window,
   edit tries_left: Int,
 ) -> Bool {
-  booking = days[0].rota.booking(id) else return not room.contains(leeway.widest)
-    and rebook(edit state, edit days, id, leeway, edit tries_left)
+  booking = days[0].rota.booking(id)
+    else return leeway.is_held() and rebook(edit state, edit days, id, leeway, edit tries_left)
 
-  if room.has(booking.start) { return false }
+  if leeway.room.has(booking.start) { return false }
 
   strangers = days[0].rota.homes[id.home].strangers_in(booking.team)
   in_room = Leeway {
     ..leeway,
-    steady: leeway.steady.overlap(room),
-    widest: leeway.widest.overlap(room),
+    steady: leeway.steady.overlap(leeway.room),
+    widest: leeway.widest.overlap(leeway.room),
     max_strangers: strangers,
   }
 
-  rebook(edit state, edit days, id, in_room, edit tries_left)
-    or (strangers > 0
-      and rebook(
-        edit state,
-        edit days,
-        id,
-        Leeway { ..leeway, max_strangers: strangers - 1 },
-        edit tries_left,
-      ))
+  if rebook(edit state, edit days, id, in_room, edit tries_left) { return true }
+  if strangers == 0 { return false }
+
+  fewer = Leeway { ..leeway, max_strangers: strangers - 1 }
+  rebook(edit state, edit days, id, fewer, edit tries_left)
 }
 
-// The starts that a visit could have if tomorrow's visits needed no room. Those that are booked
-// could stay as they are after a start in `steady`, and at least in their windows after one in
-// `widest`.
-data Leeway {
+// The starts that a visit could have. Those in `room` leave room for all of tomorrow's visits. The
+// ones that are booked could stay as they are after a start in `steady`, and at least in their
+// windows after one in `widest`.
+pub data Leeway {
+  room: Window,
   steady: Window,
   widest: Window,
   max_strangers: Int = 2,
   was: Booking? = none,  // what it had until this repair, if it's now uncovered
-  // Tomorrow's visits that may lose their cover to it, each with the starts that let it stay.
-  giving_way: List<(Text, Window)> = [],
+  giving_way: List<GivingWay> = [],
 }
+
+// Whether leaving room keeps the visit from any start.
+pub fn Leeway.is_held(self) -> Bool { not @room.contains(@widest) }
+
+// One of tomorrow's visits, which loses its cover `to` the visit before it `unless` that has one of
+// these starts.
+pub data GivingWay { name: Text, to: VisitId, unless: Window }
 
 // Returns one for each of the home's visits.
 fn leeways(state: State, day: DayInput, repair: Repair, home: Size) -> List<Leeway> {
   (input, bookings) = (day.people[home], day.rota.homes[home].bookings)
-  var found = day.allowed_starts(state, home).map(it => Leeway { steady: it, widest: it })
+  (rooms, allowed) = (day.starts_with_room(state, home), day.allowed_starts(state, home))
+  var found = List.filled_by(rooms.size, it => Leeway {
+    room: rooms[it],
+    steady: allowed[it],
+    widest: allowed[it],
+  })
+
   promised = repair.before.day_of(input.id, day.date())
   for visit, need in input.needs {
     if bookings[visit] is none {
@@ -123,7 +126,8 @@ fn leeways(state: State, day: DayInput, repair: Repair, home: Size) -> List<Leew
     edit leeway = found[visit]
     leeway.steady = leeway.steady.preceding(start, length, gap.pause())
     if bookings[visit] is none and repair.has_just_booked(input.id, tomorrow, gap.to) {
-      leeway.giving_way.push((copy gap.to, leeway.widest.preceding(start, length, gap.pause())))
+      unless = allowed[visit].preceding(start, length, gap.pause())
+      leeway.giving_way.push(GivingWay { name: gap.to, to: VisitId { home, visit }, unless })
     } else {
       starts = if next.pinned_start is none { next.window } else { start }
       leeway.widest = leeway.widest.preceding(starts, length, gap.pause())
@@ -144,11 +148,11 @@ fn rebook(
   likely = likely_openings(days[0], id, leeway)
   if likely.is_empty() { return false }
   for booking in likely {
-    if try_booking(edit state, edit days, id, booking, leeway) { return true }
+    if try_bookings(edit state, edit days, [(id, booking)], leeway.giving_way) { return true }
   }
 
   for booking in every_opening(days[0], id, leeway, edit tries_left) {
-    if try_booking(edit state, edit days, id, booking, leeway) { return true }
+    if try_bookings(edit state, edit days, [(id, booking)], leeway.giving_way) { return true }
   }
 
   false
@@ -194,25 +198,24 @@ fn every_opening(
   found.sorted_by(booking => home.strangers_in(booking.team))
 }
 
-// Returns false, with nothing changed, if it would cost a visit its cover.
-fn try_booking(
+// Returns false, with nothing changed, if these bookings would cost a visit its cover.
+pub fn try_bookings(
   edit state: State,
   edit days: [DayInput],
-  id: VisitId,
-  booking: Booking,
-  leeway: Leeway,
+  bookings: [(VisitId, Booking)],
+  giving_way: [GivingWay],
 ) -> Bool {
-  setback = try_change(edit state, edit days, id.home, (draft, planned) => {
-    store_without_room(edit draft, planned[0], id, booking)
-    (person_id, tomorrow) = (planned[0].people[id.home].id, day_after(planned[0].date()))
-    for (name, starts) in leeway.giving_way {
-      if starts.has(booking.start) { continue }
-      draft.edit_visit(
-        person_id,
-        tomorrow,
-        name,
-        it => it.cover = :uncovered(:no_time_between_visits),
-      )
+  homes = bookings.map(((id, _)) => id.home)
+  setback = try_change(edit state, edit days, homes, (draft, planned) => {
+    tomorrow = day_after(planned[0].date())
+    for (id, booking) in bookings {
+      store_without_room(edit draft, planned[0], id, booking)
+      for it in giving_way {
+        if it.to != id or it.unless.has(booking.start) { continue }
+        draft.edit_visit(planned[0].people[id.home].id, tomorrow, it.name, visit => {
+          visit.cover = :uncovered(:no_time_between_visits)
+        })
+      }
     }
   })
 

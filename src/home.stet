@@ -121,6 +121,12 @@ pub fn Home.new(
   }
 }
 
+// The same home with other windows, and with nothing booked.
+pub fn Home.with_windows(self, windows: [Window]) -> Home {
+  visits = List.filled_by(@visits.size, at => Visit { ..@visits[at], window: windows[at] })
+  Home(visits, @links, @travel, @familiar, @met, @max_faces)
+}
+
 // How many of the team are strangers to this person.
 pub fn Home.strangers_in(self, team: Team) -> Int {
   lead = if @familiar.has(team.lead) { 0 } else { 1 }

@@ -1,4 +1,4 @@
-// Works out all that follows from a change to one person's bookings. Time that it frees may go to
+// Works out all that follows from a change to a few people's bookings. Time that it frees may go to
 // someone else that day, and each visit that changes can affect its person's later days, through
 // their overnight gaps, who is familiar and their limit. Only those people are planned again, since
 // a large agency may have thousands of changes to try.
@@ -17,15 +17,16 @@ type Reached = Map<Size, List<PersonDay>>
 // each day so far, the homes in which the change made a better opening.
 pub data Setback { day: Size, loser: Size?, rebooked: List<Set<Size>> }
 
-// Has `change` edit one home's stored bookings, and brings `state` and `days` into line with them.
-// If a visit would lose its cover, this changes nothing, and says why.
+// Has `change` edit these homes' stored bookings, and brings `state` and `days` into line with
+// them. If a visit would lose its cover, this changes nothing, and says why.
 pub fn try_change(
   edit state: State,
   edit days: [DayInput],
-  home: Size,
+  homes: [Size],
   change: fn(edit State, [DayInput]),
 ) -> Setback? {
-  var reached = Map.of_pairs([(home, stored_days(state, days, home))]), rebooked = List<Set<Size>>()
+  var reached = Map.of(homes, home => (home, stored_days(state, days, home)))
+  var rebooked = List<Set<Size>>()
   change(edit state, days)
   for at in 0..days.size {
     if settle_day(edit state, edit days, at, edit reached, edit rebooked) is :lost(loser) {

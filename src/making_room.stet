@@ -16,16 +16,24 @@ pub fn make_room(edit rota: Rota, hints: Hints) {
   for id in hints.in_order(rota) {
     if tries >= max_tries_for_a_day { return }
     if rota.booking(id) is not none or rota.visit(id).window.is_empty() { continue }
+    _ = make_room_for(edit rota, hints, id, edit tries)
+  }
+}
 
+// Returns whether the visit is now covered, and adds to `tries` the moves that it tried.
+pub fn make_room_for(edit rota: Rota, hints: Hints, id: VisitId, edit tries: Int) -> Bool {
+  claim rota.has_terms_of(old rota)
+
+  tries += 1
+  if book_ahead_of(edit rota, hints, id, own_visits(rota, id)) { return true }
+  for (helper, other) in stops_in_the_way(rota, id) {
     tries += 1
-    if book_ahead_of(edit rota, hints, id, own_visits(rota, id)) { continue }
-    for (helper, other) in stops_in_the_way(rota, id) {
-      tries += 1
-      if would_free(edit rota, id, helper, other) and book_ahead_of(edit rota, hints, id, [other]) {
-        break
-      }
+    if would_free(edit rota, id, helper, other) and book_ahead_of(edit rota, hints, id, [other]) {
+      return true
     }
   }
+
+  false
 }
 
 // The person's booked visits, whose gaps and helpers may be what leaves this one no opening.

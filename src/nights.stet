@@ -17,7 +17,6 @@ import ./state { State }
 
 // How much of `try_every_move` one repair may do, counting each start that it lists and each move
 // that it tries. Without a limit, a large agency's hopeless nights could hold it up for hours.
-// The search for a way to go ahead has as many again.
 const max_extra_tries = 5_000
 
 // Call this once the days are planned, with the state from before that. Returns the first day that
@@ -36,7 +35,7 @@ pub fn mend_nights(edit state: State, calendar: Calendar, before: State) -> Date
 
   // One change can make room for another. That ends, since each covers a visit and uncovers none
   // but on a later day, or leaves a visit with fewer strangers or with room again.
-  var changed = List<Date>(), tries_left = max_extra_tries, tries_ahead = max_extra_tries
+  var changed = List<Date>(), tries_left = max_extra_tries, tries_ahead = going_ahead.Tries {}
   loop {
     changes_before = changed.size
     changed.append(cover_mornings(edit state, edit days, edit tries_left, leaves_room: true))
@@ -179,7 +178,7 @@ fn try_move(
   was: Booking,
   move: Move,
 ) -> Setback? {
-  try_change(edit state, edit days, night.morning.home, (draft, planned) => {
+  try_change(edit state, edit days, [night.morning.home], (draft, planned) => {
     store_booking(edit draft, planned[0], night.evening, Booking { ..was, start: move.evening })
     if not night.leaves_room {
       store_without_room(edit draft, planned[1], night.morning, move.morning)

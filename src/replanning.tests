@@ -704,3 +704,40 @@ test "an evening moves for a morning, though one of them then leaves no room for
     expect state.edith_on(1).ends_with("20:00 ann") and state.edith_on(2).starts_with("08:30 bo")
   }
 }
+
+test "visits that are tied together are both made, though that leaves no room" {
+  // Someone could come for just one of them at the time that leaves room.
+  other_shift = each(`{"from":"07:30","until":"08:00"}`, `{"from":"19:30","until":"20:00"}`)
+  var state = State {}
+  state.hire("ann", `{"from":"07:00","until":"07:30"},` + at_seven + ",{other_shift}")
+  tied = `{"from":"am","to":"pm","min_minutes":690,"max_minutes":690}`
+  state.enter_edith(`"max_helpers":1,` + shorter_night.replace("]", ",{tied}]"))
+  _ = state.people.update("edith", it => it.visits[1].days = [:mon])
+  for _ in 0..2 {
+    state.book(on(1, "00:00"), [1])
+    expect state.edith_on(1) == "07:00 ann, 19:00 ann"
+  }
+}
+
+test "someone else's visit moves, so that an evening can go ahead" {
+  var state = State {}
+  state.hire("ann", at_seven + `,{"from":"22:00","until":"22:30"}`)
+  state.enter_one_visit("frank", "tea", "19:00", "22:00")
+  state.book(on(1, "00:00"), [1])
+  state.enter_edith(`"max_helpers":1,` + shorter_night)
+  state.book(on(1, "00:00"))
+  expect state.edith_on(1) == "no_helper_free, 19:00 ann"
+    and state.visits_on("frank", 1) == "22:00 ann"
+}
+
+test "a stranger hands back an evening that went ahead, at another start that leaves no room" {
+  var state = State {}
+  state.hire("ann", "")
+  state.hire("bo", `{"from":"07:00","until":"08:00"},{"from":"19:15","until":"19:45"}`)
+  state.enter_edith(`"max_helpers":1,"familiar":["ann"],` + shorter_night)
+  state.book(on(1, "00:00"), [1])
+  expect state.edith_on(1) == "07:00 bo, 19:15 bo"
+  state.hire("ann", `{"from":"07:00","until":"08:00"},` + at_seven)
+  state.book(on(1, "00:00"))
+  expect state.edith_on(1) == "07:00 ann, 19:00 ann"
+}

@@ -21,6 +21,13 @@ pub fn Window.overlap(self, other: Window) -> Window {
   Window { earliest: max(@earliest, other.earliest), latest: min(@latest, other.latest) }
 }
 
+// The smallest window that has the starts of both.
+pub fn Window.joined(self, other: Window) -> Window {
+  if other.is_empty() { return self }
+  if @is_empty() { return other }
+  Window { earliest: min(@earliest, other.earliest), latest: max(@latest, other.latest) }
+}
+
 // Returns what's left of this window on either side of `other`, which isn't empty.
 pub fn Window.without(self, other: Window) -> List<Window> {
   [

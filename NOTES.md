@@ -48,7 +48,7 @@
   its cover. It never takes more strangers for the sake of room.
 - Tomorrow's visit isn't booked, under rule 13, if it would be only by the same repair. So a new
   person gets the same evenings as if their days had been booked in order.
-- A move to such a start is refused, if the visit is booked at one that leaves room.
+- A move is refused if a visit that's booked with room would have to give that up.
 - Under rule 12, the visits keep any second helper, and the day's other visits and the earlier days
   stay as they are. Each start changes as little as it can, the earliest visit's first. A stand-in
   who has set out for one visit is familiar from then on, and so keeps the rest.

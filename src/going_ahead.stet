@@ -14,7 +14,14 @@ import ./spacing { Window }
 import ./state { State }
 
 // The stored days as they were before a repair, and once it had planned them.
-pub data Repair { before: read State, planned: State }
+pub data Repair { before: read State, planned: State, is_move: Bool }
+
+// A coordinator's move can be refused instead, and so takes no room from a visit that had it.
+pub fn Repair.may_give_up_room(self, day: DayInput, id: VisitId) -> Bool {
+  if not @is_move { return true }
+  was = @before.day_of(day.people[id.home].id, day.date()).visit(day.need(id).name) else return true
+  was.cover is :uncovered(_) or was.leaves_no_room
+}
 
 // Such a visit hasn't been promised to anyone, so the day before still goes first.
 fn Repair.has_just_booked(self, person_id: Str, date: Date, name: Str) -> Bool {
@@ -101,7 +108,12 @@ pub data GivingWay { name: Text, to: VisitId, unless: Window }
 // Returns one for each of the home's visits.
 fn leeways(state: State, day: DayInput, repair: Repair, home: Size) -> List<Leeway> {
   (input, bookings) = (day.people[home], day.rota.homes[home].bookings)
-  (rooms, allowed) = (day.starts_with_room(state, home), day.allowed_starts(state, home))
+  rooms = day.starts_with_room(state, home)
+  var allowed = day.allowed_starts(state, home)
+  for id in day.rota.visits_of(home) {
+    if not repair.may_give_up_room(day, id) { allowed[id.visit] = rooms[id.visit] }
+  }
+
   var found = List.filled_by(rooms.size, it => Leeway {
     room: rooms[it],
     steady: allowed[it],

@@ -675,6 +675,23 @@ test "bedtime can be moved to a start that leaves no room only if it had none" {
   })
 }
 
+test "a move is refused if it would cost bedtime its room, or its cover" {
+  (visit, start, day, code) = each(
+    ("lunch", "12:00", 0, "no_time_between_visits"),
+    ("breakfast", "09:00", 1, "would_uncover_another"),
+  )
+  with_server(() => {
+    admin = log_in("admin")
+    ann = add_helper(admin, "Ann", "09:00", "20:00")
+    night = `{"from":"bed","to":"breakfast","overnight":true,"max_minutes":660}`
+    gaps = night + `,{"from":"lunch","to":"bed","max_minutes":390}`
+    edith =
+      add_person(admin, "Edith", plan_json([breakfast_json, lunch_json, bed_json], gaps), [ann], 3)
+    expect book_days(admin, [0, 1])[0] == "breakfast 09:00 Ann, lunch 12:30 Ann, bed 19:30 Ann"
+    expect is_refused(move(admin, edith, visit, start, next_week(day)), code)
+  })
+}
+
 fn account_of(client: TestClient) -> Text { client.get("/me").text_at("id") }
 
 test "a relative sees who is coming to their own person, for as long as they're linked" {

@@ -57,15 +57,10 @@ pub fn move_visit(
   }
 
   pin(edit state, calendar, id, date, name, start)
-  changes = replan(edit state, calendar, calendar.today)
+  changes = replan(edit state, calendar, calendar.today, is_move: true)
   moved = error.found(state.day_of(id, date).visit(name))
   if moved.cover is :uncovered(reason) {
     fail error.conflict("the visit can't be covered then", code: "{reason}")
-  }
-
-  // Room is given up to save a visit from being missed, and this one wasn't going to be.
-  if moved.leaves_no_room and visit.cover is :booked(_) and not visit.leaves_no_room {
-    fail error.conflict("the visit can't be covered then", code: "no_time_between_visits")
   }
 
   if changes.any(change => change.was_covered and change.visit.staffing() is none) {

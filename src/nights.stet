@@ -21,7 +21,7 @@ const max_extra_tries = 5_000
 
 // Call this once the days are planned, with the state from before that. Returns the first day that
 // it changed.
-pub fn mend_nights(edit state: State, calendar: Calendar, before: State) -> Date? {
+pub fn mend_nights(edit state: State, calendar: Calendar, before: State, is_move: Bool) -> Date? {
   dates = state.booked_days.all().from(calendar.today).keys()
   if not dates.any(date => has_night_to_mend(state, date)) { return none }
 
@@ -31,14 +31,16 @@ pub fn mend_nights(edit state: State, calendar: Calendar, before: State) -> Date
     day
   })
 
-  repair = Repair { before, planned: copy state }
+  repair = Repair { before, planned: copy state, is_move }
 
   // One change can make room for another. That ends, since each covers a visit and uncovers none
   // but on a later day, or leaves a visit with fewer strangers or with room again.
   var changed = List<Date>(), tries_left = max_extra_tries, tries_ahead = going_ahead.Tries {}
   loop {
     changes_before = changed.size
-    changed.append(cover_mornings(edit state, edit days, edit tries_left, leaves_room: true))
+    changed.append(
+      cover_mornings(edit state, edit days, repair, edit tries_left, leaves_room: true)
+    )
 
     // Room is given up only once nothing more can be covered with it.
     if changed.size > changes_before { continue }
@@ -46,7 +48,9 @@ pub fn mend_nights(edit state: State, calendar: Calendar, before: State) -> Date
       if go_ahead(edit state, edit days[at..], repair, edit tries_ahead) { changed.push(date) }
     }
 
-    changed.append(cover_mornings(edit state, edit days, edit tries_left, leaves_room: false))
+    changed.append(
+      cover_mornings(edit state, edit days, repair, edit tries_left, leaves_room: false)
+    )
     if changed.size == changes_before { return changed.min() }
   }
 }
@@ -75,6 +79,7 @@ data Night {
 fn cover_mornings(
   edit state: State,
   edit days: [DayInput],
+  repair: Repair,
   edit tries_left: Int,
   leaves_room: Bool,
 ) -> List<Date> {
@@ -82,7 +87,7 @@ fn cover_mornings(
   for at in 1..days.size {
     eve = days[at - 1].date()
     if eve == day_before(days[at].date())
-        and cover_night(edit state, edit days[at - 1..], edit tries_left, leaves_room) {
+        and cover_night(edit state, edit days[at - 1..], repair, edit tries_left, leaves_room) {
       changed.push(eve)
     }
   }
@@ -94,6 +99,7 @@ fn cover_mornings(
 fn cover_night(
   edit state: State,
   edit days: [DayInput],
+  repair: Repair,
   edit tries_left: Int,
   leaves_room: Bool,
 ) -> Bool {
@@ -102,6 +108,7 @@ fn cover_night(
     if days[1].rota.homes[home].bookings.all(booking => booking is not none) { continue }
     for night in nights_of(state.person(days[0].people[home].id), days, home, leaves_room) {
       if days[1].rota.booking(night.morning) is none
+          and (leaves_room or repair.may_give_up_room(days[1], night.morning))
           and cover_morning(edit state, edit days, night, edit tries_left) {
         has_moved = true
       }

@@ -17,16 +17,21 @@ pub data Change { person_id: Text, date: Date, visit: DayVisit, was_covered: Boo
 // Plans each booked day from `first` on. A visit of an earlier day may move too, to cover one that
 // follows it overnight, or be covered, if no booked visit needs room after it. Days that are over
 // stay as they were.
-pub fn replan(edit state: State, calendar: Calendar, first: Date) -> List<Change> {
+pub fn replan(
+  edit state: State,
+  calendar: Calendar,
+  first: Date,
+  is_move: Bool = false,
+) -> List<Change> {
   claim plan_days(first: first, pass: :plan) called
-  claim after mend_nights(_, _, _) returned some(changed) { plan_days(first: changed) called }
+  claim after mend_nights(_, _, _, _) returned some(changed) { plan_days(first: changed) called }
 
   before = copy state
   plan_days(edit state, calendar, first, :plan)
 
   // That step looks only at the visits near each move. This makes sure that the planner's proofs
   // cover the days as they're saved, and brings every uncovered visit's reason up to date.
-  if mend_nights(edit state, calendar, before) is some(changed) {
+  if mend_nights(edit state, calendar, before, is_move) is some(changed) {
     plan_days(edit state, calendar, changed, :confirm)
   }
 

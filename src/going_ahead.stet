@@ -29,9 +29,13 @@ fn Repair.has_just_booked(self, person_id: Str, date: Date, name: Str) -> Bool {
     and @planned.day_of(person_id, date).visit(name)?.staffing() is not none
 }
 
-// What's left for one repair, besides the likely tries that every visit gets: `openings` for single
-// visits, and `moves` of other visits. A large agency's hopeless visits could take hours otherwise.
-pub data Tries { openings: Int = 5_000, moves: Int = 3_000 }
+// Every visit gets one cautious try. This is what's left for one repair's others, since a large
+// agency's hopeless visits could otherwise hold it up for hours.
+pub data Tries {
+  setbacks: Int = 500,    // failed tries, after which a visit gets only that one
+  openings: Int = 1_000,  // at any start, and with any team
+  moves: Int = 3_000,     // of other visits
+}
 
 // Works on the first of `days`. Returns whether anything changed.
 pub fn go_ahead(
@@ -45,8 +49,13 @@ pub fn go_ahead(
     has_gone_ahead = not days[0].hints.homes[home].without_room.is_empty()
     if not has_gone_ahead and not days[0].rota.homes[home].bookings.has(none) { continue }
     found = leeways(state, days[0], repair, home)
+    if cover_together(edit state, edit days, home, found) {
+      has_changed = true
+      continue
+    }
+
     for visit, leeway in found {
-      if improve(edit state, edit days, VisitId { home, visit }, leeway, edit tries.openings) {
+      if improve(edit state, edit days, VisitId { home, visit }, leeway, edit tries) {
         has_changed = true
       }
     }
@@ -57,6 +66,29 @@ pub fn go_ahead(
   has_changed or rearrange(edit state, edit days, homes, edit tries.moves)
 }
 
+// Covers several of a home's visits at once, which saves following each through the later days.
+fn cover_together(edit state: State, edit days: [DayInput], home: Size, leeways: [Leeway]) -> Bool {
+  day = days[0]
+  missed = day.rota.visits_of(home)
+    .filter(id => day.rota.booking(id) is none and leeways[id.visit].is_held())
+  if missed.size < 2 { return false }
+
+  var bookings = List<(VisitId, Booking)>(), reserved = copy day.hints.homes[home].regulars
+  for id in missed {
+    leeway = leeways[id.visit]
+    cautious = leeway.opening(day, id, leeway.steady, reserved) else continue
+    strangers = day.rota.homes[home].strangers_in(cautious.team)
+    has_better = strangers > 0
+      and leeway.opening(day, id, leeway.widest) is some(best)
+      and day.rota.homes[home].strangers_in(best.team) < strangers
+    if has_better { continue }
+    reserved.append(cautious.team.members())
+    bookings.push((id, cautious))
+  }
+
+  bookings.size > 1 and try_bookings(edit state, edit days, bookings, [])
+}
+
 // Covers the visit if it's uncovered. If it has gone ahead already, this finds it a start with room
 // that takes no more strangers, or else any start that takes fewer.
 fn improve(
@@ -64,10 +96,10 @@ fn improve(
   edit days: [DayInput],
   id: VisitId,
   leeway: Leeway,
-  edit tries_left: Int,
+  edit tries: Tries,
 ) -> Bool {
   booking = days[0].rota.booking(id)
-    else return leeway.is_held() and rebook(edit state, edit days, id, leeway, edit tries_left)
+    else return leeway.is_held() and rebook(edit state, edit days, id, leeway, edit tries)
 
   if leeway.room.has(booking.start) { return false }
 
@@ -79,11 +111,11 @@ fn improve(
     max_strangers: strangers,
   }
 
-  if rebook(edit state, edit days, id, in_room, edit tries_left) { return true }
+  if rebook(edit state, edit days, id, in_room, edit tries) { return true }
   if strangers == 0 { return false }
 
   fewer = Leeway { ..leeway, max_strangers: strangers - 1 }
-  rebook(edit state, edit days, id, fewer, edit tries_left)
+  rebook(edit state, edit days, id, fewer, edit tries)
 }
 
 // The starts that a visit could have. Those in `room` leave room for all of tomorrow's visits. The
@@ -149,44 +181,64 @@ fn leeways(state: State, day: DayInput, repair: Repair, home: Size) -> List<Leew
   found
 }
 
+// The visit's best opening in `window`, if the helpers in `reserved` keep their places in the
+// limit.
+fn Leeway.opening(
+  self,
+  day: DayInput,
+  id: VisitId,
+  window: Window,
+  reserved: [Size] = [],
+) -> Booking? {
+  starts = day.rota.homes[id.home].within_gaps(id.visit, window)
+  if starts.is_empty() { return none }
+
+  var wish = day.hints.wish(day.rota, id)
+  if @was is some(it) { wish = Wish { ..wish, start: it.start, team: it.team } }
+  best_opening_within(day.rota, id, starts, reserved, wish, @max_strangers)
+}
+
 // Gives the visit the opening with the fewest strangers, of those that cost no visit its cover.
 fn rebook(
   edit state: State,
   edit days: [DayInput],
   id: VisitId,
   leeway: Leeway,
-  edit tries_left: Int,
+  edit tries: Tries,
 ) -> Bool {
-  likely = likely_openings(days[0], id, leeway)
+  likely = likely_openings(days[0], id, leeway, is_cautious: tries.setbacks <= 0)
   if likely.is_empty() { return false }
   for booking in likely {
     if try_bookings(edit state, edit days, [(id, booking)], leeway.giving_way) { return true }
+    tries.setbacks -= 1
   }
 
-  for booking in every_opening(days[0], id, leeway, edit tries_left) {
+  for booking in every_opening(days[0], id, leeway, edit tries.openings) {
     if try_bookings(edit state, edit days, [(id, booking)], leeway.giving_way) { return true }
   }
 
   false
 }
 
-// Returns the best opening, and the best of those that ask less of later days: that let tomorrow's
-// visits stay, or that take no place in the person's limit which those days need.
-fn likely_openings(day: DayInput, id: VisitId, leeway: Leeway) -> List<Booking> {
-  var wish = day.hints.wish(day.rota, id)
-  if leeway.was is some(it) { wish = Wish { ..wish, start: it.start, team: it.team } }
-  home = day.rota.homes[id.home]
-  var found = List<Booking>()
-  for window in [leeway.steady, leeway.widest] {
-    for reserved in [wish.regulars[..0], wish.regulars[..]] {
-      starts = home.within_gaps(id.visit, window)
-      found.push_unique(
-        best_opening_within(day.rota, id, starts, reserved, wish, leeway.max_strangers) else break
-      )
-    }
+// Returns the best opening, and the best of those that ask less of later days. The cautious one
+// lets tomorrow's visits stay, and takes no place in the person's limit that later days need.
+fn likely_openings(day: DayInput, id: VisitId, leeway: Leeway, is_cautious: Bool) -> List<Booking> {
+  regulars = day.hints.homes[id.home].regulars
+  if is_cautious {
+    return [leeway.opening(day, id, leeway.steady, regulars) else return []]
   }
 
-  found.sorted_by(booking => home.strangers_in(booking.team))
+  best = leeway.opening(day, id, leeway.widest) else return []
+  var found = List<Booking>()
+  for it in [
+    leeway.opening(day, id, leeway.steady),
+    leeway.opening(day, id, leeway.steady, regulars),
+    best,
+  ] {
+    found.push_unique(it else continue)
+  }
+
+  found.sorted_by(booking => day.rota.homes[id.home].strangers_in(booking.team))
 }
 
 // Returns each start with each team that has the fewest strangers then. Every start and every

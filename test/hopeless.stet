@@ -1,6 +1,7 @@
 // Runs the built server for an agency with the most helpers, in which over a thousand bedtimes
 // could each move for any of hundreds of stand-ins, and none may. Each would take the last place in
 // the person's limit, which Sunday's helper needs. Trying them all would outlast the request.
+// One more person comes after them, whose nights still have to get their likely tries.
 import exec
 import web
 import ./agency { Id, Report, agency_size, days_ahead, log_in, start }
@@ -19,8 +20,8 @@ fn helper_json(shift: Str) -> Text {
   "\{\"name\":\"helper\",\"skills\":[\"meal\"],\"shifts\":[{shift}]}"
 }
 
-fn person_json(familiar: Str) -> Text {
-  "\{\"name\":\"person\",\"max_helpers\":2,\"familiar\":[\"{familiar}\"],{plan}}"
+fn person_json(familiar: Str, max_helpers: Int = 2) -> Text {
+  "\{\"name\":\"person\",\"max_helpers\":{max_helpers},\"familiar\":[\"{familiar}\"],{plan}}"
 }
 
 fn hire(api: web.Client, shift: Str) -> List<Text> {
@@ -35,6 +36,13 @@ fn main() {
   for id in hire(api, `{"from":"19:00","until":"22:00"}`) {
     _ = api.post_json<Id>("/people", person_json(id))
   }
+
+  last = api.post_json<Id>("/helpers", helper_json(`{"from":"19:00","until":"22:00"}`))
+  stand_in_days = `"latest": "09:30", "days": ["tue", "wed", "thu", "fri", "sat"]`
+  _ = api.post_json<Id>(
+    "/people",
+    person_json(last.id, max_helpers: 3).replace(`"latest": "09:30"`, stand_in_days),
+  )
 
   dates = days_ahead()
   monday = dates.find_where(date => date.weekday() == 1) else panic("there are 13 days")

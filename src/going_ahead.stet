@@ -269,7 +269,7 @@ pub fn try_bookings(
   bookings: [(VisitId, Booking)],
   giving_way: [GivingWay],
 ) -> Bool {
-  homes = bookings.map(((id, _)) => id.home)
+  homes = bookings.flat_map(((id, booking)) => [id.home] + homes_out_of_reach(days, id, booking))
   setback = try_change(edit state, edit days, homes, (draft, planned) => {
     tomorrow = day_after(planned[0].date())
     for (id, booking) in bookings {
@@ -284,6 +284,17 @@ pub fn try_bookings(
   })
 
   setback is none
+}
+
+// The homes that the team couldn't get to in time on the next day, whose visits would have to
+// change.
+fn homes_out_of_reach(days: [DayInput], id: VisitId, booking: Booking) -> List<Size> {
+  next_day = days.get(1) else return []
+  end = booking.start + days[0].rota.visit(id).length
+  booking.team.members()
+    .flat_map(helper => copy next_day.rota.rounds[helper].stops)
+    .filter(it => it.stop.visit is not none and it.start < end + it.stop.travel)
+    .map(it => it.stop.home)
 }
 
 // A visit keeps a start that leaves no room only while its booking fits, since a stand-in might

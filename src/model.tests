@@ -549,7 +549,8 @@ fn repair(edit state: State, calendar: Calendar, first: Date) {
 
   (had, has) = (covered_visits(forward_only), covered_visits(state))
   var repaired = Model(state, calendar.now)
-  repaired.wait_until(calendar.now)
+  repaired.begun =
+    repaired.slots.filter(it => it.visit.has_begun(calendar, state.person(it.person)))
 
   // A visit that this repair would have booked gives way to one that it follows overnight.
   just_booked = Model(forward_only, 0).slots.filter(it => not promised.has(it.key()))

@@ -109,6 +109,9 @@ fn settle(edit rota: Rota, hints: Hints) -> Bool {
 // only at the visits that could gain by that. Returns the homes whose bookings it changed.
 pub fn settle_around(edit rota: Rota, hints: Hints, homes: [Size], freed: [Size]) -> Set<Size> {
   var waiting = homes.flat_map(home => rota.visits_of(home))
+
+  // A visit that has just lost its booking goes before one that had none.
+  waiting.sort_by(id => hints.was(id) is none or rota.booking(id) is not none)
   for helper in freed { waiting.append(could_use(rota, helper)) }
 
   var changed = Set<Size>(), at = 0

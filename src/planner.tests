@@ -84,3 +84,10 @@ test "a freed helper takes a stranger's place, and the stranger covers another v
   expect settle_around(edit rota, hints_for(homes), homes: [0], freed: [0]) == Set.of([1, 2])
   expect bookings(rota) == [by(0, 100), by(0, 0), by(1, 0)]
 }
+
+test "after a change, a visit that lost its booking goes before one that had none" {
+  homes = [home_with([meal(0, 0), meal(10, 10)])]
+  var rota = Rota(copy homes, [working(0, 200)])
+  _ = settle_around(edit rota, hints_for(homes, [[none, by(0, 50)]]), homes: [0], freed: [])
+  expect bookings(rota) == [none, by(0, 10)]
+}

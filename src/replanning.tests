@@ -741,3 +741,15 @@ test "a stranger hands back an evening that went ahead, at another start that le
   state.book(on(1, "00:00"))
   expect state.edith_on(1) == "07:00 ann, 19:00 ann"
 }
+
+test "an evening goes ahead, though its helper's visit after midnight then has to be later" {
+  var state = State {}
+  state.hire("ann", `{"from":"00:00","until":"02:00"}`)
+  state.enter_one_visit("frank", "night", "00:00", "01:00")
+  _ = state.people.update("frank", it => it.travel_minutes = 240)
+  state.book(on(1, "12:00"), [1, 2])
+  state.hire("ann", `{"from":"20:15","until":"20:45"},{"from":"00:00","until":"02:00"}`)
+  state.enter_edith(`"max_helpers":1,` + shorter_night.replace("660", "570"))
+  state.book(on(1, "12:00"))
+  expect state.edith_on(1) == "too_late, 20:15 ann" and state.visits_on("frank", 2) == "00:45 ann"
+}

@@ -301,6 +301,10 @@ fn Model.starts_before_tomorrow(self, wanted: Slot, need: Need) -> List<Int> {
   if with_room.is_empty() { starts } else { with_room }
 }
 
+fn Model.leaves_room(self, slot: Slot) -> Bool {
+  @starts_before_tomorrow(slot, @need(slot.person, slot.visit.name)).has(slot.start)
+}
+
 fn Model.check_visit(self, person: Str, date: Date, need: Need) {
   visits = @state.day_of(person, date).visits.filter(visit => visit.name == need.name)
   expect visits.size == 1  // rule 6
@@ -432,7 +436,7 @@ fn Model.pushes_no_visit(self, slot: Slot) -> Bool {
 fn Model.costs_no_cover(self, slots: [Slot]) -> Bool {
   var state = copy @state
   for slot in slots {
-    has_room = @starts_before_tomorrow(slot, @need(slot.person, slot.visit.name)).has(slot.start)
+    has_room = @leaves_room(slot)
     _ = state.visits.update(
       (slot.person, slot.date),
       day => for edit visit in day.visits {
@@ -479,9 +483,14 @@ fn Model.check_night(self, missed: Slot) {
       for morning in choices(missed) {
         if moved == evening or not after_move.is_opening(morning) { continue }
         covered = after_move.with_slot(morning)
+
+        // A start without room may let a familiar helper take the evening, which can cost a visit.
+        changes_helper =
+          not @leaves_room(moved) and choices(moved).any(it => covered.would_improve(it))
         is_needlessly_missed = covered.pushes_no_visit(moved)
           and covered.pushes_no_visit(morning)
-          and (covered.disturbs_nothing(self) or @costs_no_cover([moved, morning]))
+          and ((not changes_helper and covered.disturbs_nothing(self))
+            or @costs_no_cover([moved, morning]))
         expect not is_needlessly_missed
       }
     }
@@ -547,13 +556,14 @@ fn repair(edit state: State, calendar: Calendar, first: Date) {
   expect Set.of(listed)
     == Set.of(notices(state).filter((key, notice) => told.get(key) != notice).keys())
 
+  planned = Model(forward_only, 0).slots
   (had, has) = (covered_visits(forward_only), covered_visits(state))
   var repaired = Model(state, calendar.now)
   repaired.begun =
     repaired.slots.filter(it => it.visit.has_begun(calendar, state.person(it.person)))
 
   // A visit that this repair would have booked gives way to one that it follows overnight.
-  just_booked = Model(forward_only, 0).slots.filter(it => not promised.has(it.key()))
+  just_booked = planned.filter(it => not promised.has(it.key()))
   for lost in had.difference(has) {
     expect just_booked.any(
       morning => morning.key() == lost and repaired.slots.any(evening => {
@@ -570,18 +580,24 @@ fn repair(edit state: State, calendar: Calendar, first: Date) {
       .any(it => without.is_opening(it) and without.with_slot(it).disturbs_nothing(repaired))
   }
 
-  has_gone_ahead = Model(forward_only, 0).slots.any(it => it.visit.leaves_no_room)
-  expect not had.has_all(has)
-    or has_gone_ahead
-    or Model(state, 0).slots == Model(forward_only, 0).slots
+  has_gone_ahead = planned.any(it => it.visit.leaves_no_room)
+  expect not had.has_all(has) or has_gone_ahead or Model(state, 0).slots == planned
 
   // No visit has moved that could as well have stayed.
-  for was in Model(forward_only, 0).slots {
+  for was in planned {
     has_moved = repaired.slots.any(
       it => it.is_same_visit(was) and it.helpers == was.helpers and it.start != was.start
     )
-    if was.visit.leaves_no_room { continue }  // It may have moved to leave room again.
-    expect not has_moved or not repaired.with_slot(was).disturbs_nothing(repaired)
+    if not has_moved { continue }
+
+    // One that had gone ahead may have moved to leave room again, and so may those after it.
+    has_regained_room = planned.any(it => {
+      it.visit.leaves_no_room
+        and (it == was
+          or (it.person == was.person and it.date < was.date and not repaired.leaves_room(was)))
+    })
+
+    expect has_regained_room or not repaired.with_slot(was).disturbs_nothing(repaired)
   }
 
   // The saved days are the planner's own, so it has nothing to add, not even another reason.

@@ -274,9 +274,17 @@ pub fn try_bookings(
     tomorrow = day_after(planned[0].date())
     for (id, booking) in bookings {
       store_without_room(edit draft, planned[0], id, booking)
+      person_id = planned[0].people[id.home].id
+
+      // Tomorrow's visits may keep their starts, even if they now have others that leave more room.
+      _ = draft.visits.update(
+        (person_id, tomorrow),
+        day => for edit visit in day.visits { visit.leaves_no_room = true },
+      )
+
       for it in giving_way {
         if it.to != id or it.unless.has(booking.start) { continue }
-        draft.edit_visit(planned[0].people[id.home].id, tomorrow, it.name, visit => {
+        draft.edit_visit(person_id, tomorrow, it.name, visit => {
           visit.cover = :uncovered(:no_time_between_visits)
         })
       }

@@ -727,6 +727,9 @@ test "and in 600 more, where everyone has an overnight gap" {
   for seed in 1..=600 { run_agency(u64(seed), :nights) }
 }
 
+// In these, a visit on the next day wrongly kept another from going ahead, or from regaining room.
+test "and in three rare ones" { run_agency(each(8176, 12700, 34662), :nights) }
+
 // A visit that drifts by a quarter of an hour a week leaves the widest window within eight weeks.
 test "a plan is accepted just if some timetable keeps its gaps week after week" {
   set_time_limit(120s)

@@ -31,6 +31,7 @@ pub fn store_booking(edit state: State, day: DayInput, id: VisitId, booking: Boo
 // again and stored, the visit is marked only if that's so.
 pub fn store_without_room(edit state: State, day: DayInput, id: VisitId, booking: Booking) {
   state.edit_visit(day.people[id.home].id, day.date(), day.need(id).name, visit => {
+    // allow(slow-guard): a team has at most two helpers.
     visit.cover = :booked(staffing(day, booking))
     visit.leaves_no_room = true
   })

@@ -17,8 +17,8 @@ type Reached = Map<Size, List<PersonDay>>
 // each day so far, the homes in which the change made a better opening.
 pub data Setback { day: Size, loser: Size?, rebooked: List<Set<Size>> }
 
-// Has `change` edit these homes' stored bookings, and brings `state` and `days` into line with
-// them. If a visit would lose its cover, this changes nothing, and says why.
+// Has `change` edit these homes' stored bookings on the first two days, and brings `state` and
+// `days` into line with them. If a visit would lose its cover, this changes nothing, and says why.
 pub fn try_change(
   edit state: State,
   edit days: [DayInput],
@@ -29,9 +29,15 @@ pub fn try_change(
   var rebooked = List<Set<Size>>()
   change(edit state, days)
   for at in 0..days.size {
-    if settle_day(edit state, edit days, at, edit reached, edit rebooked) is :lost(loser) {
-      undo(edit state, edit days, at, reached)
-      return Setback { day: at, loser, rebooked }
+    match settle_day(edit state, edit days, at, edit reached, edit rebooked) {
+      :settled => {}
+
+      // All that a day passes on to the next is in its rota.
+      :unchanged => if at > 0 { break }
+      :lost(loser) => {
+        undo(edit state, edit days, at, reached)
+        return Setback { day: at, loser, rebooked }
+      }
     }
   }
 
@@ -42,7 +48,7 @@ fn stored_days(state: State, days: [DayInput], home: Size) -> List<PersonDay> {
   days.map(day => state.day_of(day.people[home].id, day.date()))
 }
 
-type Outcome = settled | lost(Size?)
+type Outcome = settled | unchanged | lost(Size?)
 
 // Settles and stores one day, unless a visit loses its cover.
 fn settle_day(
@@ -65,7 +71,7 @@ fn settle_day(
   }
 
   for home, _ in reached { store_visits(edit state, day, home) }
-  :settled
+  if changed.homes.is_empty() and changed.freed.is_empty() { :unchanged } else { :settled }
 }
 
 // `last` is the last of the days whose rota has changed.

@@ -1,15 +1,15 @@
 # Notes
 
 ## Open questions about the spec
-1. **Should bedtime go to a stranger, if that would cover breakfast?** Here it doesn't. If a familiar
-   helper can come only too early for any breakfast that someone can make, rule 3 gives them the
-   bedtime, and breakfast is listed as uncovered.
-2. **May one repair stop searching under rule 8?** The rule says no, but trying every move could hold
-   up a large agency for hours. So every night gets a few likely tries, and after those one repair
-   has 5,000 more to share among the nights where they all failed. That's enough for some 10 to 30
-   of them. Beyond that, a move that rule 8 asks for can be missed, and the visit stays uncovered.
-   Every repair takes the nights in the same order, so it's the same people who miss out. The search
-   also tries each team only at its earliest time, and so misses a move that needs a later one.
+1. **Should a bedtime that went ahead go to a stranger, who can later come at a start with room?**
+   Here it stays with the familiar helper, under rule 14, and breakfast may stay uncovered. But if
+   the stranger could come when the day was first booked, they get it, since that start leaves room.
+2. **May one repair stop searching under rule 13, as it may under rule 8?** Here it does, for the
+   same reason, and README.md gives the limits. Every visit still gets the opening that asks the
+   least of later days.
+3. **May a coordinator move a visit to a start that leaves tomorrow no room?** Here that's refused
+   if the visit is booked with room, even if tomorrow isn't booked. So is a move that would take
+   another visit's room.
 
 ## Rules that must always hold
 1. My visits are never closer together or further apart than my gaps allow, whatever is moved.
@@ -20,7 +20,9 @@
 6. No visit vanishes. On a booked day, each of my visits has its helpers or is listed as uncovered.
 7. Only coordinators, my own relatives and the helpers who come to me can see my visits.
 8. I don't miss a visit when another start for the one that it follows overnight, with the same
-   helpers and no third visit moved, would give it a fitting opening. Only rule 9 overrides this.
+   helpers and no third visit moved, would give it a fitting opening. Rule 9 overrides this. A
+   repair may also stop searching once every night has had its likely tries, and the visit is then
+   listed as uncovered.
 9. That earlier visit moves only if the later one is then covered, and nobody's visit on any day
    loses its cover by it. It never moves if it's pinned, under way, or on a day that's over.
 10. Booking the same days again doesn't move my bedtime back and forth.
@@ -28,6 +30,8 @@
 12. I don't keep a stranger for the day when one helper whom I know could take their place in all of
     their visits, in the same order.
 13. I don't miss a visit just to leave time for one that isn't booked.
+14. My bedtime doesn't go to a stranger to cover breakfast. If a familiar helper has a fitting
+    opening, they get it, even if it's too early for any breakfast that someone can make.
 
 ## Other rules
 - A person's `max_helpers` is for a week, Monday to Sunday, and is strict. A visit that only one
@@ -39,16 +43,17 @@
 - A fitting opening is any start in the visit's window that keeps every other rule, while the day's
   other visits and the earlier days stay as they are. So a visit changes its time to get a familiar
   helper, but nobody else's visit is moved to get one. A start doesn't fit if it would leave
-  tomorrow's visit no time within an overnight gap, unless every start would.
+  tomorrow's visit no time within an overnight gap, unless every start would, or rule 13 applies.
 - That time has to leave room for the other gaps of tomorrow and the day after, too.
-- Under rule 13, a visit that has no other opening goes ahead at a start that leaves no such room, as
-  near as it can be to those that do, unless a booked visit on any day would lose its cover. It then
-  counts as booked itself, so a breakfast that it leaves no time for is `no_time_between_visits`.
-- A visit that went ahead moves to a start with room, or to fewer strangers, once that costs no visit
-  its cover. It never takes more strangers for the sake of room.
-- Tomorrow's visit isn't booked, under rule 13, if it would be only by the same repair. So a new
-  person gets the same evenings as if their days had been booked in order.
-- A move is refused if a visit that's booked with room would have to give that up.
+- Under rule 13, a visit that has no other opening goes ahead at a start that leaves no such room,
+  as near as it can be to those that do, unless a booked visit on any day would lose its cover. It
+  then counts as booked itself, so a breakfast that it leaves no time for is
+  `no_time_between_visits`.
+- A visit that went ahead moves to a start with room, or to fewer strangers, once that costs no
+  visit its cover. It never takes more strangers for the sake of room.
+- An evening also goes ahead of a morning that only the same repair would have booked, as when a
+  person is added to days that are booked already.
+- A visit that's booked with room gives it up only to cover another visit, on that day or the next.
 - Under rule 12, the visits keep any second helper, and the day's other visits and the earlier days
   stay as they are. Each start changes as little as it can, the earliest visit's first. A stand-in
   who has set out for one visit is familiar from then on, and so keeps the rest.
@@ -65,8 +70,9 @@
   as it is, whatever is edited, and a new travel time counts only for the visits that aren't.
 - But if an absence covers any part of a visit today, even a finished one, that visit counts as not
   made. It's booked again if its window allows, and is otherwise listed as `too_late`.
-- A repair keeps each booking that still fits. It moves one only to cover another visit, or to put a
-  familiar helper in a stranger's place. It tries a limited number of such moves to cover a visit.
+- A repair keeps each booking that still fits. It moves one only to cover another visit, to put a
+  familiar helper in a stranger's place, or to leave room again. It tries a limited number of such
+  moves to cover a visit.
 - Covering a visit may cost another on that day its familiar helper, but never its cover.
 - Among equally familiar helpers, the order is: who was to come, who is coming that day or that
   week anyway, and who can keep the time. A new visit is as early as the person's others allow.

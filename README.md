@@ -63,7 +63,8 @@ api /uncovered           # the bath, since Bo can't do it alone
   `helpers` (1 or 2) and `days`.
 - **A gap** runs `from` the end of one visit `to` the start of another, with `min_minutes`,
   `max_minutes` or both. With `"overnight": true`, the second visit is the next day's. If it would be
-  uncovered, the first is moved to a time that covers it, as a later bedtime may for breakfast.
+  uncovered, the first is moved to a time that covers it, as a later bedtime may for breakfast. The
+  first leaves room for the second, unless it would be missed for that and no booked visit needs it.
 
 A day is shown as `{"booked": […], "uncovered": […]}`. A change to a helper, a person, an absence or
 a start repairs the booked days at once, and replies in that form with just the visits that it
@@ -78,6 +79,17 @@ quotas. Moving visits for the next day's adds to that: with too few helpers and 
 on all 12 of everyone's visits, it took 30 s. A repair is refused after 60 s. Other changes,
 including logins, wait for it. The longest reply, from `/uncovered`, may use up to 1 GiB of memory.
 
+So a repair limits its searches, and lists a visit that it misses as uncovered:
+- **Moving an evening for a morning (rule 8).** Every night gets a few likely tries. The nights where
+  those fail share **5,000** more, which is enough for some 10 to 30 of them, always in the same
+  order. Those try each team only at its earliest time.
+- **Going ahead without room (rule 13).** Every visit gets the opening that lets tomorrow's visits
+  stay and takes no later helper's place in the limit. Its other likely tries stop once 500 have
+  failed. All visits share 1,000 tries of other starts and teams, and 3,000 moves of other visits.
+
+Visits that can go ahead aren't limited. A repair in which 13,000 did so at once took 28 s, and one in
+which 143,000 would have was refused.
+
 ## How the rules are checked
 
 **Proved,** of the planner, for any one day that it's given:
@@ -87,7 +99,7 @@ including logins, wait for it. The longest reply, from `/uncovered`, may use up 
 - Each booked helper is qualified and at work, and has time to travel between their visits.
 - When planning ends, no visit has a fitting opening with fewer strangers than it got, and no
   uncovered visit has a fitting opening at all. That's for one visit at a time, with the others as
-  they are.
+  they are, and for the starts that the planner is offered, which mostly leave room for tomorrow.
 - A person's different helpers, counting those met earlier in the week, stay within their limit.
   If it was lowered below the number already met, nobody new is added.
 - It changes only the bookings. The visits, windows, gaps, familiar lists, limits, skills and hours
@@ -139,9 +151,10 @@ including logins, wait for it. The longest reply, from `/uncovered`, may use up 
 - Moving a visit to cover the one that follows it overnight, and that this uncovers nothing. The
   model tries every other start and team, wherever no third visit's gap or travel is in the way. The
   program tries a few likely moves, and then every start with every team at its earliest time, apart
-  from a start or a team that it has blamed for a failed try. **That search has a limit for each
-  repair, and tries no later time,** so rule 8 can be missed. It's the second open question in
-  NOTES.md.
+  from a start or a team that it has blamed for a failed try, and within the limit above.
+- That a visit goes ahead without room, with the fewest strangers, and that this uncovers no booked
+  visit. The model tries every start and team for each visit that's uncovered or has gone ahead.
+  Moving other visits for it, and handing it back at another such start, have only examples.
 - Which plans are refused. Random ones are checked against eight weeks of timetables.
 - That a repair follows each change, changes little and lists what it changed, the moves that make
   room for a visit, and the reasons. The planner doesn't promise to cover as many visits as the best
@@ -153,7 +166,8 @@ including logins, wait for it. The longest reply, from `/uncovered`, may use up 
 ## The code
 src/round.stet, home.stet and rota.stet hold a day and its rules. openings.stet searches for one
 visit, and planner.stet plans a day, with hints.stet, making_room.stet and stand_ins.stet.
-day_input.stet, day_output.stet and replanning.stet connect that to the store in state.stet, whose rules call
-audit.stet. nights.stet then moves evenings to cover mornings, and knock_on.stet follows each move
+day_input.stet, day_output.stet and replanning.stet connect that to the store in state.stet, whose
+rules call audit.stet. nights.stet then moves evenings to cover mornings, going_ahead.stet and
+rearranging.stet book the visits that can leave no room, and knock_on.stet follows each such change
 through the days. replies.stet chooses the visits for a reply, reports.stet shows them, and
 privacy.stet proves what they don't depend on. src/main.stet lists the modules with routes.

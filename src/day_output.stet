@@ -27,8 +27,8 @@ pub fn store_booking(edit state: State, day: DayInput, id: VisitId, booking: Boo
   })
 }
 
-// The same, for a booking that may leave tomorrow's visits no room. Once the day has been read
-// again and stored, the visit is marked only if that's so.
+// Stores a booking that may leave tomorrow's visits no room. Once the day has been read again and
+// stored, the visit stays marked only if that's so.
 pub fn store_without_room(edit state: State, day: DayInput, id: VisitId, booking: Booking) {
   state.edit_visit(day.people[id.home].id, day.date(), day.need(id).name, visit => {
     // allow(slow-guard): a team has at most two helpers.

@@ -13,7 +13,8 @@ import ./rota { VisitId }
 import ./spacing { Window }
 import ./state { State }
 
-// The stored days as they were before a repair, and once it had planned them.
+// The stored days as they were before a repair, and once it had planned them. It `is_move` if a
+// coordinator is moving a visit.
 pub data Repair { before: read State, planned: State, is_move: Bool }
 
 // A coordinator's move can be refused instead, and so takes no room from a visit that had it.

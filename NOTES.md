@@ -1,15 +1,11 @@
 # Notes
 
 ## Open questions about the spec
-1. **Should a bedtime that went ahead go to a stranger, who can later come at a start with room?**
-   Here it stays with the familiar helper, under rule 14, and breakfast may stay uncovered. But if
-   the stranger could come when the day was first booked, they get it, since that start leaves room.
-2. **May one repair stop searching under rule 13, as it may under rule 8?** Here it does, for the
-   same reason, and README.md gives the limits. Every visit still gets the opening that asks the
-   least of later days.
-3. **May a coordinator move a visit to a start that leaves tomorrow no room?** Here that's refused
-   if the visit is booked with room, even if tomorrow isn't booked. So is a move that would take
-   another visit's room.
+1. **Should an evening leave room for the part of tomorrow's window that a stay leaves?** Here it
+   does, even if tomorrow isn't booked. If I'm home at 09:00, my bedtime is late enough for breakfast
+   then, which may take a stranger.
+2. **What does moving a called-off visit get, if its day isn't booked?** Here it's 404, as for any
+   visit of such a day, and not 409 `cancelled`.
 
 ## Rules that must always hold
 1. My visits are never closer together or further apart than my gaps allow, whatever is moved.
@@ -17,7 +13,8 @@
 3. I get a stranger only when no familiar, qualified helper has a fitting opening.
 4. I never meet more different helpers in a week than my limit.
 5. Whoever is booked can come: they are qualified, on shift, not absent and not somewhere else.
-6. No visit vanishes. On a booked day, each of my visits has its helpers or is listed as uncovered.
+6. No visit vanishes. On a booked day, each of my visits has its helpers, or is listed as uncovered
+   or as cancelled.
 7. Only coordinators, my own relatives and the helpers who come to me can see my visits.
 8. I don't miss a visit when another start for the one that it follows overnight, with the same
    helpers and no third visit moved, would give it a fitting opening. Rule 9 overrides this. A
@@ -29,9 +26,19 @@
 11. A helper can't learn from an old round where I live now.
 12. I don't keep a stranger for the day when one helper whom I know could take their place in all of
     their visits, in the same order.
-13. I don't miss a visit just to leave time for one that isn't booked.
+13. I don't miss a visit just to leave time for one that isn't booked. A repair may stop searching
+    once every visit has had the opening that asks the least of later days, and the visit is then
+    listed as uncovered.
 14. My bedtime doesn't go to a stranger to cover breakfast. If a familiar helper has a fitting
-    opening, they get it, even if it's too early for any breakfast that someone can make.
+    opening, they get it, even if it's too early for any breakfast that someone can make. If it
+    went ahead with them, it stays with them when a stranger can later come at a start with room.
+15. A coordinator's move takes no room for tomorrow from a visit that's booked with it, whether
+    that's the visit that moves or another, and even if tomorrow isn't booked. It's refused.
+16. Nobody is booked to come while I'm away, or for a visit that's called off, unless they had
+    already set out.
+17. My visit is cancelled only if it was called off, or my stays leave it no start. Every other one
+    is booked or listed as uncovered.
+18. Only coordinators and my own relatives are told that I'm away.
 
 ## Other rules
 - A person's `max_helpers` is for a week, Monday to Sunday, and is strict. A visit that only one
@@ -44,7 +51,9 @@
   other visits and the earlier days stay as they are. So a visit changes its time to get a familiar
   helper, but nobody else's visit is moved to get one. A start doesn't fit if it would leave
   tomorrow's visit no time within an overnight gap, unless every start would, or rule 13 applies.
-- That time has to leave room for the other gaps of tomorrow and the day after, too.
+- That time has to be clear of the person's stays, and to leave room for the other gaps of tomorrow
+  and the day after, too. If stays leave no such timetable, only tomorrow's own gaps count, and
+  failing that, none of them.
 - Under rule 13, a visit that has no other opening goes ahead at a start that leaves no such room,
   as near as it can be to those that do, unless a booked visit on any day would lose its cover. It
   then counts as booked itself, so a breakfast that it leaves no time for is
@@ -57,8 +66,20 @@
 - Under rule 12, the visits keep any second helper, and the day's other visits and the earlier days
   stay as they are. Each start changes as little as it can, the earliest visit's first. A stand-in
   who has set out for one visit is familiar from then on, and so keeps the rest.
-- A gap lapses when one of its two visits is uncovered. If breakfast and supper have to stay apart
-  even without lunch, give them a gap of their own.
+- A gap lapses when one of its two visits is uncovered or cancelled. If breakfast and supper have to
+  stay apart even without lunch, give them a gap of their own. A gap between two booked visits holds
+  across a stay.
+- No part of a visit may fall in a stay, but it may end as one begins, or start as one ends. Its
+  helpers may travel during one.
+- Whether stays cancel a visit depends on its whole window, and not on the time now. If the only
+  starts that they leave have passed, it's uncovered, as `too_late`.
+- A cancelled visit has no helpers and no pin. No room is left for it, even if its day isn't booked.
+  It makes nobody familiar, and takes no place in the weekly limit. Once it's no longer cancelled,
+  it's booked as a new visit would be.
+- `called_off` wins over `away`. A change's reply doesn't list a cancelled visit again when only its
+  reason changes.
+- A call-off lasts as long as the plan has a visit of that name on that date, and doesn't come back
+  with the visit. Undoing one is refused whenever making it would be.
 - Past days are kept for as long as the person is, and in memory.
 - A visit that moves under rule 8 goes as far as it takes to give the later one the fewest strangers,
   and further only to spare another visit. It isn't pinned, and doesn't move back when the need has
@@ -77,7 +98,10 @@
 - Among equally familiar helpers, the order is: who was to come, who is coming that day or that
   week anyway, and who can keep the time. A new visit is as early as the person's others allow.
 - A moved visit is pinned. Repairs may change its helpers but not its time, even if that leaves it
-  uncovered, until it's released or its window no longer has that time.
+  uncovered, until it's released, its window no longer has that time, or a stay or a call-off rules
+  it out. The pin doesn't come back when they're removed.
+- A move gets `cancelled` before any other reason, and `person_away` only if the start is in the
+  window, the day isn't over and the visit isn't under way.
 - A move may shift the person's other visits, and other people's. It's refused if any would lose
   its helpers.
 - A visit ends by midnight. Travel is needed only between two homes, and may fall outside a shift.
@@ -87,5 +111,5 @@
   overlap are accepted, and one of them is listed as uncovered.
 - If a limit is lowered below the number of helpers who have come that week, they may come again.
 - A helper who leaves is given no shifts, and isn't removed. Removing a person removes all their
-  visits and their relatives' links.
+  visits, stays and call-offs, and their relatives' links.
 - A reply's `is_familiar` says whether the person knew the helper before that day.

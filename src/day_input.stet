@@ -8,9 +8,9 @@ import ./care { Gap, Helper, Need, Person }
 import ./hints { Hints, HomeHints }
 import ./home { Booking, Home, Team, Visit }
 import ./rota { Rota, VisitId }
-import ./round { Round, Span, Stop, TimedStop }
+import ./round { Round, Stop, TimedStop }
 import ./schedule { Absence, DayVisit, PersonDay, Staffing }
-import ./spacing { Link, Minutes, Window }
+import ./spacing { Link, Minutes, Span, Window }
 import ./state { State }
 
 // `needs` are the visits that the planner decides, in the order of their home's.
@@ -268,11 +268,20 @@ fn Day.visit(
 
 // Widens `window` to take in `start`, if that's `allowed`.
 fn stretched(window: Window, start: Minutes?, allowed: Window) -> Window {
-  if start is some(it) and allowed.has(it) {
-    Window { earliest: min(window.earliest, it), latest: max(window.latest, it) }
-  } else {
-    window
+  claim every other: Minutes {
+    if result.has(other) { window.has(other) or allowed.has(other) }
   }
+
+  it = start else return window
+  if not allowed.has(it) { return window }
+
+  var wide = allowed.within(min(window.earliest, it), max(window.latest, it))
+  for hole in window.holes {
+    wide.bar(Span { ..hole, end: min(hole.end, it) })
+    wide.bar(Span { ..hole, start: max(hole.start, it + 1) })
+  }
+
+  wide
 }
 
 // Whether each gap between two of these visits has a link that says the same.
@@ -372,7 +381,7 @@ fn Day.window(
   }
 
   var window = @calendar.window(@date, need.earliest, need.latest)
-  window.earliest = max(window.earliest, input.earliest_arrival)
+  window = window.within(input.earliest_arrival, window.latest)
   spec ahead = window
   for at, other in input.under_way {
     invariant every start: Minutes {
@@ -393,7 +402,7 @@ fn after_under_way(window: Window, person: Person, need: Need, other: DayVisit) 
   }
 
   start = other.staffing()?.start else panic("a visit that's under way is booked")
-  var narrow = Window { ..window, earliest: max(window.earliest, start + other.minutes) }
+  var narrow = window.within(start + other.minutes, window.latest)
   for gap in person.gaps {
     if gap.overnight { continue }
     if gap.from == other.name and gap.to == need.name {
@@ -434,7 +443,9 @@ fn Day.before_tomorrow(
   window: Window,
   next_day: PersonDay,
 ) -> Window {
-  claim result == window or window.earliest <= result.earliest <= result.latest <= window.latest
+  claim every start: Minutes {
+    if result.has(start) { window.has(start) }
+  }
 
   tomorrow = day_after(@date)
   var narrow = window

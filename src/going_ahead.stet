@@ -119,10 +119,11 @@ fn improve(
   rebook(edit state, edit days, id, fewer, edit tries)
 }
 
-// The starts that a visit could have. Those in `room` leave room for all of tomorrow's visits. The
-// ones that are booked could stay as they are after a start in `steady`, and at least in their
+// The starts that a visit is `allowed`. Those in `room` leave room for all of tomorrow's visits.
+// The ones that are booked could stay as they are after a start in `steady`, and at least in their
 // windows after one in `widest`.
 pub data Leeway {
+  allowed: Window,
   room: Window,
   steady: Window,
   widest: Window,
@@ -148,6 +149,7 @@ fn leeways(state: State, day: DayInput, repair: Repair, home: Size) -> List<Leew
   }
 
   var found = List.filled_by(rooms.size, it => Leeway {
+    allowed: allowed[it],
     room: rooms[it],
     steady: allowed[it],
     widest: allowed[it],
@@ -255,6 +257,7 @@ fn every_opening(
   var found = List<Booking>()
   for start in starts.earliest..=starts.latest {
     if tries_left <= 0 { break }
+    if not starts.has(start) { continue }
     teams = teams_within(day.rota, id, Window.at(start), limit: tries_left)
     tries_left -= 1 + teams.size
     found.append(teams.filter(it => home.strangers_in(it.team) <= leeway.max_strangers))

@@ -182,8 +182,7 @@ pub spec fn Home.keeps_gaps(self, visit: Size, start: Minutes) -> Bool {
 pub fn Home.window_for(self, visit: Size) -> Window {
   require visit < @visits.size
   claim every start: Minutes {
-    (result.earliest <= start <= result.latest)
-      == (@visits[visit].window.has(start) and @keeps_gaps(visit, start))
+    result.has(start) == (@visits[visit].window.has(start) and @keeps_gaps(visit, start))
   }
 
   @within_gaps(visit, @visits[visit].window)
@@ -192,7 +191,7 @@ pub fn Home.window_for(self, visit: Size) -> Window {
 // Returns the part of `window` that keeps the visit's gaps to the visits that are booked.
 pub fn Home.within_gaps(self, visit: Size, window: Window) -> Window {
   claim every start: Minutes {
-    (result.earliest <= start <= result.latest) == (window.has(start) and @keeps_gaps(visit, start))
+    result.has(start) == (window.has(start) and @keeps_gaps(visit, start))
   }
 
   var narrow = window

@@ -134,9 +134,10 @@ fn nights_of(person: Person, days: [DayInput], home: Size, leaves_room: Bool) ->
   })
 }
 
-fn Night.mornings_after(self, evenings: Window, take mornings: Window) -> Window {
-  for pause in @pauses { mornings = mornings.following(evenings, @length, pause) }
-  mornings
+fn Night.mornings_after(self, evenings: Window, mornings: Window) -> Window {
+  var narrow = copy mornings
+  for pause in @pauses { narrow = narrow.following(evenings, @length, pause) }
+  narrow
 }
 
 fn Night.evenings_before(self, mornings: Window, take evenings: Window) -> Window {
@@ -315,13 +316,13 @@ fn free_stretches(rota: Rota, id: VisitId, team: Team, window: Window) -> List<W
   var found = List<Window>(), rest = window
   while first_start(rota, id, team, rest) is some(earliest) {
     var latest = earliest
-    while latest < window.latest
+    while window.has(latest + 1)
         and first_start(rota, id, team, Window.at(latest + 1)) is not none {
       latest += 1
     }
 
     found.push(Window { earliest, latest })
-    rest.earliest = latest + 1
+    rest = rest.within(latest + 1, rest.latest)
   }
 
   found

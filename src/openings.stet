@@ -200,7 +200,7 @@ pub fn first_start(rota: Rota, id: VisitId, team: Team, window: Window) -> Minut
   require rota.has(id)
   claim if result is some(start) { window.has(start) and can_meet(rota, id, team, start) }
   claim if result is none {
-    every start in window.earliest..=window.latest { not can_meet(rota, id, team, start) }
+    every start: Minutes { not (window.has(start) and can_meet(rota, id, team, start)) }
   }
 
   if not rota.is_qualified(id, team.lead) { return none }
@@ -210,7 +210,9 @@ pub fn first_start(rota: Rota, id: VisitId, team: Team, window: Window) -> Minut
   var start = window.earliest
   while start <= window.latest {
     // Skipping never passes over a start that would do, which is why no opening is missed.
-    invariant every earlier in window.earliest..start { not can_meet(rota, id, team, earlier) }
+    invariant every earlier in window.earliest..start {
+      not (window.has(earlier) and can_meet(rota, id, team, earlier))
+    }
 
     var next = rota.rounds[team.lead].skip_obstacles(stop, start)
     if next == start and team.partner is some(partner) {
@@ -218,6 +220,7 @@ pub fn first_start(rota: Rota, id: VisitId, team: Team, window: Window) -> Minut
     }
 
     if next == start { next = rota.homes[id.home].skip_obstacles(id.visit, start) }
+    if next == start { next = window.skip_hole(start) }
     if next == start { return start }
     start = next
   }
@@ -230,12 +233,12 @@ fn closest_start(rota: Rota, id: VisitId, team: Team, window: Window, wanted: Mi
   require rota.has(id)
   claim if result is some(start) { window.has(start) and can_meet(rota, id, team, start) }
   claim if result is none {
-    every start in window.earliest..=window.latest { not can_meet(rota, id, team, start) }
+    every start: Minutes { not (window.has(start) and can_meet(rota, id, team, start)) }
   }
 
   var best = try first_start(rota, id, team, window)
   while best < wanted {
-    next = first_start(rota, id, team, Window { ..window, earliest: best + 1 }) else break
+    next = first_start(rota, id, team, window.within(best + 1, window.latest)) else break
     if next - wanted >= wanted - best { break }
     best = next
   }

@@ -186,7 +186,9 @@ pub fn why_uncovered(rota: Rota, id: VisitId) -> Reason {
 }
 
 fn has_time(home: Home, visit: Size, window: Window) -> Bool {
-  any start in window.earliest..=window.latest { home.skip_obstacles(visit, start) == start }
+  any start in window.earliest..=window.latest {
+    window.has(start) and home.skip_obstacles(visit, start) == start
+  }
 }
 
 // Whoever is settled with a stranger couldn't have had only familiar helpers, at any time.

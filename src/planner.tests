@@ -1,5 +1,7 @@
+import ./home { Visit }
 import ./round { Round }
 import ./samples { by, by_pair, gap, hints_for, home_with, meal, working }
+import ./spacing { Span }
 
 fn planned(homes: [Home], rounds: [Round], was: [List<Booking?>] = []) -> Rota {
   var rota = Rota(copy homes, copy rounds)
@@ -90,4 +92,22 @@ test "after a change, a visit that lost its booking goes before one that had non
   var rota = Rota(copy homes, [working(0, 200)])
   _ = settle_around(edit rota, hints_for(homes, [[none, by(0, 50)]]), homes: [0], freed: [])
   expect bookings(rota) == [none, by(0, 10)]
+}
+
+fn with_hole(take visit: Visit, start: Int, end: Int) -> Visit {
+  visit.window.bar(Span { start, end })
+  visit
+}
+
+test "a visit goes to the nearer side of a hole in its window, and never into it" {
+  homes = [home_with([with_hole(meal(0, 100), 21, 80)])]
+  (was, start) = each((49, 20), (51, 80))
+  expect bookings(planned(homes, [working(0, 200)], [[by(0, was)]])) == [by(0, start)]
+  expect bookings(planned(homes, [working(21, 109)], [[by(0, was)]])) == [none]
+}
+
+test "an early visit leaves room for a later one, on one side of its hole" {
+  visits = [meal(0, 100), with_hole(meal(100, 200), 121, 180)]
+  home = home_with(visits, links: [gap(0, 1, 70, 80)])
+  expect bookings(planned([home], [working(30, 300)])) == [by(0, 70), by(0, 180)]
 }

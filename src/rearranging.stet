@@ -64,7 +64,8 @@ fn attempts(home: Home, leeways: [Leeway]) -> List<Attempt> {
     goal,
     windows: List.filled_by(leeways.size, it => {
       window = home.visits[it].window
-      if widened.has(it) { window.joined(leeways[it].widest) } else { window }
+      if not widened.has(it) { return window }
+      window.joined(leeways[it].widest).overlap(leeways[it].allowed)
     }),
   })
 }

@@ -84,7 +84,7 @@ pub fn Rota.visits_of(self, home: Size) -> List<VisitId> {
   List.filled_by(@homes[home].visits.size, visit => VisitId { home, visit })
 }
 
-pub fn Rota.visit(self, id: VisitId) -> Visit { @homes[id.home].visits[id.visit] }
+pub fn Rota.visit(self, id: VisitId) -> read Visit { @homes[id.home].visits[id.visit] }
 
 pub fn Rota.booking(self, id: VisitId) -> Booking? { @homes[id.home].bookings[id.visit] }
 
@@ -102,7 +102,7 @@ pub fn Rota.has_time(self, id: VisitId, helper: Size) -> Bool {
   (stop, window) = (@stop(id), @visit(id).window)
   var start = window.earliest
   while start <= window.latest {
-    next = @rounds[helper].skip_obstacles(stop, start)
+    next = @rounds[helper].skip_obstacles(stop, window.skip_hole(start))
     if next == start { return true }
     start = next
   }

@@ -1,9 +1,6 @@
 // One helper's day: when they are away, and the stops that they make.
 import ./care { Care }
-import ./spacing { Minutes }
-
-// The time from `start` up to `end`, which isn't part of it.
-pub data Span { start: Minutes, end: Minutes }
+import ./spacing { Minutes, Span }
 
 // `visit` is none for a stop that was made before planning began. `travel` is how long it takes to
 // get there from another home.

@@ -1,8 +1,8 @@
 // Small days for the planner's tests. Times are minutes after midnight.
 import ./hints { Hints, HomeHints }
 import ./home { Booking, Home, Team, Visit }
-import ./round { Round, Span }
-import ./spacing { Link, Minutes, Pause, Window }
+import ./round { Round }
+import ./spacing { Link, Minutes, Pause, Span, Window }
 
 // A helper who does meals, and works from `from` until `until`.
 pub fn working(from: Minutes, until: Minutes) -> Round {

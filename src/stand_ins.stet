@@ -60,11 +60,7 @@ fn closest_bookings(rota: Rota, wanted: [(VisitId, Booking)]) -> List<(VisitId, 
     while near < (starts[at] - booking.start).abs() {
       reach = (near + (starts[at] - booking.start).abs()) / 2
       var closer = copy windows
-      closer[at] = windows[at].overlap(Window {
-        earliest: booking.start - reach,
-        latest: booking.start + reach,
-      })
-
+      closer[at] = windows[at].within(booking.start - reach, booking.start + reach)
       if earliest_starts(rota, wanted, links, closer) is some(found) {
         starts = found
       } else {
@@ -106,7 +102,8 @@ fn earliest_starts(
     linked = try spacing.narrowed(windows, links)
     windows = copy linked
     for at, (id, booking) in wanted {
-      windows[at].earliest = try first_start(rota, id, booking.team, windows[at])
+      first = try first_start(rota, id, booking.team, windows[at])
+      windows[at] = windows[at].within(first, windows[at].latest)
     }
 
     if windows == linked { return windows.map(window => window.earliest) }

@@ -79,6 +79,10 @@ pub data Person is Json {
   gaps: Gaps = [],
 }
 
+pub fn Person.has_visit(self, name: Str, date: time.Date) -> Bool {
+  @visits.any(need => need.name == name and need.is_due(date))
+}
+
 // Why a person's visits couldn't be booked, however many helpers there were.
 pub type Flaw = repeated_visit_name | gap_names_unknown_visit | gaps_cannot_be_kept
 

@@ -9,15 +9,17 @@ import ./hints { Hints, HomeHints }
 import ./home { Booking, Home, Team, Visit }
 import ./rota { Rota, VisitId }
 import ./round { Round, Stop, TimedStop }
-import ./schedule { Absence, DayVisit, PersonDay, Staffing }
+import ./schedule { Absence, Cancellation, DayVisit, PersonDay, Staffing }
 import ./spacing { Link, Minutes, Span, Window }
 import ./state { State }
+import ./time_off { TimeOff }
 
 // `needs` are the visits that the planner decides, in the order of their home's.
 pub data PersonInput {
   id: Text,
   needs: List<Need>,
   under_way: List<DayVisit>,
+  cancelled: List<(Need, Cancellation)>,
   earliest_arrival: Minutes,
 }
 
@@ -49,7 +51,7 @@ pub fn read_day(state: State, calendar: Calendar, date: Date) -> DayInput {
 
     // A helper may already have set out for a visit after midnight.
     after_midnight = day.under_way(person, state.day_of(id, day_after(date)))
-    input = day.person_input(id, person, stored, after_midnight)
+    input = day.person_input(id, person, TimeOff(state, id, date), stored, after_midnight)
     fixed = yesterday.visits + input.under_way + after_midnight
     day.note_last_stops(edit last_stops, homes.size, person, fixed)
     homes.push(day.home(state, person, input, yesterday))
@@ -171,6 +173,7 @@ fn Day.person_input(
   self,
   id: Str,
   person: Person,
+  time_off: TimeOff,
   stored: PersonDay,
   after_midnight: [DayVisit],
 ) -> PersonInput {
@@ -182,10 +185,16 @@ fn Day.person_input(
   }
 
   under_way = @under_way(person, stored)
-  needs = person.visits.filter(
-    need => need.is_due(@date) and not under_way.any(it => it.name == need.name)
-  )
-  PersonInput { id, needs, under_way, earliest_arrival }
+  var needs = List<Need>(), cancelled = List<(Need, Cancellation)>()
+  for need in person.visits {
+    if not need.is_due(@date) or under_way.any(it => it.name == need.name) { continue }
+    match time_off.cancellation(@date, need) {
+      some(reason) => cancelled.push((need, reason))
+      none => needs.push(need)
+    }
+  }
+
+  PersonInput { id, needs, under_way, cancelled, earliest_arrival }
 }
 
 fn Day.note_last_stops(

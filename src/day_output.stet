@@ -1,4 +1,5 @@
 // Turns the planner's answer for one date into stored visits.
+import ./care { Need }
 import ./day_input { DayInput }
 import ./home { Booking }
 import ./planner { why_uncovered }
@@ -19,7 +20,7 @@ pub fn store_booking(edit state: State, day: DayInput, id: VisitId, booking: Boo
   (needs, home) = (day.people[id.home].needs, day.read_home(state, id.home))
   _ = state.visits.update((day.people[id.home].id, day.date()), stored => {
     for edit visit in stored.visits {
-      at = needs.find_where(need => need.name == visit.name) else continue  // It's under way.
+      at = needs.find_where(need => need.name == visit.name) else continue  // It isn't planned.
       if at == id.visit { visit.cover = :booked(staffing(day, booking)) }
       start = visit.staffing()?.start else continue
       if not home.visits[at].window.has(start) { visit.extra_start = start }
@@ -42,7 +43,7 @@ fn staffing(day: DayInput, booking: Booking) -> Staffing {
   Staffing { start: booking.start, helpers: helpers.sorted() }
 }
 
-// Returns all of one person's visits, whether they're under way, booked or uncovered.
+// Returns all of one person's visits, whether they're under way, booked, uncovered or cancelled.
 fn planned_day(state: State, day: DayInput, home: Size) -> PersonDay {
   person = day.people[home]
   (stored, rooms) = (state.day_of(person.id, day.date()), day.starts_with_room(state, home))
@@ -58,19 +59,29 @@ fn planned_day(state: State, day: DayInput, home: Size) -> PersonDay {
     }
 
     visits.push(DayVisit {
-      name: need.name,
-      care: need.care,
-      minutes: need.minutes,
-      team_size: need.helpers,
-      window,
-      travel_minutes: day.rota.homes[home].travel,
+      ..day_visit(day, home, need, cover),
       pinned_start,
       extra_start: stored.visit(need.name)?.extra_start,
       leaves_no_room: cover is :booked(it) and not rooms[visit].has(it.start),
-      cover,
     })
+  }
+
+  for (need, reason) in person.cancelled {
+    visits.push(day_visit(day, home, need, :cancelled(reason)))
   }
 
   visits.sort_by(visit => (visit.window.earliest, copy visit.name))
   PersonDay { visits }
+}
+
+fn day_visit(day: DayInput, home: Size, need: Need, cover: Cover) -> DayVisit {
+  DayVisit {
+    name: need.name,
+    care: need.care,
+    minutes: need.minutes,
+    team_size: need.helpers,
+    window: day.calendar().window(day.date(), need.earliest, need.latest),
+    travel_minutes: day.rota.homes[home].travel,
+    cover,
+  }
 }

@@ -21,7 +21,7 @@ pub data Repair { before: read State, planned: State, is_move: Bool }
 pub fn Repair.may_give_up_room(self, day: DayInput, id: VisitId) -> Bool {
   if not @is_move { return true }
   was = @before.day_of(day.people[id.home].id, day.date()).visit(day.need(id).name) else return true
-  was.cover is :uncovered(_) or was.leaves_no_room
+  was.staffing() is none or was.leaves_no_room
 }
 
 // Such a visit hasn't been promised to anyone, so the day before still goes first.

@@ -13,6 +13,7 @@ import server/members
 import server/saved_state
 import ./absences
 import ./accounts
+import ./call_offs
 import ./days
 import ./helpers
 import ./moves
@@ -33,6 +34,7 @@ fn add_routes(edit router: http.Router<Text>) {
     absences.add_routes(edit group)
     days.add_routes(edit group)
     moves.add_routes(edit group)
+    call_offs.add_routes(edit group)
   })
 
   router.health("/healthz", () => true)

@@ -170,7 +170,7 @@ test "a reply has each visit's details under their names, on the agency's own cl
         `"helpers":[{"id":"ANN","name":"Ann","is_familiar":false}]}],`,
         `"uncovered":[{"date":"2027-03-02","person":EDITH,"visit":"tea","care":"meal",`,
         `"earliest":"16:00","latest":"17:00","minutes":20,"helpers_needed":2,`,
-        `"reason":"no_helper_free"}]}`,
+        `"reason":"no_helper_free"}],"cancelled":[]}`,
       ].join("")
   })
 }
@@ -692,6 +692,148 @@ test "a move is refused if it would cost bedtime its room, or its cover" {
   })
 }
 
+// The cancelled visits of a report in a line, such as "lunch away".
+fn cancelled(reply: Reply) -> Text {
+  List
+    .filled_by(reply.int_at("cancelled.size"), i => {
+      "{reply.text_at("cancelled.{i}.visit")} {reply.text_at("cancelled.{i}.reason")}"
+    })
+    .join(", ")
+}
+
+fn is_empty(reply: Reply) -> Bool {
+  reply.status() < 300 and booked(reply) == "" and uncovered(reply) == "" and cancelled(reply) == ""
+}
+
+fn cancellation(person: Str, visit: Str, date: Str) -> Text {
+  "/people/{person}/days/{date}/visits/{visit}/cancellation"
+}
+
+fn call_off(admin: TestClient, person: Str, visit: Str, day: Int) -> Reply {
+  admin.put(cancellation(person, visit, next_week(day)), "")
+}
+
+fn undo_call_off(admin: TestClient, person: Str, visit: Str, day: Int) -> Reply {
+  admin.delete(cancellation(person, visit, next_week(day)))
+}
+
+test "a call-off frees its helper for someone else, who keeps them when it's undone" {
+  with_server(() => {
+    admin = log_in("admin")
+    ann = add_helper(admin, "Ann", "12:00", "12:30")
+    edith = add_person(admin, "Edith", plan_json([lunch_json]), [ann], 3)
+    _ = book_days(admin, [0])
+    frank = admin.post("/people", person_json("Frank", plan_json([lunch_json]), [ann], 3))
+    expect uncovered(frank) == "lunch no_helper_free"
+
+    reply = call_off(admin, edith, "lunch", 0)
+    expect reply.status() == 200 and booked(reply) == "lunch 12:00 Ann"
+    expect reply.text_at("booked.0.person.name") == "Frank" and uncovered(reply) == ""
+    expect reply.json_at("cancelled").replace(edith, "EDITH").replace(ann, "ANN")
+      == [
+        `[{"date":"2027-03-08","person":{"id":"EDITH","name":"Edith","address":""},"visit":"lunch",`,
+        `"care":"meal","reason":"called_off","stood_down":[{"id":"ANN","name":"Ann"}]}]`,
+      ].join("")
+    expect is_empty(call_off(admin, edith, "lunch", 0))
+    for start in ["12:00", "03:00"] {
+      expect is_refused(move(admin, edith, "lunch", start, next_week(0)), `"cancelled"`)
+    }
+
+    day = admin.get("/days/{next_week(0)}")
+    expect cancelled(day) == "lunch called_off" and not day.contains("stood_down")
+    expect is_empty(admin.get("/uncovered"))
+
+    undone = undo_call_off(admin, edith, "lunch", 0)
+    expect booked(undone) == "" and cancelled(undone) == ""
+    expect uncovered(undone) == "lunch no_helper_free"
+      and undone.text_at("uncovered.0.person.name") == "Edith"
+    expect is_empty(undo_call_off(admin, edith, "lunch", 0))
+
+    // Nobody was booked for it this time.
+    expect call_off(admin, edith, "lunch", 0).json_at("cancelled.0.stood_down") == "[]"
+  })
+}
+
+test "a visit that's called off takes no place in the limit" {
+  with_server(() => {
+    admin = log_in("admin")
+    ann = add_helper(admin, "Ann")
+    _ = admin.post("/helpers", helper_json("Bo").replace("}]", `,"days":["mon"]}]`))
+    edith = add_person(admin, "Edith", plan_json([lunch_json]), [ann], 1)
+    _ = absent_all_day(admin, ann, 0)
+    expect book_days(admin, [0, 1, 2]) == ["lunch 12:00 Bo", "", ""]
+    expect uncovered(admin.get("/uncovered")) == "lunch helper_limit, lunch helper_limit"
+    expect booked(call_off(admin, edith, "lunch", 0)) == "lunch 12:00 Ann, lunch 12:00 Ann"
+  })
+}
+
+test "a visit that's called off makes nobody familiar" {
+  with_server(() => {
+    admin = log_in("admin")
+    _ = add_helper(admin, "Bo")
+    edith = add_person(admin, "Edith", plan_json([lunch_json]), [], 1)
+    _ = book_days(admin, [0, 1])
+    is_familiar = "booked.0.helpers.0.is_familiar"
+    expect admin.get("/days/{next_week(1)}").json_at(is_familiar) == "true"
+    _ = call_off(admin, edith, "lunch", 0)
+    expect admin.get("/days/{next_week(1)}").json_at(is_familiar) == "false"
+  })
+}
+
+test "a call-off releases the pin, and lasts as long as the plan has the visit on that date" {
+  with_server(() => {
+    admin = log_in("admin")
+    ann = add_helper(admin, "Ann")
+    edith = add_person(admin, "Edith", plan_json([lunch_json]), [ann], 3)
+    _ = book_days(admin, [0])
+    _ = move(admin, edith, "lunch", "12:45", next_week(0))
+    _ = call_off(admin, edith, "lunch", 0)
+    undone = undo_call_off(admin, edith, "lunch", 0)
+    expect booked(undone) == "lunch 12:00 Ann" and undone.json_at("booked.0.is_pinned") == "false"
+
+    for day in [0, 1] { _ = call_off(admin, edith, "lunch", day) }
+    for lunch in [
+      lunch_json.replace("}", `,"days":["tue"]}`),
+      lunch_json.replace("12:00", "12:10"),
+    ] {
+      _ = admin.put("/people/{edith}", person_json("Edith", plan_json([lunch]), [ann], 3))
+    }
+
+    expect book_days(admin, [0, 1]) == ["lunch 12:10 Ann", ""]
+    expect cancelled(admin.get("/days/{next_week(1)}")) == "lunch called_off"
+  })
+}
+
+test "only a visit that's still to come, within a year, can be called off or put back" {
+  method = each("PUT", "DELETE")
+  with_server(() => {
+    planner = log_in("admin")
+    ann = add_helper(planner, "Ann")
+    bath = lunch_json.replace("lunch", "bath").replace("}", `,"days":["sun"]}`)
+    edith = add_person(planner, "Edith", plan_json([breakfast_json, lunch_json, bath]), [ann], 3)
+    _ = book_days(planner, [0, 1])
+    wait(7 * 24h + 22h + 10m)  // It's just after 07:10 on Tuesday, 9 March.
+
+    admin = log_in("admin")
+    for (person, visit, date, status, code) in [
+      (edith[..], "breakfast", "2027-03-09", 409, "under_way"),
+      (edith, "lunch", "2027-03-08", 409, "too_late"),
+      (edith, "lunch", "0000-01-01", 409, "too_late"),
+      (edith, "bath", "2027-03-10", 404, ""),
+      (edith, "tea", "2027-03-10", 404, ""),
+      ("nobody", "lunch", "2027-03-10", 404, ""),
+      (edith, "lunch", "2028-03-09", 400, "date_out_of_range"),
+      (edith, "lunch", "9999-12-31", 400, "date_out_of_range"),
+      (edith, "lunch", "2028-03-08", 200, ""),
+      (edith, "lunch", "2027-03-09", 200, ""),
+    ] {
+      path = cancellation(person, visit, date)
+      reply = if method == "PUT" { admin.put(path, "") } else { admin.delete(path) }
+      expect reply.status() == status and (code.is_empty() or reply.contains(code))
+    }
+  })
+}
+
 fn account_of(client: TestClient) -> Text { client.get("/me").text_at("id") }
 
 test "a relative sees who is coming to their own person, for as long as they're linked" {
@@ -793,6 +935,8 @@ const staff_writes: List<Text> = [
   "PUT /helpers/:id",
   "PUT /people/:id/days/:date/visits/:visit/start",
   "DELETE /people/:id/days/:date/visits/:visit/start",
+  "PUT /people/:id/days/:date/visits/:visit/cancellation",
+  "DELETE /people/:id/days/:date/visits/:visit/cancellation",
   "POST /people",
   "PUT /people/:id",
   "DELETE /people/:id",
@@ -888,6 +1032,7 @@ fn set_up_household(name: Str) -> Customer {
   _ = admin.put("/days/{tuesday}", "")
   _ = absent_on_tuesday(admin, helper, from: "20:00")
   _ = move(admin, person, "lunch", "12:15")
+  _ = call_off(admin, person, "breakfast", 0)
   _ = admin.put("/helpers/{helper}/accounts/{account_of(phone)}", "")
   for client in [relative, former] {
     _ = admin.put("/people/{person}/relatives/{account_of(client)}", "")

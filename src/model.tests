@@ -608,7 +608,7 @@ fn repair(edit state: State, calendar: Calendar, first: Date) {
   // Only a visit that gains its cover could be a reason to move anything again.
   var again = copy state
   changes = replan(edit again, calendar, first)
-  expect changes.is_empty() or changes.any(change => not change.was_covered)
+  expect changes.is_empty() or changes.any(change => change.was is none)
 }
 
 // A rule of the store that's too strict would refuse a coordinator's change.

@@ -51,6 +51,10 @@ pub fn move_visit(
   to: ClockTime,
 ) -> List<Change> {
   visit = error.found(state.day_of(id, date).visit(name))
+  if visit.cover is :cancelled(_) {
+    fail error.conflict("the visit is cancelled", code: "cancelled")
+  }
+
   start = calendar.at(date, to)
   if not visit.window.has(start) {
     fail error.conflict("that time is outside the visit's window", code: "outside_window")
@@ -63,7 +67,7 @@ pub fn move_visit(
     fail error.conflict("the visit can't be covered then", code: "{reason}")
   }
 
-  if changes.any(change => change.was_covered and change.visit.staffing() is none) {
+  if changes.any(change => change.was is not none and change.visit.staffing() is none) {
     fail error.conflict("another visit would lose its helpers", code: "would_uncover_another")
   }
 
@@ -85,11 +89,14 @@ pub fn release_visit(
 fn pin(edit state: State, calendar: Calendar, id: Str, date: Date, name: Str, start: Minutes?) {
   var day = state.day_of(id, date)
   at = error.found(day.visits.find_where(visit => visit.name == name))
-  if date < calendar.today { fail error.conflict("that day is over", code: "too_late") }
-  if day.visits[at].has_begun(calendar, state.person(id)) {
-    fail error.conflict("the visit is under way, or over", code: "under_way")
-  }
-
+  check_can_change(state, calendar, id, date, name)
   day.visits[at].pinned_start = start
   state.visits.put((id, date), day)
+}
+
+pub fn check_can_change(state: State, calendar: Calendar, id: Str, date: Date, name: Str) {
+  if date < calendar.today { fail error.conflict("that day is over", code: "too_late") }
+  if state.day_of(id, date).visit(name) is some(it) and it.has_begun(calendar, state.person(id)) {
+    fail error.conflict("the visit is under way, or over", code: "under_way")
+  }
 }

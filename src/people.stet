@@ -55,7 +55,7 @@ fn update(caller: Staff<Text>, request: Request, id: Str, person: Person) -> Res
   database.write(request, caller, (state, tx) => {
     if not state.people.has(id) { fail error.not_found() }
     check_person(state, person)
-    state.people.put(id, person)
+    state.replace_person(id, person)
     http.json_of(200, replan_and_report(edit state, agency_calendar(tx.now), id))
   })
 }

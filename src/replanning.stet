@@ -8,11 +8,12 @@ import ./going_ahead { end_lapsed_bookings }
 import ./nights { mend_nights }
 import ./planner { confirm, is_settled, plan }
 import ./rota { VisitId }
-import ./schedule { DayVisit }
+import ./schedule { DayVisit, Staffing }
 import ./state { State }
 
-// A visit that is new, or whose cover, helpers, times or care aren't what they were.
-pub data Change { person_id: Text, date: Date, visit: DayVisit, was_covered: Bool }
+// A visit that is new, or whose cover, helpers, times or care aren't what they were. `was` is
+// the booking that it had.
+pub data Change { person_id: Text, date: Date, visit: DayVisit, was: Staffing? }
 
 // Plans each booked day from `first` on. A visit of an earlier day may move too, to cover one that
 // follows it overnight, or be covered, if no booked visit needs room after it. Days that are over
@@ -62,8 +63,11 @@ pub fn plan_days(edit state: State, calendar: Calendar, first: Date, pass: Pass)
 }
 
 fn is_same_booking(was: DayVisit, now: DayVisit) -> Bool {
-  was.staffing() == now.staffing()
-    and (now.cover is :uncovered(_) or (was.minutes == now.minutes and was.care == now.care))
+  match now.cover {
+    :booked(_) => was.cover == now.cover and was.minutes == now.minutes and was.care == now.care
+    :uncovered(_) => was.cover is :uncovered(_)
+    :cancelled(_) => was.cover is :cancelled(_)
+  }
 }
 
 fn changes_since(before: State, state: State) -> List<Change> {
@@ -72,7 +76,7 @@ fn changes_since(before: State, state: State) -> List<Change> {
     for visit in planned?.visits else [] {
       was = stored?.visit(visit.name)
       if was is some(it) and is_same_booking(it, visit) { continue }
-      changes.push(Change { person_id, date, visit, was_covered: was?.staffing() is not none })
+      changes.push(Change { person_id, date, visit, was: was?.staffing() })
     }
 
     true

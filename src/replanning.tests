@@ -40,6 +40,7 @@ fn State.visits_on(self, person: Str, day: Int, calendar: Calendar = on(1, "00:0
     .map(visit => match visit.cover {
       :booked(it) => "{calendar.clock_time(it.start)} {it.helpers.join("+")}"
       :uncovered(reason) => "{reason}"
+      :cancelled(reason) => "{reason}"
     })
     .join(", ")
 }

@@ -36,9 +36,14 @@ spec fn lists_just(
         is_stored(state, entry) and wanted(entry) and view.shows(state, calendar, entry, addresses)
       }
     })
-    and every view in report.uncovered {
+    and (every view in report.uncovered {
       any entry: Entry {
         is_stored(state, entry) and wanted(entry) and view.shows(state, calendar, entry, addresses)
+      }
+    })
+    and every view in report.cancelled {
+      any entry: Entry {
+        is_stored(state, entry) and wanted(entry) and view.shows(state, entry, addresses)
       }
     }
 }
@@ -104,6 +109,9 @@ pub fn round(
       entry => is_made_by(entry, id) and entry.date == date,
     )
   }
+
+  // A helper isn't told that anyone is away.
+  claim if succeeds { result.cancelled.is_empty() }
 
   // Nobody but a coordinator gets an address from a day that's over.
   claim if succeeds and caller.role < coordinator_role and date < calendar.today {

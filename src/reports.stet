@@ -5,7 +5,7 @@ import ./calendar { Calendar, ClockTime }
 import ./care { Care, Person }
 import ./planner { Reason }
 import ./replanning { Change, replan }
-import ./schedule { DayVisit }
+import ./schedule { Cancellation, DayVisit }
 import ./state { State }
 
 data PersonView { id: Text, name: Text, address: Text }
@@ -35,8 +35,26 @@ pub data UncoveredView {
   reason: Reason,
 }
 
+data StoodDown { id: Text, name: Text }
+
+// Only a change's reply says who had been booked for the visit.
+pub data CancelledView {
+  date: Date,
+  person: PersonView,
+  visit: Text,
+  care: Care,
+  reason: Cancellation,
+  stood_down: List<StoodDown>? = none,
+}
+
 // `id` is that of the record which the request saved, if it saved one.
-pub data Report { id: Text? = none, booked: List<BookedView>, uncovered: List<UncoveredView> }
+pub data Report {
+  id: Text? = none,
+  booked: List<BookedView>,
+  uncovered: List<UncoveredView>,
+  cancelled: List<CancelledView>,
+}
+
 pub Report is Json
 
 pub data Entry { person_id: Text, date: Date, visit: DayVisit }
@@ -105,6 +123,16 @@ pub spec fn UncoveredView.shows(
     and @reason == reason
 }
 
+pub spec fn CancelledView.shows(self, state: State, entry: Entry, addresses: Addresses) -> Bool {
+  entry.visit.cover is :cancelled(reason)
+    and @date == entry.date
+    and @person.shows(state, entry.person_id, addresses)
+    and @visit == entry.visit.name
+    and @care == entry.visit.care
+    and @reason == reason
+    and @stood_down is none
+}
+
 pub spec fn Report.lists(
   self,
   state: State,
@@ -113,22 +141,24 @@ pub spec fn Report.lists(
   addresses: Addresses,
 ) -> Bool {
   (any view in @booked { view.shows(state, calendar, entry, addresses) })
-    or any view in @uncovered { view.shows(state, calendar, entry, addresses) }
+    or (any view in @uncovered { view.shows(state, calendar, entry, addresses) })
+    or any view in @cancelled { view.shows(state, entry, addresses) }
 }
 
 pub spec fn Report.has_no_address(self) -> Bool {
   (every view in @booked { view.person.address == "" })
-    and every view in @uncovered { view.person.address == "" }
+    and (every view in @uncovered { view.person.address == "" })
+    and every view in @cancelled { view.person.address == "" }
 }
 
-// Lists each of the entries as booked or as uncovered, in order of time.
+// Lists each of the entries as booked, uncovered or cancelled, in order of time.
 pub fn report(
   state: State,
   calendar: Calendar,
   take entries: List<Entry>,
   addresses: Addresses,
 ) -> Report {
-  claim result.booked.size + result.uncovered.size == (old entries).size
+  claim result.booked.size + result.uncovered.size + result.cancelled.size == (old entries).size
   claim every entry in old entries { result.lists(state, calendar, entry, addresses) }
   claim every view in result.booked {
     any entry in old entries { view.shows(state, calendar, entry, addresses) }
@@ -136,6 +166,10 @@ pub fn report(
 
   claim every view in result.uncovered {
     any entry in old entries { view.shows(state, calendar, entry, addresses) }
+  }
+
+  claim every view in result.cancelled {
+    any entry in old entries { view.shows(state, entry, addresses) }
   }
 
   entries.sort_by_int(entry => entry.visit.staffing()?.start else entry.visit.window.earliest)
@@ -157,6 +191,10 @@ fn recipient(state: State, entry: Entry, addresses: Addresses) -> Recipient {
   }
 }
 
+fn helper_name(state: State, id: Str) -> Text {
+  state.helpers.get(id)?.name else panic("helpers are never removed")
+}
+
 // This reads nobody's record, which is what lets privacy.stet prove that it shows no other.
 fn render(
   state: State,
@@ -172,7 +210,7 @@ fn render(
         or every id in staffing.helpers { it.familiar.has(id) == person.familiar.has(id) })
   }
 
-  claim result.booked.size + result.uncovered.size == entries.size
+  claim result.booked.size + result.uncovered.size + result.cancelled.size == entries.size
   claim every entry in entries { result.lists(state, calendar, entry, addresses) }
   claim every view in result.booked {
     any entry in entries { view.shows(state, calendar, entry, addresses) }
@@ -182,11 +220,17 @@ fn render(
     any entry in entries { view.shows(state, calendar, entry, addresses) }
   }
 
+  claim every view in result.cancelled {
+    any entry in entries { view.shows(state, entry, addresses) }
+  }
+
   var booked = List<BookedView>(), uncovered = List<UncoveredView>()
+  var cancelled = List<CancelledView>()
   for at, Entry { person_id, date, visit } in entries {
     invariant every i in 0..at {
       (any view in booked { view.shows(state, calendar, entries[i], addresses) })
-        or any view in uncovered { view.shows(state, calendar, entries[i], addresses) }
+        or (any view in uncovered { view.shows(state, calendar, entries[i], addresses) })
+        or any view in cancelled { view.shows(state, entries[i], addresses) }
     }
 
     Recipient { shown, familiar } = recipients[at]
@@ -201,7 +245,7 @@ fn render(
         is_pinned: visit.pinned_start is not none,
         helpers: staffing.helpers.map(id => HelperView {
           id,
-          name: state.helpers.get(id)?.name else panic("helpers are never removed"),
+          name: helper_name(state, id),
           is_familiar: familiar.has(id) or state.has_come_before(person_id, id, date),
         }),
       })
@@ -217,10 +261,17 @@ fn render(
         helpers_needed: visit.team_size,
         reason,
       })
+      :cancelled(reason) => cancelled.push(CancelledView {
+        date,
+        person: shown,
+        visit: visit.name,
+        care: visit.care,
+        reason,
+      })
     }
   }
 
-  Report { booked, uncovered }
+  Report { booked, uncovered, cancelled }
 }
 
 // Repairs the booked days after the record `id` has changed, and lists the visits that this
@@ -232,5 +283,15 @@ pub fn replan_and_report(edit state: State, calendar: Calendar, id: Str) -> Repo
 
 pub fn report_changes(state: State, calendar: Calendar, changes: [Change]) -> Report {
   entries = changes.map(it => Entry { person_id: it.person_id, date: it.date, visit: it.visit })
-  report(state, calendar, entries, :shown)
+  var reply = report(state, calendar, entries, :shown)
+  for edit view in reply.cancelled {
+    change = changes.first_where(it => {
+      it.date == view.date and it.visit.name == view.visit and it.person_id == view.person.id
+    }) else panic("the reply lists only these")
+
+    helpers = change.was?.helpers else []
+    view.stood_down = helpers.map(id => StoodDown { id, name: helper_name(state, id) })
+  }
+
+  reply
 }

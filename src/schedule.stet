@@ -7,7 +7,10 @@ import ./spacing { Minutes, Window }
 // `helpers` are their ids, in order.
 pub data Staffing { start: Minutes, helpers: List<Text> }
 
-pub type Cover = booked(Staffing) | uncovered(Reason)
+// Why a visit isn't wanted.
+pub type Cancellation = called_off
+
+pub type Cover = booked(Staffing) | uncovered(Reason) | cancelled(Cancellation)
 
 // One visit on one date. It repeats what the person's plan said, since that may change later.
 pub data DayVisit {

@@ -39,6 +39,7 @@ pub type State {
   pub relatives: Links = store.Table(),
   pub helper_accounts: Links = store.Table(),
   pub absences: store.Table<Text, Absence, store.InMemory, AbsenceIndexes> = store.Table(),
+  pub call_offs: store.Table<(Text, Date, Text), Moment> = store.Table(),  // by person and visit
   pub booked_days: store.Table<Date, Moment> = store.Table(),  // and when each was first booked
   pub visits: store.Table<(Text, Date), PersonDay> = store.Table(),  // by person
 
@@ -121,8 +122,17 @@ pub fn State.edit_visit(
   )
 }
 
+// A call-off lasts only as long as the plan has that visit on that date.
+pub fn State.replace_person(edit self, id: Str, person: Person) {
+  @people.put(id, person)
+  for key in @call_offs.all().under(id).keys() {
+    if not person.has_visit(key.2, key.1) { @call_offs.remove(key) }
+  }
+}
+
 pub fn State.remove_person(edit self, id: Str) {
   @people.remove(id)
+  _ = @call_offs.remove_range(:under(id))
   _ = @relatives.remove_range(:under(id))
   _ = @visits.remove_range(:under(id))
   _ = @first_visits.remove_range(:under(id))
@@ -139,6 +149,7 @@ pub State is saved_state.Stored {
       relatives,
       helper_accounts,
       absences,
+      call_offs,
       booked_days,
       visits,
       first_visits: _,
@@ -149,6 +160,7 @@ pub State is saved_state.Stored {
       and relatives.all_changes(before.relatives, (_, _, _) => false)
       and helper_accounts.all_changes(before.helper_accounts, (_, _, _) => false)
       and absences.all_changes(before.absences, (_, _, _) => false)
+      and call_offs.all_changes(before.call_offs, (_, _, _) => false)
       and booked_days.all_changes(before.booked_days, (_, _, _) => false)
       and visits.all_changes(before.visits, (_, _, _) => false)
     tx.guard_rule(

@@ -1,7 +1,8 @@
 // Turns the stored records into the planner's picture of one date.
 //
 // The planner can't change the days before it, or the visits that are under way. So those reach
-// it as narrower windows, as faces met, and as helpers' last stops.
+// it as narrower windows, as faces met, and as helpers' last stops. A person's stays are cut out of
+// their windows, and their cancelled visits don't reach it at all.
 import time { Date }
 import ./calendar { Calendar, ClockTime, day_after, day_before, weekday_of }
 import ./care { Gap, Helper, Need, Person }
@@ -21,6 +22,7 @@ pub data PersonInput {
   under_way: List<DayVisit>,
   cancelled: List<(Need, Cancellation)>,
   earliest_arrival: Minutes,
+  time_off: TimeOff,
 }
 
 // `people` are in the order of the rota's homes, and `helper_ids` in that of its rounds.
@@ -51,7 +53,7 @@ pub fn read_day(state: State, calendar: Calendar, date: Date) -> DayInput {
 
     // A helper may already have set out for a visit after midnight.
     after_midnight = day.under_way(person, state.day_of(id, day_after(date)))
-    input = day.person_input(id, person, TimeOff(state, id, date), stored, after_midnight)
+    input = day.person_input(id, person, TimeOff(state, calendar, id, date), stored, after_midnight)
     fixed = yesterday.visits + input.under_way + after_midnight
     day.note_last_stops(edit last_stops, homes.size, person, fixed)
     homes.push(day.home(state, person, input, yesterday))
@@ -91,7 +93,9 @@ pub fn DayInput.allowed_starts(self, state: State, home: Size) -> List<Window> {
   input = @people[home]
   (person, stored) = (state.person(input.id), state.day_of(input.id, @date()))
   yesterday = state.day_of(input.id, day_before(@date()))
-  input.needs.map(need => @day.pinned(need, @day.window(person, need, input, yesterday), stored))
+  input.needs.map(
+    need => @day.pinned(need, input, @day.window(person, need, input, yesterday), stored)
+  )
 }
 
 // The starts that the planner would be offered for each of them, if none had gone ahead without
@@ -127,7 +131,7 @@ pub fn DayInput.free_window(
   ahead = @day.window(person, need, input, yesterday)
 
   // A visit that's booked tomorrow needs its gap kept, and any other needs room.
-  var window = @day.pinned(need, ahead, state.day_of(input.id, @date())), open = List<Gap>()
+  var window = @day.pinned(need, input, ahead, state.day_of(input.id, @date())), open = List<Gap>()
   for gap in person.gaps {
     leads_on = gap.overnight and gap.from == need.name
     if leads_on and next_day.visit(gap.to)?.staffing() is some(it) {
@@ -188,13 +192,13 @@ fn Day.person_input(
   var needs = List<Need>(), cancelled = List<(Need, Cancellation)>()
   for need in person.visits {
     if not need.is_due(@date) or under_way.any(it => it.name == need.name) { continue }
-    match time_off.cancellation(@date, need) {
+    match time_off.cancellation(@calendar, @date, need) {
       some(reason) => cancelled.push((need, reason))
       none => needs.push(need)
     }
   }
 
-  PersonInput { id, needs, under_way, cancelled, earliest_arrival }
+  PersonInput { id, needs, under_way, cancelled, earliest_arrival, time_off }
 }
 
 fn Day.note_last_stops(
@@ -271,7 +275,7 @@ fn Day.visit(
     if it.leaves_no_room { window = stretched(window, it.staffing()?.start, ahead) }
   }
 
-  window = @pinned(need, window, stored)
+  window = @pinned(need, input, window, stored)
   Visit { care: need.care, length: need.minutes, window, team_size: need.helpers }
 }
 
@@ -321,8 +325,8 @@ fn links_between(needs: [Need], person: Person) -> List<Link> {
 }
 
 // A visit that's pinned has just that start, or none if it isn't in `window`.
-fn Day.pinned(self, need: Need, window: Window, stored: PersonDay) -> Window {
-  start = stored.pinned_start(need.name, @calendar.window(@date, need.earliest, need.latest))
+fn Day.pinned(self, need: Need, input: PersonInput, window: Window, stored: PersonDay) -> Window {
+  start = stored.pinned_start(need.name, input.time_off.clear_starts(@calendar, @date, need))
   window.overlap(Window.at(start else return window))
 }
 
@@ -362,8 +366,8 @@ spec fn keeps_overnight_gaps(
   }
 }
 
-// Whether the start is in the visit's window and still ahead, and keeps the gaps to the visits that
-// can't change.
+// Whether the start is in the visit's window, clear of the stays and still ahead, and keeps the
+// gaps to the visits that can't change.
 spec fn Day.allows(
   self,
   person: Person,
@@ -372,7 +376,7 @@ spec fn Day.allows(
   yesterday: PersonDay,
   start: Minutes,
 ) -> Bool {
-  @calendar.at(@date, need.earliest) <= start <= @calendar.at(@date, need.latest)
+  input.time_off.is_clear(@calendar, @date, need, start)
     and start >= input.earliest_arrival
     and (every other in input.under_way { can_follow(person, need, start, other) })
     and keeps_overnight_gaps(person, need, start, yesterday)
@@ -389,7 +393,7 @@ fn Day.window(
     result.has(start) == @allows(person, need, input, yesterday, start)
   }
 
-  var window = @calendar.window(@date, need.earliest, need.latest)
+  var window = input.time_off.clear_starts(@calendar, @date, need)
   window = window.within(input.earliest_arrival, window.latest)
   spec ahead = window
   for at, other in input.under_way {

@@ -50,7 +50,7 @@ fn planned_day(state: State, day: DayInput, home: Size) -> PersonDay {
   var visits = copy person.under_way
   for visit, need in person.needs {
     id = VisitId { home, visit }
-    window = day.calendar().window(day.date(), need.earliest, need.latest)
+    window = person.time_off.clear_starts(day.calendar(), day.date(), need)
     pinned_start = stored.pinned_start(need.name, window)
     cover: Cover = match day.rota.booking(id) {
       some(booking) => :booked(staffing(day, booking))

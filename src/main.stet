@@ -21,6 +21,7 @@ import ./people
 import ./privacy
 import ./sharing
 import ./state { admin_role, coordinator_role, database }
+import ./stays
 
 fn add_routes(edit router: http.Router<Text>) {
   accounts.add_routes(edit router)
@@ -34,6 +35,7 @@ fn add_routes(edit router: http.Router<Text>) {
     absences.add_routes(edit group)
     days.add_routes(edit group)
     moves.add_routes(edit group)
+    stays.add_routes(edit group)
     call_offs.add_routes(edit group)
   })
 

@@ -836,6 +836,214 @@ test "only a visit that's still to come, within a year, can be called off or put
 
 fn account_of(client: TestClient) -> Text { client.get("/me").text_at("id") }
 
+fn stay_json(from: Str, until: Str? = none) -> Text {
+  if until is some(end) {
+    json.object().put("from", from).put("until", end).finish()
+  } else {
+    json.object().put("from", from).finish()
+  }
+}
+
+fn add_stay(admin: TestClient, person: Str, from: Str, until: Str? = none) -> Reply {
+  admin.post("/people/{person}/stays", stay_json(from, until))
+}
+
+fn stay_path(person: Str, added: Reply) -> Text { "/people/{person}/stays/{added.text_at("id")}" }
+
+fn monday_at(clock: Str) -> Text { "{next_week(0)}T{clock}" }
+
+const three_visits: List<Str> = [breakfast_json, lunch_json, bed_json]
+
+test "a stay cancels visits until it's ended, and only the person's relatives are told" {
+  with_server(() => {
+    (admin, sam, phone) = (log_in("admin"), sign_up("sam"), sign_up("ann"))
+    ann = add_helper(admin, "Ann")
+    edith = add_person(admin, "Edith", plan_json(three_visits), [ann], 3)
+    _ = admin.put("/people/{edith}/relatives/{account_of(sam)}", "")
+    _ = admin.put("/helpers/{ann}/accounts/{account_of(phone)}", "")
+    _ = book_days(admin, [0, 1, 2, 3, 4])
+    (away, home) = (
+      "breakfast away, lunch away, bed away",
+      "breakfast 07:00 Ann, lunch 12:00 Ann, bed 19:00 Ann",
+    )
+
+    added = add_stay(admin, edith, "{next_week(1)}T10:00")
+    expect added.status() == 201 and booked(added) == "" and uncovered(added) == ""
+    expect cancelled(added) == "lunch away, bed away, {away}, {away}, {away}"
+    stood_down = json.object().put("id", ann).put("name", "Ann").finish()
+    for i in 0..11 {
+      expect added.json_at("cancelled.{i}.stood_down") == "[{stood_down}]"
+    }
+
+    expect show_days(admin, [1]) == ["breakfast 07:00 Ann"] and is_empty(admin.get("/uncovered"))
+    expect cancelled(admin.put("/days/{next_week(5)}", "")) == away
+
+    ended =
+      admin.put(stay_path(edith, added), stay_json("{next_week(1)}T10:00", "{next_week(3)}T12:40"))
+    expect booked(ended) == "lunch 12:40 Ann, bed 19:00 Ann, {home}, {home}"
+    expect cancelled(ended) == "" and ended.text_at("id") == added.text_at("id")
+
+    wednesday = sam.get("/people/{edith}/days/{next_week(2)}")
+    expect cancelled(wednesday) == away and not wednesday.contains("stood_down")
+    expect phone.get("/helpers/{ann}/days/{next_week(2)}").body
+      == `{"booked":[],"uncovered":[],"cancelled":[]}`
+
+    // A visit that's cancelled already isn't listed again.
+    expect is_empty(call_off(admin, edith, "lunch", 2))
+    expect cancelled(admin.get("/days/{next_week(2)}"))
+      == "breakfast away, lunch called_off, bed away"
+    expect is_empty(undo_call_off(admin, edith, "lunch", 2))
+    expect cancelled(admin.get("/days/{next_week(2)}")) == away
+  })
+}
+
+test "a visit may touch a stay, and is cancelled only if the stays together leave it no start" {
+  with_server(() => {
+    admin = log_in("admin")
+    ann = add_helper(admin, "Ann")
+    edith = add_person(admin, "Edith", plan_json([lunch_json]), [ann], 3)
+    _ = book_days(admin, [0])
+    first = add_stay(admin, edith, monday_at("12:30"), monday_at("18:00"))
+    expect is_empty(first) and show_days(admin, [0]) == ["lunch 12:00 Ann"]
+    for (from, until, expected) in [
+      ("12:29", "18:00", "lunch away"),
+      ("09:00", "13:00", "lunch 13:00 Ann"),
+      ("09:00", "13:01", "lunch away"),
+      ("09:00", "12:20", "lunch 12:20 Ann"),
+    ] {
+      reply = admin.put(stay_path(edith, first), stay_json(monday_at(from), monday_at(until)))
+      expect booked(reply) + cancelled(reply) == expected
+    }
+
+    second = add_stay(admin, edith, monday_at("12:45"), monday_at("18:00"))
+    expect cancelled(second) == "lunch away"
+    expect booked(admin.delete(stay_path(edith, second))) == "lunch 12:20 Ann"
+    expect admin.delete(stay_path(edith, second)).status() == 404
+  })
+}
+
+test "a stay releases a pin, and a gap holds across it" {
+  with_server(() => {
+    admin = log_in("admin")
+    ann = add_helper(admin, "Ann")
+    gap = `{"from":"breakfast","to":"lunch","min_minutes":180,"max_minutes":270}`
+    edith = add_person(admin, "Edith", plan_json([breakfast_json, lunch_json], gap), [ann], 3)
+    _ = book_days(admin, [0])
+    _ = move(admin, edith, "lunch", "12:00", next_week(0))
+    added = add_stay(admin, edith, monday_at("10:00"), monday_at("12:45"))
+    expect booked(added) == "breakfast 07:45 Ann, lunch 12:45 Ann"
+    expect added.json_at("booked.1.is_pinned") == "false"
+
+    day = admin.get("/days/{next_week(0)}")
+    expect is_refused(move(admin, edith, "lunch", "12:30", next_week(0)), "person_away")
+    expect is_refused(move(admin, edith, "lunch", "11:59", next_week(0)), "outside_window")
+    expect admin.get("/days/{next_week(0)}").body == day.body
+    expect is_empty(admin.delete(stay_path(edith, added)))
+  })
+}
+
+test "a stay from the past leaves alone what's over or under way" {
+  with_server(() => {
+    planner = log_in("admin")
+    ann = add_helper(planner, "Ann")
+    edith = add_person(planner, "Edith", plan_json([breakfast_json, lunch_json]), [ann], 3)
+    _ = book_days(planner, [0, 1])
+    wait(7 * 24h + 22h + 10m)  // It's just after 07:10 on Tuesday.
+
+    admin = log_in("admin")
+    yesterday = admin.get("/days/{next_week(0)}")
+    added = add_stay(admin, edith, monday_at("06:00"))
+    expect cancelled(added) == "lunch away" and added.text_at("cancelled.0.date") == next_week(1)
+    expect show_days(admin, [1]) == ["breakfast 07:00 Ann"]
+    expect admin.get("/days/{next_week(0)}").body == yesterday.body
+
+    wait(24h)
+    expect is_refused(move(log_in("admin"), edith, "lunch", "12:00", next_week(1)), `"cancelled"`)
+  })
+}
+
+test "stays and call-offs are listed in order, outlast an edit and a restart, and are private" {
+  with_server(() => {
+    (admin, sam, phone) = (log_in("admin"), sign_up("sam"), sign_up("ann"))
+    ann = add_helper(admin, "Ann")
+    (edith, frank) = (
+      add_person(admin, "Edith", plan_json(three_visits), [ann], 3),
+      add_person(admin, "Frank", two_meals),
+    )
+    _ = admin.put("/people/{edith}/relatives/{account_of(sam)}", "")
+    _ = admin.put("/helpers/{ann}/accounts/{account_of(phone)}", "")
+    for (visit, date) in [("bed", "2027-03-31"), ("lunch", "2027-03-31"), ("bed", "2027-03-01")] {
+      expect is_empty(admin.put(cancellation(edith, visit, date), ""))
+    }
+
+    later = add_stay(admin, edith, "2027-04-10T08:00", "2027-04-12T08:00")
+    earlier = add_stay(admin, edith, "2027-02-01T08:00")
+    _ = add_stay(admin, edith, "2027-02-01T08:00", "2027-03-02T00:00")
+    _ = add_stay(admin, frank, "2027-04-01T08:00")
+    moved = person_json("Edith", `"address":"2 New Street",` + plan_json(three_visits), [ann], 3)
+    expect admin.put("/people/{edith}", moved).status() == 200
+    expect admin.get("/people/{edith}/stays").int_at("stays.size") == 3
+
+    kill()
+    start([])
+    wait(15h)
+    expect admin.get("/people/{edith}/stays").body
+        .replace(earlier.text_at("id"), "A")
+        .replace(later.text_at("id"), "B")
+      == [
+        `{"stays":[{"id":"A","from":"2027-02-01T08:00:00"},`,
+        `{"id":"B","from":"2027-04-10T08:00:00","until":"2027-04-12T08:00:00"}],"called_off":[`,
+        `{"date":"2027-03-31","visit":"lunch"},{"date":"2027-03-31","visit":"bed"}]}`,
+      ].join("")
+
+    (stay, lunch) = (stay_json("2027-04-10T08:00"), cancellation(edith, "lunch", "2027-03-31"))
+    for client in [sam, phone] {
+      for reply in [
+        client.get("/people/{edith}/stays"),
+        client.post("/people/{edith}/stays", stay),
+        client.put(stay_path(edith, later), stay),
+        client.delete(stay_path(edith, later)),
+        client.put(lunch, ""),
+        client.delete(lunch),
+      ] {
+        expect reply.status() == 403
+      }
+    }
+
+    empty = stay_json("2027-04-10T08:00", "2027-04-10T08:00")
+    for reply in [
+      admin.post("/people/{edith}/stays", empty),
+      admin.put(stay_path(edith, later), empty),
+    ] {
+      expect reply.status() == 400 and reply.contains("empty_stay")
+    }
+
+    expect admin.put(stay_path(frank, later), stay).status() == 404
+    _ = admin.delete("/people/{edith}")
+    expect admin.get("/people/{edith}/stays").status() == 404
+    expect admin.post("/people/{edith}/stays", stay).status() == 404
+    expect admin.delete(stay_path(edith, later)).status() == 404
+  })
+}
+
+test "a stay may run from the first day of the calendar to the last, in any zone" {
+  zone_name = each("UTC", "Europe/Berlin", "Asia/Tokyo", "Pacific/Honolulu")
+  scenarios.run(main, settings: admin_settings + ["TIME_ZONE={zone_name}"], () => {
+    admin = log_in("admin")
+    edith = add_person(admin, "Edith", plan_json([lunch_json]))
+    _ = book_days(admin, [0])
+    expect cancelled(add_stay(admin, edith, "0000-01-01T00:00", "9999-12-31T23:59")) == "lunch away"
+    listed = admin.get("/people/{edith}/stays")
+    (from, until) = (listed.text_at("stays.0.from"), listed.text_at("stays.0.until"))
+
+    // As for an absence, a time that's outside UTC's calendar is shown as the nearest one in it.
+    expect from.starts_with("0000-01-01T") and until.starts_with("9999-12-31T")
+    if zone_name == "UTC" {
+      expect from.ends_with("T00:00:00") and until.ends_with("T23:59:00")
+    }
+  })
+}
+
 test "a relative sees who is coming to their own person, for as long as they're linked" {
   with_server(() => {
     (admin, sam) = (log_in("admin"), sign_up("sam"))
@@ -937,6 +1145,9 @@ const staff_writes: List<Text> = [
   "DELETE /people/:id/days/:date/visits/:visit/start",
   "PUT /people/:id/days/:date/visits/:visit/cancellation",
   "DELETE /people/:id/days/:date/visits/:visit/cancellation",
+  "POST /people/:id/stays",
+  "PUT /people/:id/stays/:stay",
+  "DELETE /people/:id/stays/:stay",
   "POST /people",
   "PUT /people/:id",
   "DELETE /people/:id",
@@ -1033,6 +1244,7 @@ fn set_up_household(name: Str) -> Customer {
   _ = absent_on_tuesday(admin, helper, from: "20:00")
   _ = move(admin, person, "lunch", "12:15")
   _ = call_off(admin, person, "breakfast", 0)
+  _ = add_stay(admin, person, "{tuesday}T07:00", "{tuesday}T07:45")
   _ = admin.put("/helpers/{helper}/accounts/{account_of(phone)}", "")
   for client in [relative, former] {
     _ = admin.put("/people/{person}/relatives/{account_of(client)}", "")

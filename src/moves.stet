@@ -61,6 +61,10 @@ pub fn move_visit(
   }
 
   pin(edit state, calendar, id, date, name, start)
+  if state.stays_after(id, start).any(((_, stay)) => stay.overlaps(start, visit.minutes)) {
+    fail error.conflict("the person is away then", code: "person_away")
+  }
+
   changes = replan(edit state, calendar, calendar.today, is_move: true)
   moved = error.found(state.day_of(id, date).visit(name))
   if moved.cover is :uncovered(reason) {

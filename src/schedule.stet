@@ -1,4 +1,5 @@
-// What is stored about particular dates: the visits of a booked day, and helpers' absences.
+// What is stored about particular dates: the visits of a booked day, helpers' absences and
+// people's stays.
 import ./calendar { Calendar }
 import ./care { Care, Person, TeamSize, TravelTime, VisitLength, VisitName }
 import ./planner { Reason }
@@ -8,7 +9,7 @@ import ./spacing { Minutes, Window }
 pub data Staffing { start: Minutes, helpers: List<Text> }
 
 // Why a visit isn't wanted.
-pub type Cancellation = called_off
+pub type Cancellation = called_off | away
 
 pub type Cover = booked(Staffing) | uncovered(Reason) | cancelled(Cancellation)
 
@@ -54,7 +55,7 @@ pub fn PersonDay.visit(self, name: Str) -> read DayVisit? {
   @visits.first_where(it => it.name == name)
 }
 
-// A pin lapses if the visit's window has since changed, and no longer has that start.
+// A pin lapses if the visit's window or the person's stays have since ruled out that start.
 pub fn PersonDay.pinned_start(self, name: Str, window: Window) -> Minutes? {
   start = try @visit(name)?.pinned_start
   if window.has(start) { start } else { none }
@@ -73,4 +74,12 @@ pub fn Absence.prevents(self, visit: DayVisit) -> Bool {
     and it.helpers.has(@helper)
     and @from < it.start + visit.minutes
     and it.start < @until
+}
+
+// A time that a person spends away from home. It's open-ended if it has no `until`.
+pub data Stay { from: Minutes, until: Minutes? } where until is not some(end) or from < end
+
+// Whether any part of a visit from `start` would fall in this stay.
+pub fn Stay.overlaps(self, start: Minutes, length: Minutes) -> Bool {
+  @from < start + length and (@until is not some(end) or start < end)
 }

@@ -6,7 +6,7 @@ import server/store
 import ./audit
 import ./calendar { Calendar, agency_calendar, day_after, day_before }
 import ./care { Helper, Person }
-import ./schedule { Absence, DayVisit, PersonDay }
+import ./schedule { Absence, DayVisit, PersonDay, Stay }
 import ./spacing { Minutes }
 
 // An account with a lower role sees only what a coordinator has linked it to.
@@ -24,6 +24,14 @@ pub AbsenceIndexes is store.Indexes<Text, Absence> {
   fn add_keys(edit self, _id: Text, absence: Absence) { @until.add(absence.until) }
 }
 
+pub data StayIndexes { until: store.Index<(Text, Minutes)> }
+
+pub StayIndexes is store.Indexes<(Text, Text), Stay> {
+  fn add_keys(edit self, key: (Text, Text), stay: Stay) {
+    @until.add((key.0, stay.until else Int.max_value()))
+  }
+}
+
 pub data LinkIndexes { account: store.Index<Text> }
 
 pub LinkIndexes is store.Indexes<(Text, Text), Moment> {
@@ -39,6 +47,8 @@ pub type State {
   pub relatives: Links = store.Table(),
   pub helper_accounts: Links = store.Table(),
   pub absences: store.Table<Text, Absence, store.InMemory, AbsenceIndexes> = store.Table(),
+  // by person
+  pub stays: store.Table<(Text, Text), Stay, store.InMemory, StayIndexes> = store.Table(),
   pub call_offs: store.Table<(Text, Date, Text), Moment> = store.Table(),  // by person and visit
   pub booked_days: store.Table<Date, Moment> = store.Table(),  // and when each was first booked
   pub visits: store.Table<(Text, Date), PersonDay> = store.Table(),  // by person
@@ -54,6 +64,16 @@ pub const database = saved_state.Database<State>.new()
 // The absences that aren't over by then, with their ids.
 pub fn State.absences_after(self, at: Minutes) -> List<(Text, Absence)> {
   @absences.all_by(it => it.until).after(at).to_list()
+}
+
+// The person's stays that aren't over by then, with their ids.
+pub fn State.stays_after(self, person_id: Str, at: Minutes) -> List<(Text, Stay)> {
+  @stays
+    .all_by(it => it.until)
+    .under(person_id)
+    .after((person_id, at))
+    .to_list()
+    .map((((_, id), stay)) => (id, stay))
 }
 
 pub fn State.person(self, id: Str) -> Person {
@@ -132,6 +152,7 @@ pub fn State.replace_person(edit self, id: Str, person: Person) {
 
 pub fn State.remove_person(edit self, id: Str) {
   @people.remove(id)
+  _ = @stays.remove_range(:under(id))
   _ = @call_offs.remove_range(:under(id))
   _ = @relatives.remove_range(:under(id))
   _ = @visits.remove_range(:under(id))
@@ -149,6 +170,7 @@ pub State is saved_state.Stored {
       relatives,
       helper_accounts,
       absences,
+      stays,
       call_offs,
       booked_days,
       visits,
@@ -160,6 +182,7 @@ pub State is saved_state.Stored {
       and relatives.all_changes(before.relatives, (_, _, _) => false)
       and helper_accounts.all_changes(before.helper_accounts, (_, _, _) => false)
       and absences.all_changes(before.absences, (_, _, _) => false)
+      and stays.all_changes(before.stays, (_, _, _) => false)
       and call_offs.all_changes(before.call_offs, (_, _, _) => false)
       and booked_days.all_changes(before.booked_days, (_, _, _) => false)
       and visits.all_changes(before.visits, (_, _, _) => false)

@@ -50,7 +50,7 @@ fn is_allowed(role: Int, make_edit: fn(edit State)) -> Bool {
 
 test "only coordinators change the records" {
   role = each(0, coordinator_role)
-  table_number = each(0..8)
+  table_number = each(0..9)
   expect (role == coordinator_role) == is_allowed(role, state => match table_number {
     0 => state.helpers.put("ann", ann)
     1 => state.people.put("frank", edith())
@@ -59,6 +59,7 @@ test "only coordinators change the records" {
     4 => state.absences.put("flu", Absence { helper: "ann", from: 0, until: 1 })
     5 => state.booked_days.put(day_before(monday), Moment.epoch())
     6 => state.call_offs.put(("edith", tuesday, "a"), Moment.epoch())
+    7 => state.stays.put(("edith", "hip"), Stay { from: 0, until: none })
     else => state.visits.remove(("edith", monday))
   })
 }

@@ -107,7 +107,7 @@ pub fn Person.room_on(self, day: Weekday) -> List<Window>? {
 // The same for each visit on each of a run of days, from the first day's midnight. If the run
 // `repeats`, its last night leads into its first day.
 fn Person.room_through(self, days: [Weekday], repeats: Bool) -> List<Window>? {
-  var windows = List<Window>(), links = List<Link>()
+  var windows = List<Window>()
   for offset in 0..days.size {
     midnight = offset * minutes_per_day
     for need in @visits {
@@ -116,7 +116,15 @@ fn Person.room_through(self, days: [Weekday], repeats: Bool) -> List<Window>? {
         latest: midnight + need.latest.minutes,
       })
     }
+  }
 
+  spacing.narrowed(windows, @links_through(days, repeats))
+}
+
+// The gaps of a run of days. They refer to a list that has all of `visits` for each day in turn.
+pub fn Person.links_through(self, days: [Weekday], repeats: Bool) -> List<Link> {
+  var links = List<Link>()
+  for offset in 0..days.size {
     for gap in @gaps {
       wraps = repeats and gap.overnight and offset == days.size - 1
       next_offset = if wraps { 0 } else if gap.overnight { offset + 1 } else { offset }
@@ -133,5 +141,5 @@ fn Person.room_through(self, days: [Weekday], repeats: Bool) -> List<Window>? {
     }
   }
 
-  spacing.narrowed(windows, links)
+  links
 }

@@ -4,7 +4,7 @@
 // it as narrower windows, as faces met, and as helpers' last stops. A person's stays are cut out of
 // their windows, and their cancelled visits don't reach it at all.
 import time { Date }
-import ./calendar { Calendar, ClockTime, day_after, day_before, weekday_of }
+import ./calendar { Calendar, day_after, day_before, weekday_of }
 import ./care { Gap, Helper, Need, Person }
 import ./hints { Hints, HomeHints }
 import ./home { Booking, Home, Team, Visit }
@@ -16,6 +16,7 @@ import ./state { State }
 import ./time_off { TimeOff }
 
 // `needs` are the visits that the planner decides, in the order of their home's.
+// `tomorrow` has the starts that each of the person's visits needs room for on the next day.
 pub data PersonInput {
   id: Text,
   needs: List<Need>,
@@ -23,6 +24,7 @@ pub data PersonInput {
   cancelled: List<(Need, Cancellation)>,
   earliest_arrival: Minutes,
   time_off: TimeOff,
+  tomorrow: List<Window>,
 }
 
 // `people` are in the order of the rota's homes, and `helper_ids` in that of its rounds.
@@ -142,7 +144,9 @@ pub fn DayInput.free_window(
   }
 
   person.gaps = open
-  window = window.overlap(@day.before_tomorrow(person, need, ahead, next_day))
+  rooms = @day.rooms_tomorrow(person, input.time_off)
+  window =
+    window.overlap(@day.before_tomorrow(person, need, ahead, input.time_off, rooms, next_day))
   @rota.homes[id.home].within_gaps(id.visit, window)
 }
 
@@ -198,7 +202,14 @@ fn Day.person_input(
     }
   }
 
-  PersonInput { id, needs, under_way, cancelled, earliest_arrival, time_off }
+  tomorrow = @rooms_tomorrow(person, time_off)
+  PersonInput { id, needs, under_way, cancelled, earliest_arrival, time_off, tomorrow }
+}
+
+// Only someone who has an overnight gap needs any.
+fn Day.rooms_tomorrow(self, person: Person, time_off: TimeOff) -> List<Window> {
+  if not person.gaps.any(gap => gap.overnight) { return [] }
+  time_off.rooms_on(@calendar, person, day_after(@date))
 }
 
 fn Day.note_last_stops(
@@ -269,7 +280,7 @@ fn Day.visit(
   claim @is_visit_for(result, person, need, input, yesterday)
 
   ahead = @window(person, need, input, yesterday)
-  var window = @before_tomorrow(person, need, ahead, next_day)
+  var window = @before_tomorrow(person, need, ahead, input.time_off, input.tomorrow, next_day)
   if stored.visit(need.name) is some(it) {
     window = stretched(window, it.extra_start, ahead)
     if it.leaves_no_room { window = stretched(window, it.staffing()?.start, ahead) }
@@ -454,6 +465,8 @@ fn Day.before_tomorrow(
   person: Person,
   need: Need,
   window: Window,
+  time_off: TimeOff,
+  rooms: [Window],
   next_day: PersonDay,
 ) -> Window {
   claim every start: Minutes {
@@ -465,11 +478,14 @@ fn Day.before_tomorrow(
   for gap in person.gaps {
     if not gap.overnight or gap.from != need.name { continue }
     next = person.visits.find_where(it => it.name == gap.to and it.is_due(tomorrow)) else continue
-    rooms = person.room_on(weekday_of(tomorrow)) else panic("a plan with a flaw is never saved")
-    (earliest, latest) =
-      (ClockTime { minutes: rooms[next].earliest }, ClockTime { minutes: rooms[next].latest })
-    var room = @calendar.window(tomorrow, earliest, latest)
-    if next_day.pinned_start(gap.to, room) is some(start) { room = Window.at(start) }
+    if rooms[next].is_empty() { continue }  // It's cancelled.
+
+    var room = copy rooms[next]
+    if next_day.visit(gap.to)?.pinned_start is some(start)
+        and (room.has(start) or time_off.upholds_pin(@calendar, person, tomorrow, next, start)) {
+      room = Window.at(start)
+    }
+
     narrow = narrow.preceding(room, need.minutes, gap.pause())
   }
 

@@ -176,7 +176,12 @@ fn leeways(state: State, day: DayInput, repair: Repair, home: Size) -> List<Leew
       unless = allowed[visit].preceding(start, length, gap.pause())
       leeway.giving_way.push(GivingWay { name: gap.to, to: VisitId { home, visit }, unless })
     } else {
-      starts = if next.pinned_start is none { next.window } else { start }
+      starts = if next.pinned_start is none {
+        input.time_off.around_stays(next.window, next.minutes)
+      } else {
+        start
+      }
+
       leeway.widest = leeway.widest.preceding(starts, length, gap.pause())
     }
   }

@@ -60,11 +60,7 @@ fn room_for(rota: Rota, id: VisitId) -> Window {
     }
   })
 
-  // A visit that can't be booked at all needs no room.
-  links =
-    home.links.filter(link => not windows[link.from].is_empty() and not windows[link.to].is_empty())
-  possible = windows.map(window => if window.is_empty() { Window.at(0) } else { window })
-  if spacing.narrowed(possible, links) is some(narrow) {
+  if spacing.narrowed_among_possible(windows, home.links) is some(narrow) {
     narrow[id.visit]
   } else {
     windows[id.visit]

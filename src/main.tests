@@ -942,6 +942,25 @@ test "a stay releases a pin, and a gap holds across it" {
   })
 }
 
+test "no room is left for a breakfast that's cancelled, even if its day isn't booked" {
+  reason = each("called_off", "away")
+  with_server(() => {
+    admin = log_in("admin")
+    (ann, _) = (add_helper(admin, "Ann", "19:00", "19:30"), add_helper(admin, "Bo"))
+    edith = add_person(admin, "Edith", bed_and_breakfast, [ann], 3)
+    expect book_days(admin, [0]) == ["breakfast 07:00 Bo, bed 19:30 Bo"]
+    reply = if reason == "away" {
+      add_stay(admin, edith, "{next_week(1)}T06:00", "{next_week(1)}T12:00")
+    } else {
+      call_off(admin, edith, "breakfast", 1)
+    }
+
+    expect booked(reply) == "bed 19:00 Ann" and reply.text_at("booked.0.date") == next_week(0)
+    expect cancelled(reply) == ""
+    expect cancelled(admin.put("/days/{next_week(1)}", "")) == "breakfast {reason}"
+  })
+}
+
 test "a stay from the past leaves alone what's over or under way" {
   with_server(() => {
     planner = log_in("admin")

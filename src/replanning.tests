@@ -3,7 +3,7 @@ import tzdata
 import zone { Zone }
 import ./calendar { ClockTime }
 import ./care { Gap, Helper, Need, Person }
-import ./schedule { Absence }
+import ./schedule { Absence, Stay }
 
 fn march(day: Int) -> Date { Date.of(2027, 3, day) else panic("that's a date") }
 
@@ -753,4 +753,86 @@ test "an evening goes ahead, though its helper's visit after midnight then has t
   state.enter_edith(`"max_helpers":1,` + shorter_night.replace("660", "570"))
   state.book(on(1, "12:00"))
   expect state.edith_on(1) == "too_late, 20:15 ann" and state.visits_on("frank", 2) == "00:45 ann"
+}
+
+fn State.edith_is_away(edit self, day: Int, from: Str, until: Str) {
+  stay = Stay { from: on(day, from).now, until: on(day, until).now }
+  @stays.put(("edith", "{day} {from}"), stay)
+}
+
+test "an evening leaves room for a start that's clear of tomorrow's stay, on either side of it" {
+  (from, expected) = each(("19:00", "19:00 ann"), ("19:01", "20:40 ann"))
+  var state = State {}
+  state.hire("ann", "\{\"from\":\"{from}\",\"until\":\"24:00\"}")
+  state.enter_edith(
+    `"max_helpers":1,"gaps":[{"from":"pm","to":"am","overnight":true,"min_minutes":690,"max_minutes":700}]`
+  )
+  state.edith_is_away(2, "07:30", "08:50")
+  state.book(on(1, "00:00"), [1])
+  expect state.edith_on(1) == "no_helper_free, {expected}"
+}
+
+test "an evening goes ahead between two runs of starts with room, and leaves once it can" {
+  var state = State {}
+  state.hire("ann", `{"from":"20:00","until":"20:30"}`)
+  state.enter_edith(
+    `"max_helpers":1,"gaps":[{"from":"pm","to":"am","overnight":true,"min_minutes":690,"max_minutes":700}]`
+  )
+  state.edith_is_away(2, "07:30", "08:50")
+  state.book(on(1, "00:00"), [1])
+  expect state.edith_on(1) == "no_helper_free, 20:00 ann"
+  state.hire("ann", `{"from":"20:00","until":"22:00"}`)
+  state.book(on(1, "00:00"))
+  expect state.edith_on(1) == "no_helper_free, 20:40 ann"
+}
+
+test "an evening still leaves room for the morning, if a stay leaves tomorrow no timetable" {
+  var state = State {}
+  state.hire("ann")
+  night = `{"from":"pm","to":"am","overnight":true,"max_minutes":660}`
+  state.enter_edith(
+    "\"max_helpers\":1,\"gaps\":[{night},\{\"from\":\"am\",\"to\":\"pm\",\"min_minutes\":660}]"
+  )
+  state.edith_is_away(2, "00:00", "08:30")
+  state.edith_is_away(2, "19:30", "23:00")
+  state.book(on(1, "00:00"), [1])
+  expect state.edith_on(1) == "07:00 ann, 21:00 ann"
+  state.book(on(1, "00:00"), [2])
+  expect state.edith_on(2) == "08:30 ann, no_time_between_visits"
+}
+
+test "an evening stays for a pinned morning, though a stay leaves the next visit no time after it" {
+  var state = State {}
+  state.hire("ann")
+  night = `{"from":"pm","to":"am","overnight":true,"min_minutes":690,"max_minutes":690}`
+  day = `{"from":"am","to":"pm","max_minutes":720}`
+  state.enter_edith("\"max_helpers\":1,\"gaps\":[{night},{day}]")
+  state.book(on(1, "00:00"), [1, 2])
+  state.edit_visit("edith", march(2), "am", it => it.pinned_start = on(2, "07:00").now)
+  state.edith_is_away(2, "12:00", "20:00")
+  state.book(on(1, "00:00"))
+  expect [1, 2].map(it => state.edith_on(it))
+    == ["07:00 ann, 19:00 ann", "07:00 ann, no_time_between_visits"]
+}
+
+test "a gap to a cancelled visit lapses, and so does the room that it needed" {
+  var state = State {}
+  night = `{"from":"pm","to":"am","overnight":true,"min_minutes":660}`
+  state.hire("ann", `{"from":"21:00","until":"22:00"}`)
+  state.enter_edith(
+    "\"max_helpers\":1,\"gaps\":[{night},\{\"from\":\"am\",\"to\":\"pm\",\"min_minutes\":780}]"
+  )
+  state.call_offs.put(("edith", march(2), "pm"), Moment.epoch())
+  state.book(on(1, "00:00"), [1])
+  expect state.edith_on(1) == "no_helper_free, 21:00 ann"
+  expect state.day_of("edith", march(1)).visits.all(it => not it.leaves_no_room)
+}
+
+test "a visit that has only past starts left by a stay is too late, and not cancelled" {
+  var state = State {}
+  state.hire("ann")
+  state.enter_edith(`"max_helpers":1`)
+  state.edith_is_away(1, "07:30", "12:00")
+  state.book(on(1, "07:00"), [1])
+  expect state.edith_on(1) == "too_late, 19:00 ann"
 }

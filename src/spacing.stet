@@ -16,6 +16,8 @@ pub data Window { earliest: Minutes, latest: Minutes, holes: List<Span> = [] }
 
 pub fn Window.at(start: Minutes) -> Window { Window { earliest: start, latest: start } }
 
+pub fn Window.empty() -> Window { Window { earliest: 1, latest: 0 } }
+
 pub fn Window.has(self, start: Minutes) -> Bool {
   @earliest <= start <= @latest and not @holes.any(hole => hole.has(start))
 }
@@ -142,4 +144,16 @@ pub fn narrowed(take windows: List<Window>, links: [Link]) -> List<Window>? {
 
     if windows == before { return windows }
   }
+}
+
+// The same, but a visit that has no start at all needs no room. Its window stays empty.
+pub fn narrowed_among_possible(windows: [Window], links: [Link]) -> List<Window>? {
+  kept = links.filter(link => not windows[link.from].is_empty() and not windows[link.to].is_empty())
+  possible = windows.map(window => if window.is_empty() { Window.at(0) } else { window })
+  var narrow = try narrowed(possible, kept)
+  for at, window in windows {
+    if window.is_empty() { narrow[at] = window }
+  }
+
+  narrow
 }

@@ -5,11 +5,18 @@
 import time { Date }
 import ./calendar { Calendar, day_before, weekday_of }
 import ./care { Care, Helper, Person }
-import ./schedule { Absence, DayVisit, PersonDay }
+import ./schedule { Absence, Cancellation, DayVisit, PersonDay, Stay }
 import ./spacing { Minutes }
 import ./state { State }
 
-pub type Breach = visit_missing | not_as_planned | over_limit | cannot_come | double_booked
+pub type Breach =
+  | visit_missing
+  | not_as_planned
+  | not_wanted
+  | wrongly_cancelled
+  | over_limit
+  | cannot_come
+  | double_booked
 
 // Returns the first rule that's broken on a booked day, from `first` on.
 pub fn find_breach(state: State, calendar: Calendar, first: Date) -> Breach? {
@@ -35,6 +42,7 @@ fn breach_on(state: State, calendar: Calendar, date: Date) -> Breach? {
       return :not_as_planned
     }
 
+    if time_off_breach(state, calendar, id, person, date, visits) is some(it) { return it }
     if is_over_limit(state, calendar, id, person, date) { return :over_limit }
 
     // A helper may be coming from a visit that ended at midnight.
@@ -104,10 +112,55 @@ fn is_as_planned(calendar: Calendar, person: Person, date: Date, visit: DayVisit
     and visit.care == need.care
     and visit.minutes == need.minutes
     and visit.team_size == need.helpers
+    and visit.window == calendar.window(date, need.earliest, need.latest)
     and visit.travel(person) == person.travel_minutes
     and (visit.cover is not :booked(it)
-      or (calendar.window(date, need.earliest, need.latest).has(it.start)
-        and it.start == (visit.pinned_start else it.start)))
+      or (visit.window.has(it.start) and it.start == (visit.pinned_start else it.start)))
+}
+
+fn time_off_breach(
+  state: State,
+  calendar: Calendar,
+  id: Str,
+  person: Person,
+  date: Date,
+  visits: [DayVisit],
+) -> Breach? {
+  last_end = try visits.map(it => it.window.latest + it.minutes).max()
+  stays = state.stays_after(id, calendar.midnight(date))
+    .map(((_, it)) => it)
+    .filter(it => it.from < last_end)
+  called_off = state.call_offs.all().under((id, date)).keys().map(((_, _, name)) => name)
+  for visit in visits {
+    if visit.has_begun(calendar, person) { continue }
+
+    // If any start is clear, the first such is the window's earliest, or the end of a stay.
+    has_start = is_clear(stays, visit, visit.window.earliest)
+      or stays.any(
+        it => it.until is some(end) and visit.window.has(end) and is_clear(stays, visit, end)
+      )
+    due: Cancellation? = if called_off.has(visit.name) {
+      :called_off
+    } else if has_start {
+      none
+    } else {
+      :away
+    }
+
+    match visit.cover {
+      :booked(it) => if due is not none or not is_clear(stays, visit, it.start) {
+        return :not_wanted
+      }
+      :uncovered(_) => if due is not none { return :wrongly_cancelled }
+      :cancelled(reason) => if due != reason { return :wrongly_cancelled }
+    }
+  }
+
+  none
+}
+
+fn is_clear(stays: [Stay], visit: DayVisit, start: Minutes) -> Bool {
+  stays.all(it => start + visit.minutes <= it.from or (it.until is some(end) and end <= start))
 }
 
 // Those who have come this week may come again, even if the limit has since been lowered.

@@ -5,7 +5,7 @@ import settings
 import zone { Zone }
 import server/saved_state
 import ./calendar { ClockTime }
-import ./schedule { PersonDay, Staffing }
+import ./schedule { Cover, PersonDay, Staffing }
 import ./state { coordinator_role }
 
 with settings.Given = settings.give(Zone.new_utc())
@@ -206,4 +206,45 @@ test "a person's past goes only with them, and nobody else has visits" {
   expect refusal(state => state.remove_person("edith"), now) == ""
   expect refusal(state => state.visits.remove(("edith", monday)), now) == past
   expect refusal(state => state.book("gus", tuesday, "15:00", "ann"), now) == past
+}
+
+const not_wanted = "nobody is booked for a stay or a call-off"
+const wrongly_cancelled = "just the visits that can't be had are cancelled"
+
+fn State.edith_is_away(edit self, from: Str, until: Str?) {
+  stay = Stay { from: at(tuesday, from), until: until.map(it => at(tuesday, it)) }
+  @stays.put(("edith", from), stay)
+}
+
+test "nobody is booked during a stay, unless they have set out" {
+  (from, until, now, expected) = each<(Str, Str?, Str, Str)>(
+    ("09:00", "10:00", "09:45", ""),
+    ("09:00", "10:01", "09:45", not_wanted),
+    ("10:29", none, "09:45", not_wanted),
+    ("10:30", none, "09:45", ""),
+    ("09:00", none, "09:46", ""),
+  )
+  expect refusal(state => state.edith_is_away(from, until), at(tuesday, now)) == expected
+}
+
+test "nobody is booked for a visit that's called off" {
+  expect refusal(state => state.call_offs.put(("edith", tuesday, "meal"), Moment.epoch()))
+    == not_wanted
+}
+
+test "a visit is cancelled just if it's called off or has no start, and says which" {
+  (is_called_off, home_until) = (each(false, true), each("12:29", "12:30"))
+  covers: List<Cover> = [:uncovered(:no_helper_free), :cancelled(:away), :cancelled(:called_off)]
+  right = if is_called_off { 2 } else if home_until == "12:29" { 1 } else { 0 }
+  for i, cover in covers {
+    expect refusal(state => {
+      if is_called_off {
+        state.call_offs.put(("edith", tuesday, "meal"), Moment.epoch())
+      }
+
+      state.edith_is_away("00:00", "12:00")
+      state.edith_is_away(home_until, none)
+      state.edit_visit("edith", tuesday, "meal", it => it.cover = cover)
+    }) == if i == right { "" } else { wrongly_cancelled }
+  }
 }

@@ -220,6 +220,8 @@ pub State is saved_state.Stored {
 
     tx.guard_rule("each visit of a booked day is listed", breach != :visit_missing)
     tx.guard_rule("each visit is as its person's plan says", breach != :not_as_planned)
+    tx.guard_rule("nobody is booked for a stay or a call-off", breach != :not_wanted)
+    tx.guard_rule("just the visits that can't be had are cancelled", breach != :wrongly_cancelled)
     tx.guard_rule("nobody meets more helpers than their limit", breach != :over_limit)
     tx.guard_rule("a booked helper is qualified, on shift and not absent", breach != :cannot_come)
     tx.guard_rule("no helper is in two places at once", breach != :double_booked)
@@ -244,6 +246,8 @@ fn first_affected(before: State, after: State, today: Date) -> Date? {
   has_same_records = after.helpers.all_changes(before.helpers, (_, _, _) => false)
     and after.people.all_changes(before.people, (_, _, _) => false)
     and after.absences.all_changes(before.absences, (_, _, _) => false)
+    and after.stays.all_changes(before.stays, (_, _, _) => false)
+    and after.call_offs.all_changes(before.call_offs, (_, _, _) => false)
   if not has_same_records { return today }
 
   var dates = List<Date>()

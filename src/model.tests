@@ -8,10 +8,11 @@ import tzdata
 import zone { Zone }
 import server/saved_state
 import ./calendar { Calendar, ClockTime, Weekday }
+import ./call_offs
 import ./care { Care, Gap, Helper, Need, Person, Shift }
 import ./moves { move_visit, release_visit }
 import ./replanning { plan_days, replan }
-import ./schedule { Absence, DayVisit, Staffing }
+import ./schedule { Absence, Cancellation, DayVisit, Staffing, Stay }
 import ./state { State, coordinator_role }
 
 with settings.Given = settings.give(Zone.new_utc())
@@ -39,12 +40,13 @@ fn any_helper(edit rng: Rng) -> Helper {
   Helper { name: "helper", skills: rng.sample(Care.all, rng.between(2, 3)), shifts: [shift] }
 }
 
-// With `nights`, visits have wider windows, and each person has an overnight gap.
-type Mix = usual | nights
+// With `nights`, visits have wider windows, and each person has an overnight gap. So they
+// have with `time_off`, which adds stays and call-offs.
+type Mix = usual | nights | time_off
 
 // Visits crowd into the first hours of the day, apart from some that end at midnight.
 fn any_plan(edit rng: Rng, person: Person, mix: Mix) -> Person {
-  (least_slack, fewest_gaps) = if mix is :nights { (3, 1) } else { (0, 0) }
+  (least_slack, fewest_gaps) = if mix is not :usual { (3, 1) } else { (0, 0) }
   loop {
     var planned = Person { ..person, visits: [], gaps: [] }
     for i, name in visit_names {
@@ -74,7 +76,7 @@ fn any_plan(edit rng: Rng, person: Person, mix: Mix) -> Person {
       planned.gaps.push(Gap { from: from.name, to: to.name, min_minutes, max_minutes, overnight })
     }
 
-    if mix is :nights and not planned.gaps.any(gap => gap.overnight) { continue }
+    if mix is not :usual and not planned.gaps.any(gap => gap.overnight) { continue }
 
     // This includes plans that work for only a few days, which older releases accepted and stored.
     if Weekday.all.all(day => planned.room_on(day) is not none) { return planned }
@@ -148,6 +150,21 @@ fn Model.has_absentee(self, slot: Slot) -> Bool {
     .any(it => slot.helpers.has(it.helper) and it.from < slot.end() and slot.start < it.until)
 }
 
+fn Model.is_at_home(self, person: Str, start: Int, minutes: Int) -> Bool {
+  @state.stays.all().under(person).values().all(stay => {
+    start + minutes <= stay.from or (stay.until is some(until) and until <= start)
+  })
+}
+
+fn Model.starts_at_home(self, person: Str, date: Date, need: Need) -> List<Int> {
+  starts_of(need, date).filter(start => @is_at_home(person, start, need.minutes))
+}
+
+fn Model.cancellation(self, person: Str, date: Date, need: Need) -> Cancellation? {
+  if @state.call_offs.has((person, date, need.name)) { return :called_off }
+  if @starts_at_home(person, date, need).is_empty() { :away } else { none }
+}
+
 fn Model.can_work(self, id: Str, slot: Slot) -> Bool {
   helper = @state.helpers.get(id) else panic("they're all entered")
   helper.skills.has(slot.visit.care) and helper.shifts.any(shift => {
@@ -182,11 +199,12 @@ fn Model.follows(self, morning: Slot, evening: Slot) -> Bool {
       .any(gap => gap.overnight and gap.from == evening.visit.name and gap.to == morning.visit.name)
 }
 
-// Whether the slot keeps rules 1, 2, 4 and 5, given the other visits up to the end of its day.
+// Whether the slot keeps rules 1, 2, 4, 5 and 16, given the other visits up to the end of its day.
 fn Model.fits(self, slot: Slot, need: Need) -> Bool {
   if not (need.earliest.minutes <= slot.start - midnight(slot.date) <= need.latest.minutes
       and Set.of(slot.helpers).size == need.helpers
       and slot.helpers.all(id => @can_work(id, slot))
+      and @is_at_home(slot.person, slot.start, need.minutes)
       and not @has_absentee(slot)) {
     return false
   }
@@ -248,13 +266,16 @@ fn is_kept(gap: Gap, end: Int, next_start: Int) -> Bool {
   gap.min_minutes <= next_start - end <= (gap.max_minutes else next_start - end)
 }
 
-// The starts that each visit has in some timetable for these days, whoever might come.
+// The starts that each visit has in some timetable for these days, whoever might come. It leaves
+// out those that are cancelled.
 fn Model.timetable_starts(self, person: Str, dates: [Date]) -> Map<(Date, Text), List<Int>> {
   Person { visits, gaps, .. } = @person(person)
   var starts = Map<(Date, Text), List<Int>>()
   for date in dates {
     for need in visits {
-      if is_due(need, date) { starts[(date, need.name)] = starts_of(need, date) }
+      if is_due(need, date) and @cancellation(person, date, need) is none {
+        starts[(date, need.name)] = @starts_at_home(person, date, need)
+      }
     }
   }
 
@@ -275,17 +296,37 @@ fn Model.timetable_starts(self, person: Str, dates: [Date]) -> Map<(Date, Text),
   }
 }
 
+// The starts that each visit of this day needs room for.
+fn Model.rooms(self, person: Str, date: Date) -> Map<(Date, Text), List<Int>> {
+  var starts = @timetable_starts(person, [date, next_day(date)])
+  if starts.any((_, it) => it.is_empty()) { starts = @timetable_starts(person, [date]) }
+  if starts.any((_, it) => it.is_empty()) {
+    for key in starts.keys() {
+      starts[key] = @starts_at_home(person, date, @need(person, key.1))
+    }
+  }
+
+  starts
+}
+
+// Whether the plan's gaps would allow this start, if the person had no stays.
+fn Model.could_pin(self, person: Str, date: Date, name: Str, start: Int) -> Bool {
+  var at_home = Model { state: copy @state, now: @now, slots: [], begun: [] }
+  _ = at_home.state.stays.remove_range(:under(person))
+  at_home.rooms(person, date)[(date, name)].has(start)
+}
+
 // The starts that leave tomorrow's visits time within their overnight gaps, or all if none that's
 // still possible does.
 fn Model.starts_before_tomorrow(self, wanted: Slot, need: Need) -> List<Int> {
-  starts = starts_of(need, wanted.date)
+  starts = @starts_at_home(wanted.person, wanted.date, need)
   gaps = @person(wanted.person).gaps.filter(gap => gap.overnight and gap.from == need.name)
   if gaps.is_empty() { return starts }
 
   fixed =
     @slots.filter(it => it.person == wanted.person and (it.date < wanted.date or @is_under_way(it)))
   tomorrow = next_day(wanted.date)
-  timetable = @timetable_starts(wanted.person, [tomorrow, next_day(tomorrow)])
+  timetable = @rooms(wanted.person, tomorrow)
   with_room = starts.filter(start => {
     slot = Slot { ..wanted, start }
     is_possible = not @is_too_soon(slot)
@@ -293,8 +334,11 @@ fn Model.starts_before_tomorrow(self, wanted: Slot, need: Need) -> List<Int> {
     is_possible and gaps.all(gap => {
       mornings = timetable.get((tomorrow, copy gap.to)) else return true
       pin = @state.day_of(wanted.person, tomorrow).visit(gap.to)?.pinned_start
-      is_pinned = pin is some(it) and mornings.has(it)
-      mornings.any(it => (not is_pinned or it == pin) and is_kept(gap, slot.end(), it))
+      if pin is some(it) and (mornings.has(it) or @could_pin(wanted.person, tomorrow, gap.to, it)) {
+        return is_kept(gap, slot.end(), it)
+      }
+
+      mornings.any(it => is_kept(gap, slot.end(), it))
     })
   })
 
@@ -316,6 +360,15 @@ fn Model.check_visit(self, person: Str, date: Date, need: Need) {
     expect slot.visit.minutes == need.minutes and slot.visit.care == need.care
     expect @fits(slot, need) and slot.start == (slot.visit.pinned_start else slot.start)
   }
+
+  // Rules 16 and 17.
+  if visits[0].pinned_start is some(pin) { expect @is_at_home(person, pin, need.minutes) }
+  if @cancellation(person, date, need) is some(reason) {
+    expect visits[0].cover == :cancelled(reason) and visits[0].pinned_start is none
+    return
+  }
+
+  expect visits[0].cover is not :cancelled(_)
 
   // A visit that moved under rule 8, or went ahead under rule 13, may have left the next day less
   // room.
@@ -509,6 +562,10 @@ fn Model.check(self, before: Model) {
   for slot in @slots { expect @is_under_way(slot) or not @is_too_soon(slot) }
 
   expect @state.visits.all().keys().all(((person, _)) => @state.people.has(person))
+  expect @state.stays.all().keys().all(((person, _)) => @state.people.has(person))
+  for (person, date, name) in @state.call_offs.all().keys() {
+    expect @state.people.has(person) and is_due(@need(person, name), date)
+  }
 
   for date in @state.booked_days.all().keys() {
     if midnight(date) + 1440 <= @now { continue }
@@ -537,6 +594,8 @@ fn notices(state: State) -> Map<(Text, Date, Text), Text> {
     for visit in day.visits {
       found[(copy person, date, copy visit.name)] = if visit.cover is :booked(it) {
         "{visit.care} from {it.start} to {it.start + visit.minutes} by {it.helpers}"
+      } else if visit.cover is :cancelled(_) {
+        "cancelled"
       } else {
         "uncovered"
       }
@@ -626,6 +685,34 @@ fn release_any(edit rng: Rng, edit state: State, calendar: Calendar, before: Mod
   true
 }
 
+// Most stays are short, and fall among the day's first visits. Returns false if it's refused.
+fn change_time_off(
+  edit rng: Rng,
+  edit state: State,
+  calendar: Calendar,
+  person: Str,
+  date: Date,
+) -> Bool {
+  match rng.below(10) {
+    0..=5 => {
+      from = midnight(date) + quarters(edit rng, -2, 22)
+      length = quarters(edit rng, 1, one_of(edit rng, [1, 2, 8, 150]))
+      until: Int? = if rng.chance(0.05) { none } else { from + length }
+      state.stays.put((person, "{rng.below(3)}"), Stay { from, until })
+    }
+    6 => state.stays.remove(rng.choice(state.stays.all().keys()) else return false)
+    7 | 8 => {
+      name = one_of(edit rng, visit_names)
+      call_offs.check_visit(state, calendar, person, date, name) catch _ { return false }
+      state.call_offs.put((person, date, name), Moment.epoch())
+    }
+    else => state.call_offs.remove(rng.choice(state.call_offs.all().keys()) else return false)
+  }
+
+  repair(edit state, calendar, calendar.today)
+  true
+}
+
 // Makes one change as its route would. Returns false if it's refused.
 fn change(edit rng: Rng, edit state: State, before: Model, mix: Mix) -> Bool {
   calendar = calendar_at(before.now)
@@ -636,6 +723,10 @@ fn change(edit rng: Rng, edit state: State, before: Model, mix: Mix) -> Bool {
     state.people.put(person, any_person(edit rng, person, mix))
     repair(edit state, calendar, calendar.today)
     return true
+  }
+
+  if mix is :time_off and rng.chance(0.4) {
+    return change_time_off(edit rng, edit state, calendar, person, date)
   }
 
   match rng.below(22) {
@@ -660,7 +751,7 @@ fn change(edit rng: Rng, edit state: State, before: Model, mix: Mix) -> Bool {
       })
     }
     8 | 9 => state.helpers.put(helper, any_helper(edit rng))
-    10 | 11 => _ = state.people.update(person, it => it = any_plan(edit rng, it, mix))
+    10 | 11 => state.replace_person(person, any_plan(edit rng, state.person(person), mix))
     12 => state.remove_person(person)
     13 | 14 => return release_any(edit rng, edit state, calendar, before)
     15 | 16 => _ = state.people.update(person, it => it.travel_minutes = any_travel(edit rng))
@@ -699,7 +790,7 @@ fn run_agency(seed: u64, mix: Mix) {
   for id in person_ids { state.people.put(id, any_person(edit rng, id, mix)) }
 
   var model = Model(state, now)
-  for _ in 0..24 {
+  for _ in 0..if mix is :time_off { 36 } else { 24 } {
     now = if rng.chance(0.15) {
       max(now, now.round_up(1440) - quarters(edit rng, 0, 4))
     } else {
@@ -725,6 +816,11 @@ test "and in the same 300 agencies on every run" {
 test "and in 600 more, where everyone has an overnight gap" {
   set_time_limit(480s)
   for seed in 1..=600 { run_agency(u64(seed), :nights) }
+}
+
+test "and in 400 more, with stays and call-offs" {
+  set_time_limit(480s)
+  for seed in 1..=400 { run_agency(u64(seed), :time_off) }
 }
 
 // In these, a visit on the next day wrongly kept another from going ahead, or from regaining room.
@@ -874,11 +970,13 @@ test "every repair can be saved on the nights that the clocks change" {
   agency_zone = tzdata.load(name) else panic("that's a zone")
   eve = Date.of(2027, month, day) else panic("that's a date")
   with settings.Given = settings.give(agency_zone) {
-    for seed in 1..=50 { run_in_zone(u64(seed), agency_zone, eve) }
+    for seed in 1..=50 {
+      for has_stays in [false, true] { run_in_zone(u64(seed), agency_zone, eve, has_stays) }
+    }
   }
 }
 
-fn run_in_zone(seed: u64, agency_zone: Zone, eve: Date) {
+fn run_in_zone(seed: u64, agency_zone: Zone, eve: Date, has_stays: Bool) {
   var rng = random.new(seed), state = State {}
   var now = Calendar(agency_zone, Moment.epoch()).midnight(eve)
   for id in helper_ids { state.helpers.put(id, any_helper(edit rng)) }
@@ -892,6 +990,12 @@ fn run_in_zone(seed: u64, agency_zone: Zone, eve: Date) {
     (helper, from) = (one_of(edit rng, helper_ids), now + rng.below(600))
     state.absences.put("{step % 3}", Absence { helper, from, until: from + rng.between(1, 300) })
     state.helpers.put(one_of(edit rng, helper_ids), any_helper(edit rng))
+    if has_stays {
+      away = now + rng.below(1800)
+      stay = Stay { from: away, until: away + rng.between(1, 120) }
+      state.stays.put((one_of(edit rng, person_ids), "{step % 5}"), stay)
+    }
+
     _ = replan(edit state, calendar, calendar.today)
     expect_saved(before, state, now)
     now += if step == 0 { 22 * 60 } else { rng.below(40) }

@@ -1202,6 +1202,27 @@ test "nothing that Edith's relative or her helper is sent depends on who Frank i
   }, except: staff_writes)
 }
 
+test "Frank's helper and Edith's relative can't tell his stay from a call-off" {
+  set_time_limit(5m)
+  two_worlds.run(with_server, worlds => {
+    (admin, relative, phone) = (log_in("admin"), sign_up("sam"), sign_up("ann"))
+    ann = add_helper(admin, "Ann")
+    edith = add_person(admin, "Edith", two_meals, [ann])
+    frank = add_person(admin, "Frank", plan_json([lunch_json, bed_json]), [ann])
+    _ = admin.put("/people/{edith}/relatives/{account_of(relative)}", "")
+    _ = admin.put("/helpers/{ann}/accounts/{account_of(phone)}", "")
+    _ = admin.put("/days/{tuesday}", "")
+    _ = worlds.secretly_either(
+      admin,
+      [relative, phone, anonymous()],
+      () => add_stay(admin, frank, "{tuesday}T18:00"),
+      () => admin.put(cancellation(frank, "bed", tuesday), ""),
+    )
+    expect booked(relative.get("/people/{edith}/days/{tuesday}")).contains("lunch")
+    expect not booked(phone.get("/helpers/{ann}/days/{tuesday}")).contains("bed")
+  }, except: staff_writes)
+}
+
 test "only the admin appoints and dismisses coordinators" {
   with_server(() => {
     (admin, kim, eve) = (log_in("admin"), sign_up("kim"), sign_up("eve"))
@@ -1230,6 +1251,30 @@ test "two absences and a move at the same time leave one sound day" {
 
     expect statuses == [201, 201, 200]
     expect booked(admin.get("/days/{tuesday}")) == "breakfast 09:00 Cy, lunch 12:30 Cy"
+  })
+}
+
+test "a stay, a call-off and a move at the same time leave one sound day" {
+  with_server(() => {
+    admin = log_in("admin")
+    ann = add_helper(admin, "Ann")
+    edith = add_person(admin, "Edith", plan_json(three_visits), [ann], 3)
+    _ = book_days(admin, [0])
+    replies = simulate(only: [], () => tasks.map_index(3, i => match i {
+      0 => add_stay(admin, edith, monday_at("06:00"), monday_at("12:40"))
+      1 => call_off(admin, edith, "breakfast", 0)
+      else => move(admin, edith, "lunch", "12:20", next_week(0))
+    }))
+
+    expect replies[0].status() == 201 and replies[1].status() == 200
+    expect replies[2].status() == 200 or is_refused(replies[2], "person_away")
+
+    // Whichever came first stood Ann down, and the other didn't list breakfast again.
+    expect replies[0].int_at("cancelled.size") + replies[1].int_at("cancelled.size") == 1
+    day = admin.get("/days/{next_week(0)}")
+    expect booked(day) == "lunch 12:40 Ann, bed 19:00 Ann"
+      and cancelled(day) == "breakfast called_off"
+    expect day.json_at("booked.0.is_pinned") == "false"
   })
 }
 

@@ -185,6 +185,22 @@ fn Day.person_input(
   stored: PersonDay,
   after_midnight: [DayVisit],
 ) -> PersonInput {
+  // The planner gets no visit that's called off, and none is cancelled without cause.
+  claim every need in result.needs { not time_off.is_called_off(@date, need) }
+  claim every it in result.cancelled {
+    time_off.is_called_off(@date, it.0)
+      or every start: Minutes { not time_off.is_clear(@calendar, @date, it.0, start) }
+  }
+
+  // Each visit that's due is planned, under way or cancelled.
+  claim every need in person.visits {
+    if need.is_due(@date) {
+      result.needs.has(need)
+        or result.under_way.any(it => it.name == need.name)
+        or result.cancelled.any(it => it.0 == need)
+    }
+  }
+
   var earliest_arrival = @calendar.earliest_arrival(person.travel_minutes)
 
   // Nothing goes ahead of a visit that's under way, even if the journey has since been shortened.

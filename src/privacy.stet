@@ -8,7 +8,7 @@ import ./calendar { Calendar }
 import ./care { Person }
 import ./replies
 import ./reports { Addresses, Entry, report }
-import ./schedule { PersonDay }
+import ./schedule { PersonDay, Stay }
 import ./state { State, coordinator_role }
 
 // A refusal could give something away too.
@@ -18,12 +18,22 @@ fn outcome<T>(reply: fn() -> T fails error.Error) -> Outcome<T> {
   :replied(reply() catch refusal { return :refused(refusal) })
 }
 
-// A person's record, and their visits on one date.
-pub data Household { id: Text, person: Person, date: Date, day: PersonDay }
+// A person's record, their visits on one date, one of their stays and one of their call-offs.
+pub data Household {
+  id: Text,
+  person: Person,
+  date: Date,
+  day: PersonDay,
+  stay_id: Text,
+  stay: Stay,
+  called_off: Text,
+}
 
 fn replace_household(edit state: State, other: Household) {
   state.people.put(other.id, other.person)
   state.visits.put((other.id, other.date), other.day)
+  state.stays.put((other.id, other.stay_id), other.stay)
+  state.call_offs.put((other.id, other.date, other.called_off), Moment.epoch())
 }
 
 fn is_outsider(state: State, caller: SignedIn<Text>, person_id: Str) -> Bool {

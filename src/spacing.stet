@@ -104,6 +104,15 @@ pub fn Pause.allows(self, end: Minutes, next_start: Minutes) -> Bool {
 // Returns the part of this window that leaves `pause` after a visit that starts within `before` and
 // lasts for `length`.
 pub fn Window.following(self, before: Window, length: Minutes, pause: Pause) -> Window {
+  claim if before.holes.is_empty() {
+    every start: Minutes {
+      result.has(start)
+        == (@has(start)
+          and start >= before.earliest + length + pause.min
+          and (pause.max is not some(most) or start <= before.latest + length + most))
+    }
+  }
+
   earliest = before.earliest + length + pause.min
   most = pause.max else return @within(earliest, @latest)
   var part = @within(earliest, before.latest + length + most)
@@ -117,6 +126,19 @@ pub fn Window.following(self, before: Window, length: Minutes, pause: Pause) -> 
 // Returns the part of this window in which a visit of `length` leaves `pause` before one that
 // starts within `next`.
 pub fn Window.preceding(self, next: Window, length: Minutes, pause: Pause) -> Window {
+  claim every start: Minutes {
+    if result.has(start) { @has(start) }
+  }
+
+  claim if next.holes.is_empty() {
+    every start: Minutes {
+      result.has(start)
+        == (@has(start)
+          and start <= next.latest - length - pause.min
+          and (pause.max is not some(most) or start >= next.earliest - length - most))
+    }
+  }
+
   latest = next.latest - length - pause.min
   most = pause.max else return @within(@earliest, latest)
   var part = @within(next.earliest - length - most, latest)

@@ -13,7 +13,8 @@ data Session is Json { token: Text }
 pub data Id { id: Text }
 pub data Booked { person: Id, visit: Text, start: Text, helpers: List<Id> }
 pub data Uncovered { person: Id, visit: Text }
-pub data Report { booked: List<Booked>, uncovered: List<Uncovered> }
+pub data Cancelled { person: Id, visit: Text }
+pub data Report { booked: List<Booked>, uncovered: List<Uncovered>, cancelled: List<Cancelled> }
 pub Id is Json
 pub Report is Json
 

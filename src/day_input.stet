@@ -353,6 +353,8 @@ fn links_between(needs: [Need], person: Person) -> List<Link> {
 
 // A visit that's pinned has just that start, or none if it isn't in `window`.
 fn Day.pinned(self, need: Need, input: PersonInput, window: Window, stored: PersonDay) -> Window {
+  if stored.visit(need.name)?.pinned_start is none { return window }
+
   start = stored.pinned_start(need.name, input.time_off.clear_starts(@calendar, @date, need))
   window.overlap(Window.at(start else return window))
 }

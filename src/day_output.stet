@@ -5,6 +5,7 @@ import ./home { Booking }
 import ./planner { why_uncovered }
 import ./rota { VisitId }
 import ./schedule { Cover, DayVisit, PersonDay, Staffing }
+import ./spacing { Window }
 import ./state { State }
 
 // Stores one person's visits as the rota has them. Their later days have to be stored again after
@@ -50,16 +51,17 @@ fn planned_day(state: State, day: DayInput, home: Size) -> PersonDay {
   var visits = copy person.under_way
   for visit, need in person.needs {
     id = VisitId { home, visit }
-    window = person.time_off.clear_starts(day.calendar(), day.date(), need)
-    pinned_start = stored.pinned_start(need.name, window)
+    window = day.calendar().window(day.date(), need.earliest, need.latest)
+    clear = person.time_off.around_stays(window, need.minutes)
+    pinned_start = stored.pinned_start(need.name, clear)
     cover: Cover = match day.rota.booking(id) {
       some(booking) => :booked(staffing(day, booking))
-      none if (pinned_start else window.latest) < person.earliest_arrival => :uncovered(:too_late)
+      none if (pinned_start else clear.latest) < person.earliest_arrival => :uncovered(:too_late)
       none => :uncovered(why_uncovered(day.rota, id))
     }
 
     visits.push(DayVisit {
-      ..day_visit(day, home, need, cover),
+      ..day_visit(day, home, need, window, cover),
       pinned_start,
       extra_start: stored.visit(need.name)?.extra_start,
       leaves_no_room: cover is :booked(it) and not rooms[visit].has(it.start),
@@ -67,20 +69,21 @@ fn planned_day(state: State, day: DayInput, home: Size) -> PersonDay {
   }
 
   for (need, reason) in person.cancelled {
-    visits.push(day_visit(day, home, need, :cancelled(reason)))
+    window = day.calendar().window(day.date(), need.earliest, need.latest)
+    visits.push(day_visit(day, home, need, window, :cancelled(reason)))
   }
 
   visits.sort_by(visit => (visit.window.earliest, copy visit.name))
   PersonDay { visits }
 }
 
-fn day_visit(day: DayInput, home: Size, need: Need, cover: Cover) -> DayVisit {
+fn day_visit(day: DayInput, home: Size, need: Need, window: Window, take cover: Cover) -> DayVisit {
   DayVisit {
     name: need.name,
     care: need.care,
     minutes: need.minutes,
     team_size: need.helpers,
-    window: day.calendar().window(day.date(), need.earliest, need.latest),
+    window,
     travel_minutes: day.rota.homes[home].travel,
     cover,
   }

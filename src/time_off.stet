@@ -71,7 +71,11 @@ pub fn TimeOff.cancellation(self, calendar: Calendar, date: Date, need: Need) ->
   }
 
   if @is_called_off(date, need) { return :called_off }
-  if @clear_starts(calendar, date, need).is_empty() { :away } else { none }
+  if not @stays.is_empty() and @clear_starts(calendar, date, need).is_empty() {
+    :away
+  } else {
+    none
+  }
 }
 
 // Returns, for each of the person's visits, the starts on this date that leave room for all the

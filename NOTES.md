@@ -53,7 +53,7 @@
   tomorrow's visit no time within an overnight gap, unless every start would, or rule 13 applies.
 - That time has to be clear of the person's stays, and to leave room for the other gaps of tomorrow
   and the day after, too. If stays leave no such timetable, only tomorrow's own gaps count, and
-  failing that, none of them.
+  failing that, none of them. A pin still gets its room, if only a stay makes its gaps impossible.
 - Under rule 13, a visit that has no other opening goes ahead at a start that leaves no such room,
   as near as it can be to those that do, unless a booked visit on any day would lose its cover. It
   then counts as booked itself, so a breakfast that it leaves no time for is

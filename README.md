@@ -2,8 +2,8 @@
 
 An HTTP service that books home help for older people. Coordinators enter helpers' shifts and each
 person's visits and gaps. The service books the visits into rounds, familiar faces first. When a
-helper is absent it repairs the booked days, shows relatives who is coming, and lists what it
-couldn't cover. NOTES.md has the rules, and the open questions.
+helper is absent or a person is away it repairs the booked days, shows relatives who is coming, and
+lists what it couldn't cover. NOTES.md has the rules, and the open questions.
 
 ## Running it
 
@@ -35,6 +35,7 @@ api /days/$day -X PUT    # Ann at 07:30, and Ann with Bo at 09:00
 api /people/$edith/days/$day/visits/breakfast/start -X PUT --json '{"start": "08:30"}'    # the bath follows, to 10:00
 api /absences --json '{"helper": "'$ann'", "from": "'$day'T00:00", "until": "'$day'T12:00"}'    # Bo does breakfast
 api /uncovered           # the bath, since Bo can't do it alone
+api /people/$edith/stays --json '{"from": "'$day'T09:30"}'    # the bath is cancelled
 ```
 
 ## Routes
@@ -49,10 +50,12 @@ api /uncovered           # the bath, since Bo can't do it alone
 | `PUT`, `GET /days/:date` | coordinators | Books a day, or shows it |
 | `GET`, `POST /absences`, `DELETE /absences/:id` | coordinators | A `helper` is absent `from` one time `until` another |
 | `PUT`, `DELETE /people/:id/days/:date/visits/:name/start` | coordinators | Moves a visit and pins it there, or releases it |
+| `GET`, `POST /people/:id/stays`, `PUT`, `DELETE …/:stay` | coordinators | A person is away from home. The list has their `stays` and what's `called_off`, from today on |
+| `PUT`, `DELETE /people/:id/days/:date/visits/:name/cancellation` | coordinators | Calls off one visit, up to 365 days ahead, or undoes that |
 | `GET /uncovered` | coordinators | Every uncovered visit from today on |
 | `GET /people/:id/relatives`, `PUT`, `DELETE …/:account` | coordinators | Links a relative, by their account's id |
 | `GET /helpers/:id/accounts`, `PUT`, `DELETE …/:account` | coordinators | Links a helper's own account |
-| `GET /people/:id/days/:date` | their relatives, coordinators | Who is coming, and what's uncovered |
+| `GET /people/:id/days/:date` | their relatives, coordinators | Who is coming, and what's uncovered or cancelled |
 | `GET /helpers/:id/days/:date` | that helper, coordinators | The helper's round. Once the day is over, the helper gets `""` as each `address` |
 
 - **A helper** has a `name`, `skills` (`meal`, `bathing`, `bedtime`) and `shifts`. A shift has `from`,
@@ -65,19 +68,29 @@ api /uncovered           # the bath, since Bo can't do it alone
   `max_minutes` or both. With `"overnight": true`, the second visit is the next day's. If it would be
   uncovered, the first is moved to a time that covers it, as a later bedtime may for breakfast. The
   first leaves room for the second, unless it would be missed for that and no booked visit needs it.
+- **A stay** runs `from` one time `until` another, or has no `until` and is open-ended. Stays may
+  overlap, and may be past. A visit is booked clear of them, or cancelled if they leave it no start.
 
-A day is shown as `{"booked": […], "uncovered": […]}`. A change to a helper, a person, an absence or
-a start repairs the booked days at once, and replies in that form with just the visits that it
-affected, and the record's `id`. Those are the ones that are new, or whose cover, helpers, times or
-care have changed. A visit that's been removed isn't listed. An uncovered visit's `reason` is
-`no_helper_free`, `helper_limit`, `no_time_between_visits` or `too_late`. A refused move gets 409
-with one of those, or `outside_window`, `under_way` or `would_uncover_another`, and changes nothing.
+A day is shown as `{"booked": […], "uncovered": […], "cancelled": […]}`. A change to a helper, a
+person, an absence, a stay, a call-off or a start repairs the booked days at once, and replies in
+that form with just the visits that it affected, and any record's `id`. Those are the ones that are
+new, or whose cover, helpers, times or care have changed. A visit that's been removed isn't listed.
+
+An uncovered visit's `reason` is `no_helper_free`, `helper_limit`, `no_time_between_visits` or
+`too_late`. A cancelled visit's is `called_off` or `away`, and a change's reply names the helpers who
+were booked for it in `stood_down`. A helper's round and `/uncovered` list no cancelled visit.
+
+A refused move gets 409 with an uncovered visit's reason, or `cancelled`, `outside_window`,
+`under_way`, `person_away` or `would_uncover_another`, and changes nothing. A call-off or its undoing
+gets 404 if the plan has no such visit on that date, 400 `date_out_of_range`, or 409 `too_late` or
+`under_way`. A stay that doesn't end after it begins gets 400 `empty_stay`.
 
 The quotas are 1,000 helpers and 1,000 people, with 12 visits each. With two weeks booked, a repair
 takes about 0.1 s for 100 people, 1 s for 700 people with five visits a day, and up to 10 s at the
 quotas. Moving visits for the next day's adds to that: with too few helpers and a tight overnight gap
-on all 12 of everyone's visits, it took 30 s. A repair is refused after 60 s. Other changes,
-including logins, wait for it. The longest reply, from `/uncovered`, may use up to 1 GiB of memory.
+on all 12 of everyone's visits, it took 30 s. Two short stays a day for everyone add a second or two.
+A repair is refused after 60 s. Other changes, including logins, wait for it. The longest reply, from
+`/uncovered`, may use up to 1 GiB of memory.
 
 So a repair limits its searches, and lists a visit that it misses as uncovered:
 - **Moving an evening for a morning (rule 8).** Every night gets a few likely tries. The nights where
@@ -107,24 +120,28 @@ which 143,000 would have was refused.
 
 **Proved,** of the steps around it:
 - A visit reaches the planner with its own care, length and number of helpers, and with its gaps to
-  the day's other visits. It's offered no start that's outside its window, too soon to get to, or
-  that breaks a gap to yesterday's visits or to one that's under way.
+  the day's other visits. It's offered no start that's outside its window, too soon to get to, that
+  puts any part of it in a stay, or that breaks a gap to yesterday's visits or to one that's under way.
+- A visit that's called off doesn't reach the planner. Any other that's due does, unless it's under
+  way or the stays leave it no start.
 - All of the day outside a helper's shifts is counted as time off.
 - Each pass over the days stores only a day that the planner has settled. When the overnight step
   says that it changed a day, another pass is started from that day.
-- These stop at single functions. Choosing the visits that are due or under way, how soon a helper
-  could arrive, handing each function the right records, which days a pass covers, and which day the
-  overnight step names are only tested.
+- These stop at single functions. Finding a person's stays and call-offs, choosing the visits that
+  are due or under way, how soon a helper could arrive, handing each function the right records,
+  which days a pass covers, and which day the overnight step names are only tested.
 
 **Proved,** of the replies:
 - A day, a person's day, a helper's round and `/uncovered` list every stored visit that they should,
   and no other. Each is shown with its own person, address, times, helpers or reason.
+- A helper's round has no cancelled visit in it.
 - A person's day and a helper's round go to just coordinators and linked accounts, who get them for
   any booked day.
 - In a round for a day that's over, every address is `""`, unless the caller is a coordinator. The
   rest of that round, and every other reply, is as above.
-- Another household's record and visits make no difference to a relative's day, its refusal or
-  `/me`. The record of someone whom a helper doesn't visit that day makes none to their round.
+- Another household's record, visits, stays and call-offs make no difference to a relative's day,
+  its refusal or `/me`. The record of someone whom a helper doesn't visit that day makes none to
+  their round.
 - These are about the functions in src/replies.stet, for the visits as they're stored. That each
   route passes them its real caller, the JSON's names, the order of a list and the time zone's
   arithmetic are only tested. Other people's needs do affect when a helper is free, and so which
@@ -137,6 +154,8 @@ which 143,000 would have was refused.
 - On each booked day that the change could affect, every visit that's due is listed once. Unless
   it's under way, it's as its plan and its pin say, its helpers are qualified and on shift, and
   they have time to get there. Nobody is booked during an absence, or beyond a person's limit.
+- On those days, nobody is booked during a stay or for a visit that's called off, unless they have
+  set out. Any other visit is cancelled just if it's called off or the stays leave it no start.
 - A booked visit has as many different helpers as it needs.
 - Days that are over don't change, and nor does a visit that's under way, unless a helper was absent.
 - Only coordinators change the records.
@@ -155,19 +174,23 @@ which 143,000 would have was refused.
 - That a visit goes ahead without room, with the fewest strangers, and that this uncovers no booked
   visit. The model tries every start and team for each visit that's uncovered or has gone ahead.
   Moving other visits for it, and handing it back at another such start, have only examples.
+- That a stay or a call-off releases a pin, and what room it leaves for tomorrow. The model's random
+  agencies have both, including short stays in the middle of a window. Who is `stood_down`, the list
+  of stays and the refusals have only examples.
 - Which plans are refused. Random ones are checked against eight weeks of timetables.
 - That a repair follows each change, changes little and lists what it changed, the moves that make
   room for a visit, and the reasons. The planner doesn't promise to cover as many visits as the best
   possible plan would.
 - That each route asks for the right caller, and that no GET tells a relative or a helper another
-  household's name or address.
+  household's name or address, or whether a visit was cancelled for a stay.
 - That a change and its repair are saved together, through races and crashes.
 
 ## The code
 src/round.stet, home.stet and rota.stet hold a day and its rules. openings.stet searches for one
 visit, and planner.stet plans a day, with hints.stet, making_room.stet and stand_ins.stet.
 day_input.stet, day_output.stet and replanning.stet connect that to the store in state.stet, whose
-rules call audit.stet. nights.stet then moves evenings to cover mornings, going_ahead.stet and
-rearranging.stet book the visits that can leave no room, and knock_on.stet follows each such change
-through the days. replies.stet chooses the visits for a reply, reports.stet shows them, and
-privacy.stet proves what they don't depend on. src/main.stet lists the modules with routes.
+rules call audit.stet. time_off.stet cuts stays out of windows, and says what's cancelled.
+nights.stet then moves evenings to cover mornings, going_ahead.stet and rearranging.stet book the
+visits that can leave no room, and knock_on.stet follows each such change through the days.
+replies.stet chooses the visits for a reply, reports.stet shows them, and privacy.stet proves what
+they don't depend on. src/main.stet lists the modules with routes.

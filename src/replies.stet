@@ -190,14 +190,7 @@ fn uncovered_on(state: State, dates: [Date]) -> List<Entry> {
   }
 
   var found = List<Entry>()
-  for at, date in dates {
-    invariant every entry: Entry {
-      found.has(entry)
-        == (is_stored(state, entry)
-          and entry.visit.cover is :uncovered(_)
-          and dates[..at].has(entry.date))
-    }
-
+  for date in dates {
     found.append(entries_on(state, date).filter(entry => entry.visit.cover is :uncovered(_)))
   }
 

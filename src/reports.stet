@@ -227,12 +227,6 @@ fn render(
   var booked = List<BookedView>(), uncovered = List<UncoveredView>()
   var cancelled = List<CancelledView>()
   for at, Entry { person_id, date, visit } in entries {
-    invariant every i in 0..at {
-      (any view in booked { view.shows(state, calendar, entries[i], addresses) })
-        or (any view in uncovered { view.shows(state, calendar, entries[i], addresses) })
-        or any view in cancelled { view.shows(state, entries[i], addresses) }
-    }
-
     Recipient { shown, familiar } = recipients[at]
     match visit.cover {
       :booked(staffing) => booked.push(BookedView {

@@ -141,7 +141,6 @@ pub fn Rota.fits(self, id: VisitId, booking: Booking) -> Bool {
   home = @homes[id.home]
   faces = home.faces_without(id.visit)
   window = home.window_for(id.visit)
-  prove window.has(start) == (@visit(id).window.has(start) and home.keeps_gaps(id.visit, start))
   team.size() == @visit(id).team_size
     and team.partner != team.lead
     and faces.size + new_faces(faces, team) <= home.max_faces

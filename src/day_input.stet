@@ -487,6 +487,7 @@ fn Day.before_tomorrow(
   rooms: [Window],
   next_day: PersonDay,
 ) -> Window {
+  claim result == window or not result.is_empty()
   claim every start: Minutes {
     if result.has(start) { window.has(start) }
   }

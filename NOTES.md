@@ -4,8 +4,6 @@
 1. **Should an evening leave room for the part of tomorrow's window that a stay leaves?** Here it
    does, even if tomorrow isn't booked. If I'm home at 09:00, my bedtime is late enough for breakfast
    then, which may take a stranger.
-2. **What does moving a called-off visit get, if its day isn't booked?** Here it's 404, as for any
-   visit of such a day, and not 409 `cancelled`.
 
 ## Rules that must always hold
 1. My visits are never closer together or further apart than my gaps allow, whatever is moved.
@@ -100,8 +98,8 @@
 - A moved visit is pinned. Repairs may change its helpers but not its time, even if that leaves it
   uncovered, until it's released, its window no longer has that time, or a stay or a call-off rules
   it out. The pin doesn't come back when they're removed.
-- A move gets `cancelled` before any other reason, and `person_away` only if the start is in the
-  window, the day isn't over and the visit isn't under way.
+- A move gets `cancelled` before any other reason, even if the day isn't booked. It gets
+  `person_away` only if the start is in the window, the day isn't over and the visit isn't under way.
 - A move may shift the person's other visits, and other people's. It's refused if any would lose
   its helpers.
 - A visit ends by midnight. Travel is needed only between two homes, and may fall outside a shift.

@@ -121,7 +121,8 @@ which 143,000 would have was refused.
 **Proved,** of the steps around it:
 - A visit reaches the planner with its own care, length and number of helpers, and with its gaps to
   the day's other visits. It's offered no start that's outside its window, too soon to get to, that
-  puts any part of it in a stay, or that breaks a gap to yesterday's visits or to one that's under way.
+  puts any part of it in a stay, or that breaks a gap to yesterday's visits or to one that's under
+  way.
 - A visit that's called off doesn't reach the planner. Any other that's due does, unless it's under
   way or the stays leave it no start.
 - All of the day outside a helper's shifts is counted as time off.

@@ -961,6 +961,22 @@ test "no room is left for a breakfast that's cancelled, even if its day isn't bo
   })
 }
 
+test "moving a cancelled visit is refused as that, even if its day isn't booked" {
+  with_server(() => {
+    admin = log_in("admin")
+    edith = add_person(admin, "Edith", plan_json([lunch_json]))
+    _ = call_off(admin, edith, "lunch", 0)
+    _ = add_stay(admin, edith, "{next_week(1)}T12:30")
+    for date in [next_week(0), next_week(2), "9999-12-31"] {
+      expect is_refused(move(admin, edith, "lunch", "12:00", date), `"cancelled"`)
+    }
+
+    for (visit, date) in [("lunch", next_week(1)), ("lunch", "0000-01-01"), ("tea", next_week(2))] {
+      expect move(admin, edith, visit, "12:00", date).status() == 404
+    }
+  })
+}
+
 test "a stay from the past leaves alone what's over or under way" {
   with_server(() => {
     planner = log_in("admin")

@@ -9,6 +9,7 @@ import ./replanning { Change, replan }
 import ./reports { report_changes }
 import ./spacing { Minutes }
 import ./state { State, database }
+import ./time_off { TimeOff }
 
 pub fn add_routes(edit router: http.Router<Text>) {
   router.write("PUT /people/:id/days/:date/visits/:visit/start", move)
@@ -50,11 +51,11 @@ pub fn move_visit(
   name: Str,
   to: ClockTime,
 ) -> List<Change> {
-  visit = error.found(state.day_of(id, date).visit(name))
-  if visit.cover is :cancelled(_) {
+  if is_cancelled(state, calendar, id, date, name) {
     fail error.conflict("the visit is cancelled", code: "cancelled")
   }
 
+  visit = error.found(state.day_of(id, date).visit(name))
   start = calendar.at(date, to)
   if not visit.window.has(start) {
     fail error.conflict("that time is outside the visit's window", code: "outside_window")
@@ -76,6 +77,17 @@ pub fn move_visit(
   }
 
   changes
+}
+
+// A visit can be cancelled before its day is booked.
+fn is_cancelled(state: State, calendar: Calendar, id: Str, date: Date, name: Str) -> Bool {
+  if state.booked_days.has(date) {
+    return state.day_of(id, date).visit(name) is some(it) and it.cover is :cancelled(_)
+  }
+
+  person = state.people.get(id) else return false
+  need = person.visits.first_where(it => it.name == name and it.is_due(date)) else return false
+  TimeOff(state, calendar, id, date).cancellation(calendar, date, need) is not none
 }
 
 // The visit stays where it is, but a repair may move it again.

@@ -17,7 +17,7 @@ pub fn TimeOff.new(state: State, calendar: Calendar, person_id: Str, date: Date)
     stays: state.stays_after(person_id, midnight).map(((_, it)) => it).filter(it => it.from < end),
     called_off: state.call_offs.all()
       .from((person_id, date))
-      .through((person_id, day_after(day_after(date))))
+      .through((person_id, date.plus_days(2) else date))
       .keys()
       .map(((_, day, name)) => (day, name)),
   }

@@ -1,9 +1,10 @@
 # Notes
 
 ## Open questions about the spec
-1. **Should an evening leave room for the part of tomorrow's window that a stay leaves?** Here it
-   does, even if tomorrow isn't booked. If I'm home at 09:00, my bedtime is late enough for breakfast
-   then, which may take a stranger.
+1. **Should a stranger at my usual time go before a familiar helper at another?** The ticket says
+   that a visit starts at its usual time if a helper is free then. Here rule 3 goes first, so Ann at
+   08:20 is booked before a stranger at 08:00. Nor is a start chosen for a usual time if another of
+   my new visits that day would need a stranger for it.
 
 ## Rules that must always hold
 1. My visits are never closer together or further apart than my gaps allow, whatever is moved.
@@ -37,6 +38,11 @@
 17. My visit is cancelled only if it was called off, or my stays leave it no start. Every other one
     is booked or listed as uncovered.
 18. Only coordinators and my own relatives are told that I'm away.
+19. An evening leaves room for the part of tomorrow's window that a stay leaves, even if tomorrow
+    isn't booked. If I'm home at 09:00, my bedtime is late enough for breakfast then, which may take
+    a stranger.
+20. My usual time is always inside its visit's window.
+21. If nobody has a usual time, every booking is as it was before there were usual times.
 
 ## Other rules
 - A person's `max_helpers` is for a week, Monday to Sunday, and is strict. A visit that only one
@@ -53,9 +59,9 @@
   and the day after, too. If stays leave no such timetable, only tomorrow's own gaps count, and
   failing that, none of them. A pin still gets its room, if only a stay makes its gaps impossible.
 - Under rule 13, a visit that has no other opening goes ahead at a start that leaves no such room,
-  as near as it can be to those that do, unless a booked visit on any day would lose its cover. It
-  then counts as booked itself, so a breakfast that it leaves no time for is
-  `no_time_between_visits`.
+  as near as it can be to those that do, or to its usual time if it's new, unless a booked visit on
+  any day would lose its cover. It then counts as booked itself, so a breakfast that it leaves no
+  time for is `no_time_between_visits`.
 - A visit that went ahead moves to a start with room, or to fewer strangers, once that costs no
   visit its cover. It never takes more strangers for the sake of room.
 - An evening also goes ahead of a morning that only the same repair would have booked, as when a
@@ -94,7 +100,21 @@
   moves to cover a visit.
 - Covering a visit may cost another on that day its familiar helper, but never its cover.
 - Among equally familiar helpers, the order is: who was to come, who is coming that day or that
-  week anyway, and who can keep the time. A new visit is as early as the person's others allow.
+  week anyway, and who can keep the time. A new visit without a usual time is as early as the
+  person's others allow.
+- A visit is new if it had no booking before the change: its day is being booked, or it was just
+  added, uncovered or cancelled. If it has a usual time, it gets the fitting opening that's nearest
+  to it, of those with the fewest strangers, and the earlier of two. That comes before who is coming
+  that day or that week anyway.
+- The person's other new visits that day leave room for that start, or for as near to it as they
+  can. If two usual times clash, one that can be kept exactly goes first, and then the earlier.
+- No booked visit is moved for a usual time. So a new visit keeps to starts and helpers that let the
+  later days' bookings stay, if it has any: their overnight gaps, the journeys to them, and their
+  helpers' places in the limit. A visit that moves to cover it goes no further for its usual time.
+- Nobody else's visit, and no other day's, is placed to suit a usual time. New visits take their
+  turns as they would without any, so an earlier one may take the time.
+- A usual time isn't a pin. A booked visit is repaired from the start that it has, and doesn't move
+  when its usual time is set, changed or removed, or becomes free.
 - A moved visit is pinned. Repairs may change its helpers but not its time, even if that leaves it
   uncovered, until it's released, its window no longer has that time, or a stay or a call-off rules
   it out. The pin doesn't come back when they're removed.

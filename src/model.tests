@@ -1,8 +1,10 @@
 // Makes random changes to a small agency over a weekend and the days after it, and after each one
 // checks the stored visits against the rules in NOTES.md, by trying every team at every time. The
 // checks call none of the planner's code. All times are whole quarters of an hour, in UTC.
+import codec
 import random { Rng }
 import settings
+import sha256 { Sha256 }
 import time { Date }
 import tzdata
 import zone { Zone }
@@ -42,11 +44,11 @@ fn any_helper(edit rng: Rng) -> Helper {
 
 // With `nights`, visits have wider windows, and each person has an overnight gap. So they
 // have with `time_off`, which adds stays and call-offs.
-type Mix = usual | nights | time_off
+type Mix = ordinary | nights | time_off
 
 // Visits crowd into the first hours of the day, apart from some that end at midnight.
 fn any_plan(edit rng: Rng, person: Person, mix: Mix) -> Person {
-  (least_slack, fewest_gaps) = if mix is not :usual { (3, 1) } else { (0, 0) }
+  (least_slack, fewest_gaps) = if mix is not :ordinary { (3, 1) } else { (0, 0) }
   loop {
     var planned = Person { ..person, visits: [], gaps: [] }
     for i, name in visit_names {
@@ -76,7 +78,7 @@ fn any_plan(edit rng: Rng, person: Person, mix: Mix) -> Person {
       planned.gaps.push(Gap { from: from.name, to: to.name, min_minutes, max_minutes, overnight })
     }
 
-    if mix is not :usual and not planned.gaps.any(gap => gap.overnight) { continue }
+    if mix is not :ordinary and not planned.gaps.any(gap => gap.overnight) { continue }
 
     // This includes plans that work for only a few days, which older releases accepted and stored.
     if Weekday.all.all(day => planned.room_on(day) is not none) { return planned }
@@ -784,8 +786,9 @@ fn change(edit rng: Rng, edit state: State, before: Model, mix: Mix) -> Bool {
   true
 }
 
-fn run_agency(seed: u64, mix: Mix) {
-  var rng = random.new(seed), state = State {}, now = midnight(saturday) - 60
+// Returns the notices as they stood after each change.
+fn run_agency(seed: u64, mix: Mix) -> Text {
+  var rng = random.new(seed), state = State {}, now = midnight(saturday) - 60, history = ""
   for id in helper_ids { state.helpers.put(id, any_helper(edit rng)) }
   for id in person_ids { state.people.put(id, any_person(edit rng, id, mix)) }
 
@@ -802,29 +805,40 @@ fn run_agency(seed: u64, mix: Mix) {
     after = Model(state, now, model.begun)
     after.check(model)
     expect_saved(model.state, state, now)
+    history.add("{notices(state)}")
     model = after
   }
+
+  history
 }
 
-test "every rule holds after every change" (seed: u64, mix: Mix) { run_agency(seed, mix) }
+test "every rule holds after every change" (seed: u64, mix: Mix) { _ = run_agency(seed, mix) }
+
+// Runs the first agencies, and returns a hash of all that was ever booked in them. For rule 21, the
+// tests have the hashes that the program gave before there were usual times.
+fn run_agencies(count: Int, mix: Mix) -> Text {
+  var hash = Sha256()
+  for seed in 1..=count { hash.add(run_agency(u64(seed), mix)) }
+  codec.hex(hash.digest()[..8])
+}
 
 test "and in the same 300 agencies on every run" {
   set_time_limit(120s)
-  for seed in 1..=300 { run_agency(u64(seed), :usual) }
+  expect run_agencies(300, :ordinary) == "943895881c8cd6c1"
 }
 
 test "and in 600 more, where everyone has an overnight gap" {
   set_time_limit(480s)
-  for seed in 1..=600 { run_agency(u64(seed), :nights) }
+  expect run_agencies(600, :nights) == "bc77a59e4e70dbcc"
 }
 
 test "and in 400 more, with stays and call-offs" {
   set_time_limit(480s)
-  for seed in 1..=400 { run_agency(u64(seed), :time_off) }
+  expect run_agencies(400, :time_off) == "e7a366ba249ba7a6"
 }
 
 // In these, a visit on the next day wrongly kept another from going ahead, or from regaining room.
-test "and in three rare ones" { run_agency(each(8176, 12700, 34662), :nights) }
+test "and in three rare ones" { _ = run_agency(each(8176, 12700, 34662), :nights) }
 
 // A visit that drifts by a quarter of an hour a week leaves the widest window within eight weeks.
 test "a plan is accepted just if some timetable keeps its gaps week after week" {

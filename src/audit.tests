@@ -248,3 +248,8 @@ test "a visit is cancelled just if it's called off or has no start, and says whi
     }) == if i == right { "" } else { wrongly_cancelled }
   }
 }
+
+test "a usual time is inside its visit's window" {
+  (usual, expected) = each(("23:30", ""), ("23:31", "a usual time is inside its visit's window"))
+  expect refusal(state => state.change_edith(it => it.visits[0].usual = clock(usual))) == expected
+}

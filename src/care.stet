@@ -38,6 +38,7 @@ pub data Need is Json {
   minutes: VisitLength,
   earliest: ClockTime,
   latest: ClockTime,
+  usual: ClockTime? = none,  // the start that they like best
   helpers: TeamSize = 1,
   days: Weekdays = copy Weekday.all,
 }
@@ -83,10 +84,27 @@ pub fn Person.has_visit(self, name: Str, date: time.Date) -> Bool {
   @visits.any(need => need.name == name and need.is_due(date))
 }
 
-// Why a person's visits couldn't be booked, however many helpers there were.
-pub type Flaw = repeated_visit_name | gap_names_unknown_visit | gaps_cannot_be_kept
+pub fn Person.has_usual_times_in_windows(self) -> Bool {
+  @visits.all(need => {
+    need.usual is not some(usual) or need.earliest.minutes <= usual.minutes <= need.latest.minutes
+  })
+}
+
+// Why a person's visits couldn't be booked as they're written, however many helpers there were.
+pub type Flaw =
+  | usual_outside_window
+  | repeated_visit_name
+  | gap_names_unknown_visit
+  | gaps_cannot_be_kept
 
 pub fn Person.flaw(self) -> Flaw? {
+  claim (result == :usual_outside_window) == any need in @visits {
+    need.usual is some(usual)
+      and (usual.minutes < need.earliest.minutes or usual.minutes > need.latest.minutes)
+  }
+
+  if not @has_usual_times_in_windows() { return :usual_outside_window }
+
   names = Set.of(@visits.map(need => copy need.name))
   if names.size < @visits.size { return :repeated_visit_name }
   if @gaps.any(gap => not names.has(gap.from) or not names.has(gap.to)) {

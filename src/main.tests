@@ -1079,6 +1079,34 @@ test "a stay may run from the first day of the calendar to the last, in any zone
   })
 }
 
+fn with_usual(visit: Str, usual: Str) -> Text { visit.replace("}", ",\"usual\":\"{usual}\"}") }
+
+fn breakfast_at(usual: Str) -> Text { plan_json([with_usual(breakfast_json, usual)]) }
+
+test "a usual time has to be in its visit's window, and the record shows it only if it's set" {
+  with_server(() => {
+    admin = log_in("admin")
+    edith = add_person(admin, "Edith", plan_json([breakfast_json]))
+    expect not admin.get("/people/{edith}").contains("usual")
+    for usual in ["07:00", "09:30", "08:00"] {
+      expect admin.put("/people/{edith}", person_json("Edith", breakfast_at(usual))).status() == 200
+      expect admin.get("/people/{edith}").text_at("visits.0.usual") == usual
+    }
+
+    record = admin.get("/people/{edith}").body
+    closes_early = breakfast_at("08:00").replace("09:30", "07:59")
+    for plan in [breakfast_at("06:59"), breakfast_at("09:31"), closes_early] {
+      body = person_json("Edith", plan)
+      for reply in [admin.put("/people/{edith}", body), admin.post("/people", body)] {
+        expect reply.status() == 400 and reply.contains("usual_outside_window")
+      }
+    }
+
+    expect admin.get("/people/{edith}").body == record
+    expect admin.get("/people").int_at("people.size") == 1
+  })
+}
+
 test "a relative sees who is coming to their own person, for as long as they're linked" {
   with_server(() => {
     (admin, sam) = (log_in("admin"), sign_up("sam"))

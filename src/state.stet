@@ -191,6 +191,14 @@ pub State is saved_state.Stored {
       tx.role >= coordinator_role or is_unchanged,
     )
 
+    tx.guard_rule(
+      "a usual time is inside its visit's window",
+      people.all_changes(
+        before.people,
+        (_, _, now) => now is not some(person) or person.has_usual_times_in_windows(),
+      ),
+    )
+
     // The planner is proved to keep the gaps that it's given. This also covers what feeds it.
     calendar = agency_calendar(tx.now)
     gaps_are_kept = visits.all_changes(

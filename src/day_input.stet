@@ -516,8 +516,12 @@ fn Day.hints(self, state: State, input: PersonInput, stored: PersonDay) -> HomeH
     need => stored.visit(need.name)?.staffing().map(staffing => @booking(staffing))
   )
   sunday = @date.monday().plus_days(6) else panic("a booked day is near today")
+  var usual = Map<Size, Minutes>()
+  for at, need in input.needs { usual[at] = @calendar.at(@date, need.usual else continue) }
+
   HomeHints {
     was,
+    usual,
     regulars: @numbers_of(state.helpers_between(input.id, day_after(@date), sunday)),
     without_room: stored.visits.filter_map(visit => {
       if visit.leaves_no_room {

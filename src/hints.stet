@@ -3,15 +3,22 @@
 import ./home { Booking }
 import ./openings { Wish }
 import ./rota { Rota, VisitId }
-import ./spacing { Window }
+import ./spacing { Minutes, Window }
 
 // `was` has each visit's last booking, and `regulars` are the helpers who are booked for this
 // person later in the week. `without_room` are the visits whose bookings left tomorrow's no room.
-pub data HomeHints { was: List<Booking?>, regulars: List<Size> = [], without_room: List<Size> = [] }
+pub data HomeHints {
+  was: List<Booking?>,
+  regulars: List<Size> = [],
+  without_room: List<Size> = [],
+  usual: Map<Size, Minutes> = Map(),  // by visit, for those that have a usual time
+}
 
 pub data Hints { homes: List<HomeHints> }
 
 pub fn Hints.was(self, id: VisitId) -> Booking? { @homes[id.home].was[id.visit] }
+
+pub fn Hints.usual(self, id: VisitId) -> Minutes? { @homes[id.home].usual.get(id.visit) }
 
 // Returns every visit. Those that were promised come first, then those that need two helpers, and
 // then those that can wait the least.

@@ -1,7 +1,7 @@
 // One person's day: their visits, when each is booked and who comes. Helpers are known here by
 // their numbers.
 import ./care { Care, TeamSize }
-import ./spacing { Link, Minutes, Window }
+import ./spacing { Link, Minutes, Span, Window }
 
 pub data Visit { care: Care, length: Minutes, window: Window, team_size: TeamSize } where length > 0
 
@@ -230,6 +230,23 @@ pub fn Home.skip_obstacles(self, visit: Size, from: Minutes) -> Minutes {
   }
 
   start
+}
+
+// The starts in `window` at which the person is free.
+pub fn Home.free_starts(self, visit: Size, take window: Window) -> Window {
+  require visit < @visits.size
+  claim every start: Minutes {
+    result.has(start) == ((old window).has(start) and @has_room(visit, start))
+  }
+
+  for i, booking in @bookings {
+    if i != visit and booking is some(other) {
+      end = other.start + @visits[i].length
+      window.bar(Span { start: other.start - @visits[visit].length + 1, end })
+    }
+  }
+
+  window
 }
 
 // Whether the visit may have this booking, in place of any that it has, as far as the person goes.

@@ -1107,6 +1107,109 @@ test "a usual time has to be in its visit's window, and the record shows it only
   })
 }
 
+test "a visit is booked at its usual time, and isn't pinned there" {
+  with_server(() => {
+    admin = log_in("admin")
+    plan = plan_json([with_usual(breakfast_json, "08:00"), lunch_json])
+    edith = add_person(admin, "Edith", plan, [add_helper(admin, "Ann")], 3)
+    for day in 0..3 {
+      reply = admin.put("/days/{next_week(day)}", "")
+      expect booked(reply) == "breakfast 08:00 Ann, lunch 12:00 Ann"
+      expect reply.json_at("booked.0.is_pinned") == "false"
+    }
+
+    kill()
+    start([])
+    expect admin.get("/people/{edith}").text_at("visits.0.usual") == "08:00"
+  })
+}
+
+test "or else as near to it as it can be, and at the earlier of two starts" {
+  (from, until, absent_until, expected) = each<(Str, Str, Str?, Str)>(
+    ("08:20", "23:00", none, "08:20"),
+    ("06:00", "08:10", none, "07:40"),
+    ("06:00", "23:00", "08:40", "07:20"),
+    ("06:00", "23:00", "08:39", "08:39"),
+  )
+  with_server(() => {
+    admin = log_in("admin")
+    ann = add_helper(admin, "Ann", from, until)
+    _ = add_person(admin, "Edith", breakfast_at("08:00"), [ann], 3)
+    if absent_until is some(end) {
+      _ = admin.post("/absences", absence_json(ann, monday_at("07:50"), monday_at(end)))
+    }
+
+    expect book_days(admin, [0]) == ["breakfast {expected} Ann"]
+  })
+}
+
+test "a usual time comes before the helper who is coming anyway" {
+  with_server(() => {
+    admin = log_in("admin")
+    known = [add_helper(admin, "Ann", until: "12:30"), add_helper(admin, "Bo", "12:00")]
+    plan = plan_json([with_usual(breakfast_json, "08:00"), with_usual(lunch_json, "12:45")])
+    _ = add_person(admin, "Edith", plan, known, 3)
+    expect book_days(admin, [0]) == ["breakfast 08:00 Ann, lunch 12:45 Bo"]
+  })
+}
+
+test "nobody else's booked visit moves for a usual time" {
+  with_server(() => {
+    admin = log_in("admin")
+    ann = add_helper(admin, "Ann")
+    _ = add_person(admin, "Edith", breakfast_at("08:00"), [ann], 3)
+    _ = book_days(admin, [0])
+    frank = admin.post("/people", person_json("Frank", breakfast_at("08:10"), [ann], 3))
+    expect booked(frank) == "breakfast 08:45 Ann" and uncovered(frank) == ""
+    expect frank.text_at("booked.0.person.name") == "Frank"
+    expect show_days(admin, [0]) == ["breakfast 08:00 Ann, breakfast 08:45 Ann"]
+  })
+}
+
+test "a usual time counts only when a visit gets a booking, and doesn't move one that it has" {
+  with_server(() => {
+    admin = log_in("admin")
+    ann = add_helper(admin, "Ann")
+    edith = add_person(admin, "Edith", breakfast_at("08:00"), [ann], 3)
+    _ = book_days(admin, [0])
+    for plan in [plan_json([breakfast_json]), breakfast_at("09:00")] {
+      expect is_empty(admin.put("/people/{edith}", person_json("Edith", plan, [ann], 3)))
+    }
+
+    expect book_days(admin, [0, 1]) == ["breakfast 08:00 Ann", "breakfast 09:00 Ann"]
+    _ = call_off(admin, edith, "breakfast", 0)
+    expect booked(undo_call_off(admin, edith, "breakfast", 0)) == "breakfast 09:00 Ann"
+
+    expect booked(move(admin, edith, "breakfast", "07:15", next_week(0))) == "breakfast 07:15 Ann"
+    expect is_empty(admin.delete("/people/{edith}/days/{next_week(0)}/visits/breakfast/start"))
+    expect show_days(admin, [0]) == ["breakfast 07:15 Ann"]
+
+    // It's repaired from 07:15, and is new again once it has been uncovered.
+    late = admin.post("/absences", absence_json(ann, monday_at("07:00"), monday_at("07:30")))
+    expect booked(late) == "breakfast 07:30 Ann"
+    expect booked(withdraw(admin, absent_all_day(admin, ann, 0))) == "breakfast 09:00 Ann"
+  })
+}
+
+test "two helpers come as near to the usual time as both can" {
+  with_server(() => {
+    admin = log_in("admin")
+    known = [add_helper(admin, "Ann"), add_helper(admin, "Bo", "08:15")]
+    plan = breakfast_at("08:00").replace(`"care"`, `"helpers":2,"care"`)
+    _ = add_person(admin, "Edith", plan, known, 3)
+    expect book_days(admin, [0]) == ["breakfast 08:15 Ann+Bo"]
+  })
+}
+
+test "a familiar helper at another time goes before a stranger at the usual time" {
+  with_server(() => {
+    admin = log_in("admin")
+    (ann, _) = (add_helper(admin, "Ann", "08:20"), add_helper(admin, "Bo"))
+    _ = add_person(admin, "Edith", breakfast_at("08:00"), [ann], 3)
+    expect book_days(admin, [0]) == ["breakfast 08:20 Ann"]
+  })
+}
+
 test "a relative sees who is coming to their own person, for as long as they're linked" {
   with_server(() => {
     (admin, sam) = (log_in("admin"), sign_up("sam"))

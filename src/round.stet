@@ -1,6 +1,6 @@
 // One helper's day: when they are away, and the stops that they make.
 import ./care { Care }
-import ./spacing { Minutes, Span }
+import ./spacing { Minutes, Span, Window }
 
 // `visit` is none for a stop that was made before planning began. `travel` is how long it takes to
 // get there from another home.
@@ -10,6 +10,11 @@ pub data Stop { home: Size, visit: Size?, length: Minutes, travel: Minutes }
 pub data TimedStop { stop: Stop, start: Minutes }
 
 pub fn Stop.is_for(self, home: Size, visit: Size?) -> Bool { @home == home and @visit == visit }
+
+// How long it takes to get to the other stop from this one, and back.
+fn Stop.travel_with(self, other: Stop) -> (Minutes, Minutes) {
+  if other.home == @home { (0, 0) } else { (other.travel, @travel) }
+}
 
 // Whether one helper can make both stops, with time to get from one to the other.
 pub spec fn can_make_both(a: Stop, a_start: Minutes, b: Stop, b_start: Minutes) -> Bool {
@@ -79,17 +84,34 @@ pub fn Round.skip_obstacles(self, stop: Stop, from: Minutes) -> Minutes {
 
   for other in @stops {
     if other.stop.is_for(stop.home, stop.visit) { continue }
-    (there, back) = if other.stop.home == stop.home {
-      (0, 0)
-    } else {
-      (other.stop.travel, stop.travel)
-    }
-
+    (there, back) = stop.travel_with(other.stop)
     free_again = other.start + other.stop.length + back
     if other.start < start + stop.length + there and start < free_again { start = free_again }
   }
 
   start
+}
+
+// The starts in `window` at which there's room for the stop.
+pub fn Round.free_starts(self, stop: Stop, take window: Window) -> Window {
+  claim every start: Minutes {
+    result.has(start) == ((old window).has(start) and @has_room(stop, start))
+  }
+
+  for span in @away {
+    window.bar(Span { start: span.start - stop.length + 1, end: span.end })
+  }
+
+  for other in @stops {
+    if other.stop.is_for(stop.home, stop.visit) { continue }
+    (there, back) = stop.travel_with(other.stop)
+    window.bar(Span {
+      start: other.start - there - stop.length + 1,
+      end: other.start + other.stop.length + back,
+    })
+  }
+
+  window
 }
 
 pub fn Round.add(edit self, stop: Stop, start: Minutes) {

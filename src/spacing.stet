@@ -94,6 +94,32 @@ pub fn Window.without(self, other: Window) -> List<Window> {
   )
 }
 
+// The starts of this window that `other` doesn't have.
+pub fn Window.minus(self, other: Window) -> Window {
+  var rest = copy self, from = other.earliest
+  for hole in other.holes {
+    rest.bar(Span { start: from, end: hole.start })
+    from = hole.end
+  }
+
+  rest.bar(Span { start: from, end: other.latest + 1 })
+  rest
+}
+
+// The start that's nearest to `wanted`, and the earlier of two that are equally near.
+pub fn Window.nearest(self, wanted: Minutes) -> Minutes? {
+  (before, after) = (@within(@earliest, wanted), @within(wanted, @latest))
+  if before.is_empty() {
+    return if after.is_empty() { none } else { after.earliest }
+  }
+
+  if after.is_empty() or wanted - before.latest <= after.earliest - wanted {
+    before.latest
+  } else {
+    after.earliest
+  }
+}
+
 // How long it may be from the end of one visit to the start of another.
 pub data Pause { min: Minutes, max: Minutes? }
 

@@ -97,3 +97,14 @@ test "windows with holes combine start by start" (
     minutes_where(it => a.has(it) and others.any(other => pause.allows(it + 1, other))),
   )
 }
+
+test "one window is taken from another" (first: List<SmallSpan>, second: List<SmallSpan>) {
+  (window, other) = (holed(first), holed(second))
+  expect_starts(window.minus(other), minutes_where(it => window.has(it) and not other.has(it)))
+}
+
+test "the nearest start is the earlier of two" (spans: List<SmallSpan>, wanted: Minute) {
+  window = holed(spans)
+  expect window.nearest(wanted)
+    == minutes_where(it => window.has(it)).min_by(it => ((it - wanted).abs(), it))
+}

@@ -1153,6 +1153,16 @@ test "a usual time comes before the helper who is coming anyway" {
   })
 }
 
+test "a new visit leaves room for another's usual time" {
+  with_server(() => {
+    admin = log_in("admin")
+    gap = `{"from":"breakfast","to":"lunch","min_minutes":180,"max_minutes":270}`
+    plan = plan_json([breakfast_json, with_usual(lunch_json, "13:00")], gap)
+    _ = add_person(admin, "Edith", plan, [add_helper(admin, "Ann")], 3)
+    expect book_days(admin, [0]) == ["breakfast 08:00 Ann, lunch 13:00 Ann"]
+  })
+}
+
 test "nobody else's booked visit moves for a usual time" {
   with_server(() => {
     admin = log_in("admin")

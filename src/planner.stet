@@ -19,11 +19,14 @@ pub fn plan(edit rota: Rota, hints: Hints) {
   order = hints.in_order(rota)
   keep_bookings(edit rota, hints, order)
 
+  // A usual time mustn't take a start from a visit that was promised, and is looking for a new one.
+  has_kept_all = order.all(id => hints.was(id) == rota.booking(id))
+
   // Helpers go to the people who know them before they're offered to anyone as strangers.
   for max_strangers in [0, 2] {
     for id in order {
       if rota.booking(id) is not none { continue }
-      if book_in_room(edit rota, id, hints.wish(rota, id), max_strangers) {
+      if book_in_room(edit rota, id, hints.wish(rota, id), max_strangers) and has_kept_all {
         suit_usual_times(edit rota, hints, id)
       }
     }

@@ -836,3 +836,102 @@ test "a visit that has only past starts left by a stay is too late, and not canc
   state.book(on(1, "07:00"), [1])
   expect state.edith_on(1) == "too_late, 19:00 ann"
 }
+
+// A visit of 30 minutes.
+fn meal(name: Str, earliest: Str, latest: Str, usual: Str? = none) -> Need {
+  Need {
+    name,
+    care: :meal,
+    minutes: 30,
+    earliest: ClockTime.read(earliest) else panic("that's a time"),
+    latest: ClockTime.read(latest) else panic("that's a time"),
+    usual: usual.map(it => ClockTime.read(it) else panic("that's a time")),
+  }
+}
+
+fn breakfast(usual: Str? = none) -> Need { meal("breakfast", "07:00", "09:30", usual) }
+
+fn lunch(usual: Str? = none) -> Need { meal("lunch", "12:00", "13:00", usual) }
+
+fn before_lunch(min_minutes: Int, max_minutes: Int) -> Gap {
+  Gap { from: "breakfast", to: "lunch", min_minutes, max_minutes }
+}
+
+fn shift(from: Str, until: Str) -> Text {
+  json.object().put("from", from).put("until", until).finish()
+}
+
+// They know each helper who has been hired so far.
+fn State.enter(edit self, id: Str, visits: [Need], gaps: [Gap] = [], max_helpers: Int = 3) {
+  familiar = @helpers.all().keys()
+  @people.put(id, Person { name: id, max_helpers, familiar, visits: copy visits, gaps: copy gaps })
+}
+
+test "a new visit with no gap to another keeps out of its usual time" {
+  var state = State {}
+  state.hire("ann")
+  state.enter("edith", [breakfast("08:00"), meal("pills", "07:45", "09:00")])
+  state.book(on(1, "00:00"), [1])
+  expect state.edith_on(1) == "08:00 ann, 08:30 ann"
+}
+
+test "a new visit leaves as much room as it can, and takes another familiar helper for that" {
+  for (knows_bo, expected) in [(false, "07:40 ann, 12:40 ann"), (true, "08:00 bo, 13:00 ann")] {
+    var state = State {}
+    state.hire("ann", "{shift("06:00", "08:10")},{shift("12:00", "14:00")}")
+    if knows_bo { state.hire("bo", shift("06:00", "10:00")) }
+    state.enter("edith", [breakfast(), lunch("13:00")], [before_lunch(180, 270)])
+    state.hire("cy")
+    state.book(on(1, "00:00"), [1])
+    expect state.edith_on(1) == expected
+  }
+}
+
+test "a usual time costs another new visit neither its cover nor its familiar helper" {
+  (has_stranger, usual) = (each(false, true), each(("09:00", "12:00"), ("08:30", "13:00")))
+  var state = State {}
+  state.hire("ann", shift("06:00", "12:30"))
+  state.enter("edith", [breakfast(usual.0), lunch(usual.1)], [before_lunch(180, 180)])
+  if has_stranger { state.hire("bo") }
+  state.book(on(1, "00:00"), [1])
+  expect state.edith_on(1) == "08:30 ann, 12:00 ann"
+}
+
+test "a new visit leaves a place in the limit for the helper who can keep a usual time" {
+  var state = State {}
+  state.hire("ann", shift("06:00", "12:30"))
+  state.hire("bo")
+  state.enter("edith", [breakfast(), lunch("12:45")], max_helpers: 1)
+  state.book(on(1, "00:00"), [1])
+  expect state.edith_on(1) == "07:00 bo, 12:45 bo"
+}
+
+test "of two usual times that clash, one that can be kept goes first, and then the earlier" {
+  for (from, expected) in [("06:00", "07:30 ann, 12:30 ann"), ("07:40", "08:00 ann, 13:00 ann")] {
+    var state = State {}
+    state.hire("ann", shift(from, "23:00"))
+    state.enter("edith", [breakfast("07:30"), lunch("13:00")], [before_lunch(180, 270)])
+    state.book(on(1, "00:00"), [1])
+    expect state.edith_on(1) == expected
+  }
+}
+
+test "someone else's new visit isn't placed to suit a usual time" {
+  var state = State {}
+  state.hire("ann")
+  state.enter("edith", [breakfast(), lunch("12:15")])
+  state.enter("frank", [meal("lunch", "12:00", "12:59")])
+  state.book(on(1, "00:00"), [1])
+  expect state.visits_on("frank", 1) == "12:00 ann"
+  expect state.edith_on(1) == "07:00 ann, 12:45 ann"
+}
+
+test "a usual time is on the agency's own clock, on the day that it changes" {
+  calendar = on(27, "00:00", tzdata.load("Europe/Berlin") else panic("that's a zone"))
+  var state = State {}
+  state.hire("ann")
+  state.enter("edith", [meal("pills", "01:00", "04:00", "02:30"), breakfast("08:00")])
+  state.book(calendar, [27, 28])
+  expect state.edith_on(27, calendar) == "02:30 ann, 08:00 ann"
+  expect state.edith_on(28, calendar) == "03:00 ann, 08:00 ann"
+}

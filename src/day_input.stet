@@ -69,7 +69,14 @@ pub fn read_day(state: State, calendar: Calendar, date: Date) -> DayInput {
     Round(helper.skills, day.off_shift(helper) + absent, last_stops[day.number(row.key())])
   })
 
-  DayInput { rota: Rota(homes, rounds), hints: Hints { homes: hints }, people, helper_ids, day }
+  early_stops = day.early_stops(state, people)
+  DayInput {
+    rota: Rota(homes, rounds),
+    hints: Hints { homes: hints, early_stops },
+    people,
+    helper_ids,
+    day,
+  }
 }
 
 // Reads one person's day again, after a change to their bookings on it or on other days. That
@@ -522,6 +529,7 @@ fn Day.hints(self, state: State, input: PersonInput, stored: PersonDay) -> HomeH
   HomeHints {
     was,
     usual,
+    steady: if usual.is_empty() { [] } else { @steady_starts(state, input) },
     regulars: @numbers_of(state.helpers_between(input.id, day_after(@date), sunday)),
     without_room: stored.visits.filter_map(visit => {
       if visit.leaves_no_room {
@@ -531,6 +539,42 @@ fn Day.hints(self, state: State, input: PersonInput, stored: PersonDay) -> HomeH
       }
     }),
   }
+}
+
+fn Day.steady_starts(self, state: State, input: PersonInput) -> List<Window> {
+  (person, next_day) = (state.person(input.id), state.day_of(input.id, day_after(@date)))
+  input.needs.map(need => {
+    var window = @calendar.window(@date, need.earliest, need.latest)
+    for gap in person.gaps {
+      if gap.overnight
+          and gap.from == need.name
+          and next_day.visit(gap.to)?.staffing() is some(it) {
+        window = window.preceding(Window.at(it.start), need.minutes, gap.pause())
+      }
+    }
+
+    window
+  })
+}
+
+fn Day.early_stops(self, state: State, people: [PersonInput]) -> Map<Size, List<TimedStop>> {
+  var found = Map<Size, List<TimedStop>>()
+  if people.all(it => it.needs.all(need => need.usual is none)) { return found }
+
+  midnight = @calendar.midnight(day_after(@date))
+  for home, input in people {
+    travel = state.person(input.id).travel_minutes
+    for visit in state.day_of(input.id, day_after(@date)).visits {
+      staffing = visit.staffing() else continue
+      if staffing.start - travel >= midnight { continue }
+      stop = Stop { home, visit: none, length: visit.minutes, travel }
+      for helper in @numbers_of(staffing.helpers) {
+        found.get_or_insert(helper, []).push(TimedStop { stop, start: staffing.start })
+      }
+    }
+  }
+
+  found
 }
 
 fn Day.booking(self, staffing: Staffing) -> Booking {

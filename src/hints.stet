@@ -1,8 +1,9 @@
 // The planner's preferences: which visit goes first, and which time and helpers it would like. A
 // mistake here makes a worse plan, but can't break a rule.
-import ./home { Booking }
+import ./home { Booking, Team }
 import ./openings { Wish }
 import ./rota { Rota, VisitId }
+import ./round { TimedStop }
 import ./spacing { Minutes, Window }
 
 // `was` has each visit's last booking, and `regulars` are the helpers who are booked for this
@@ -12,13 +13,32 @@ pub data HomeHints {
   regulars: List<Size> = [],
   without_room: List<Size> = [],
   usual: Map<Size, Minutes> = Map(),  // by visit, for those that have a usual time
+  // For each visit, the starts that keep its gaps to tomorrow's bookings. Only a home that has a
+  // usual time has these.
+  steady: List<Window> = [],
 }
 
-pub data Hints { homes: List<HomeHints> }
+// `early_stops` are tomorrow's stops that a helper may have to set out for today, by helper. They
+// too are known only if someone has a usual time.
+pub data Hints { homes: List<HomeHints>, early_stops: Map<Size, List<TimedStop>> = Map() }
 
 pub fn Hints.was(self, id: VisitId) -> Booking? { @homes[id.home].was[id.visit] }
 
 pub fn Hints.usual(self, id: VisitId) -> Minutes? { @homes[id.home].usual.get(id.visit) }
+
+// The starts in `window` after which all of tomorrow's bookings could stay as they are, if this
+// team makes the visit.
+pub fn Hints.steady_starts(self, rota: Rota, id: VisitId, team: Team, window: Window) -> Window {
+  var latest = window.latest
+  for helper in team.members() {
+    for next in @early_stops.get(helper) else continue {
+      if next.stop.home == id.home { continue }
+      latest = min(latest, next.start - next.stop.travel - rota.visit(id).length)
+    }
+  }
+
+  window.within(window.earliest, latest).overlap(@homes[id.home].steady[id.visit])
+}
 
 // Returns every visit. Those that were promised come first, then those that need two helpers, and
 // then those that can wait the least.

@@ -1,5 +1,6 @@
 // The search for all the starts that a visit could have, whoever comes.
-import ./home { Booking, Team, new_faces }
+import ./hints { Hints }
+import ./home { Booking, Home, Team, new_faces }
 import ./openings { first_start }
 import ./rota { Rota, VisitId }
 import ./spacing { Window }
@@ -8,41 +9,46 @@ import ./spacing { Window }
 pub data Offer { team: Team, starts: Window }
 
 // Returns offers that between them have each start in `window` at which the visit has an opening
-// with no more strangers than `plain`. The window has to keep the visit's gaps.
-pub fn offers_for(rota: Rota, id: VisitId, window: Window, plain: Booking) -> List<Offer> {
+// with no more strangers than `plain`, and that takes no more places from later days' helpers. If
+// `is_steady`, the opening lets tomorrow's bookings stay. The window has to keep the visit's gaps.
+pub fn offers_for(
+  rota: Rota,
+  hints: Hints,
+  id: VisitId,
+  window: Window,
+  plain: Booking,
+  is_steady: Bool,
+) -> List<Offer> {
   (home, size) = (rota.homes[id.home], rota.visit(id).team_size)
-  faces = home.faces_without(id.visit)
-  (strangers, places) = (home.strangers_in(plain.team), home.max_faces - faces.size)
+  allowance = Allowance(home, id.visit, hints.homes[id.home].regulars, plain.team)
   var offers = List<Offer>(), rest = home.free_starts(id.visit, window)
-  for lead in pool(rota, id, faces, size, strangers, places) {
+  if is_steady { rest = rest.overlap(hints.homes[id.home].steady[id.visit]) }
+  for lead in allowance.pool(rota, home, size) {
     if rest.is_empty() { break }
     alone = Team { lead }
     if first_start(rota, id, alone, rest) is none { continue }
 
-    teams = if size == 1 {
-      [alone]
-    } else {
-      pool(
-        rota,
-        id,
-        faces,
-        1,
-        strangers - home.strangers_in(alone),
-        places - new_faces(faces, alone),
-      ).map(partner => Team { lead, partner })
-    }
-
-    for team in teams {
-      is_allowed = team.size() == size
-        and home.strangers_in(team) <= strangers
-        and new_faces(faces, team) <= places
-      if not is_allowed or first_start(rota, id, team, rest) is none { continue }
-
-      var starts = copy rest
-      for helper in team.members() {
-        starts = rota.rounds[helper].free_starts(rota.stop(id), starts)
+    var left = rota.rounds[lead].free_starts(rota.stop(id), rest)
+    if is_steady { left = hints.steady_starts(rota, id, alone, left) }
+    if size == 1 {
+      if allowance.covers(home, alone) and not left.is_empty() {
+        rest = rest.minus(left)
+        offers.push(Offer { team: alone, starts: left })
       }
 
+      continue
+    }
+
+    for partner in allowance.after(home, alone).pool(rota, home, 1) {
+      if left.is_empty() { break }
+      team = Team { lead, partner }
+      if partner == lead or first_start(rota, id, Team { lead: partner }, left) is none { continue }
+      if not allowance.covers(home, team) { continue }
+
+      var starts = rota.rounds[partner].free_starts(rota.stop(id), left)
+      if is_steady { starts = hints.steady_starts(rota, id, team, starts) }
+      if starts.is_empty() { continue }
+      left = left.minus(starts)
       rest = rest.minus(starts)
       offers.push(Offer { team, starts })
     }
@@ -51,18 +57,39 @@ pub fn offers_for(rota: Rota, id: VisitId, window: Window, plain: Booking) -> Li
   offers
 }
 
-// Any team of `size` has one of these helpers, if it has at most so many `strangers`, and takes at
-// most so many `places` besides those of `faces`.
-fn pool(
-  rota: Rota,
-  id: VisitId,
-  faces: [Size],
-  size: Int,
-  strangers: Int,
-  places: Int,
-) -> List<Size> {
-  if places < size { return copy faces }
-  faces + if strangers < size { copy rota.homes[id.home].familiar } else { rota.helpers() }
+// A team may have so many `strangers`, and take so many `places` besides those of `faces`.
+data Allowance { strangers: Int, faces: List<Size>, places: Int }
+
+// The `regulars` keep their places in the limit, apart from as many as `plain` would take.
+fn Allowance.new(home: Home, visit: Size, regulars: [Size], plain: Team) -> Allowance {
+  (strangers, faces) = (home.strangers_in(plain), home.faces_without(visit))
+  expected = Set.of(faces + regulars).keys()
+  places = home.max_faces - expected.size
+  if new_faces(expected, plain) <= places {
+    return Allowance { strangers, faces: expected, places }
+  }
+
+  kept = faces + regulars.filter(helper => plain.has(helper))
+  Allowance { strangers, places: new_faces(kept, plain), faces: kept }
+}
+
+fn Allowance.after(self, home: Home, team: Team) -> Allowance {
+  Allowance {
+    ..self,
+    strangers: @strangers - home.strangers_in(team),
+    places: @places - new_faces(@faces, team),
+  }
+}
+
+fn Allowance.covers(self, home: Home, team: Team) -> Bool {
+  home.strangers_in(team) <= @strangers and new_faces(@faces, team) <= @places
+}
+
+// Each team of `size` that it covers has one of these helpers. Those who are coming anyway go
+// first.
+fn Allowance.pool(self, rota: Rota, home: Home, size: Int) -> List<Size> {
+  if @places < size { return copy @faces }
+  @faces + if @strangers < size { copy home.familiar } else { rota.helpers() }
 }
 
 // The part of `window` that's on offer.

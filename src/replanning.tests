@@ -935,3 +935,59 @@ test "a usual time is on the agency's own clock, on the day that it changes" {
   expect state.edith_on(27, calendar) == "02:30 ann, 08:00 ann"
   expect state.edith_on(28, calendar) == "03:00 ann, 08:00 ann"
 }
+
+fn bed(usual: Str? = none) -> Need { meal("bed", "19:00", "21:30", usual) }
+
+fn night(min_minutes: Int, max_minutes: Int) -> Gap {
+  Gap { from: "bed", to: "breakfast", overnight: true, min_minutes, max_minutes }
+}
+
+test "tomorrow's booked breakfast doesn't move for a usual bedtime" {
+  for (days, expected) in [([2, 1], "19:30 ann"), ([1, 2], "21:00 ann")] {
+    var state = State {}
+    state.hire("ann")
+    state.enter("edith", [breakfast(), bed("21:00")], [night(660, 780)])
+    for day in days { state.book(on(1, "00:00"), [day]) }
+    expect state.edith_on(1) == "07:00 ann, {expected}"
+    expect state.edith_on(2).starts_with(if days[0] == 2 { "07:00" } else { "08:30" })
+  }
+}
+
+test "a bedtime has its usual time, if tomorrow's breakfast has to move anyway" {
+  var state = State {}
+  state.hire("ann", shift("06:00", "21:00"))
+  state.enter("edith", [breakfast("09:00"), bed("20:00")], [night(0, 660)])
+  for day in [2, 1] { state.book(on(1, "00:00"), [day]) }
+  expect state.edith_on(1) == "09:00 ann, 20:00 ann" and state.edith_on(2) == "07:30 ann, 20:00 ann"
+}
+
+test "a bedtime isn't placed to suit tomorrow's usual breakfast, and leaves room for any" {
+  var state = State {}
+  state.hire("ann")
+  state.enter("edith", [breakfast("08:00"), bed(each<Str?>(none, "19:00"))], [night(0, 660)])
+  state.book(on(1, "00:00"), [1, 2])
+  expect state.edith_on(1) == "08:00 ann, 19:30 ann" and state.edith_on(2) == "07:00 ann, 19:30 ann"
+}
+
+test "a usual time doesn't take the last place in the limit from a later day's helper" {
+  for (max_helpers, expected) in [(1, "08:20 ann"), (2, "08:00 bo")] {
+    var state = State {}
+    state.hire("ann", shift("08:20", "23:00"))
+    state.hire("bo", `{"days":["mon"],"from":"06:00","until":"23:00"}`)
+    state.enter("edith", [breakfast("08:00")], max_helpers: max_helpers)
+    for day in [2, 1] { state.book(on(1, "00:00"), [day]) }
+    expect state.edith_on(1) == expected and state.edith_on(2) == "08:20 ann"
+  }
+}
+
+test "a usual time doesn't make a helper late for a visit that's booked after midnight" {
+  for (knows_bo, expected) in [(false, "23:15 ann"), (true, "23:30 bo")] {
+    var state = State {}
+    state.hire("ann")
+    state.enter("frank", [Need { ..meal("pills", "00:00", "01:00"), days: [:tue] }])
+    if knows_bo { state.hire("bo") }
+    state.enter("edith", [meal("bed", "22:00", "23:30", "23:30")])
+    for day in [2, 1] { state.book(on(1, "00:00"), [day]) }
+    expect state.edith_on(1) == expected and state.visits_on("frank", 2) == "00:00 ann"
+  }
+}

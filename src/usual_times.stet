@@ -1,6 +1,6 @@
 // Puts a new visit at its usual time, or as near to it as it can be, and has the person's other new
 // visits leave room for that. The planner first finds the `plain` booking that a visit would have
-// without any usual times, and this never takes more strangers than that.
+// without any usual times. This takes no more strangers than that, and asks no more of later days.
 import ./hints { Hints }
 import ./home { Booking, Team, new_faces }
 import ./making_room { put_back }
@@ -51,8 +51,27 @@ fn suited_booking(
 // What one new visit could have.
 data Choice { id: VisitId, usual: Minutes?, plain: Booking, offers: List<Offer> }
 
-fn Choice.team_at(self, start: Minutes) -> Team {
-  @offers.first_where(it => it.starts.has(start))?.team else panic("that start is on offer")
+// Tomorrow's bookings stay, if any opening lets them. But a visit that has no usual time may always
+// keep its plain booking.
+fn Choice.new(rota: Rota, hints: Hints, id: VisitId, window: Window, plain: Booking) -> Choice {
+  usual = hints.usual(id)
+  var offers = offers_for(rota, hints, id, window, plain, is_steady: true)
+  if usual is none {
+    offers.insert(0, Offer { team: plain.team, starts: Window.at(plain.start) })
+  } else if offers.is_empty() {
+    offers = offers_for(rota, hints, id, window, plain, is_steady: false)
+  }
+
+  Choice { id, usual, plain, offers }
+}
+
+fn Choice.offered_at(self, start: Minutes) -> Booking {
+  offer = @offers.first_where(it => it.starts.has(start)) else panic("that start is on offer")
+  Booking { start, team: offer.team }
+}
+
+fn is_steady(rota: Rota, hints: Hints, id: VisitId, booking: Booking) -> Bool {
+  not hints.steady_starts(rota, id, booking.team, Window.at(booking.start)).is_empty()
 }
 
 // Where a person's new visits should start. Each of `choices` has an offer for all of its starts in
@@ -69,10 +88,8 @@ fn Aims.new(
   var choices = List<Choice>()
   for (id, plain) in visits {
     window = copy timetable.windows[id.visit]
-    offers = offers_for(rota, id, window, plain)
-    if timetable.limit(id.visit, offered_starts(offers, window)) {
-      choices.push(Choice { id, usual: hints.usual(id), plain, offers })
-    }
+    choice = Choice(rota, hints, id, window, plain)
+    if timetable.limit(id.visit, offered_starts(choice.offers, window)) { choices.push(choice) }
   }
 
   wanted = choices.filter_map(it => (try it.usual, it.id.visit)).sorted()
@@ -82,17 +99,29 @@ fn Aims.new(
 }
 
 // The visit's best opening at its aim. If it can, it leaves places in the person's limit for the
-// helpers whom the other visits need at theirs.
+// helpers who are booked on later days, and for those whom the other visits need at their aims.
 fn Aims.booking(self, rota: Rota, hints: Hints, id: VisitId) -> Booking? {
   (home, choice) = (rota.homes[id.home], try @choices.first_where(it => it.id == id))
   var starts = copy @timetable.windows[id.visit]
   if choice.usual is some(usual) { starts = Window.at(try starts.nearest(usual)) }
 
+  needed = @choices
+    .filter(it => it.id != id and it.usual is not none)
+    .flat_map(it => it.offered_at(@timetable.windows[it.id.visit].earliest).team.members())
   (wish, strangers) = (hints.wish(rota, id), home.strangers_in(choice.plain.team))
   best = best_opening_within(rota, id, starts, [], wish, strangers) else panic("it has an offer")
-  reserved = @choices
-    .filter(it => it.id != id and it.usual is not none)
-    .flat_map(it => it.team_at(@timetable.windows[it.id.visit].earliest).members())
-  if Set.of(home.faces + reserved + best.team.members()).size <= home.max_faces { return best }
-  best_opening_within(rota, id, starts, reserved, wish, strangers) else best
+  faces = Set.of(home.faces + best.team.members())
+  for reserved in [wish.regulars + needed, copy wish.regulars] {
+    found = if faces.union(Set.of(reserved)).size <= home.max_faces {
+      best
+    } else {
+      best_opening_within(rota, id, starts, reserved, wish, strangers) else continue
+    }
+
+    offered = choice.offered_at(found.start)
+    is_late = is_steady(rota, hints, id, offered) and not is_steady(rota, hints, id, found)
+    return if is_late { offered } else { found }
+  }
+
+  choice.offered_at(try starts.nearest(choice.plain.start))
 }

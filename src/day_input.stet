@@ -87,6 +87,14 @@ pub fn DayInput.read_again(edit self, state: State, home: Size) {
   @hints.homes[home] = @day.hints(state, input, state.day_of(input.id, @date()))
 }
 
+// A change to a later day doesn't reach this one's hints until this is called.
+pub fn DayInput.read_hints(edit self, state: State) {
+  @hints = Hints {
+    homes: @people.map(input => @day.hints(state, input, state.day_of(input.id, @date()))),
+    early_stops: @day.early_stops(state, @people),
+  }
+}
+
 // The home as it would be, with nothing booked, if the day were read again.
 pub fn DayInput.read_home(self, state: State, home: Size) -> Home {
   input = @people[home]

@@ -79,14 +79,8 @@ pub fn Hints.wish(self, rota: Rota, id: VisitId) -> Wish {
 // Returns the starts that leave room for the person's visits that are still to be booked.
 fn room_for(rota: Rota, id: VisitId) -> Window {
   home = rota.homes[id.home]
-  windows = List.filled_by(home.visits.size, visit => {
-    if visit != id.visit and home.bookings[visit] is some(booking) {
-      Window.at(booking.start)
-    } else {
-      home.visits[visit].window
-    }
-  })
-
+  var windows = home.starts_left()
+  windows[id.visit] = home.visits[id.visit].window
   if spacing.narrowed_among_possible(windows, home.links) is some(narrow) {
     narrow[id.visit]
   } else {

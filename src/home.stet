@@ -127,6 +127,13 @@ pub fn Home.with_windows(self, windows: [Window]) -> Home {
   Home(visits, @links, @travel, @familiar, @met, @max_faces)
 }
 
+// Each visit's start if it's booked, and otherwise its window.
+pub fn Home.starts_left(self) -> List<Window> {
+  List.filled_by(@visits.size, visit => {
+    if @bookings[visit] is some(it) { Window.at(it.start) } else { @visits[visit].window }
+  })
+}
+
 // How many of the team are strangers to this person.
 pub fn Home.strangers_in(self, team: Team) -> Int {
   lead = if @familiar.has(team.lead) { 0 } else { 1 }
@@ -159,6 +166,11 @@ pub fn Home.faces_without(self, visit: Size) -> List<Size> {
   claim every helper in result { @meets_anyway(helper, visit) }
 
   @faces.filter(helper => @meets_anyway(helper, visit))
+}
+
+// Whether the person could meet all of these helpers too.
+pub fn Home.has_places_for(self, helpers: [Size]) -> Bool {
+  Set.of(@faces + helpers).size <= @max_faces
 }
 
 // How many of the team aren't among `faces`.

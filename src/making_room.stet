@@ -4,6 +4,7 @@ import ./hints { Hints }
 import ./home { Booking, Team }
 import ./openings { Wish, best_opening_in_room, first_start }
 import ./rota { Rota, VisitId }
+import ./spacing { Window }
 
 // When there's far more work than helpers, trying every move would hold up all other changes.
 const max_tries_for_a_visit = 200
@@ -126,4 +127,11 @@ pub fn put_back(edit rota: Rota, lifted: [(VisitId, Booking)]) {
   for (id, was) in lifted {
     if not rota.try_book(id, was) { panic("these bookings fit together") }
   }
+}
+
+// The home's bookings have to be within these windows.
+pub fn set_windows(edit rota: Rota, home: Size, windows: [Window]) {
+  lifted = lift(edit rota, rota.visits_of(home).filter(id => rota.booking(id) is not none))
+  rota.replace_home(home, rota.homes[home].with_windows(windows))
+  put_back(edit rota, lifted)
 }

@@ -1,6 +1,6 @@
 // Covers a visit by moving the one at the other end of its overnight gap, such as last night's
 // bedtime, or else by having it go ahead without room for the next day. This is the only step of a
-// repair that goes back a day.
+// repair that goes back a day. It also retimes new visits, since each may make room for the other.
 import time { Date }
 import ./calendar { Calendar, day_before }
 import ./care { Person }
@@ -11,6 +11,7 @@ import ./home { Booking, Team }
 import ./knock_on { Setback, try_change }
 import ./openings { Wish, best_opening_within, first_start, teams_within }
 import ./planner { keep_bookings }
+import ./retiming { people_to_retime, retime }
 import ./rota { Rota, VisitId }
 import ./spacing { Minutes, Pause, Window }
 import ./state { State }
@@ -23,7 +24,11 @@ const max_extra_tries = 5_000
 // it changed.
 pub fn mend_nights(edit state: State, calendar: Calendar, before: State, is_move: Bool) -> Date? {
   dates = state.booked_days.all().from(calendar.today).keys()
-  if not dates.any(date => has_night_to_mend(state, date)) { return none }
+  has_work = dates.any(date => {
+    has_night_to_mend(state, date) or not people_to_retime(state, before, calendar, date).is_empty()
+  })
+
+  if not has_work { return none }
 
   var days = dates.map(date => {
     var day = read_day(state, calendar, date)
@@ -34,7 +39,8 @@ pub fn mend_nights(edit state: State, calendar: Calendar, before: State, is_move
   repair = Repair { before, planned: copy state, is_move }
 
   // One change can make room for another. That ends, since each covers a visit and uncovers none
-  // but on a later day, or leaves a visit with fewer strangers or with room again.
+  // but on a later day, or leaves a visit with fewer strangers, with room again or nearer to its
+  // usual time.
   var changed = List<Date>(), tries_left = max_extra_tries, tries_ahead = going_ahead.Tries {}
   loop {
     changes_before = changed.size
@@ -51,6 +57,13 @@ pub fn mend_nights(edit state: State, calendar: Calendar, before: State, is_move
     changed.append(
       cover_mornings(edit state, edit days, repair, edit tries_left, leaves_room: false)
     )
+
+    // A usual time counts only once nothing more can be covered at all.
+    if changed.size > changes_before { continue }
+    for at, date in dates {
+      while retime(edit state, edit days[at..], before) { changed.push(date) }
+    }
+
     if changed.size == changes_before { return changed.min() }
   }
 }

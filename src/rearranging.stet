@@ -4,7 +4,7 @@
 import ./day_input { DayInput }
 import ./going_ahead { Leeway, try_bookings }
 import ./home { Booking, Home }
-import ./making_room { lift, make_room_for, put_back }
+import ./making_room { make_room_for, set_windows }
 import ./rota { Rota, VisitId }
 import ./spacing { Window }
 import ./stand_ins { hand_back }
@@ -93,13 +93,6 @@ fn reaches_goal(
   }
 
   is_reached
-}
-
-// The home's bookings have to be within these windows.
-fn set_windows(edit rota: Rota, home: Size, windows: [Window]) {
-  lifted = lift(edit rota, rota.visits_of(home).filter(id => rota.booking(id) is not none))
-  rota.replace_home(home, rota.homes[home].with_windows(windows))
-  put_back(edit rota, lifted)
 }
 
 fn differences(was: Rota, now: Rota) -> List<(VisitId, Booking)> {

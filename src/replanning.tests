@@ -991,3 +991,64 @@ test "a usual time doesn't make a helper late for a visit that's booked after mi
     expect state.edith_on(1) == expected and state.visits_on("frank", 2) == "00:00 ann"
   }
 }
+
+test "a booked visit moves to cover a new one, and no further for its usual time" {
+  var state = State {}
+  state.hire("ann")
+  state.enter("frank", [meal("pills", "07:30", "08:30")])
+  state.book(on(1, "00:00"), [1])
+  state.enter("edith", [meal("breakfast", "07:00", "07:30", "07:30")])
+  state.book(on(1, "00:00"))
+  expect state.edith_on(1) == "07:00 ann" and state.visits_on("frank", 1) == "07:45 ann"
+}
+
+test "a visit that another had to move for is then as near to its usual time as it can be" {
+  var state = State {}
+  state.hire("ann", shift("06:00", "09:30"))
+  state.enter("frank", [Need { ..meal("bath", "07:00", "09:00"), minutes: 120 }])
+  state.book(on(1, "00:00"), [1])
+  state.hire("bo", shift("09:00", "11:00"))
+  state.enter("edith", [meal("breakfast", "07:00", "08:15", "08:00")])
+  state.book(on(1, "00:00"))
+  expect state.edith_on(1) == "08:00 ann" and state.visits_on("frank", 1) == "09:00 bo"
+}
+
+test "new visits move together to a usual time, after one that was promised has found its start" {
+  var state = State {}
+  state.hire("ann")
+  state.enter("edith", [bed()])
+  state.book(on(1, "00:00"), [1])
+  later = meal("bed", "20:00", "21:30", "21:00")
+  state.enter("edith", [breakfast(), lunch("13:00"), later], [before_lunch(180, 270)])
+  state.book(on(1, "00:00"))
+  expect state.edith_on(1) == "08:00 ann, 13:00 ann, 20:00 ann"
+}
+
+test "an evening moves to cover a morning, and no further for its usual time" {
+  var state = State {}
+  state.hire("ann", shift("08:00", "23:00"))
+  state.enter(
+    "edith",
+    [breakfast("09:00"), lunch("13:00"), bed()],
+    [night(0, 660), before_lunch(180, 270)],
+  )
+  state.book(on(1, "00:00"), [1, 2])
+  expect state.edith_on(1) == "09:00 ann, 13:00 ann, 20:30 ann"
+  expect state.edith_on(2) == "08:00 ann, 13:00 ann, 19:30 ann"
+}
+
+test "a visit that goes ahead without room has its usual time" {
+  var state = State {}
+  state.hire("ann", shift("06:00", "19:45"))
+  state.enter("edith", [breakfast(), bed("19:05")], [night(0, 660)])
+  state.book(on(1, "00:00"), [1])
+  expect state.edith_on(1) == "07:00 ann, 19:05 ann"
+}
+
+test "a usual time doesn't give way to a visit that nobody can make" {
+  var state = State {}
+  state.hire("ann", shift("06:00", "10:00"))
+  state.enter("edith", [breakfast("07:00"), lunch()], [before_lunch(180, 240)])
+  state.book(on(1, "00:00"), [1])
+  expect state.edith_on(1) == "07:00 ann, no_helper_free"
+}

@@ -5,13 +5,10 @@ import ./spacing { Link, Minutes, Span, Window }
 // It leaves no room for a visit whose window is empty.
 pub type Timetable { pub readonly windows: List<Window>, lengths: List<Minutes>, links: List<Link> }
 
-// Returns none if the home's visits can't all start within these windows.
-pub fn Timetable.of(home: Home, windows: [Window]) -> Timetable? {
-  Timetable {
-    windows: copy windows,
-    lengths: home.visits.map(it => it.length),
-    links: home.links,
-  }.narrowed()
+// Returns none if the visits that aren't booked can't all be, whoever might come.
+pub fn Timetable.of(home: Home) -> Timetable? {
+  lengths = home.visits.map(it => it.length)
+  Timetable { windows: home.starts_left(), lengths, links: home.links }.narrowed()
 }
 
 // Rules out the starts that would break a gap, or overlap another visit wherever that starts.

@@ -1,15 +1,13 @@
 import ./samples { gap, home_with, meal }
 
-fn timetable_of(home: Home) -> Timetable? { Timetable.of(home, home.visits.map(it => it.window)) }
-
 test "visits that have to overlap have no timetable" {
-  expect timetable_of(home_with([meal(0, 0), meal(10, 29)])) is none
-  expect timetable_of(home_with([meal(0, 0), meal(10, 30)]))?.windows[1] == Window.at(30)
+  expect Timetable.of(home_with([meal(0, 0), meal(10, 29)])) is none
+  expect Timetable.of(home_with([meal(0, 0), meal(10, 30)]))?.windows[1] == Window.at(30)
 }
 
 test "a visit is fixed at the nearest start that leaves two others time" {
   var timetable =
-    timetable_of(home_with([meal(0, 200), meal(0, 30), meal(0, 30)])) else panic("there is one")
+    Timetable.of(home_with([meal(0, 200), meal(0, 30), meal(0, 30)])) else panic("there is one")
   expect not timetable.limit(0, Window.at(30))
   timetable.fix_near(0, 30)
   expect timetable.windows[0] == Window.at(60)
@@ -17,7 +15,7 @@ test "a visit is fixed at the nearest start that leaves two others time" {
 
 test "a visit that has no start needs no time" {
   home = home_with([meal(0, 100), meal(200, 200)], links: [gap(0, 1, 70, 80)])
-  expect timetable_of(home)?.windows[0] == Window { earliest: 90, latest: 100 }
-  expect Timetable.of(home, [home.visits[0].window, Window.empty()])?.windows[0]
+  expect Timetable.of(home)?.windows[0] == Window { earliest: 90, latest: 100 }
+  expect Timetable.of(home.with_windows([home.visits[0].window, Window.empty()]))?.windows[0]
     == home.visits[0].window
 }

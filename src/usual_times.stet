@@ -3,7 +3,7 @@
 // without any usual times. This takes no more strangers than that, and asks no more of later days.
 import ./hints { Hints }
 import ./home { Booking, Team, new_faces }
-import ./making_room { put_back }
+import ./making_room { lift, put_back }
 import ./offers { Offer, offered_starts, offers_for }
 import ./openings { Wish, best_opening_within }
 import ./rota { Rota, VisitId }
@@ -21,8 +21,7 @@ pub fn suit_usual_times(edit rota: Rota, hints: Hints, id: VisitId) {
 
   plain = rota.booking(id) else panic("it's just been booked")
   rota.unbook(id)
-  booking = suited_booking(rota, hints, id, plain, waiting) else plain
-  put_back(edit rota, [(id, booking)])
+  put_back(edit rota, [(id, suited_booking(rota, hints, id, plain, waiting) else plain)])
 }
 
 // Returns none if the visit can't leave time for all that are `waiting`.
@@ -33,12 +32,7 @@ fn suited_booking(
   plain: Booking,
   waiting: [VisitId],
 ) -> Booking? {
-  home = rota.homes[id.home]
-  windows = List.filled_by(home.visits.size, visit => {
-    if home.bookings[visit] is some(it) { Window.at(it.start) } else { home.visits[visit].window }
-  })
-
-  timetable = try Timetable.of(home, windows)
+  timetable = try Timetable.of(rota.homes[id.home])
   others = waiting.filter_map(other => {
     room = timetable.windows[other.visit]
     wish = Wish { start: room.earliest, room, regulars: hints.homes[id.home].regulars }
@@ -46,6 +40,36 @@ fn suited_booking(
   })
 
   Aims(rota, hints, timetable, [(id, plain)] + others).booking(rota, hints, id)
+}
+
+// Books these new visits of one person again, if that brings them nearer to their usual times and
+// lets the later days stay as they are. Returns whether it did.
+pub fn bring_nearer(edit rota: Rota, hints: Hints, ids: [VisitId]) -> Bool {
+  home = ids[0].home
+  were = lift(edit rota, ids)
+  var found = List<(VisitId, Booking)>()
+  for at, (id, _) in were {
+    aims = Aims(rota, hints, Timetable.of(rota.homes[home]) else break, were[at..])
+    booking = aims.booking(rota, hints, id) else break
+    if not is_steady(rota, hints, id, booking) or not rota.try_book(id, booking) { break }
+    found.push((id, booking))
+  }
+
+  is_nearer = found.size == were.size
+    and misses(hints, found) < misses(hints, were)
+    and rota.homes[home].has_places_for(hints.homes[home].regulars)
+  if not is_nearer { put_back(edit rota, were) }
+  is_nearer
+}
+
+// How many of the bookings miss their usual times. Then for each, in order of those times, how far
+// off it is and whether it's late.
+fn misses(hints: Hints, bookings: [(VisitId, Booking)]) -> (Int, List<(Minutes, Bool)>) {
+  offsets = bookings
+    .filter_map(((id, booking)) => (try hints.usual(id), id.visit, booking.start))
+    .sorted()
+    .map(((usual, _, start)) => ((start - usual).abs(), start > usual))
+  (offsets.count(it => it.0 > 0), offsets)
 }
 
 // What one new visit could have.
@@ -109,10 +133,9 @@ fn Aims.booking(self, rota: Rota, hints: Hints, id: VisitId) -> Booking? {
     .filter(it => it.id != id and it.usual is not none)
     .flat_map(it => it.offered_at(@timetable.windows[it.id.visit].earliest).team.members())
   (wish, strangers) = (hints.wish(rota, id), home.strangers_in(choice.plain.team))
-  best = best_opening_within(rota, id, starts, [], wish, strangers) else panic("it has an offer")
-  faces = Set.of(home.faces + best.team.members())
+  best = try best_opening_within(rota, id, starts, [], wish, strangers)
   for reserved in [wish.regulars + needed, copy wish.regulars] {
-    found = if faces.union(Set.of(reserved)).size <= home.max_faces {
+    found = if home.has_places_for(reserved + best.team.members()) {
       best
     } else {
       best_opening_within(rota, id, starts, reserved, wish, strangers) else continue

@@ -552,7 +552,12 @@ fn Day.hints(self, state: State, input: PersonInput, stored: PersonDay) -> HomeH
 fn Day.steady_starts(self, state: State, input: PersonInput) -> List<Window> {
   (person, next_day) = (state.person(input.id), state.day_of(input.id, day_after(@date)))
   input.needs.map(need => {
-    var window = @calendar.window(@date, need.earliest, need.latest)
+    // They needn't be in the visit's window, since one that can't reach them still gets near.
+    var window = Window {
+      earliest: @calendar.midnight(day_before(@date)),
+      latest: @calendar.midnight(day_after(day_after(@date))),
+    }
+
     for gap in person.gaps {
       if gap.overnight
           and gap.from == need.name

@@ -1,9 +1,9 @@
 // The planner's preferences: which visit goes first, and which time and helpers it would like. A
 // mistake here makes a worse plan, but can't break a rule.
-import ./home { Booking, Team }
+import ./home { Booking }
 import ./openings { Wish }
 import ./rota { Rota, VisitId }
-import ./round { TimedStop }
+import ./round { Stop, TimedStop }
 import ./spacing { Minutes, Window }
 
 // `was` has each visit's last booking, and `regulars` are the helpers who are booked for this
@@ -26,18 +26,45 @@ pub fn Hints.was(self, id: VisitId) -> Booking? { @homes[id.home].was[id.visit] 
 
 pub fn Hints.usual(self, id: VisitId) -> Minutes? { @homes[id.home].usual.get(id.visit) }
 
-// The starts in `window` after which all of tomorrow's bookings could stay as they are, if this
-// team makes the visit.
-pub fn Hints.steady_starts(self, rota: Rota, id: VisitId, team: Team, window: Window) -> Window {
-  var latest = window.latest
-  for helper in team.members() {
-    for next in @early_stops.get(helper) else continue {
-      if next.stop.home == id.home { continue }
-      latest = min(latest, next.start - next.stop.travel - rota.visit(id).length)
-    }
+// The starts that keep the visit's gaps to tomorrow's bookings, or miss them by no more than
+// `tolerated` does.
+pub fn Hints.steady_starts(self, id: VisitId, tolerated: Booking?) -> Window {
+  steady = @homes[id.home].steady[id.visit]
+  steady.joined(Window.at(tolerated?.start else return steady))
+}
+
+// The starts in `window` that let the helper get to their visits after midnight, or make them no
+// later than `tolerated` does.
+pub fn Hints.in_time(
+  self,
+  stop: Stop,
+  helper: Size,
+  take window: Window,
+  tolerated: Booking?,
+) -> Window {
+  for next in @early_stops.get(helper) else return window {
+    if next.stop.home == stop.home { continue }
+    var latest = next.start - next.stop.travel - stop.length
+    if tolerated is some(it) and it.team.has(helper) { latest = max(latest, it.start) }
+    window = window.within(window.earliest, latest)
   }
 
-  window.within(window.earliest, latest).overlap(@homes[id.home].steady[id.visit])
+  window
+}
+
+// Whether all of tomorrow's bookings could stay after this one, or would move no further than after
+// `tolerated`.
+pub fn Hints.is_steady(
+  self,
+  rota: Rota,
+  id: VisitId,
+  booking: Booking,
+  tolerated: Booking? = none,
+) -> Bool {
+  @steady_starts(id, tolerated).has(booking.start)
+    and booking.team.members().all(
+      helper => not @in_time(rota.stop(id), helper, Window.at(booking.start), tolerated).is_empty()
+    )
 }
 
 // Returns every visit. Those that were promised come first, then those that need two helpers, and

@@ -43,8 +43,20 @@ fn any_helper(edit rng: Rng) -> Helper {
 }
 
 // With `nights`, visits have wider windows, and each person has an overnight gap. So they
-// have with `time_off`, which adds stays and call-offs.
-type Mix = ordinary | nights | time_off
+// have with `time_off`, which adds stays and call-offs, and with `usual_times`, which has those
+// too.
+type Mix = ordinary | nights | time_off | usual_times
+
+fn Mix.has_time_off(self) -> Bool { self is :time_off | :usual_times }
+
+fn with_any_usual_times(edit rng: Rng, take person: Person) -> Person {
+  for edit need in person.visits {
+    minutes = quarters(edit rng, need.earliest.minutes / 15, need.latest.minutes / 15)
+    need.usual = if rng.chance(0.6) { ClockTime { minutes } } else { none }
+  }
+
+  person
+}
 
 // Visits crowd into the first hours of the day, apart from some that end at midnight.
 fn any_plan(edit rng: Rng, person: Person, mix: Mix) -> Person {
@@ -81,7 +93,8 @@ fn any_plan(edit rng: Rng, person: Person, mix: Mix) -> Person {
     if mix is not :ordinary and not planned.gaps.any(gap => gap.overnight) { continue }
 
     // This includes plans that work for only a few days, which older releases accepted and stored.
-    if Weekday.all.all(day => planned.room_on(day) is not none) { return planned }
+    if Weekday.all.any(day => planned.room_on(day) is none) { continue }
+    return if mix is :usual_times { with_any_usual_times(edit rng, planned) } else { planned }
   }
 }
 
@@ -552,6 +565,24 @@ fn Model.check_night(self, missed: Slot) {
   }
 }
 
+// How far the slot is from its usual time, and whether it's after it.
+fn Model.distance_from_usual(self, slot: Slot) -> (Int, Bool) {
+  usual = @need(slot.person, slot.visit.name).usual else return (0, false)
+  offset = slot.start - midnight(slot.date) - usual.minutes
+  (offset.abs(), offset > 0)
+}
+
+// A visit that has just got its booking passes over an opening that's nearer to its usual time only
+// for a familiar helper, for room, or for the sake of a booked visit.
+fn Model.check_usual_time(self, slot: Slot) {
+  for opening in choices(slot) {
+    if @distance_from_usual(opening) >= @distance_from_usual(slot) { continue }
+    if @strangers(opening) > @strangers(slot) or not @is_opening(opening) { continue }
+    if @leaves_room(slot) and not @leaves_room(opening) { continue }
+    expect not @with_slot(opening).disturbs_nothing(self)
+  }
+}
+
 fn Model.check(self, before: Model) {
   // The past is neither rewritten nor invented.
   for slot in before.begun {
@@ -607,9 +638,27 @@ fn notices(state: State) -> Map<(Text, Date, Text), Text> {
   found
 }
 
+// The visits that the same repair would leave if nobody had a usual time.
+fn without_usual_times(take state: State, calendar: Calendar, first: Date) -> State {
+  for id in state.people.all().keys() {
+    _ = state.people.update(id, person => for edit need in person.visits { need.usual = none })
+  }
+
+  _ = replan(edit state, calendar, first)
+  state
+}
+
 // Repairs the days, and checks rule 9 against a repair that never goes back a day.
 fn repair(edit state: State, calendar: Calendar, first: Date) {
   var forward_only = copy state
+  has_usual_times =
+    state.people.all().values().any(it => it.visits.any(need => need.usual is not none))
+  plain: State? = if has_usual_times {
+    without_usual_times(copy state, calendar, first)
+  } else {
+    none
+  }
+
   plan_days(edit forward_only, calendar, first, :plan)
   (told, promised) = (notices(state), covered_visits(state))
   listed: List<(Text, Date, Text)> =
@@ -641,21 +690,37 @@ fn repair(edit state: State, calendar: Calendar, first: Date) {
       .any(it => without.is_opening(it) and without.with_slot(it).disturbs_nothing(repaired))
   }
 
+  for slot in repaired.slots {
+    if not promised.has(slot.key()) { repaired.check_usual_time(slot) }
+  }
+
+  // Usual times change nothing unless a visit gets a booking.
+  if plain is some(it) and promised.has_all(covered_visits(it)) {
+    expect notices(state) == notices(it)
+  }
+
+  // The last step may also bring a person's new visits nearer to their usual times.
+  off_usual = just_booked.filter(it => repaired.distance_from_usual(it).0 > 0)
   has_gone_ahead = planned.any(it => it.visit.leaves_no_room)
-  expect not had.has_all(has) or has_gone_ahead or Model(state, 0).slots == planned
+  expect not had.has_all(has)
+    or has_gone_ahead
+    or not off_usual.is_empty()
+    or Model(state, 0).slots == planned
 
   // No visit has moved that could as well have stayed.
+  retimed =
+    just_booked.filter(it => off_usual.any(off => off.person == it.person and off.date == it.date))
   for was in planned {
     has_moved = repaired.slots.any(
       it => it.is_same_visit(was) and it.helpers == was.helpers and it.start != was.start
     )
-    if not has_moved { continue }
+    if not has_moved or retimed.has(was) { continue }
 
-    // One that had gone ahead may have moved to leave room again, and so may those after it.
+    // One that had gone ahead may have moved to leave room again. So may those after it, or after
+    // one that was retimed.
     has_regained_room = planned.any(it => {
-      it.visit.leaves_no_room
-        and (it == was
-          or (it.person == was.person and it.date < was.date and not repaired.leaves_room(was)))
+      may_free_it = it.person == was.person and it.date < was.date and not repaired.leaves_room(was)
+      (it.visit.leaves_no_room and (it == was or may_free_it)) or (retimed.has(it) and may_free_it)
     })
 
     expect has_regained_room or not repaired.with_slot(was).disturbs_nothing(repaired)
@@ -727,8 +792,14 @@ fn change(edit rng: Rng, edit state: State, before: Model, mix: Mix) -> Bool {
     return true
   }
 
-  if mix is :time_off and rng.chance(0.4) {
+  if mix.has_time_off() and rng.chance(0.4) {
     return change_time_off(edit rng, edit state, calendar, person, date)
+  }
+
+  if mix is :usual_times and rng.chance(0.1) {
+    state.replace_person(person, with_any_usual_times(edit rng, state.person(person)))
+    repair(edit state, calendar, calendar.today)
+    return true
   }
 
   match rng.below(22) {
@@ -793,7 +864,7 @@ fn run_agency(seed: u64, mix: Mix) -> Text {
   for id in person_ids { state.people.put(id, any_person(edit rng, id, mix)) }
 
   var model = Model(state, now)
-  for _ in 0..if mix is :time_off { 36 } else { 24 } {
+  for _ in 0..if mix.has_time_off() { 36 } else { 24 } {
     now = if rng.chance(0.15) {
       max(now, now.round_up(1440) - quarters(edit rng, 0, 4))
     } else {
@@ -835,6 +906,11 @@ test "and in 600 more, where everyone has an overnight gap" {
 test "and in 400 more, with stays and call-offs" {
   set_time_limit(480s)
   expect run_agencies(400, :time_off) == "e7a366ba249ba7a6"
+}
+
+test "and in 400 more, with usual times" {
+  set_time_limit(480s)
+  for seed in 1..=400 { _ = run_agency(u64(seed), :usual_times) }
 }
 
 // In these, a visit on the next day wrongly kept another from going ahead, or from regaining room.

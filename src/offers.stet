@@ -9,27 +9,27 @@ import ./spacing { Window }
 pub data Offer { team: Team, starts: Window }
 
 // Returns offers that between them have each start in `window` at which the visit has an opening
-// with no more strangers than `plain`, and that takes no more places from later days' helpers. If
-// `is_steady`, the opening lets tomorrow's bookings stay. The window has to keep the visit's gaps.
+// with no more strangers than `plain`, and that takes no more places from later days' helpers. Nor
+// does it move tomorrow's bookings, any further than `tolerated` would. The window has to keep the
+// visit's gaps.
 pub fn offers_for(
   rota: Rota,
   hints: Hints,
   id: VisitId,
   window: Window,
   plain: Booking,
-  is_steady: Bool,
+  tolerated: Booking?,
 ) -> List<Offer> {
-  (home, size) = (rota.homes[id.home], rota.visit(id).team_size)
+  (home, stop, size) = (rota.homes[id.home], rota.stop(id), rota.visit(id).team_size)
   allowance = Allowance(home, id.visit, hints.homes[id.home].regulars, plain.team)
-  var offers = List<Offer>(), rest = home.free_starts(id.visit, window)
-  if is_steady { rest = rest.overlap(hints.homes[id.home].steady[id.visit]) }
+  var offers = List<Offer>()
+  var rest = home.free_starts(id.visit, window.overlap(hints.steady_starts(id, tolerated)))
   for lead in allowance.pool(rota, home, size) {
     if rest.is_empty() { break }
     alone = Team { lead }
     if first_start(rota, id, alone, rest) is none { continue }
 
-    var left = rota.rounds[lead].free_starts(rota.stop(id), rest)
-    if is_steady { left = hints.steady_starts(rota, id, alone, left) }
+    var left = hints.in_time(stop, lead, rota.rounds[lead].free_starts(stop, rest), tolerated)
     if size == 1 {
       if allowance.covers(home, alone) and not left.is_empty() {
         rest = rest.minus(left)
@@ -45,8 +45,7 @@ pub fn offers_for(
       if partner == lead or first_start(rota, id, Team { lead: partner }, left) is none { continue }
       if not allowance.covers(home, team) { continue }
 
-      var starts = rota.rounds[partner].free_starts(rota.stop(id), left)
-      if is_steady { starts = hints.steady_starts(rota, id, team, starts) }
+      starts = hints.in_time(stop, partner, rota.rounds[partner].free_starts(stop, left), tolerated)
       if starts.is_empty() { continue }
       left = left.minus(starts)
       rest = rest.minus(starts)

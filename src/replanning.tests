@@ -961,6 +961,14 @@ test "a bedtime has its usual time, if tomorrow's breakfast has to move anyway" 
   expect state.edith_on(1) == "09:00 ann, 20:00 ann" and state.edith_on(2) == "07:30 ann, 20:00 ann"
 }
 
+test "but then that breakfast moves no further for it" {
+  var state = State {}
+  state.hire("ann", "{shift("06:00", "08:30")},{shift("20:00", "23:00")}")
+  state.enter("edith", [breakfast(), bed("21:00")], [night(660, 780)])
+  for day in [2, 1] { state.book(on(1, "00:00"), [day]) }
+  expect state.edith_on(1) == "07:00 ann, 20:00 ann" and state.edith_on(2).starts_with("07:30 ann")
+}
+
 test "a bedtime isn't placed to suit tomorrow's usual breakfast, and leaves room for any" {
   var state = State {}
   state.hire("ann")

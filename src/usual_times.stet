@@ -51,7 +51,7 @@ pub fn bring_nearer(edit rota: Rota, hints: Hints, ids: [VisitId]) -> Bool {
   for at, (id, _) in were {
     aims = Aims(rota, hints, Timetable.of(rota.homes[home]) else break, were[at..])
     booking = aims.booking(rota, hints, id) else break
-    if not is_steady(rota, hints, id, booking) or not rota.try_book(id, booking) { break }
+    if not hints.is_steady(rota, id, booking) or not rota.try_book(id, booking) { break }
     found.push((id, booking))
   }
 
@@ -72,30 +72,35 @@ fn misses(hints: Hints, bookings: [(VisitId, Booking)]) -> (Int, List<(Minutes, 
   (offsets.count(it => it.0 > 0), offsets)
 }
 
-// What one new visit could have.
-data Choice { id: VisitId, usual: Minutes?, plain: Booking, offers: List<Offer> }
+// What one new visit could have. Its plain booking is `tolerated` if tomorrow's have to move
+// anyway.
+data Choice {
+  id: VisitId,
+  usual: Minutes?,
+  plain: Booking,
+  tolerated: Booking?,
+  offers: List<Offer>,
+}
 
 // Tomorrow's bookings stay, if any opening lets them. But a visit that has no usual time may always
 // keep its plain booking.
 fn Choice.new(rota: Rota, hints: Hints, id: VisitId, window: Window, plain: Booking) -> Choice {
   usual = hints.usual(id)
-  var offers = offers_for(rota, hints, id, window, plain, is_steady: true)
+  var offers = offers_for(rota, hints, id, window, plain, tolerated: none)
+  var tolerated: Booking? = none
   if usual is none {
     offers.insert(0, Offer { team: plain.team, starts: Window.at(plain.start) })
   } else if offers.is_empty() {
-    offers = offers_for(rota, hints, id, window, plain, is_steady: false)
+    tolerated = plain
+    offers = offers_for(rota, hints, id, window, plain, tolerated)
   }
 
-  Choice { id, usual, plain, offers }
+  Choice { id, usual, plain, tolerated, offers }
 }
 
 fn Choice.offered_at(self, start: Minutes) -> Booking {
   offer = @offers.first_where(it => it.starts.has(start)) else panic("that start is on offer")
   Booking { start, team: offer.team }
-}
-
-fn is_steady(rota: Rota, hints: Hints, id: VisitId, booking: Booking) -> Bool {
-  not hints.steady_starts(rota, id, booking.team, Window.at(booking.start)).is_empty()
 }
 
 // Where a person's new visits should start. Each of `choices` has an offer for all of its starts in
@@ -141,9 +146,8 @@ fn Aims.booking(self, rota: Rota, hints: Hints, id: VisitId) -> Booking? {
       best_opening_within(rota, id, starts, reserved, wish, strangers) else continue
     }
 
-    offered = choice.offered_at(found.start)
-    is_late = is_steady(rota, hints, id, offered) and not is_steady(rota, hints, id, found)
-    return if is_late { offered } else { found }
+    is_steady = hints.is_steady(rota, id, found, choice.tolerated)
+    return if is_steady { found } else { choice.offered_at(found.start) }
   }
 
   choice.offered_at(try starts.nearest(choice.plain.start))

@@ -11,7 +11,7 @@ import ./home { Booking, Team }
 import ./knock_on { Setback, try_change }
 import ./openings { Wish, best_opening_within, first_start, teams_within }
 import ./planner { keep_bookings }
-import ./retiming { people_to_retime, retime }
+import ./retiming { Retimings, people_to_retime, retime }
 import ./rota { Rota, VisitId }
 import ./spacing { Minutes, Pause, Window }
 import ./state { State }
@@ -42,6 +42,7 @@ pub fn mend_nights(edit state: State, calendar: Calendar, before: State, is_move
   // but on a later day, or leaves a visit with fewer strangers, with room again or nearer to its
   // usual time.
   var changed = List<Date>(), tries_left = max_extra_tries, tries_ahead = going_ahead.Tries {}
+  var retimings_left = Retimings {}
   loop {
     changes_before = changed.size
     changed.append(
@@ -60,8 +61,13 @@ pub fn mend_nights(edit state: State, calendar: Calendar, before: State, is_move
 
     // A usual time counts only once nothing more can be covered at all.
     if changed.size > changes_before { continue }
-    for at, date in dates {
-      while retime(edit state, edit days[at..], before) { changed.push(date) }
+    loop {
+      retimed_before = changed.size
+      for at, date in dates {
+        if retime(edit state, edit days[at..], before, edit retimings_left) { changed.push(date) }
+      }
+
+      if changed.size == retimed_before { break }
     }
 
     if changed.size == changes_before { return changed.min() }

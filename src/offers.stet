@@ -24,11 +24,15 @@ pub fn offers_for(
   allowance = Allowance(home, id.visit, hints.homes[id.home].regulars, plain.team)
   var offers = List<Offer>()
   var rest = home.free_starts(id.visit, window.overlap(hints.steady_starts(id, tolerated)))
+
+  // On a busy day these are few, which saves trying everyone for each lead.
+  var partners = if size == 1 { List<Size>() } else { allowance.pool(rota, home, 1) }
+  partners.retain(helper => can_come(rota, id, helper, rest))
   for lead in allowance.pool(rota, home, size) {
     if rest.is_empty() { break }
-    alone = Team { lead }
-    if first_start(rota, id, alone, rest) is none { continue }
+    if not can_come(rota, id, lead, rest) { continue }
 
+    alone = Team { lead }
     var left = hints.in_time(stop, lead, rota.rounds[lead].free_starts(stop, rest), tolerated)
     if size == 1 {
       if allowance.covers(home, alone) and not left.is_empty() {
@@ -39,10 +43,11 @@ pub fn offers_for(
       continue
     }
 
-    for partner in allowance.after(home, alone).pool(rota, home, 1) {
+    allowed = allowance.after(home, alone).pool(rota, home, 1)
+    for partner in if allowed.size < partners.size { allowed[..] } else { partners[..] } {
       if left.is_empty() { break }
       team = Team { lead, partner }
-      if partner == lead or first_start(rota, id, Team { lead: partner }, left) is none { continue }
+      if partner == lead or not can_come(rota, id, partner, left) { continue }
       if not allowance.covers(home, team) { continue }
 
       starts = hints.in_time(stop, partner, rota.rounds[partner].free_starts(stop, left), tolerated)
@@ -54,6 +59,10 @@ pub fn offers_for(
   }
 
   offers
+}
+
+fn can_come(rota: Rota, id: VisitId, helper: Size, window: Window) -> Bool {
+  first_start(rota, id, Team { lead: helper }, window) is not none
 }
 
 // A team may have so many `strangers`, and take so many `places` besides those of `faces`.

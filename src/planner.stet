@@ -7,7 +7,7 @@ import ./openings { best_opening, first_start, has_opening_beyond_limit }
 import ./rota { Rota, VisitId }
 import ./spacing { Window }
 import ./stand_ins { hand_back }
-import ./usual_times { suit_usual_times }
+import ./usual_times { Prospects, suit_usual_times }
 
 // Books the visits of a rota that has none booked yet.
 pub fn plan(edit rota: Rota, hints: Hints) {
@@ -21,13 +21,14 @@ pub fn plan(edit rota: Rota, hints: Hints) {
 
   // A usual time mustn't take a start from a visit that was promised, and is looking for a new one.
   has_kept_all = order.all(id => hints.was(id) == rota.booking(id))
+  var prospects = Prospects()
 
   // Helpers go to the people who know them before they're offered to anyone as strangers.
   for max_strangers in [0, 2] {
     for id in order {
       if rota.booking(id) is not none { continue }
       if book_in_room(edit rota, id, hints.wish(rota, id), max_strangers) and has_kept_all {
-        suit_usual_times(edit rota, hints, id)
+        suit_usual_times(edit rota, hints, id, edit prospects)
       }
     }
   }

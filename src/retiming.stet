@@ -9,8 +9,17 @@ import ./home { Booking }
 import ./making_room { put_back, set_windows }
 import ./rota { VisitId }
 import ./spacing { Window }
-import ./state { State }
+import ./state { State, max_people }
 import ./usual_times { bring_nearer }
+
+// What's left of one repair's work on this. In a large and crowded agency each change makes way for
+// another, and following them all could outlast the request.
+pub data Retimings {
+  looks: Int = 2 * max_people,  // at one person's day
+  changes: Int = 300,
+}
+
+fn Retimings.is_spent(self) -> Bool { @looks <= 0 or @changes <= 0 }
 
 // Those who have a visit on this date that had no booking `before`, and isn't at its usual time.
 pub fn people_to_retime(state: State, before: State, calendar: Calendar, date: Date) -> Set<Text> {
@@ -31,18 +40,27 @@ pub fn people_to_retime(state: State, before: State, calendar: Calendar, date: D
 }
 
 // Works on the first of `days`. Returns whether anything changed.
-pub fn retime(edit state: State, edit days: [DayInput], before: State) -> Bool {
+pub fn retime(
+  edit state: State,
+  edit days: [DayInput],
+  before: State,
+  edit left: Retimings,
+) -> Bool {
+  if left.is_spent() { return false }
+
   people = people_to_retime(state, before, days[0].calendar(), days[0].date())
   if people.is_empty() { return false }
 
   days[0].read_hints(state)
   var has_changed = false
   for home in 0..days[0].people.size {
+    if left.is_spent() { break }
     if not people.has(days[0].people[home].id) { continue }
+    left.looks -= 1
     bookings = nearer_bookings(state, before, edit days[0], home)
-    if not bookings.is_empty() and try_bookings(edit state, edit days, bookings, []) {
-      has_changed = true
-    }
+    if bookings.is_empty() { continue }
+    left.changes -= 1
+    if try_bookings(edit state, edit days, bookings, []) { has_changed = true }
   }
 
   has_changed
@@ -63,10 +81,10 @@ fn nearer_bookings(
   windows = day.rota.homes[home].visits.map(it => it.window)
   set_windows(edit day.rota, home, windows_to_retime_in(state, day, home))
 
-  if new.size > 1 { _ = bring_nearer(edit day.rota, day.hints, new) }
+  if new.size > 1 { bring_nearer(edit day.rota, day.hints, new) }
   for id in new {
     if day.hints.usual(id) is some(usual) and day.rota.booking(id)?.start != usual {
-      _ = bring_nearer(edit day.rota, day.hints, [id])
+      bring_nearer(edit day.rota, day.hints, [id])
     }
   }
 

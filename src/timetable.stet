@@ -47,9 +47,13 @@ pub fn Timetable.limit(edit self, visit: Size, starts: Window) -> Bool {
 }
 
 // Keeps the visit to the one start that's nearest to `wanted`, of those that leave the others time.
-pub fn Timetable.fix_near(edit self, visit: Size, wanted: Minutes) {
+// Returns false if none does.
+pub fn Timetable.fix_near(edit self, visit: Size, wanted: Minutes) -> Bool {
   var rest = copy @windows[visit]
-  while rest.nearest(wanted) is some(start) and not @limit(visit, Window.at(start)) {
+  while rest.nearest(wanted) is some(start) {
+    if @limit(visit, Window.at(start)) { return true }
     rest.bar(Span { start, end: start + 1 })
   }
+
+  false
 }

@@ -9,8 +9,7 @@ test "a visit is fixed at the nearest start that leaves two others time" {
   var timetable =
     Timetable.of(home_with([meal(0, 200), meal(0, 30), meal(0, 30)])) else panic("there is one")
   expect not timetable.limit(0, Window.at(30))
-  timetable.fix_near(0, 30)
-  expect timetable.windows[0] == Window.at(60)
+  expect timetable.fix_near(0, 30) and timetable.windows[0] == Window.at(60)
 }
 
 test "a visit that has no start needs no time" {

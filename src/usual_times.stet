@@ -2,7 +2,7 @@
 // visits leave room for that. The planner first finds the `plain` booking that a visit would have
 // without any usual times. This takes no more strangers than that, and asks no more of later days.
 import ./hints { Hints }
-import ./home { Booking, Team, new_faces }
+import ./home { Booking }
 import ./making_room { lift, put_back }
 import ./offers { Offer, offered_starts, offers_for }
 import ./openings { Wish, best_opening_within }
@@ -10,9 +10,13 @@ import ./rota { Rota, VisitId }
 import ./spacing { Minutes, Window }
 import ./timetable { Timetable }
 
+// What the waiting visits could have had when room was first left for them. Searching again at each
+// of the person's turns would take too long.
+pub type Prospects = Map<VisitId, Choice?>
+
 // Call this when a new visit has just been given its plain booking. The person's visits that aren't
 // booked have to be new too. They only get room here, and keep their turns among other people's.
-pub fn suit_usual_times(edit rota: Rota, hints: Hints, id: VisitId) {
+pub fn suit_usual_times(edit rota: Rota, hints: Hints, id: VisitId, edit prospects: Prospects) {
   claim rota.has_terms_of(old rota)
 
   if hints.homes[id.home].usual.is_empty() { return }
@@ -21,7 +25,9 @@ pub fn suit_usual_times(edit rota: Rota, hints: Hints, id: VisitId) {
 
   plain = rota.booking(id) else panic("it's just been booked")
   rota.unbook(id)
-  put_back(edit rota, [(id, suited_booking(rota, hints, id, plain, waiting) else plain)])
+  put_back(edit rota, [
+    (id, suited_booking(rota, hints, id, plain, waiting, edit prospects) else plain),
+  ])
 }
 
 // Returns none if the visit can't leave time for all that are `waiting`.
@@ -31,42 +37,58 @@ fn suited_booking(
   id: VisitId,
   plain: Booking,
   waiting: [VisitId],
+  edit prospects: Prospects,
 ) -> Booking? {
   timetable = try Timetable.of(rota.homes[id.home])
-  others = waiting.filter_map(other => {
-    room = timetable.windows[other.visit]
-    wish = Wish { start: room.earliest, room, regulars: hints.homes[id.home].regulars }
-    (other, try best_opening_within(rota, other, room, [], wish))
-  })
+  var choices: List<Choice> = [Choice(rota, hints, id, timetable.windows[id.visit], plain)]
+  for other in waiting {
+    if not prospects.has(other) {
+      room = timetable.windows[other.visit]
+      wish = Wish { start: room.earliest, room, regulars: hints.homes[id.home].regulars }
+      prospects[other] = best_opening_within(rota, other, room, [], wish)
+        .map(it => Choice(rota, hints, other, room, it))
+    }
 
-  Aims(rota, hints, timetable, [(id, plain)] + others).booking(rota, hints, id)
+    choices.push(prospects[other] else continue)
+  }
+
+  Aims.of(timetable, choices)?.booking(rota, hints, id)
 }
 
 // Books these new visits of one person again, if that brings them nearer to their usual times and
-// lets the later days stay as they are. Returns whether it did.
-pub fn bring_nearer(edit rota: Rota, hints: Hints, ids: [VisitId]) -> Bool {
-  home = ids[0].home
+// lets the later days stay as they are.
+pub fn bring_nearer(edit rota: Rota, hints: Hints, ids: [VisitId]) {
   were = lift(edit rota, ids)
-  var found = List<(VisitId, Booking)>()
-  for at, (id, _) in were {
-    aims = Aims(rota, hints, Timetable.of(rota.homes[home]) else break, were[at..])
-    booking = aims.booking(rota, hints, id) else break
-    if not hints.is_steady(rota, id, booking) or not rota.try_book(id, booking) { break }
-    found.push((id, booking))
-  }
-
-  is_nearer = found.size == were.size
-    and misses(hints, found) < misses(hints, were)
-    and rota.homes[home].has_places_for(hints.homes[home].regulars)
-  if not is_nearer { put_back(edit rota, were) }
-  is_nearer
+  if not book_nearer(edit rota, hints, were) { put_back(edit rota, were) }
 }
 
-// How many of the bookings miss their usual times. Then for each, in order of those times, how far
+// If this returns false, it may have left some of them booked.
+fn book_nearer(edit rota: Rota, hints: Hints, were: [(VisitId, Booking)]) -> Bool {
+  home = were[0].0.home
+  timetable = Timetable.of(rota.homes[home]) else return false
+  choices = were.map(((id, was)) => Choice(rota, hints, id, timetable.windows[id.visit], was))
+  var aims = Aims.of(timetable, choices) else return false
+  aimed = were.map(((id, _)) => (id, aims.timetable.windows[id.visit].earliest))
+  if misses(hints, aimed) >= misses(hints, were.map(((id, was)) => (id, was.start))) {
+    return false
+  }
+
+  for (id, _) in were {
+    booking = aims.booking(rota, hints, id) else return false
+    is_booked = hints.is_steady(rota, id, booking)
+      and aims.timetable.limit(id.visit, Window.at(booking.start))
+      and rota.try_book(id, booking)
+    if not is_booked { return false }
+  }
+
+  rota.homes[home].has_places_for(hints.homes[home].regulars)
+}
+
+// How many of these starts miss their usual times. Then for each, in order of those times, how far
 // off it is and whether it's late.
-fn misses(hints: Hints, bookings: [(VisitId, Booking)]) -> (Int, List<(Minutes, Bool)>) {
-  offsets = bookings
-    .filter_map(((id, booking)) => (try hints.usual(id), id.visit, booking.start))
+fn misses(hints: Hints, starts: [(VisitId, Minutes)]) -> (Int, List<(Minutes, Bool)>) {
+  offsets = starts
+    .filter_map(((id, start)) => (try hints.usual(id), id.visit, start))
     .sorted()
     .map(((usual, _, start)) => ((start - usual).abs(), start > usual))
   (offsets.count(it => it.0 > 0), offsets)
@@ -74,12 +96,13 @@ fn misses(hints: Hints, bookings: [(VisitId, Booking)]) -> (Int, List<(Minutes, 
 
 // What one new visit could have. Its plain booking is `tolerated` if tomorrow's have to move
 // anyway.
-data Choice {
+pub type Choice {
   id: VisitId,
   usual: Minutes?,
   plain: Booking,
   tolerated: Booking?,
   offers: List<Offer>,
+  starts: Window,  // that are on offer
 }
 
 // Tomorrow's bookings stay, if any opening lets them. But a visit that has no usual time may always
@@ -95,7 +118,7 @@ fn Choice.new(rota: Rota, hints: Hints, id: VisitId, window: Window, plain: Book
     offers = offers_for(rota, hints, id, window, plain, tolerated)
   }
 
-  Choice { id, usual, plain, tolerated, offers }
+  Choice { id, usual, plain, tolerated, offers, starts: offered_starts(offers, window) }
 }
 
 fn Choice.offered_at(self, start: Minutes) -> Booking {
@@ -107,23 +130,20 @@ fn Choice.offered_at(self, start: Minutes) -> Booking {
 // the timetable, which is just one if it has a usual time.
 data Aims { timetable: Timetable, choices: List<Choice> }
 
-// A visit is left out if its openings don't go with those of the visits before it.
-fn Aims.new(
-  rota: Rota,
-  hints: Hints,
-  take timetable: Timetable,
-  visits: [(VisitId, Booking)],
-) -> Aims {
+// A visit is left out if its openings don't go with those of the visits before it. Returns none if
+// the visits turn out to have no timetable.
+fn Aims.of(take timetable: Timetable, take all: List<Choice>) -> Aims? {
   var choices = List<Choice>()
-  for (id, plain) in visits {
-    window = copy timetable.windows[id.visit]
-    choice = Choice(rota, hints, id, window, plain)
-    if timetable.limit(id.visit, offered_starts(choice.offers, window)) { choices.push(choice) }
+  for choice in take all {
+    if timetable.limit(choice.id.visit, choice.starts) { choices.push(choice) }
   }
 
   wanted = choices.filter_map(it => (try it.usual, it.id.visit)).sorted()
   for (usual, visit) in wanted { _ = timetable.limit(visit, Window.at(usual)) }
-  for (usual, visit) in wanted { timetable.fix_near(visit, usual) }
+  for (usual, visit) in wanted {
+    if not timetable.fix_near(visit, usual) { return none }
+  }
+
   Aims { timetable, choices }
 }
 
@@ -131,9 +151,7 @@ fn Aims.new(
 // helpers who are booked on later days, and for those whom the other visits need at their aims.
 fn Aims.booking(self, rota: Rota, hints: Hints, id: VisitId) -> Booking? {
   (home, choice) = (rota.homes[id.home], try @choices.first_where(it => it.id == id))
-  var starts = copy @timetable.windows[id.visit]
-  if choice.usual is some(usual) { starts = Window.at(try starts.nearest(usual)) }
-
+  starts = @timetable.windows[id.visit]
   needed = @choices
     .filter(it => it.id != id and it.usual is not none)
     .flat_map(it => it.offered_at(@timetable.windows[it.id.visit].earliest).team.members())

@@ -1459,7 +1459,8 @@ fn set_up_household(name: Str) -> Customer {
   admin = log_in("admin")
   (relative, former, phone) = (sign_up(name), sign_up("{name}-former"), sign_up("{name}-helper"))
   helper = add_helper(admin, "{name}'s helper")
-  plan = "\"address\":\"{name}'s street\",{two_meals}"
+  plan =
+    "\"address\":\"{name}'s street\",{two_meals}".replace(`"09:00"`, `"09:00", "usual": "08:00"`)
   person = add_person(admin, "{name}'s mother", plan, [helper])
   _ = admin.put("/days/{tuesday}", "")
   _ = absent_on_tuesday(admin, helper, from: "20:00")

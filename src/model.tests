@@ -1061,16 +1061,18 @@ test "every repair can be saved on the nights that the clocks change" {
   eve = Date.of(2027, month, day) else panic("that's a date")
   with settings.Given = settings.give(agency_zone) {
     for seed in 1..=50 {
-      for has_stays in [false, true] { run_in_zone(u64(seed), agency_zone, eve, has_stays) }
+      for mix in [Mix.nights, :time_off, :usual_times] {
+        run_in_zone(u64(seed), agency_zone, eve, mix)
+      }
     }
   }
 }
 
-fn run_in_zone(seed: u64, agency_zone: Zone, eve: Date, has_stays: Bool) {
+fn run_in_zone(seed: u64, agency_zone: Zone, eve: Date, mix: Mix) {
   var rng = random.new(seed), state = State {}
   var now = Calendar(agency_zone, Moment.epoch()).midnight(eve)
   for id in helper_ids { state.helpers.put(id, any_helper(edit rng)) }
-  for id in person_ids { state.people.put(id, any_person(edit rng, id, :nights)) }
+  for id in person_ids { state.people.put(id, any_person(edit rng, id, mix)) }
   for date in [eve, next_day(eve), next_day(next_day(eve))] {
     state.booked_days.put(date, Moment.epoch())
   }
@@ -1080,7 +1082,7 @@ fn run_in_zone(seed: u64, agency_zone: Zone, eve: Date, has_stays: Bool) {
     (helper, from) = (one_of(edit rng, helper_ids), now + rng.below(600))
     state.absences.put("{step % 3}", Absence { helper, from, until: from + rng.between(1, 300) })
     state.helpers.put(one_of(edit rng, helper_ids), any_helper(edit rng))
-    if has_stays {
+    if mix.has_time_off() {
       away = now + rng.below(1800)
       stay = Stay { from: away, until: away + rng.between(1, 120) }
       state.stays.put((one_of(edit rng, person_ids), "{step % 5}"), stay)

@@ -5,6 +5,9 @@
    that a visit starts at its usual time if a helper is free then. Here rule 3 goes first, so Ann at
    08:20 is booked before a stranger at 08:00. Nor is a start chosen for a usual time if another of
    my new visits that day would need a stranger for it.
+2. **Should usual times give way on a day with too few helpers?** Here they give way only as far as
+   any booking does, to cover one visit at a time. Scattered starts leave helpers idle in between,
+   so an agency that was far short of helpers covered about a tenth fewer visits with them.
 
 ## Rules that must always hold
 1. My visits are never closer together or further apart than my gaps allow, whatever is moved.
@@ -111,10 +114,14 @@
 - No booked visit is moved for a usual time. So a new visit keeps to starts and helpers that let the
   later days' bookings stay, if it has any: their overnight gaps, the journeys to them, and their
   helpers' places in the limit. A visit that moves to cover it goes no further for its usual time.
+  The other rules still apply afterward: a stranger who comes at my usual time is familiar from the
+  next day, and may then take another stranger's place.
+- A usual time leaves room for tomorrow, as any start does. It leaves none for a visit of the same
+  day that stays uncovered.
 - Nobody else's visit, and no other day's, is placed to suit a usual time. New visits take their
   turns as they would without any, so an earlier one may take the time.
 - A usual time isn't a pin. A booked visit is repaired from the start that it has, and doesn't move
-  when its usual time is set, changed or removed, or becomes free.
+  when its usual time is set, changed or removed, or becomes free in a later change.
 - A moved visit is pinned. Repairs may change its helpers but not its time, even if that leaves it
   uncovered, until it's released, its window no longer has that time, or a stay or a call-off rules
   it out. The pin doesn't come back when they're removed.

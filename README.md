@@ -63,7 +63,9 @@ api /people/$edith/stays --json '{"from": "'$day'T09:30"}'    # the bath is canc
 - **A person** has a `name`, `max_helpers` and `visits`, and may have `gaps`, an `address`, `familiar`
   helpers' ids, and the `travel_minutes` that it takes to reach them from another home (15).
 - **A visit** has a `name`, a `care`, its `minutes`, its `earliest` and `latest` start, and may have
-  `helpers` (1 or 2) and `days`.
+  `helpers` (1 or 2), `days` and a `usual` start. When it gets a booking, it's put at its usual time
+  or as near as it can be, but a familiar helper comes first. A usual time outside its window gets
+  400 `usual_outside_window`.
 - **A gap** runs `from` the end of one visit `to` the start of another, with `min_minutes`,
   `max_minutes` or both. With `"overnight": true`, the second visit is the next day's. If it would be
   uncovered, the first is moved to a time that covers it, as a later bedtime may for breakfast. The
@@ -89,6 +91,8 @@ The quotas are 1,000 helpers and 1,000 people, with 12 visits each. With two wee
 takes about 0.1 s for 100 people, 1 s for 700 people with five visits a day, and up to 10 s at the
 quotas. Moving visits for the next day's adds to that: with too few helpers and a tight overnight gap
 on all 12 of everyone's visits, it took 30 s. Two short stays a day for everyone add a second or two.
+With too few helpers, usual times for everyone add up to 10 s. Booking a first day took 27 s when
+everyone's 12 visits needed two strangers, could start at any hour, and had the same usual time.
 A repair is refused after 60 s. Other changes, including logins, wait for it. The longest reply, from
 `/uncovered`, may use up to 1 GiB of memory.
 
@@ -102,6 +106,10 @@ So a repair limits its searches, and lists a visit that it misses as uncovered:
 
 Visits that can go ahead aren't limited. A repair in which 13,000 did so at once took 28 s, and one in
 which 143,000 would have was refused.
+
+A new visit is put near its usual time when its turn comes. If it was covered by moving others or by
+going ahead, or a booking that day didn't fit any more, a last step brings it nearer. That step looks
+at up to **2,000** people's days in one repair and changes up to **300**. Any others keep their starts.
 
 ## How the rules are checked
 
@@ -125,6 +133,8 @@ which 143,000 would have was refused.
   way.
 - A visit that's called off doesn't reach the planner. Any other that's due does, unless it's under
   way or the stays leave it no start.
+- A plan is found to have a usual time outside its window just if it has one. That the routes then
+  refuse it is only tested.
 - All of the day outside a helper's shifts is counted as time off.
 - Each pass over the days stores only a day that the planner has settled. When the overnight step
   says that it changed a day, another pass is started from that day.
@@ -159,6 +169,7 @@ which 143,000 would have was refused.
   set out. Any other visit is cancelled just if it's called off or the stays leave it no start.
 - A booked visit has as many different helpers as it needs.
 - Days that are over don't change, and nor does a visit that's under way, unless a helper was absent.
+- A usual time is inside its visit's window.
 - Only coordinators change the records.
 
 **Only tested:**
@@ -178,6 +189,12 @@ which 143,000 would have was refused.
 - That a stay or a call-off releases a pin, and what room it leaves for tomorrow. The model's random
   agencies have both, including short stays in the middle of a window. Who is `stood_down`, the list
   of stays and the refusals have only examples.
+- That a new visit is as near to its usual time as it can be. The model tries every nearer start and
+  team, with the other visits as they are. It also repeats each repair without usual times, and
+  expects the same visits if none got a booking. That other new visits leave room, and that no booked
+  visit moves for a new one's usual time, have only examples.
+- That bookings are as they were if nobody has a usual time. Those of 1,300 random agencies are
+  compared with hashes from before there were any.
 - Which plans are refused. Random ones are checked against eight weeks of timetables.
 - That a repair follows each change, changes little and lists what it changed, the moves that make
   room for a visit, and the reasons. The planner doesn't promise to cover as many visits as the best
@@ -189,9 +206,11 @@ which 143,000 would have was refused.
 ## The code
 src/round.stet, home.stet and rota.stet hold a day and its rules. openings.stet searches for one
 visit, and planner.stet plans a day, with hints.stet, making_room.stet and stand_ins.stet.
+usual_times.stet places new visits by their usual times, with offers.stet and timetable.stet.
 day_input.stet, day_output.stet and replanning.stet connect that to the store in state.stet, whose
 rules call audit.stet. time_off.stet cuts stays out of windows, and says what's cancelled.
 nights.stet then moves evenings to cover mornings, going_ahead.stet and rearranging.stet book the
-visits that can leave no room, and knock_on.stet follows each such change through the days.
+visits that can leave no room, retiming.stet brings new ones nearer to their usual times, and
+knock_on.stet follows each such change through the days.
 replies.stet chooses the visits for a reply, reports.stet shows them, and privacy.stet proves what
 they don't depend on. src/main.stet lists the modules with routes.

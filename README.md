@@ -113,51 +113,55 @@ at up to **2,000** people's days in one repair and changes up to **300**. Any ot
 
 ## How the rules are checked
 
-**Proved,** of the planner, for any one day that it's given:
+**Proved,** of the planner, which books one day at a time from what it's told about that day:
 - Every minimum and maximum gap between two booked visits of that day is kept, whatever is moved.
   Each visit starts in its window, and a person's visits don't overlap.
 - A two-person visit has two different helpers, and both are there for every minute of it.
 - Each booked helper is qualified and at work, and has time to travel between their visits.
-- When planning ends, no visit has a fitting opening with fewer strangers than it got, and no
-  uncovered visit has a fitting opening at all. That's for one visit at a time, with the others as
-  they are, and for the starts that the planner is offered, which mostly leave room for tomorrow.
+- With the other visits left as they are, no visit could have fewer strangers, and no uncovered
+  visit could be booked. That counts only the starts that the planner is offered, which mostly leave
+  room for tomorrow. An uncovered visit might still have fitted if another had been placed
+  differently.
 - A person's different helpers, counting those met earlier in the week, stay within their limit.
   If it was lowered below the number already met, nobody new is added.
-- It changes only the bookings. The visits, windows, gaps, familiar lists, limits, skills and hours
-  stay as they were given.
+- It changes only the bookings, and never a visit, window, gap, familiar list, limit, skill or shift.
 
 **Proved,** of the steps around it:
-- A visit reaches the planner with its own care, length and number of helpers, and with its gaps to
-  the day's other visits. It's offered no start that's outside its window, too soon to get to, that
-  puts any part of it in a stay, or that breaks a gap to yesterday's visits or to one that's under
-  way.
-- A visit that's called off doesn't reach the planner. Any other that's due does, unless it's under
-  way or the stays leave it no start.
-- A plan is found to have a usual time outside its window just if it has one. That the routes then
-  refuse it is only tested.
-- All of the day outside a helper's shifts is counted as time off.
-- Each pass over the days stores only a day that the planner has settled. When the overnight step
-  says that it changed a day, another pass is started from that day.
-- These stop at single functions. Finding a person's stays and call-offs, choosing the visits that
-  are due or under way, how soon a helper could arrive, handing each function the right records,
-  which days a pass covers, and which day the overnight step names are only tested.
+- The planner is told each visit's own care, length and number of helpers, and its gaps to the day's
+  other visits.
+- It's offered no start that's outside the visit's window, too soon to get to, or that puts any part
+  of the visit in a stay. Nor does a start break a gap to yesterday's visits, or to one of that day's
+  that's under way.
+- It's given every visit that's due, unless that's called off, under way, or left no start by stays.
+  It's never given one that's called off.
+- It's told that a helper can't work at any time of the day outside their shifts.
+- When a repair goes through the booked days, it stores only what the planner has finished. If a
+  later step reports that it moved visits, the planner goes over the days again from that day.
+- The check of a person's plan finds every usual time that's outside its window, and objects to no
+  other usual time. Where a visit with a usual time is then booked isn't proved.
 
-**Proved,** of the replies:
-- A day, a person's day, a helper's round and `/uncovered` list every stored visit that they should,
-  and no other. Each is shown with its own person, address, times, helpers or reason.
-- A helper's round has no cancelled visit in it.
-- A person's day and a helper's round go to just coordinators and linked accounts, who get them for
-  any booked day.
-- In a round for a day that's over, every address is `""`, unless the caller is a coordinator. The
-  rest of that round, and every other reply, is as above.
-- Another household's record, visits, stays and call-offs make no difference to a relative's day,
-  its refusal or `/me`. The record of someone whom a helper doesn't visit that day makes none to
-  their round.
-- These are about the functions in src/replies.stet, for the visits as they're stored. That each
-  route passes them its real caller, the JSON's names, the order of a list and the time zone's
-  arithmetic are only tested. Other people's needs do affect when a helper is free, and so which
-  times are booked. Nothing is claimed of how long a reply takes. The proof for a round takes it as
-  given that replacing a stored row leaves its table's keys as they were.
+What links those steps isn't proved. It's tested, and partly checked on every save:
+- finding the absences, stays and call-offs, who is familiar, and who was met earlier in the week;
+- which visits are due or under way, and how soon a helper could arrive;
+- giving each step the right records and days, and storing the planner's answer as it is;
+- that the routes refuse a plan that fails its check.
+
+**Proved,** of the replies that show a day, a person's day, a helper's round or `/uncovered`:
+- Each lists every stored visit that it should, and no other. A visit is shown with its own person,
+  address, times, helpers or reason.
+- A person's day and a helper's round go only to coordinators and linked accounts, who can get them
+  for any booked day.
+- A helper's round has no cancelled visit in it. Once the day is over, every address in it is `""`,
+  unless the caller is a coordinator.
+- Another household's record, visits, stays and call-offs make no difference to what a relative is
+  sent for a day or for `/me`, even if that's a refusal. A helper's round doesn't depend on the
+  record of anyone whom they don't visit that day.
+
+Those proofs are about src/replies.stet, and take the visits as they're stored. Other people's needs
+do affect when a helper is free, and so which times are booked. The reply to a change, with the
+visits that it affected, is only tested. So are the JSON's names, the order of a list, the time
+zone's arithmetic, and that each route passes on its real caller. Nothing is claimed of how long a
+reply takes. The proof of a round's privacy assumes that editing a person adds or removes nobody.
 
 **Checked on every save,** which is refused with 500 if one fails:
 - No change to a booking or a person leaves a gap broken, overnight ones included, unless both of

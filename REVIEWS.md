@@ -75,3 +75,84 @@ helpers, and `familiar` lists, in the order given.
    again uncovered a later day's visit.
 5. **Should the server refuse a different `TIME_ZONE` for existing data?** After a restart from UTC
    into Europe/Berlin, a breakfast that was booked at 08:00 is shown at 09:00, with no warning.
+
+## 2027-01-09, of 43d5266
+
+A second review of the same code, which looked where the first didn't. Its four bugs are still open.
+
+- About 12,000 random agencies and 420,000 changes on the built server, most with overnight gaps. A
+  separate check looked for missed openings, needless strangers, refused moves that fit, lost cover
+  and wrong replies to a change. That led to bugs 1 to 3. It found no needless stranger, no wrong
+  reply, no repair that went back and forth, and no 500.
+- About 4,000 more on a scratch copy with a clock that can be set, with restarts, over New Year and
+  over the clock changes of five zones. That led to bug 4, which I then saw in the committed code, in
+  a scenario test. A year of bookings for 1,000 people slowed no repair on that copy.
+- 480 agencies saved by four older builds, from c22ae9c on. All opened unchanged, and could be repaired.
+- A journal that's cut short, altered or empty, and a second server on the same data. Each was refused.
+- Misspelled fields, the first and last dates in five zones, and a dismissed coordinator's repeated
+  request. Nothing was wrong. README.md's slowest cases still haven't been tried.
+
+The cases have the same defaults as the first review's, and a person's limit is 3 unless it's given.
+
+### Bugs
+
+**1. A booked bedtime is lost to leave time for a breakfast that nobody can make.**
+- Input: Ann, the only helper, works 12:00 to 20:30. Edith knows her. Her `bedtime` starts 20:00 to
+  22:00 and her `breakfast` 07:00 to 09:30, with an overnight gap of at most 600 minutes. Call off
+  Tuesday's breakfast, and book Monday: bedtime is at 20:00. Enter Frank, who knows Ann and has the
+  same `bedtime`, which stays uncovered. Now undo the call-off.
+- Right: Edith keeps Ann at 20:00, as she does if there's no Frank. Rule 13 says that she doesn't
+  miss a visit to leave time for one that isn't booked, and NOTES.md says that covering a visit never
+  costs another on that day its cover.
+- Got: Frank has Ann at 20:00, and Edith's bedtime is `no_helper_free`. Calling breakfast off again
+  doesn't bring it back. Removing a stay over that breakfast, or adding it to her plan, does the same.
+
+**2. A move is refused as `no_helper_free` while the visit's own helper is free then.**
+- Input: Ann, the only helper, works 07:00 to 08:00. Edith knows nobody, and her `breakfast` starts
+  07:00 to 09:30. Book Monday, which gives her Ann at 07:00. Enter Frank, who knows Ann and has the
+  same breakfast, which stays uncovered. Move Edith's to 07:05.
+- Right: 200, with Ann at 07:05. Ann has no other visit, and nobody would lose their helpers. That's
+  the answer if Frank doesn't know Ann.
+- Got: 409 `no_helper_free`, for every start from 07:01 to 07:30. And if Ann is instead absent from
+  07:00 to 07:10, Frank gets her at 07:10, and Edith's promised breakfast is uncovered.
+- In random agencies, moves that fitted with nothing else changed were also refused as `helper_limit`,
+  `no_time_between_visits` and `would_uncover_another`, once at the start that the visit already had.
+  I didn't reduce those to small cases.
+
+**3. A visit is missed though its helper is free, because she's also free the next day.**
+- Input: Ann, the only helper, works 14:00 to 14:30 on Mondays and Tuesdays, and all day on
+  Wednesdays. Edith knows her. Her `lunch` starts 12:00 to 14:00, and her `supper` 17:00 to 17:30, at
+  least 240 minutes after lunch. Lunch has an overnight gap to itself of at least 1,410 minutes. Book
+  Wednesday, then Tuesday, then Monday.
+- Right: Ann makes Monday's lunch at 14:00, under rule 13. Tuesday's is uncovered either way, and
+  Wednesday's stays at 12:00. That's the answer if Ann doesn't work on Tuesdays.
+- Got: Monday's lunch is `no_helper_free`, and a move to 14:00 gets 409 `no_time_between_visits`.
+  It's rare: two of the 12,000 agencies had a missed opening.
+
+**4. When the clocks go back, a round shows a helper in two homes at once.**
+- Input: `TIME_ZONE=Europe/Berlin`, on 2027-10-29. Ann works 00:00 to 06:00. Edith and Frank both
+  know her, and each has a 45-minute visit that starts 02:00 to 03:30. Book 2027-10-31.
+- Right: times that Ann and the relatives can tell apart. NOTES.md says that a repeated time is read
+  as its first occurrence, so by the reply rule 5 is broken.
+- Got: her round has both from `02:00` to `02:45`. Frank's is in the second 02:00, but nothing says so.
+
+### For the owner to decide
+
+1. **Should one early visit cost the rest of the week?** Edith knows Ann, has a limit of 1, and has
+   breakfast, lunch and bedtime booked with her from Monday to Sunday. Bo works only on Mondays. Ann is
+   absent on Monday from 07:00 to 10:00. Bo gets breakfast, and also Ann's lunch and bedtime, and all
+   18 later visits become `helper_limit`. Leaving that breakfast uncovered would lose one. NOTES.md says
+   that earlier days go first, but speaks only of a helper who's booked "only for later in the week".
+   Likewise, if Ann works only on Mondays and a stranger could come daily, six breakfasts of seven go
+   uncovered. Adding a helper uncovered a booked visit in about 3% of the random agencies.
+2. **Should a longer visit for one person take another's booked visit?** Ann has Frank at exactly 07:00
+   and Edith at 07:45, whose window ends at 08:00. Make Frank's visit 60 minutes. He keeps Ann, and
+   Edith is uncovered, even if she's pinned. The reply lists it.
+3. **Should a repair move two visits to cover a two-person one?** Ann has Edith's breakfast at 07:00,
+   and Bo has Frank's. Both may start until 09:30. Enter Gus, whose bath for two starts 07:00 to 07:30.
+   It's `no_helper_free`, and a move to 07:00 is refused. Moving either breakfast to 07:45 by hand
+   covers all three. The planner doesn't promise the best plan, but this is an ordinary morning.
+4. **Should the admin be able to see who the coordinators are?** No route lists them, and dismissing
+   one takes an id that the admin has to have kept, or find in the log. A coordinator can also link
+   their own account as anyone's relative, and after dismissal still sees that person's address and
+   visits, until someone looks through each person's relatives.
